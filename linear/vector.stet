@@ -1,0 +1,39 @@
+// Arithmetic on vectors, and on matrices that are kept as lists of rows.
+
+import math
+
+pub type Vector = List<F64>
+
+pub fn largest_magnitude(vector: [F64]) -> F64 {
+  var largest = 0.0
+  for x in vector { largest = max(largest, x.abs()) }
+  largest
+}
+
+// The Euclidean length, even if the squares of the coordinates would overflow or underflow.
+pub fn length(vector: [F64]) -> F64 {
+  squared = math.dot(vector, vector)
+  if squared.is_nan() or 1e-280 < squared < 1e280 { return squared.sqrt() }
+
+  largest = largest_magnitude(vector)
+  if largest == 0.0 or not largest.is_finite() { return largest }
+  largest * math.sum_of(vector, x => (x / largest) * (x / largest)).sqrt()
+}
+
+pub fn difference(a: [F64], b: [F64]) -> Vector {
+  require a.size == b.size
+
+  List.filled_by(a.size, i => a[i] - b[i])
+}
+
+// The length of all the rows laid end to end, which is the Frobenius norm.
+pub fn total_length(rows: [Vector]) -> F64 { length(rows.map(row => length(row))) }
+
+// How far each row of `a` is from the same row of `b`.
+pub fn distances(a: [Vector], b: [Vector]) -> List<F64> {
+  require a.size == b.size
+
+  List.filled_by(a.size, i => length(difference(a[i], b[i])))
+}
+
+pub fn total_distance(a: [Vector], b: [Vector]) -> F64 { length(distances(a, b)) }

@@ -1,0 +1,17 @@
+// What a comparison found.
+
+pub type Verdict = agree | differ
+
+pub data Comparison {
+  verdict: Verdict,
+  // How far each expected vector is from its aligned partner.
+  distances: List<F64>,
+  // The square root of the sum of the squared distances, and the most that would pass.
+  error: F64,
+  error_limit: F64,
+  // The largest difference between two paired values, and the most that would pass.
+  value_error: F64,
+  value_error_limit: F64,
+}
+
+pub fn Comparison.agrees(self) -> Bool { @verdict is :agree }

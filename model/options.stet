@@ -1,0 +1,35 @@
+// How close two answers have to be.
+
+import ../linear/vector
+import ./answer { Answer }
+
+// Accepts a difference of up to `absolute + relative * size`, for the expected answer's size.
+pub data Tolerance { relative: F64 = 1e-8, absolute: F64 = 0.0 }
+
+fn Tolerance.is_valid(self) -> Bool {
+  @relative.is_finite() and @absolute.is_finite() and @relative >= 0.0 and @absolute >= 0.0
+}
+
+fn Tolerance.limit(self, size: F64) -> F64 { @absolute + @relative * size }
+
+pub data Options {
+  // For the error of all the vectors together, relative to the expected ones' Frobenius norm.
+  tolerance: Tolerance = Tolerance {},
+  // For each value, relative to the largest expected one. If it's none, `tolerance` is used.
+  value_tolerance: Tolerance? = none,
+}
+
+// What the tolerances come to for one expected answer.
+pub data Limits { error: F64, value_error: F64 }
+
+pub fn limits_for(expected: Answer, options: Options) -> Limits {
+  for_values = options.value_tolerance else options.tolerance
+  if not (options.tolerance.is_valid() and for_values.is_valid()) {
+    fail answer.CompareError.bad_tolerance
+  }
+
+  size = vector.total_length(expected.vectors)
+  if not size.is_finite() { fail answer.CompareError.out_of_range }
+  largest_value = vector.largest_magnitude(expected.values)
+  Limits { error: options.tolerance.limit(size), value_error: for_values.limit(largest_value) }
+}
