@@ -3,26 +3,47 @@
 
 pub module
 
+import ./align/fit
+import ./align/problem { Problem }
 import ./linear/vector
 import ./model/answer
 import ./model/comparison
+import ./model/freedom { Allowed }
 import ./model/options as settings
+import ./model/transformation as steps
 
 pub type Answer = answer.Answer
 pub type CompareError = answer.CompareError
 pub type Side = answer.Side
+pub type Freedom = freedom.Freedom
 pub type Options = settings.Options
 pub type Tolerance = settings.Tolerance
 pub type Comparison = comparison.Comparison
 pub type Verdict = comparison.Verdict
+pub type Transformation = steps.Transformation
+pub type Adjustment = steps.Adjustment
 
 // Aligns `actual` with `expected`, and says whether they then agree. It fails only if they can't be
 // compared at all.
-pub fn compare(expected: Answer, actual: Answer, options: Options = Options {}) -> Comparison
-    fails CompareError {
+pub fn compare(
+  expected: Answer,
+  actual: Answer,
+  allowed: [Freedom] = [],
+  options: Options = Options {},
+) -> Comparison fails CompareError {
+  claim if succeeds {
+    steps.uses_only(result.transformation, Allowed.of(allowed))
+      and steps.has_positive_factors(result.transformation)
+  }
+
   answer.check_comparable(expected, actual)
   limits = settings.limits_for(expected, options)
-  distances = vector.distances(expected.vectors, actual.vectors)
+  problem = Problem(expected, actual, Allowed.of(allowed))
+  transformation = problem.in_original_units(fit.best_transformation(problem))
+  if not steps.has_positive_factors(transformation) { fail CompareError.out_of_range }
+
+  // The error is measured on the caller's own numbers, so a slip in the fitting can't cause a pass.
+  distances = vector.distances(expected.vectors, transformation.apply(actual.vectors))
   error = vector.length(distances)
   value_error = vector.largest_magnitude(vector.difference(expected.values, actual.values))
   if not (error.is_finite() and value_error.is_finite()) { fail CompareError.out_of_range }
@@ -33,6 +54,7 @@ pub fn compare(expected: Answer, actual: Answer, options: Options = Options {}) 
     } else {
       :differ
     },
+    transformation,
     distances,
     error,
     error_limit: limits.error,

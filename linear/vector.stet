@@ -37,3 +37,26 @@ pub fn distances(a: [Vector], b: [Vector]) -> List<F64> {
 }
 
 pub fn total_distance(a: [Vector], b: [Vector]) -> F64 { length(distances(a, b)) }
+
+pub fn scaled(vector: [F64], factor: F64) -> Vector { vector.map(x => x * factor) }
+
+// The unit vector that points the same way. A zero vector stays zero.
+pub fn direction(vector: [F64]) -> Vector {
+  size = length(vector)
+  vector.map(x => if size == 0.0 { 0.0 } else { x / size })
+}
+
+// The squared distance from `a` to `factor * b`. Expanding it into dot products would lose half of
+// the digits of a small distance.
+pub fn squared_gap(a: [F64], b: [F64], factor: F64) -> F64 {
+  require a.size == b.size
+
+  math.sum_of_pairs(a, b, (x, y) => (x - factor * y) * (x - factor * y))
+}
+
+// The dot product of two lists of rows, each laid end to end.
+pub fn total_dot(a: [Vector], b: [Vector]) -> F64 {
+  require a.size == b.size
+
+  math.sum_of_pairs(a, b, (x, y) => math.dot(x, y))
+}

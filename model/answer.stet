@@ -62,6 +62,7 @@ fn check_answer(answer: Answer, side: Side, needs_values: Bool) {
     if row.any(x => not x.is_finite()) { fail CompareError.vector_not_finite(side, at) }
   }
 
+  if not vector.total_length(answer.vectors).is_finite() { fail CompareError.out_of_range }
   if needs_values and answer.values.size != answer.vectors.size {
     fail CompareError.wrong_value_count(side)
   }

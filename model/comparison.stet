@@ -1,9 +1,13 @@
 // What a comparison found.
 
+import ./transformation { Transformation }
+
 pub type Verdict = agree | differ
 
 pub data Comparison {
   verdict: Verdict,
+  // Takes the actual vectors to the expected ones, as nearly as was possible.
+  transformation: Transformation,
   // How far each expected vector is from its aligned partner.
   distances: List<F64>,
   // The square root of the sum of the squared distances, and the most that would pass.

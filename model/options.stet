@@ -29,7 +29,6 @@ pub fn limits_for(expected: Answer, options: Options) -> Limits {
   }
 
   size = vector.total_length(expected.vectors)
-  if not size.is_finite() { fail answer.CompareError.out_of_range }
   largest_value = vector.largest_magnitude(expected.values)
   Limits { error: options.tolerance.limit(size), value_error: for_values.limit(largest_value) }
 }

@@ -1,0 +1,67 @@
+// Two answers, made ready for fitting.
+
+import math
+import ../linear/vector { Vector }
+import ../model/answer { Answer }
+import ../model/freedom { Allowed }
+import ../model/transformation { Adjustment, Transformation, uses_only }
+
+// The vectors are in working units, in which the larger answer has a size of about 1, so that
+// squaring them is safe however large or small the originals are.
+pub data Problem {
+  allowed: Allowed,
+  expected: Vectors,
+  actual: Vectors,
+  // If sizes are free, the actual vectors were multiplied by this to make them as large as the
+  // expected ones. Otherwise it's 1.
+  gain: F64,
+}
+
+pub data Vectors { rows: List<Vector>, directions: List<Vector>, lengths: List<F64> }
+
+fn Vectors.new(take rows: List<Vector>) -> Vectors {
+  directions = rows.map(row => vector.direction(row))
+
+  // Measured along the direction, so that two equal vectors get a stretch of exactly 1.
+  lengths = List.filled_by(rows.size, at => math.dot(rows[at], directions[at]))
+  Vectors { rows, directions, lengths }
+}
+
+pub fn Problem.new(expected: Answer, actual: Answer, allowed: Allowed) -> Problem {
+  claim result.allowed == allowed
+
+  expected_size = vector.total_length(expected.vectors)
+  actual_size = vector.total_length(actual.vectors)
+  evens_sizes = (allowed.scale or allowed.length) and expected_size > 0.0 and actual_size > 0.0
+  common_unit = power_of_two_near(max(expected_size, actual_size))
+  expected_unit = if evens_sizes { expected_size } else { common_unit }
+  actual_unit = if evens_sizes { actual_size } else { common_unit }
+
+  Problem {
+    allowed,
+    expected: Vectors(in_units(expected.vectors, expected_unit)),
+    actual: Vectors(in_units(actual.vectors, actual_unit)),
+    gain: expected_unit / actual_unit,
+  }
+}
+
+fn power_of_two_near(size: F64) -> F64 { F64(0.5).ldexp(size.frexp().1) }
+
+fn in_units(rows: [Vector], unit: F64) -> List<Vector> { rows.map(row => row.map(x => x / unit)) }
+
+// How many vectors each answer has.
+pub fn Problem.count(self) -> Size { @expected.rows.size }
+
+// Converts a transformation that was fitted in working units to one for the original vectors.
+pub fn Problem.in_original_units(self, take fitted: Transformation) -> Transformation {
+  claim if uses_only(old fitted, @allowed) { uses_only(result, @allowed) }
+
+  if @allowed.length {
+    fitted.adjustments =
+      fitted.adjustments.map(step => Adjustment { ..step, stretch: step.stretch * @gain })
+  } else if @allowed.scale {
+    fitted.scale *= @gain
+  }
+
+  fitted
+}

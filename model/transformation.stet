@@ -1,0 +1,39 @@
+// What has to be done to the actual vectors to align them with the expected ones.
+
+import ../linear/vector { Vector }
+import ./freedom { Allowed }
+
+// What's done to one vector by itself.
+pub data Adjustment { is_negated: Bool = false, stretch: F64 = 1.0 }
+
+pub fn Adjustment.factor(self) -> F64 {
+  if @is_negated { -@stretch } else { @stretch }
+}
+
+// The steps are taken in the order of the fields.
+pub data Transformation {
+  // One for each expected vector.
+  adjustments: List<Adjustment>,
+  scale: F64,
+}
+
+// Returns the vectors aligned. They need the count and the dimension of those that were compared.
+pub fn Transformation.apply(self, vectors: [Vector]) -> List<Vector> {
+  require vectors.size == @adjustments.size
+
+  adjusted =
+    List.filled_by(vectors.size, at => vector.scaled(vectors[at], @adjustments[at].factor()))
+  adjusted.map(row => vector.scaled(row, @scale))
+}
+
+// Every step that isn't allowed does nothing.
+pub spec fn uses_only(steps: Transformation, allowed: Allowed) -> Bool {
+  (allowed.sign or every adjustment in steps.adjustments { not adjustment.is_negated })
+    and (allowed.length or every adjustment in steps.adjustments { adjustment.stretch == 1.0 })
+    and (allowed.scale or steps.scale == 1.0)
+}
+
+// No factor hides a change of sign, or wipes a vector out.
+pub fn has_positive_factors(steps: Transformation) -> Bool {
+  steps.scale > 0.0 and steps.adjustments.all(adjustment => adjustment.stretch > 0.0)
+}
