@@ -5,11 +5,13 @@ pub module
 
 import ./align/fit
 import ./align/problem { Problem }
+import ./align/values
 import ./linear/vector
 import ./model/answer
 import ./model/comparison
 import ./model/freedom { Allowed }
 import ./model/options as settings
+import ./model/pairing
 import ./model/transformation as steps
 
 pub type Answer = answer.Answer
@@ -21,6 +23,7 @@ pub type Tolerance = settings.Tolerance
 pub type Comparison = comparison.Comparison
 pub type Verdict = comparison.Verdict
 pub type Transformation = steps.Transformation
+pub type Pairing = pairing.Pairing
 pub type Adjustment = steps.Adjustment
 
 // Aligns `actual` with `expected`, and says whether they then agree. It fails only if they can't be
@@ -36,16 +39,24 @@ pub fn compare(
       and steps.has_positive_factors(result.transformation)
   }
 
+  claim if succeeds {
+    sources = result.transformation.pairing.sources
+    sources.size == expected.vectors.size
+      and sources.size == actual.vectors.size
+      and pairing.is_one_to_one(sources)
+  }
+
   answer.check_comparable(expected, actual)
   limits = settings.limits_for(expected, options)
-  problem = Problem(expected, actual, Allowed.of(allowed))
+  problem = Problem(expected, actual, Allowed.of(allowed), limits)
   transformation = problem.in_original_units(fit.best_transformation(problem))
   if not steps.has_positive_factors(transformation) { fail CompareError.out_of_range }
 
   // The error is measured on the caller's own numbers, so a slip in the fitting can't cause a pass.
   distances = vector.distances(expected.vectors, transformation.apply(actual.vectors))
   error = vector.length(distances)
-  value_error = vector.largest_magnitude(vector.difference(expected.values, actual.values))
+  value_error =
+    values.largest_difference(expected.values, actual.values, transformation.pairing.sources)
   if not (error.is_finite() and value_error.is_finite()) { fail CompareError.out_of_range }
 
   Comparison {

@@ -4,7 +4,9 @@ import math
 import ../linear/vector { Vector }
 import ../model/answer { Answer }
 import ../model/freedom { Allowed }
+import ../model/options { Limits }
 import ../model/transformation { Adjustment, Transformation, uses_only }
+import ./values { Values }
 
 // The vectors are in working units, in which the larger answer has a size of about 1, so that
 // squaring them is safe however large or small the originals are.
@@ -12,6 +14,7 @@ pub data Problem {
   allowed: Allowed,
   expected: Vectors,
   actual: Vectors,
+  values: Values,
   // If sizes are free, the actual vectors were multiplied by this to make them as large as the
   // expected ones. Otherwise it's 1.
   gain: F64,
@@ -27,7 +30,7 @@ fn Vectors.new(take rows: List<Vector>) -> Vectors {
   Vectors { rows, directions, lengths }
 }
 
-pub fn Problem.new(expected: Answer, actual: Answer, allowed: Allowed) -> Problem {
+pub fn Problem.new(expected: Answer, actual: Answer, allowed: Allowed, limits: Limits) -> Problem {
   claim result.allowed == allowed
 
   expected_size = vector.total_length(expected.vectors)
@@ -41,6 +44,7 @@ pub fn Problem.new(expected: Answer, actual: Answer, allowed: Allowed) -> Proble
     allowed,
     expected: Vectors(in_units(expected.vectors, expected_unit)),
     actual: Vectors(in_units(actual.vectors, actual_unit)),
+    values: Values(expected.values, actual.values, allowed.order, limits.value_error),
     gain: expected_unit / actual_unit,
   }
 }

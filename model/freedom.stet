@@ -2,12 +2,18 @@
 
 pub type Freedom =
   | sign    // Each vector may be negated.
+  | order   // The vectors may come in any order, each with its value.
   | scale   // All the vectors may be multiplied by one positive factor.
   | length  // Each vector may be multiplied by a positive factor of its own.
 
 // A set of freedoms, in a form that's quick to test in an inner loop.
-pub data Allowed { sign: Bool, scale: Bool, length: Bool }
+pub data Allowed { sign: Bool, order: Bool, scale: Bool, length: Bool }
 
 pub fn Allowed.of(freedoms: [Freedom]) -> Allowed {
-  Allowed { sign: freedoms.has(:sign), scale: freedoms.has(:scale), length: freedoms.has(:length) }
+  Allowed {
+    sign: freedoms.has(:sign),
+    order: freedoms.has(:order),
+    scale: freedoms.has(:scale),
+    length: freedoms.has(:length),
+  }
 }

@@ -2,6 +2,7 @@
 
 import ../linear/vector { Vector }
 import ./freedom { Allowed }
+import ./pairing { Pairing, is_in_order }
 
 // What's done to one vector by itself.
 pub data Adjustment { is_negated: Bool = false, stretch: F64 = 1.0 }
@@ -12,6 +13,7 @@ pub fn Adjustment.factor(self) -> F64 {
 
 // The steps are taken in the order of the fields.
 pub data Transformation {
+  pairing: Pairing,
   // One for each expected vector.
   adjustments: List<Adjustment>,
   scale: F64,
@@ -19,10 +21,12 @@ pub data Transformation {
 
 // Returns the vectors aligned. They need the count and the dimension of those that were compared.
 pub fn Transformation.apply(self, vectors: [Vector]) -> List<Vector> {
-  require vectors.size == @adjustments.size
+  require vectors.size == @pairing.sources.size, vectors.size == @adjustments.size
 
-  adjusted =
-    List.filled_by(vectors.size, at => vector.scaled(vectors[at], @adjustments[at].factor()))
+  adjusted = List.filled_by(
+    vectors.size,
+    at => vector.scaled(vectors[@pairing.sources[at]], @adjustments[at].factor()),
+  )
   adjusted.map(row => vector.scaled(row, @scale))
 }
 
@@ -30,6 +34,7 @@ pub fn Transformation.apply(self, vectors: [Vector]) -> List<Vector> {
 pub spec fn uses_only(steps: Transformation, allowed: Allowed) -> Bool {
   (allowed.sign or every adjustment in steps.adjustments { not adjustment.is_negated })
     and (allowed.length or every adjustment in steps.adjustments { adjustment.stretch == 1.0 })
+    and (allowed.order or is_in_order(steps.pairing.sources))
     and (allowed.scale or steps.scale == 1.0)
 }
 

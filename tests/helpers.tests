@@ -20,3 +20,23 @@ pub fn distance(a: Rows, b: Rows) -> F64 {
 }
 
 pub fn is_close(a: F64, b: F64) -> Bool { (a - b).abs() <= 1e-11 }
+
+pub fn permutations(count: Size) -> List<List<Int>> {
+  var all: List<List<Int>> = [[]]
+  for next in 0..count {
+    all = all.flat_map(shorter => List.filled_by(next + 1, at => {
+      var longer = copy shorter
+      longer.insert(at, next)
+      longer
+    }))
+  }
+
+  all
+}
+
+// The rows in every order, with every choice of signs.
+pub fn signed_permutations(rows: Rows) -> List<Rows> {
+  permutations(rows.size).flat_map(order => List.filled_by(1 << rows.size, signs => {
+    order.map(at => times(rows[at], if ((signs >> at) & 1) == 1 { -1.0 } else { 1.0 }))
+  }))
+}

@@ -1,0 +1,102 @@
+// The assignment problem, by shortest augmenting paths (Jonker and Volgenant).
+//
+// graph.min_cost_assignment takes a full table of 32-bit costs. Squared distances need far more
+// range than that, and a table for many thousands of vectors would fill the memory.
+
+import ../model/pairing { Pairing }
+
+// Gives each row its own column at the least total cost. An infinite cost forbids a pair, and there
+// has to be a way to avoid them all. It takes count^2 steps if the rows prefer different columns,
+// and count^3 at worst.
+pub fn cheapest_pairing(count: Size, cost: fn(Int, Int) -> F64) -> Pairing {
+  claim result.sources.size == count
+
+  var solver = Solver(count)
+  for row in 0..count { solver.add_row(row, cost) }
+
+  var pairing = Pairing.in_order(count)
+  for column, owner in solver.owners {
+    pairing.pair(owner else panic("a column is left over"), column)
+  }
+
+  pairing
+}
+
+// A pair's cost is never less than its row's and its column's prices together, and equals them if
+// the row owns the column.
+type Solver {
+  owners: List<Int?>,
+  row_prices: List<F64>,
+  column_prices: List<F64>,
+  // A row's costs are kept once another row has competed for its column, and are empty until then.
+  kept_costs: List<List<F64>>,
+}
+
+fn Solver.new(count: Size) -> Solver {
+  Solver {
+    owners: List.filled(count, none),
+    row_prices: List.filled(count, 0.0),
+    column_prices: List.filled(count, 0.0),
+    kept_costs: List.filled(count, []),
+  }
+}
+
+// The cheapest known way from the new row to a column. `through` is the column before it.
+type Route { cost: F64, through: Int? = none, is_final: Bool = false }
+
+fn Solver.add_row(edit self, row: Int, cost: fn(Int, Int) -> F64) {
+  count = @owners.size
+  var routes =
+    List.filled_by(count, column => Route { cost: cost(row, column) - @column_prices[column] })
+  var end = @nearest_open_column(routes)
+  while @owners[end] is some(owner) {
+    if @kept_costs[owner].is_empty() {
+      @kept_costs[owner] = List.filled_by(count, column => cost(owner, column))
+    }
+
+    @extend_routes(edit routes, end, owner)
+    end = @nearest_open_column(routes)
+  }
+
+  @reprice(routes, row, routes[end].cost)
+  while routes[end].through is some(previous) {
+    @owners[end] = @owners[previous]
+    end = previous
+  }
+
+  @owners[end] = row
+}
+
+// A tie goes to a free column, which keeps the paths short when many vectors are equal.
+fn Solver.nearest_open_column(self, routes: [Route]) -> Int {
+  var nearest = 0, least = F64.infinity()
+  for column, route in routes {
+    if route.is_final or route.cost > least { continue }
+    if route.cost < least or @owners[column] is none { (nearest, least) = (column, route.cost) }
+  }
+
+  if not least.is_finite() { panic("every pairing has a forbidden pair") }
+  nearest
+}
+
+// Tries the routes that take column `taken` from its owner, and move the owner to another.
+fn Solver.extend_routes(self, edit routes: [Route], taken: Int, owner: Int) {
+  routes[taken].is_final = true
+  start = routes[taken].cost - @row_prices[owner]
+  for column, step in @kept_costs[owner] {
+    cost = start + step - @column_prices[column]
+    if cost < routes[column].cost and not routes[column].is_final {
+      routes[column] = Route { cost, through: taken }
+    }
+  }
+}
+
+fn Solver.reprice(edit self, routes: [Route], new_row: Int, path_cost: F64) {
+  @row_prices[new_row] = path_cost
+  for column, route in routes {
+    if route.is_final and @owners[column] is some(owner) {
+      @row_prices[owner] += path_cost - route.cost
+      @column_prices[column] -= path_cost - route.cost
+    }
+  }
+}
