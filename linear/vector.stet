@@ -60,3 +60,34 @@ pub fn total_dot(a: [Vector], b: [Vector]) -> F64 {
 
   math.sum_of_pairs(a, b, (x, y) => math.dot(x, y))
 }
+
+pub fn add_multiple(edit total: [F64], vector: [F64], factor: F64) {
+  require total.size == vector.size
+
+  for i in 0..total.size { total[i] += factor * vector[i] }
+}
+
+// The sum of the rows, each multiplied by its weight.
+pub fn combination(rows: [Vector], weights: [F64]) -> Vector {
+  require rows.size == weights.size, rows.size > 0
+
+  var total = List.filled(rows[0].size, 0.0)
+  for at, row in rows { add_multiple(edit total, row, weights[at]) }
+  total
+}
+
+pub fn axis(dimension: Size, at: Int) -> Vector {
+  List.filled_by(dimension, i => if i == at { 1.0 } else { 0.0 })
+}
+
+pub fn identity(dimension: Size) -> List<Vector> {
+  List.filled_by(dimension, at => axis(dimension, at))
+}
+
+pub fn width(rows: [Vector]) -> Size {
+  if rows.is_empty() { 0 } else { rows[0].size }
+}
+
+pub fn transposed(rows: [Vector]) -> List<Vector> {
+  List.filled_by(width(rows), column => rows.map(row => row[column]))
+}

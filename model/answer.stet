@@ -11,9 +11,7 @@ pub fn Answer.new(take vectors: List<Vector>, take values: List<F64> = []) -> An
 }
 
 // How many coordinates each vector has.
-pub fn Answer.dimension(self) -> Size {
-  if @vectors.is_empty() { 0 } else { @vectors[0].size }
-}
+pub fn Answer.dimension(self) -> Size { vector.width(@vectors) }
 
 pub type Side = expected | actual
 

@@ -40,3 +40,23 @@ pub fn signed_permutations(rows: Rows) -> List<Rows> {
     order.map(at => times(rows[at], if ((signs >> at) & 1) == 1 { -1.0 } else { 1.0 }))
   }))
 }
+
+pub fn dot(a: [F64], b: [F64]) -> F64 {
+  var total = 0.0
+  for i, x in a { total += x * b[i] }
+  total
+}
+
+pub fn product(a: Rows, b: Rows) -> Rows {
+  a.map(row => List.filled_by(b[0].size, column => dot(row, b.map(other => other[column]))))
+}
+
+pub fn is_orthonormal(rows: Rows) -> Bool {
+  for i, a in rows {
+    for j, b in rows {
+      if not is_close(dot(a, b), if i == j { 1.0 } else { 0.0 }) { return false }
+    }
+  }
+
+  true
+}
