@@ -60,3 +60,41 @@ pub fn is_orthonormal(rows: Rows) -> Bool {
 
   true
 }
+
+// The rows after a random rotation in each plane of two axes.
+pub fn rotated(edit rng: Rng, take rows: Rows) -> Rows {
+  for p in 0..rows[0].size {
+    for q in 0..p {
+      angle = rng.float() * 6.283
+      (cos, sin) = (angle.cos(), angle.sin())
+      for edit row in rows {
+        (row[p], row[q]) = (cos * row[p] - sin * row[q], sin * row[p] + cos * row[q])
+      }
+    }
+  }
+
+  rows
+}
+
+// The rows as seen in one random mirror.
+pub fn mirrored(edit rng: Rng, rows: Rows) -> Rows {
+  normal = List.filled_by(rows[0].size, _ => rng.normal())
+  rows.map(row => {
+    depth = dot(row, normal) / dot(normal, normal)
+    List.filled_by(row.size, i => row[i] - 2.0 * depth * normal[i])
+  })
+}
+
+pub fn determinant(rows: Rows) -> F64 {
+  var total = 0.0
+  for order in permutations(rows.size) {
+    var term = 1.0
+    for i, j in order {
+      term *= rows[i][j] * F64(-1).powi(order[..i].count(earlier => earlier > j))
+    }
+
+    total += term
+  }
+
+  total
+}

@@ -1,0 +1,63 @@
+// The turn that brings each source nearest to its target, in the least-squares sense.
+
+import ./jacobi
+import ./turn { Turn, compress, onto_axes }
+import ./vector { Vector }
+
+// The best rotation, or with `may_reflect` the best turn of either handedness (Kabsch's algorithm).
+pub fn best_rotation(targets: [Vector], sources: [Vector], may_reflect: Bool) -> Turn {
+  require targets.size == sources.size
+  claim may_reflect or not result.reflects()
+
+  // Compressing keeps the matrix small if the vectors are long. It also gives a thin shape's small
+  // extents their own coordinates, where squaring doesn't lose them beside the large ones.
+  target = compress(targets)
+  source = compress(sources)
+  terms = jacobi.singular_terms(correlation(source.rows, target.rows))
+  to_axes = source.turn.then(onto_axes_within(vector.width(sources), terms.map(term => term.left)))
+  from_axes = target.turn.then(
+    onto_axes_within(vector.width(targets), terms.map(term => term.right))
+  ).inverse()
+
+  dimension = vector.width(targets)
+  var best = with_few_mirrors(to_axes.then(from_axes), dimension)
+  if best.reflects() and not may_reflect {
+    // The last axis has the least correlation, so it's the cheapest one to get wrong.
+    best.mirrors.push(from_axes.apply(vector.axis(dimension, dimension - 1)))
+  }
+
+  best
+}
+
+// The best single mirror, or no mirror if none helps.
+pub fn best_mirror(targets: [Vector], sources: [Vector]) -> Turn {
+  require targets.size == sources.size
+  claim result.mirrors.size <= 1
+
+  // A mirror with normal u adds 2 u^T S u to the squared error, where S is the correlation plus its
+  // transpose.
+  both = compress(targets + sources)
+  swapped = both.rows[targets.size..] + both.rows[..targets.size]
+  pairs = jacobi.eigenpairs(correlation(both.rows, swapped))
+  if pairs.is_empty() or pairs[0].value >= 0.0 { return Turn {} }
+  Turn { mirrors: [both.turn.inverse().apply(padded(pairs[0].direction, vector.width(targets)))] }
+}
+
+// The matrix a^T b.
+fn correlation(a: [Vector], b: [Vector]) -> List<Vector> {
+  vector.transposed(a).map(column => vector.combination(b, column))
+}
+
+fn onto_axes_within(dimension: Size, rows: [Vector]) -> Turn {
+  onto_axes(rows.map(row => padded(row, dimension)))
+}
+
+fn padded(take row: Vector, dimension: Size) -> Vector {
+  row.grow_to(dimension, 0.0)
+  row
+}
+
+// The same map, with at most one mirror for each dimension.
+fn with_few_mirrors(take long: Turn, dimension: Size) -> Turn {
+  if long.mirrors.size <= dimension { long } else { onto_axes(long.matrix(dimension)) }
+}
