@@ -6,6 +6,7 @@ pub module
 import ./align/fit
 import ./align/problem { Problem }
 import ./align/values
+import ./linear/turn
 import ./linear/vector
 import ./model/answer
 import ./model/comparison
@@ -25,6 +26,7 @@ pub type Verdict = comparison.Verdict
 pub type Transformation = steps.Transformation
 pub type Pairing = pairing.Pairing
 pub type Adjustment = steps.Adjustment
+pub type Turn = turn.Turn
 
 // Aligns `actual` with `expected`, and says whether they then agree. It fails only if they can't be
 // compared at all.
@@ -49,7 +51,7 @@ pub fn compare(
   answer.check_comparable(expected, actual)
   limits = settings.limits_for(expected, options)
   problem = Problem(expected, actual, Allowed.of(allowed), limits)
-  transformation = problem.in_original_units(fit.best_transformation(problem))
+  transformation = problem.in_original_units(fit.refine(problem, Turn {}).transformation)
   if not steps.has_positive_factors(transformation) { fail CompareError.out_of_range }
 
   // The error is measured on the caller's own numbers, so a slip in the fitting can't cause a pass.

@@ -1,26 +1,72 @@
-// Least-squares fits of the freedoms that have an exact solution.
+// Least-squares fits. Given the turn, all the other steps have an exact solution, and so does the
+// turn, given the others.
 
 import math
+import ../linear/procrustes
+import ../linear/turn { Turn }
 import ../linear/vector { Vector }
+import ../model/freedom { Allowed }
 import ../model/pairing { Pairing, is_in_order }
-import ../model/transformation { Adjustment, Transformation, uses_only }
+import ../model/transformation {
+  Adjustment, Transformation, apply_without_turn, permits, uses_only,
+}
 import ./assignment
 import ./problem { Problem, Vectors }
 
-pub fn best_transformation(problem: Problem) -> Transformation {
-  claim uses_only(result, problem.allowed)
+// Refining ends after this many rounds, or at one that removes less than this share of the error.
+const max_rounds = 200
+const least_progress = 1e-9
 
-  pairing = best_pairing(problem, problem.actual)
-  adjustments = List.filled_by(
-    problem.count(),
-    at => best_adjustment(problem, problem.actual, at, pairing.sources[at]),
-  )
-  var found = Transformation { pairing, adjustments, scale: 1.0 }
-  if problem.allowed.scale and not problem.allowed.length {
-    found.scale = best_scale(problem.expected.rows, found.apply(problem.actual.rows))
+// Both are in the problem's working units.
+pub data Fit { transformation: Transformation, error: F64 }
+
+// Fits the turn and the other steps alternately, which finds the best alignment near `start`.
+pub fn refine(problem: Problem, start: Turn) -> Fit {
+  proved require permits(problem.allowed, start)
+  claim problem.admits(result.transformation)
+
+  var best = fit_given_turn(problem, start)
+  if not problem.allowed.may_turn() { return best }
+  for _ in 0..max_rounds {
+    invariant problem.admits(best.transformation)
+
+    sources = apply_without_turn(best.transformation, problem.actual.rows)
+    next = fit_given_turn(problem, best_turn(problem.allowed, problem.expected.rows, sources))
+    has_settled = next.error >= best.error * (1.0 - least_progress)
+    if next.error < best.error { best = next }
+    if has_settled { break }
   }
 
-  found
+  best
+}
+
+pub fn best_turn(allowed: Allowed, targets: [Vector], sources: [Vector]) -> Turn {
+  claim permits(allowed, result)
+
+  if allowed.rotation {
+    return procrustes.best_rotation(targets, sources, allowed.reflection)
+  }
+
+  if allowed.reflection { procrustes.best_mirror(targets, sources) } else { Turn {} }
+}
+
+// A turn commutes with the other steps, so they can be fitted to vectors that it has been applied
+// to.
+fn fit_given_turn(problem: Problem, given: Turn) -> Fit {
+  proved require permits(problem.allowed, given)
+  claim problem.admits(result.transformation)
+
+  turned = Vectors(given.apply_to_all(problem.actual.rows))
+  pairing = best_pairing(problem, turned)
+  adjustments =
+    List.filled_by(problem.count(), at => best_adjustment(problem, turned, at, pairing.sources[at]))
+  var steps = Transformation { pairing, adjustments, scale: 1.0, turn: given }
+  if problem.allowed.scale and not problem.allowed.length {
+    steps.scale = best_scale(problem.expected.rows, apply_without_turn(steps, turned.rows))
+  }
+
+  error = vector.total_distance(problem.expected.rows, apply_without_turn(steps, turned.rows))
+  Fit { transformation: steps, error }
 }
 
 // A common scale doesn't change which pairing is best, so it's left out.

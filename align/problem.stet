@@ -22,7 +22,7 @@ pub data Problem {
 
 pub data Vectors { rows: List<Vector>, directions: List<Vector>, lengths: List<F64> }
 
-fn Vectors.new(take rows: List<Vector>) -> Vectors {
+pub fn Vectors.new(take rows: List<Vector>) -> Vectors {
   directions = rows.map(row => vector.direction(row))
 
   // Measured along the direction, so that two equal vectors get a stretch of exactly 1.
@@ -55,6 +55,11 @@ fn in_units(rows: [Vector], unit: F64) -> List<Vector> { rows.map(row => row.map
 
 // How many vectors each answer has.
 pub fn Problem.count(self) -> Size { @expected.rows.size }
+
+// What's true of every transformation that's fitted, however good or bad it is.
+pub spec fn Problem.admits(self, steps: Transformation) -> Bool {
+  uses_only(steps, @allowed) and steps.pairing.sources.size == @count()
+}
 
 // Converts a transformation that was fitted in working units to one for the original vectors.
 pub fn Problem.in_original_units(self, take fitted: Transformation) -> Transformation {

@@ -1,13 +1,22 @@
 // The ways in which two correct answers may differ.
 
 pub type Freedom =
-  | sign    // Each vector may be negated.
-  | order   // The vectors may come in any order, each with its value.
-  | scale   // All the vectors may be multiplied by one positive factor.
-  | length  // Each vector may be multiplied by a positive factor of its own.
+  | sign        // Each vector may be negated.
+  | order       // The vectors may come in any order, each with its value.
+  | scale       // All the vectors may be multiplied by one positive factor.
+  | length      // Each vector may be multiplied by a positive factor of its own.
+  | rotation    // All the vectors may be rotated together about the origin.
+  | reflection  // All the vectors may be reflected in one mirror through the origin.
 
 // A set of freedoms, in a form that's quick to test in an inner loop.
-pub data Allowed { sign: Bool, order: Bool, scale: Bool, length: Bool }
+pub data Allowed {
+  sign: Bool,
+  order: Bool,
+  scale: Bool,
+  length: Bool,
+  rotation: Bool,
+  reflection: Bool,
+}
 
 pub fn Allowed.of(freedoms: [Freedom]) -> Allowed {
   Allowed {
@@ -15,5 +24,9 @@ pub fn Allowed.of(freedoms: [Freedom]) -> Allowed {
     order: freedoms.has(:order),
     scale: freedoms.has(:scale),
     length: freedoms.has(:length),
+    rotation: freedoms.has(:rotation),
+    reflection: freedoms.has(:reflection),
   }
 }
+
+pub fn Allowed.may_turn(self) -> Bool { @rotation or @reflection }

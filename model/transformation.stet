@@ -1,5 +1,6 @@
 // What has to be done to the actual vectors to align them with the expected ones.
 
+import ../linear/turn { Turn }
 import ../linear/vector { Vector }
 import ./freedom { Allowed }
 import ./pairing { Pairing, is_in_order }
@@ -17,17 +18,27 @@ pub data Transformation {
   // One for each expected vector.
   adjustments: List<Adjustment>,
   scale: F64,
+  turn: Turn,
 }
 
 // Returns the vectors aligned. They need the count and the dimension of those that were compared.
 pub fn Transformation.apply(self, vectors: [Vector]) -> List<Vector> {
   require vectors.size == @pairing.sources.size, vectors.size == @adjustments.size
 
-  adjusted = List.filled_by(
-    vectors.size,
-    at => vector.scaled(vectors[@pairing.sources[at]], @adjustments[at].factor()),
-  )
-  adjusted.map(row => vector.scaled(row, @scale))
+  @turn.apply_to_all(apply_without_turn(self, vectors))
+}
+
+pub fn apply_without_turn(steps: Transformation, vectors: [Vector]) -> List<Vector> {
+  adjusted = List.filled_by(vectors.size, at => {
+    vector.scaled(vectors[steps.pairing.sources[at]], steps.adjustments[at].factor())
+  })
+
+  adjusted.map(row => vector.scaled(row, steps.scale))
+}
+
+pub spec fn permits(allowed: Allowed, chosen: Turn) -> Bool {
+  (allowed.reflection or chosen.mirrors.size % 2 == 0)
+    and (allowed.rotation or chosen.mirrors.size <= 1)
 }
 
 // Every step that isn't allowed does nothing.
@@ -36,6 +47,7 @@ pub spec fn uses_only(steps: Transformation, allowed: Allowed) -> Bool {
     and (allowed.length or every adjustment in steps.adjustments { adjustment.stretch == 1.0 })
     and (allowed.order or is_in_order(steps.pairing.sources))
     and (allowed.scale or steps.scale == 1.0)
+    and permits(allowed, steps.turn)
 }
 
 // No factor hides a change of sign, or wipes a vector out.
