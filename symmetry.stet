@@ -26,6 +26,7 @@ pub type Verdict = comparison.Verdict
 pub type Transformation = steps.Transformation
 pub type Pairing = pairing.Pairing
 pub type Adjustment = steps.Adjustment
+pub type BasisChange = steps.BasisChange
 pub type Turn = turn.Turn
 
 // Aligns `actual` with `expected`, and says whether they then agree. It fails only if they can't be
@@ -49,6 +50,10 @@ pub fn compare(
   }
 
   answer.check_comparable(expected, actual)
+  if allowed.has(:basis) and expected.values.size != expected.vectors.size {
+    fail CompareError.basis_without_values
+  }
+
   limits = settings.limits_for(expected, options)
   problem = Problem(expected, actual, Allowed.of(allowed), limits)
   transformation = problem.in_original_units(fit.refine(problem, Turn {}).transformation)

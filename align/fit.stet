@@ -2,13 +2,14 @@
 // turn, given the others.
 
 import math
+import ../linear/mixing
 import ../linear/procrustes
 import ../linear/turn { Turn }
 import ../linear/vector { Vector }
 import ../model/freedom { Allowed }
 import ../model/pairing { Pairing, is_in_order }
 import ../model/transformation {
-  Adjustment, Transformation, apply_without_turn, permits, uses_only,
+  Adjustment, BasisChange, Transformation, apply_without_turn, permits, uses_only,
 }
 import ./assignment
 import ./problem { Problem, Vectors }
@@ -60,7 +61,8 @@ fn fit_given_turn(problem: Problem, given: Turn) -> Fit {
   pairing = best_pairing(problem, turned)
   adjustments =
     List.filled_by(problem.count(), at => best_adjustment(problem, turned, at, pairing.sources[at]))
-  var steps = Transformation { pairing, adjustments, scale: 1.0, turn: given }
+  basis_changes = best_basis_changes(problem, turned)
+  var steps = Transformation { pairing, adjustments, basis_changes, scale: 1.0, turn: given }
   if problem.allowed.scale and not problem.allowed.length {
     steps.scale = best_scale(problem.expected.rows, apply_without_turn(steps, turned.rows))
   }
@@ -92,6 +94,7 @@ fn best_adjustment(problem: Problem, actual: Vectors, at: Int, source: Int) -> A
   claim problem.allowed.sign or not result.is_negated
   claim problem.allowed.length or result.stretch == 1.0
 
+  if problem.values.is_tied(at) { return Adjustment {} }  // Its change of basis does both.
   if not (problem.allowed.sign or problem.allowed.length) { return Adjustment {} }
   along = math.dot(problem.expected.rows[at], actual.directions[source])
   is_negated = problem.allowed.sign and along < 0.0
@@ -100,6 +103,28 @@ fn best_adjustment(problem: Problem, actual: Vectors, at: Int, source: Int) -> A
   reach = if is_negated { -along } else { along }
   stretch = positive_factor(reach, problem.expected.lengths[at], actual.lengths[source])
   Adjustment { is_negated, stretch }
+}
+
+fn best_basis_changes(problem: Problem, actual: Vectors) -> List<BasisChange> {
+  claim problem.allowed.basis or result.size == 0
+
+  if not problem.allowed.basis { return [] }
+  problem.values.ties.map(members => {
+    targets = members.map(at => problem.expected.rows[at])
+    sources = members.map(at => actual.rows[problem.values.partners[at]])
+    BasisChange { members, weights: best_weights(targets, sources, problem.allowed.length) }
+  })
+}
+
+// The identity is tried too, so that equal answers have no error at all, even from rounding.
+fn best_weights(targets: [Vector], sources: [Vector], may_stretch: Bool) -> List<Vector> {
+  var choices: List<List<Vector>> = [
+    vector.identity(targets.size),
+    mixing.best_orthogonal(targets, sources),
+  ]
+  if may_stretch { choices.push(mixing.best_invertible(targets, sources)) }
+  choices.min_by(weights => vector.total_distance(targets, vector.product(weights, sources)))
+    else panic("the identity is always a choice")
 }
 
 fn best_scale(expected: [Vector], aligned: [Vector]) -> F64 {

@@ -23,7 +23,7 @@ pub data Problem {
 pub data Vectors { rows: List<Vector>, directions: List<Vector>, lengths: List<F64> }
 
 pub fn Vectors.new(take rows: List<Vector>) -> Vectors {
-  directions = rows.map(row => vector.direction(row))
+  directions = vector.directions(rows)
 
   // Measured along the direction, so that two equal vectors get a stretch of exactly 1.
   lengths = List.filled_by(rows.size, at => math.dot(rows[at], directions[at]))
@@ -44,7 +44,7 @@ pub fn Problem.new(expected: Answer, actual: Answer, allowed: Allowed, limits: L
     allowed,
     expected: Vectors(in_units(expected.vectors, expected_unit)),
     actual: Vectors(in_units(actual.vectors, actual_unit)),
-    values: Values(expected.values, actual.values, allowed.order, limits.value_error),
+    values: Values(expected.values, actual.values, allowed, limits),
     gain: expected_unit / actual_unit,
   }
 }

@@ -44,9 +44,7 @@ pub fn best_mirror(targets: [Vector], sources: [Vector]) -> Turn {
 }
 
 // The matrix a^T b.
-fn correlation(a: [Vector], b: [Vector]) -> List<Vector> {
-  vector.transposed(a).map(column => vector.combination(b, column))
-}
+fn correlation(a: [Vector], b: [Vector]) -> List<Vector> { vector.product(vector.transposed(a), b) }
 
 fn onto_axes_within(dimension: Size, rows: [Vector]) -> Turn {
   onto_axes(rows.map(row => padded(row, dimension)))

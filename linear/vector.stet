@@ -46,6 +46,8 @@ pub fn direction(vector: [F64]) -> Vector {
   vector.map(x => if size == 0.0 { 0.0 } else { x / size })
 }
 
+pub fn directions(rows: [Vector]) -> List<Vector> { rows.map(row => direction(row)) }
+
 // The squared distance from `a` to `factor * b`. Expanding it into dot products would lose half of
 // the digits of a small distance.
 pub fn squared_gap(a: [F64], b: [F64], factor: F64) -> F64 {
@@ -68,12 +70,16 @@ pub fn add_multiple(edit total: [F64], vector: [F64], factor: F64) {
 }
 
 // The sum of the rows, each multiplied by its weight.
-pub fn combination(rows: [Vector], weights: [F64]) -> Vector {
+fn combination(rows: [Vector], weights: [F64]) -> Vector {
   require rows.size == weights.size, rows.size > 0
 
   var total = List.filled(rows[0].size, 0.0)
   for at, row in rows { add_multiple(edit total, row, weights[at]) }
   total
+}
+
+pub fn product(a: [Vector], b: [Vector]) -> List<Vector> {
+  a.map(weights => combination(b, weights))
 }
 
 pub fn axis(dimension: Size, at: Int) -> Vector {

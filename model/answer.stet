@@ -10,6 +10,12 @@ pub fn Answer.new(take vectors: List<Vector>, take values: List<F64> = []) -> An
   Answer { vectors, values }
 }
 
+// Vectors that are all tied, such as a basis for a null space.
+pub fn Answer.subspace(take vectors: List<Vector>) -> Answer {
+  values = List.filled(vectors.size, 0.0)
+  Answer { vectors, values }
+}
+
 // How many coordinates each vector has.
 pub fn Answer.dimension(self) -> Size { vector.width(@vectors) }
 
@@ -22,6 +28,7 @@ pub type CompareError =
   | vector_not_finite(Side, Int)
   | value_not_finite(Side, Int)
   | wrong_value_count(Side)
+  | basis_without_values
   | bad_tolerance
   | out_of_range
 
@@ -34,6 +41,7 @@ pub CompareError is Shown {
       :vector_not_finite(side, at) => "{side.name} vector {at} holds a NaN or an infinity"
       :value_not_finite(side, at) => "{side.name} value {at} is a NaN or an infinity"
       :wrong_value_count(side) => "the {side.name} answer needs one value for each vector"
+      :basis_without_values => "a free basis needs values to find ties by, or Answer.subspace"
       :bad_tolerance => "a tolerance has to be finite, and can't be negative"
       :out_of_range => "a length, a scale factor or the error doesn't fit in an F64"
     }

@@ -7,6 +7,7 @@ pub type Freedom =
   | length      // Each vector may be multiplied by a positive factor of its own.
   | rotation    // All the vectors may be rotated together about the origin.
   | reflection  // All the vectors may be reflected in one mirror through the origin.
+  | basis       // Tied vectors may be mixed orthogonally, or with `length` in any invertible way.
 
 // A set of freedoms, in a form that's quick to test in an inner loop.
 pub data Allowed {
@@ -16,6 +17,7 @@ pub data Allowed {
   length: Bool,
   rotation: Bool,
   reflection: Bool,
+  basis: Bool,
 }
 
 pub fn Allowed.of(freedoms: [Freedom]) -> Allowed {
@@ -26,6 +28,7 @@ pub fn Allowed.of(freedoms: [Freedom]) -> Allowed {
     length: freedoms.has(:length),
     rotation: freedoms.has(:rotation),
     reflection: freedoms.has(:reflection),
+    basis: freedoms.has(:basis),
   }
 }
 

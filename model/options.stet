@@ -17,18 +17,25 @@ pub data Options {
   tolerance: Tolerance = Tolerance {},
   // For each value, relative to the largest expected one. If it's none, `tolerance` is used.
   value_tolerance: Tolerance? = none,
+  // Expected values that are this close are tied. If it's none, the values' tolerance is used.
+  tie_tolerance: Tolerance? = none,
 }
 
 // What the tolerances come to for one expected answer.
-pub data Limits { error: F64, value_error: F64 }
+pub data Limits { error: F64, value_error: F64, tie: F64 }
 
 pub fn limits_for(expected: Answer, options: Options) -> Limits {
   for_values = options.value_tolerance else options.tolerance
-  if not (options.tolerance.is_valid() and for_values.is_valid()) {
+  for_ties = options.tie_tolerance else for_values
+  if not (options.tolerance.is_valid() and for_values.is_valid() and for_ties.is_valid()) {
     fail answer.CompareError.bad_tolerance
   }
 
   size = vector.total_length(expected.vectors)
   largest_value = vector.largest_magnitude(expected.values)
-  Limits { error: options.tolerance.limit(size), value_error: for_values.limit(largest_value) }
+  Limits {
+    error: options.tolerance.limit(size),
+    value_error: for_values.limit(largest_value),
+    tie: for_ties.limit(largest_value),
+  }
 }

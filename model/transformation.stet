@@ -12,11 +12,16 @@ pub fn Adjustment.factor(self) -> F64 {
   if @is_negated { -@stretch } else { @stretch }
 }
 
+// Replaces some tied vectors with combinations of themselves. `members` are positions in the
+// expected answer, and member i becomes the sum of `weights[i][j]` times member j.
+pub data BasisChange { members: List<Int>, weights: List<Vector> }
+
 // The steps are taken in the order of the fields.
 pub data Transformation {
   pairing: Pairing,
   // One for each expected vector.
   adjustments: List<Adjustment>,
+  basis_changes: List<BasisChange>,
   scale: F64,
   turn: Turn,
 }
@@ -29,9 +34,14 @@ pub fn Transformation.apply(self, vectors: [Vector]) -> List<Vector> {
 }
 
 pub fn apply_without_turn(steps: Transformation, vectors: [Vector]) -> List<Vector> {
-  adjusted = List.filled_by(vectors.size, at => {
+  var adjusted = List.filled_by(vectors.size, at => {
     vector.scaled(vectors[steps.pairing.sources[at]], steps.adjustments[at].factor())
   })
+
+  for change in steps.basis_changes {
+    mixed = vector.product(change.weights, change.members.map(at => adjusted[at]))
+    for i, at in change.members { adjusted[at] = mixed[i] }
+  }
 
   adjusted.map(row => vector.scaled(row, steps.scale))
 }
@@ -47,6 +57,7 @@ pub spec fn uses_only(steps: Transformation, allowed: Allowed) -> Bool {
     and (allowed.length or every adjustment in steps.adjustments { adjustment.stretch == 1.0 })
     and (allowed.order or is_in_order(steps.pairing.sources))
     and (allowed.scale or steps.scale == 1.0)
+    and (allowed.basis or steps.basis_changes.size == 0)
     and permits(allowed, steps.turn)
 }
 

@@ -1,0 +1,29 @@
+import random
+import ../tests/helpers { determinant, distance, is_orthonormal, product, random_rows }
+
+type Extent = Int where 1 <= it <= 4
+
+test "a mixing is orthogonal or invertible, whatever the ranks" (
+  seed: u32,
+  count: Extent,
+  ranks: (Extent, Extent),
+) {
+  var rng = random.new(seed)
+  axes = vector.identity(4)
+  targets = product(random_rows(edit rng, count, ranks.0), axes[..ranks.0])
+  sources = product(random_rows(edit rng, count, ranks.1), axes[4 - ranks.1..])
+  expect is_orthonormal(best_orthogonal(targets, sources))
+  expect determinant(best_invertible(targets, sources)).abs() > 1e-9
+}
+
+test "any set that spans a subspace is mixed into any other" (
+  seed: u32,
+  rank: Extent,
+  spare: Extent,
+) {
+  var rng = random.new(seed)
+  basis = random_rows(edit rng, rank, 5)
+  targets = product(random_rows(edit rng, rank + spare - 1, rank), basis)
+  sources = product(random_rows(edit rng, rank + spare - 1, rank), basis)
+  expect distance(targets, product(best_invertible(targets, sources), sources)) < 1e-9
+}
