@@ -111,7 +111,7 @@ fn best_basis_changes(problem: Problem, actual: Vectors) -> List<BasisChange> {
   if not problem.allowed.basis { return [] }
   problem.values.ties.map(members => {
     targets = members.map(at => problem.expected.rows[at])
-    sources = members.map(at => actual.rows[problem.values.partners[at]])
+    sources = members.map(at => actual.rows[problem.values.partner(at)])
     BasisChange { members, weights: best_weights(targets, sources, problem.allowed.length) }
   })
 }

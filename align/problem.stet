@@ -8,6 +8,9 @@ import ../model/options { Limits }
 import ../model/transformation { Adjustment, Transformation, uses_only }
 import ./values { Values }
 
+// In working units, an error this small may be nothing but rounding.
+pub const rounding = 1e-13
+
 // The vectors are in working units, in which the larger answer has a size of about 1, so that
 // squaring them is safe however large or small the originals are.
 pub data Problem {
@@ -15,6 +18,7 @@ pub data Problem {
   expected: Vectors,
   actual: Vectors,
   values: Values,
+  error_limit: F64,
   // If sizes are free, the actual vectors were multiplied by this to make them as large as the
   // expected ones. Otherwise it's 1.
   gain: F64,
@@ -45,6 +49,7 @@ pub fn Problem.new(expected: Answer, actual: Answer, allowed: Allowed, limits: L
     expected: Vectors(in_units(expected.vectors, expected_unit)),
     actual: Vectors(in_units(actual.vectors, actual_unit)),
     values: Values(expected.values, actual.values, allowed, limits),
+    error_limit: limits.error / expected_unit,
     gain: expected_unit / actual_unit,
   }
 }
@@ -55,6 +60,9 @@ fn in_units(rows: [Vector], unit: F64) -> List<Vector> { rows.map(row => row.map
 
 // How many vectors each answer has.
 pub fn Problem.count(self) -> Size { @expected.rows.size }
+
+// The largest difference that might not matter.
+pub fn Problem.resolution(self) -> F64 { @error_limit + rounding }
 
 // What's true of every transformation that's fitted, however good or bad it is.
 pub spec fn Problem.admits(self, steps: Transformation) -> Bool {

@@ -6,9 +6,7 @@ import ../model/options { Limits }
 pub type Values {
   expected: List<F64>,
   actual: List<F64>,
-  // For each expected vector, the actual one that it's paired with if only the values are looked
-  // at.
-  pub readonly partners: List<Int>,
+  partners: List<Int>,
   // Two vectors may be paired if their values are this close. It's the tolerance, or if no pairing
   // meets that, the least that some pairing does.
   reach: F64,
@@ -27,6 +25,11 @@ pub fn Values.new(expected: [F64], actual: [F64], allowed: Allowed, limits: Limi
   }
 
   Values { expected, actual, partners, reach, ties, tied }
+}
+
+// The actual vector that expected vector `at` is paired with, if only the values are looked at.
+pub fn Values.partner(self, at: Int) -> Int {
+  if @partners.is_empty() { at } else { @partners[at] }
 }
 
 pub fn Values.is_tied(self, at: Int) -> Bool { not @ties.is_empty() and @tied[at] }

@@ -26,6 +26,8 @@ pub fn difference(a: [F64], b: [F64]) -> Vector {
   List.filled_by(a.size, i => a[i] - b[i])
 }
 
+pub fn distance(a: [F64], b: [F64]) -> F64 { length(difference(a, b)) }
+
 // The length of all the rows laid end to end, which is the Frobenius norm.
 pub fn total_length(rows: [Vector]) -> F64 { length(rows.map(row => length(row))) }
 
@@ -33,7 +35,7 @@ pub fn total_length(rows: [Vector]) -> F64 { length(rows.map(row => length(row))
 pub fn distances(a: [Vector], b: [Vector]) -> List<F64> {
   require a.size == b.size
 
-  List.filled_by(a.size, i => length(difference(a[i], b[i])))
+  List.filled_by(a.size, i => distance(a[i], b[i]))
 }
 
 pub fn total_distance(a: [Vector], b: [Vector]) -> F64 { length(distances(a, b)) }

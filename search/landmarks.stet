@@ -1,0 +1,139 @@
+// Reduces each answer to points that have no freedom left but their signs, their order and a turn.
+
+import math
+import ../align/problem { Problem }
+import ../linear/jacobi
+import ../linear/vector { Vector }
+
+// Each vector has a landmark, at its own position in the list.
+pub data Landmarks {
+  expected: List<Vector>,
+  actual: List<Vector>,
+  // An alignment leaves the landmarks no further apart than its error times this.
+  sensitivity: F64,
+  // True if some actual vectors were left out by a guess, so that a mismatch proves nothing.
+  is_guess: Bool = false,
+}
+
+pub fn Landmarks.new(problem: Problem) -> Landmarks {
+  var landmarks = if problem.allowed.length {
+    Landmarks.of_directions(problem)
+  } else {
+    // Evening out the sizes leaves at most twice the error of the best scale.
+    sensitivity = if problem.allowed.scale { 2.0 } else { 1.0 }
+    Landmarks { expected: problem.expected.rows, actual: problem.actual.rows, sensitivity }
+  }
+
+  if problem.allowed.length {
+    for members in problem.values.ties { landmarks.orthonormalize(problem, members) }
+  }
+
+  choose_bases(edit landmarks.expected, problem.values.ties)
+  choose_bases(
+    edit landmarks.actual,
+    problem.values.ties.map(members => members.map(at => problem.values.partner(at))),
+  )
+  landmarks
+}
+
+// An expected vector that's lost in the tolerance has no direction to trust, so its landmark is
+// zero, as is that of its likely partner.
+fn Landmarks.of_directions(problem: Problem) -> Landmarks {
+  var expected = copy problem.expected.directions, actual = copy problem.actual.directions
+  var faint = List<Int>(), sensitivity = 1.0
+  (untied, untied_sources) = untied_positions(problem)
+  for at in untied {
+    length = problem.expected.lengths[at]
+    if length <= problem.resolution() {
+      faint.push(at)
+    } else {
+      sensitivity = max(sensitivity, 2.0 / length)
+    }
+  }
+
+  shortest = untied_sources.sorted_by(source => problem.actual.lengths[source])
+  for rank, at in faint {
+    expected[at].fill(0.0)
+    actual[if problem.allowed.order { shortest[rank] } else { at }].fill(0.0)
+  }
+
+  Landmarks {
+    expected,
+    actual,
+    sensitivity,
+    is_guess: problem.allowed.order and not faint.is_empty(),
+  }
+}
+
+// Gives a tied group an orthonormal basis on each side, and zeros for any members that are spare.
+fn Landmarks.orthonormalize(edit self, problem: Problem, members: [Int]) {
+  sources = members.map(at => problem.values.partner(at))
+  wanted = jacobi.singular_terms(members.map(at => problem.expected.rows[at]))
+  given = jacobi.singular_terms(sources.map(source => problem.actual.directions[source]))
+  for i, at in members {
+    if i < wanted.size and wanted[i].size > problem.resolution() {
+      @expected[at] = wanted[i].right
+      @actual[sources[i]] = given[i].right
+      @sensitivity = max(@sensitivity, 2.0 / wanted[i].size)
+    } else {
+      @expected[at].fill(0.0)
+      @actual[sources[i]].fill(0.0)
+      if i < wanted.size { @is_guess = true }
+    }
+  }
+}
+
+// Mixes each group into the principal axes of its dot products with all the points. Those depend
+// on neither the turn nor the basis that it came in, so both answers get the same ones up to sign,
+// unless two of the axes are tied.
+fn choose_bases(edit points: List<Vector>, groups: [List<Int>]) {
+  if groups.is_empty() { return }
+
+  // Giving each group its own weight breaks the ties that a symmetry between groups would cause.
+  var weighted = copy points
+  for number, members in groups {
+    for at in members {
+      weighted[at] = vector.scaled(points[at], F64(number + 2).sqrt())
+    }
+  }
+
+  for members in groups {
+    rows = members.map(at => points[at])
+    terms = jacobi.singular_terms(rows.map(row => weighted.map(other => math.dot(row, other))))
+    for i, axis in vector.product(terms.map(term => term.left), rows) { points[members[i]] = axis }
+  }
+}
+
+// How far apart the landmarks can be if the answers agree.
+pub fn Landmarks.slack_for_agreement(self, problem: Problem) -> F64 {
+  @sensitivity * problem.resolution()
+}
+
+// Whether measures that no allowed step can change already show that the answers differ.
+pub fn Landmarks.rule_out_agreement(self, problem: Problem) -> Bool {
+  if @is_guess { return false }
+
+  (untied, untied_sources) = untied_positions(problem)
+  var wanted = untied.map(at => vector.length(@expected[at]))
+  var given = untied_sources.map(source => vector.length(@actual[source]))
+  if problem.allowed.order {
+    wanted.sort_by(length => length)
+    given.sort_by(length => length)
+  }
+
+  gap = max(vector.distance(wanted, given), (spread(@expected) - spread(@actual)).abs())
+  gap > @slack_for_agreement(problem)
+}
+
+// The 4-norm of the singular values. Moving the points changes it by no more than they moved.
+fn spread(points: [Vector]) -> F64 {
+  rows = if points.size <= vector.width(points) { copy points } else { vector.transposed(points) }
+  vector.total_length(rows.map(a => rows.map(b => math.dot(a, b)))).sqrt()
+}
+
+// The expected vectors that are in no tied group, and the actual ones.
+fn untied_positions(problem: Problem) -> (List<Int>, List<Int>) {
+  untied =
+    List<Int>.filled_by(problem.count(), at => at).filter(at => not problem.values.is_tied(at))
+  (untied, untied.map(at => problem.values.partner(at)))
+}

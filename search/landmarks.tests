@@ -1,0 +1,46 @@
+import random
+import ../model/answer { Answer }
+import ../model/freedom { Allowed, Freedom }
+import ../model/options { Options, limits_for }
+import ../tests/disguises {
+  Count, Dimension, FreedomBits, Shape, disguised, freedoms_in, random_answer,
+}
+import ../tests/helpers { dot }
+
+fn problem_of(expected: Answer, actual: Answer, freedoms: [Freedom]) -> Problem {
+  Problem(expected, actual, Allowed.of(freedoms), limits_for(expected, Options {}))
+}
+
+test "answers that agree are never ruled out" (
+  seed: u32,
+  shape: Shape,
+  count: Count,
+  dimension: Dimension,
+  bits: FreedomBits,
+) {
+  var rng = random.new(seed)
+  freedoms = freedoms_in(bits)
+  expected = random_answer(edit rng, shape, count, dimension, freedoms)
+  problem = problem_of(expected, disguised(edit rng, expected, freedoms), freedoms)
+  expect not Landmarks(problem).rule_out_agreement(problem)
+}
+
+test "a different length or a different angle is ruled out" {
+  actual = Answer([[1.0, 0.0], each([0.0, 2.0], [0.6, 0.8])])
+  problem = problem_of(Answer([[1.0, 0.0], [0.0, 1.0]]), actual, [:rotation, :order])
+  expect Landmarks(problem).rule_out_agreement(problem)
+}
+
+test "the angles between landmarks depend on neither the basis nor the turn" (seed: u32) {
+  var rng = random.new(seed)
+  freedoms = [Freedom.basis, :rotation, each(Freedom.sign, :length)]
+  vectors = random_answer(edit rng, :scattered, 6, 5, []).vectors
+  expected = Answer(vectors, [1.0, 1.0, 2.0, 3.0, 3.0, 3.0])
+  marks = Landmarks(problem_of(expected, disguised(edit rng, expected, freedoms), freedoms))
+  for i in 0..6 {
+    for j in 0..6 {
+      wanted = dot(marks.expected[i], marks.expected[j]).abs()
+      expect (wanted - dot(marks.actual[i], marks.actual[j]).abs()).abs() < 1e-8
+    }
+  }
+}
