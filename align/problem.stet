@@ -61,6 +61,11 @@ fn in_units(rows: [Vector], unit: F64) -> List<Vector> { rows.map(row => row.map
 // How many vectors each answer has.
 pub fn Problem.count(self) -> Size { @expected.rows.size }
 
+// The start and the end of the actual vectors that the order lets expected vector `at` pair with.
+pub fn Problem.source_range(self, at: Int) -> (Int, Int) {
+  if @allowed.order { (0, @count()) } else { (at, at + 1) }
+}
+
 // The largest difference that might not matter.
 pub fn Problem.resolution(self) -> F64 { @error_limit + rounding }
 

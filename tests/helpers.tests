@@ -98,3 +98,10 @@ pub fn determinant(rows: Rows) -> F64 {
 
   total
 }
+
+pub fn cube(dimension: Size) -> Rows {
+  List.filled_by(
+    1 << dimension,
+    corner => List.filled_by(dimension, i => F64(2 * ((corner >> i) & 1) - 1)),
+  )
+}

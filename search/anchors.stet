@@ -1,0 +1,187 @@
+// A turn is fixed by where it takes a few points that span the rest, which we call anchors. This
+// module finds the actual landmarks that the anchors could be, by their lengths and angles.
+
+import math
+import ../align/budget { Budget }
+import ../align/problem { Problem, rounding }
+import ../linear/vector { Vector }
+import ./landmarks { Landmarks }
+
+// An anchor that's perpendicular to the earlier ones counts as if this were its cosine with them.
+const weakest_link = 1e-4
+const steps_to_sort_an_item = 8
+
+type Anchor {
+  at: Int,
+  point: Vector,
+  profile: List<F64>,
+  // How badly each actual landmark's profile fits this one's, for those that have been tried.
+  profile_mismatches: Map<Int, F64> = Map(),
+}
+
+// A mismatch is a lower bound on the distance between the two sets of landmarks, under any turn
+// that makes this choice.
+type Choice { source: Int, sign: F64, mismatch: F64 }
+
+// A depth-first search for the anchors' partners, which tries the likeliest first.
+pub type Matcher {
+  problem: read Problem,
+  actual: [Vector],
+  actual_size: F64,
+  anchors: List<Anchor>,
+  slack: F64 = 0.0,
+  // The position and the signed point of each partner that has been chosen so far.
+  sources: List<Int> = [],
+  partners: List<Vector> = [],
+  // For each depth, the choices that are still to be tried, with the best last.
+  pending: List<List<Choice>> = [],
+}
+
+pub fn Matcher.new(problem: Problem, marks: Landmarks) -> Matcher {
+  anchors = choose_anchors(problem, marks.expected).map(at => {
+    Anchor { at, point: marks.expected[at], profile: profile(problem, marks.expected, at) }
+  })
+
+  Matcher { problem, actual: marks.actual, actual_size: vector.total_length(marks.actual), anchors }
+}
+
+pub fn Matcher.anchor_points(self) -> List<Vector> { @anchors.map(anchor => anchor.point) }
+
+// Starts over, to find every match that could leave the landmarks within `slack` of each other.
+pub fn Matcher.restart(edit self, slack: F64, edit work: Budget) {
+  @slack = slack
+  @sources.clear()
+  @partners.clear()
+  @pending.clear()
+  if not @anchors.is_empty() { @pending.push(@next_choices(edit work)) }
+}
+
+// Returns a partner for each anchor, or none if the matches or the budget have run out.
+pub fn Matcher.next(edit self, edit work: Budget) -> List<Vector>? {
+  while not @pending.is_empty() and not work.is_spent() {
+    depth = @pending.size - 1
+    choice = @pending[depth].pop() else {
+      @pending.truncate(depth)
+      continue
+    }
+
+    if @profile_mismatch(depth, choice.source, edit work) > @slack { continue }
+    @sources.truncate(depth)
+    @sources.push(choice.source)
+    @partners.truncate(depth)
+    @partners.push(vector.scaled(@actual[choice.source], choice.sign))
+    if @partners.size == @anchors.size { return @partners }
+    @pending.push(@next_choices(edit work))
+  }
+
+  none
+}
+
+pub fn Matcher.is_finished(self) -> Bool { @pending.is_empty() }
+
+fn Matcher.next_choices(self, edit work: Budget) -> List<Choice> {
+  at = @anchors[@partners.size].at
+  signs: [F64] = if @problem.allowed.sign or @problem.values.is_tied(at) {
+    [-1.0, 1.0]
+  } else {
+    [1.0]
+  }
+
+  (first, end) = @problem.source_range(at)
+  var choices = List<Choice>()
+  for source in first..end {
+    work.spend(1)
+    if not @problem.values.may_pair(at, source) or @sources.has(source) { continue }
+    for sign in signs {
+      mismatch = @mismatch(@actual[source], sign, edit work)
+      if mismatch <= @slack { choices.push(Choice { source, sign, mismatch }) }
+    }
+  }
+
+  choices.sorted_by(choice => -choice.mismatch)
+}
+
+// Compares a point's length and its angles with those of the next anchor. It stops at the slack.
+fn Matcher.mismatch(self, point: [F64], sign: F64, edit work: Budget) -> F64 {
+  anchor = @anchors[@partners.size].point
+  length = vector.length(point)
+  var worst = (vector.length(anchor) - length).abs()
+  for depth, partner in @partners {
+    if worst > @slack { break }
+    work.spend(2)
+    earlier = @anchors[depth].point
+    gap = math.dot(anchor, earlier) - sign * math.dot(point, partner)
+    worst = max(worst, gap.abs() / (vector.length(earlier) + length))
+    if not @problem.allowed.rotation {
+      work.spend(16)
+      move = vector.difference(anchor, vector.scaled(point, sign))
+      worst = max(worst, mirror_mismatch(move, vector.difference(earlier, partner)))
+    }
+  }
+
+  worst
+}
+
+// A single mirror moves every point along the same line.
+fn mirror_mismatch(first_move: [F64], second_move: [F64]) -> F64 {
+  min(distance_from_line(first_move, second_move), distance_from_line(second_move, first_move))
+    / 2.0
+}
+
+fn distance_from_line(point: [F64], line: [F64]) -> F64 {
+  unit = vector.direction(line)
+  vector.squared_gap(point, unit, math.dot(point, unit)).sqrt()
+}
+
+fn Matcher.profile_mismatch(edit self, depth: Int, source: Int, edit work: Budget) -> F64 {
+  edit anchor = @anchors[depth]
+  if anchor.profile_mismatches.get(source) is some(known) { return known }
+
+  work.spend(steps_to_sort_an_item * @actual.size)
+  gap = vector.distance(anchor.profile, profile(@problem, @actual, source))
+  mismatch = gap / (vector.length(anchor.point) + @actual_size)
+  anchor.profile_mismatches[source] = mismatch
+  mismatch
+}
+
+// How all the points look from one of them: its dot products, without any free signs or order.
+fn profile(problem: Problem, points: [Vector], at: Int) -> List<F64> {
+  has_free_signs = problem.allowed.sign or not problem.values.ties.is_empty()
+  var dots = points.map(point => math.dot(point, points[at]))
+  if has_free_signs { dots = dots.map(dot => dot.abs()) }
+  if problem.allowed.order { dots.sort_by(dot => dot) }
+  dots
+}
+
+// Each anchor is far from the span of the earlier ones, so that together they fix the turn firmly.
+// If it can be, it's also far from perpendicular to one of them, so that their angle gives its sign
+// away. Otherwise the search would have to try every choice of signs.
+fn choose_anchors(problem: Problem, points: [Vector]) -> List<Int> {
+  directions = vector.directions(points)
+
+  // A short vector makes a poor anchor even if its length is free, since noise turns it further.
+  var rests = List.filled_by(points.size, at => {
+    if problem.values.is_tied(at) {
+      points[at]
+    } else {
+      vector.scaled(directions[at], problem.expected.lengths[at])
+    }
+  })
+
+  var links = List.filled(points.size, weakest_link), anchors = List<Int>()
+  for _ in 0..vector.width(points) {
+    merits =
+      List.filled_by(points.size, at => max(vector.length(rests[at]) - rounding, 0.0) * links[at])
+    next = merits.find_max_by(merit => merit) else break
+    if merits[next] == 0.0 { break }
+
+    anchors.push(next)
+    new_direction = vector.direction(rests[next])
+    for at in 0..points.size {
+      vector.add_multiple(edit rests[at], new_direction, -math.dot(rests[at], new_direction))
+      links[at] = max(links[at], math.dot(directions[at], directions[next]).abs())
+    }
+  }
+
+  anchors
+}
