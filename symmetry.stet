@@ -3,7 +3,6 @@
 
 pub module
 
-import ./align/fit
 import ./align/problem { Problem }
 import ./align/values
 import ./linear/turn
@@ -14,6 +13,7 @@ import ./model/freedom { Allowed }
 import ./model/options as settings
 import ./model/pairing
 import ./model/transformation as steps
+import ./search/search
 
 pub type Answer = answer.Answer
 pub type CompareError = answer.CompareError
@@ -56,7 +56,8 @@ pub fn compare(
 
   limits = settings.limits_for(expected, options)
   problem = Problem(expected, actual, Allowed.of(allowed), limits)
-  transformation = problem.in_original_units(fit.refine(problem, Turn {}).transformation)
+  outcome = search.best_alignment(problem, options.search_effort)
+  transformation = problem.in_original_units(outcome.best.transformation)
   if not steps.has_positive_factors(transformation) { fail CompareError.out_of_range }
 
   // The error is measured on the caller's own numbers, so a slip in the fitting can't cause a pass.
@@ -69,8 +70,10 @@ pub fn compare(
   Comparison {
     verdict: if error <= limits.error and value_error <= limits.value_error {
       :agree
-    } else {
+    } else if outcome.is_conclusive or value_error > limits.value_error {
       :differ
+    } else {
+      :undecided
     },
     transformation,
     distances,

@@ -4,15 +4,16 @@
 // range than that, and a table for many thousands of vectors would fill the memory.
 
 import ../model/pairing { Pairing }
+import ./budget { Budget }
 
 // Gives each row its own column at the least total cost. An infinite cost forbids a pair, and there
 // has to be a way to avoid them all. It takes count^2 steps if the rows prefer different columns,
-// and count^3 at worst.
-pub fn cheapest_pairing(count: Size, cost: fn(Int, Int) -> F64) -> Pairing {
+// and count^3 at worst. They're charged to `work`, but it always finishes.
+pub fn cheapest_pairing(count: Size, edit work: Budget, cost: fn(Int, Int) -> F64) -> Pairing {
   claim result.sources.size == count
 
   var solver = Solver(count)
-  for row in 0..count { solver.add_row(row, cost) }
+  for row in 0..count { solver.add_row(row, edit work, cost) }
 
   var pairing = Pairing.in_order(count)
   for column, owner in solver.owners {
@@ -44,8 +45,9 @@ fn Solver.new(count: Size) -> Solver {
 // The cheapest known way from the new row to a column. `through` is the column before it.
 type Route { cost: F64, through: Int? = none, is_final: Bool = false }
 
-fn Solver.add_row(edit self, row: Int, cost: fn(Int, Int) -> F64) {
+fn Solver.add_row(edit self, row: Int, edit work: Budget, cost: fn(Int, Int) -> F64) {
   count = @owners.size
+  work.spend(count)
   var routes =
     List.filled_by(count, column => Route { cost: cost(row, column) - @column_prices[column] })
   var end = @nearest_open_column(routes)
@@ -54,6 +56,7 @@ fn Solver.add_row(edit self, row: Int, cost: fn(Int, Int) -> F64) {
       @kept_costs[owner] = List.filled_by(count, column => cost(owner, column))
     }
 
+    work.spend(count)
     @extend_routes(edit routes, end, owner)
     end = @nearest_open_column(routes)
   }

@@ -4,18 +4,20 @@ import ../tests/helpers { permutations }
 type Count = Int where 0 <= it <= 6
 
 test "no permutation is cheaper, with ties and forbidden pairs" (seed: u32, count: Count) {
-  var rng = random.new(seed)
+  var rng = random.new(seed), work = Budget { steps: 0.0 }
   costs = List.filled_by(count, row => List.filled_by(count, column => {
     if row + column != count - 1 and rng.chance(0.2) { F64.infinity() } else { F64(rng.below(12)) }
   }))
 
-  found = total(costs, cheapest_pairing(count, (row, column) => costs[row][column]).sources)
+  found =
+    total(costs, cheapest_pairing(count, edit work, (row, column) => costs[row][column]).sources)
   expect permutations(count).all(other => found <= total(costs, other))
 }
 
 test "tiny costs are told apart beside large ones" {
   costs = [[2e-30, 1e-30, 1.0], [1e-30, 2e-30, 1.0], [1.0, 1.0, 0.5]]
-  expect cheapest_pairing(3, (row, column) => costs[row][column]).sources == [1, 0, 2]
+  var work = Budget { steps: 0.0 }
+  expect cheapest_pairing(3, edit work, (row, column) => costs[row][column]).sources == [1, 0, 2]
 }
 
 fn total(costs: [List<F64>], columns: [Int]) -> F64 {

@@ -12,6 +12,7 @@ import ../model/transformation {
   Adjustment, BasisChange, Transformation, apply_without_turn, permits, uses_only,
 }
 import ./assignment
+import ./budget { Budget }
 import ./problem { Problem, Vectors }
 
 // Refining ends after this many rounds, or at one that removes less than this share of the error.
@@ -21,21 +22,23 @@ const least_progress = 1e-9
 // Both are in the problem's working units.
 pub data Fit { transformation: Transformation, error: F64 }
 
-// Fits the turn and the other steps alternately, which finds the best alignment near `start`.
-pub fn refine(problem: Problem, start: Turn) -> Fit {
+// Fits the turn and the other steps alternately, which finds the best alignment near `start`. It
+// does one round even if the budget is spent.
+pub fn refine(problem: Problem, start: Turn, edit work: Budget) -> Fit {
   proved require permits(problem.allowed, start)
   claim problem.admits(result.transformation)
 
-  var best = fit_given_turn(problem, start)
+  var best = fit_given_turn(problem, start, edit work)
   if not problem.allowed.may_turn() { return best }
   for _ in 0..max_rounds {
     invariant problem.admits(best.transformation)
 
     sources = apply_without_turn(best.transformation, problem.actual.rows)
-    next = fit_given_turn(problem, best_turn(problem.allowed, problem.expected.rows, sources))
+    next =
+      fit_given_turn(problem, best_turn(problem.allowed, problem.expected.rows, sources), edit work)
     has_settled = next.error >= best.error * (1.0 - least_progress)
     if next.error < best.error { best = next }
-    if has_settled { break }
+    if has_settled or work.is_spent() { break }
   }
 
   best
@@ -53,12 +56,13 @@ pub fn best_turn(allowed: Allowed, targets: [Vector], sources: [Vector]) -> Turn
 
 // A turn commutes with the other steps, so they can be fitted to vectors that it has been applied
 // to.
-fn fit_given_turn(problem: Problem, given: Turn) -> Fit {
+fn fit_given_turn(problem: Problem, given: Turn, edit work: Budget) -> Fit {
   proved require permits(problem.allowed, given)
   claim problem.admits(result.transformation)
 
+  work.spend(steps_to_turn(problem))
   turned = Vectors(given.apply_to_all(problem.actual.rows))
-  pairing = best_pairing(problem, turned)
+  pairing = best_pairing(problem, turned, edit work)
   adjustments =
     List.filled_by(problem.count(), at => best_adjustment(problem, turned, at, pairing.sources[at]))
   basis_changes = best_basis_changes(problem, turned)
@@ -71,13 +75,46 @@ fn fit_given_turn(problem: Problem, given: Turn) -> Fit {
   Fit { transformation: steps, error }
 }
 
+// The error that a turn would leave if each vector could have its nearest partner, or none as soon
+// as that's over `limit`. It's at most the true error, or twice that if there's a common scale to
+// fit.
+pub fn estimate_error(problem: Problem, given: Turn, limit: F64, edit work: Budget) -> F64? {
+  work.spend(steps_to_turn(problem))
+  turned = Vectors(given.apply_to_all(problem.actual.rows))
+  var squared = 0.0
+  for at in 0..problem.count() {
+    if problem.values.is_tied(at) { continue }
+    (first, end) = problem.source_range(at)
+    work.spend(end - first)
+    var least = F64.infinity()
+    for source in first..end { least = min(least, pair_cost(problem, turned, at, source)) }
+    squared += least
+    if squared.sqrt() > limit { return none }
+  }
+
+  for members in problem.values.ties {
+    squared += best_mixing(problem, turned, members).error.powi(2)
+    if squared.sqrt() > limit { return none }
+  }
+
+  squared.sqrt()
+}
+
+// Roughly what it costs to fit a turn, and apply it to every vector.
+pub fn steps_to_turn(problem: Problem) -> Int {
+  rank = problem.max_rank()
+  ties = problem.values.ties.sum(members => members.size * members.size)
+  problem.count() * (2 * rank + 20) + 50 * (rank * rank + ties)
+}
+
 // A common scale doesn't change which pairing is best, so it's left out.
-fn best_pairing(problem: Problem, actual: Vectors) -> Pairing {
+fn best_pairing(problem: Problem, actual: Vectors, edit work: Budget) -> Pairing {
   claim problem.allowed.order or is_in_order(result.sources)
 
   if not problem.allowed.order { return Pairing.in_order(problem.count()) }
   assignment.cheapest_pairing(
     problem.count(),
+    edit work,
     (at, source) => pair_cost(problem, actual, at, source),
   )
 }
@@ -109,22 +146,32 @@ fn best_basis_changes(problem: Problem, actual: Vectors) -> List<BasisChange> {
   claim problem.allowed.basis or result.size == 0
 
   if not problem.allowed.basis { return [] }
-  problem.values.ties.map(members => {
-    targets = members.map(at => problem.expected.rows[at])
-    sources = members.map(at => actual.rows[problem.values.partner(at)])
-    BasisChange { members, weights: best_weights(targets, sources, problem.allowed.length) }
+  problem.values.ties.map(members => BasisChange {
+    members,
+    weights: best_mixing(problem, actual, members).weights,
   })
 }
 
-// The identity is tried too, so that equal answers have no error at all, even from rounding.
-fn best_weights(targets: [Vector], sources: [Vector], may_stretch: Bool) -> List<Vector> {
-  var choices: List<List<Vector>> = [
-    vector.identity(targets.size),
-    mixing.best_orthogonal(targets, sources),
-  ]
-  if may_stretch { choices.push(mixing.best_invertible(targets, sources)) }
-  choices.min_by(weights => vector.total_distance(targets, vector.product(weights, sources)))
-    else panic("the identity is always a choice")
+type Mixing { weights: List<Vector>, error: F64 }
+
+fn best_mixing(problem: Problem, actual: Vectors, members: [Int]) -> Mixing {
+  targets = members.map(at => problem.expected.rows[at])
+  sources = members.map(at => actual.rows[problem.values.partner(at)])
+  var choices: List<List<Vector>> = [mixing.best_orthogonal(targets, sources)]
+  if problem.allowed.length { choices.push(mixing.best_invertible(targets, sources)) }
+
+  // Starting from the identity leaves equal answers with no error at all, even from rounding.
+  var best = Mixing {
+    weights: vector.identity(members.size),
+    error: vector.total_distance(targets, sources),
+  }
+
+  for weights in take choices {
+    error = vector.total_distance(targets, vector.product(weights, sources))
+    if error < best.error { best = Mixing { weights, error } }
+  }
+
+  best
 }
 
 fn best_scale(expected: [Vector], aligned: [Vector]) -> F64 {

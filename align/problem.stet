@@ -61,6 +61,9 @@ fn in_units(rows: [Vector], unit: F64) -> List<Vector> { rows.map(row => row.map
 // How many vectors each answer has.
 pub fn Problem.count(self) -> Size { @expected.rows.size }
 
+// The most dimensions that either answer can span.
+pub fn Problem.max_rank(self) -> Size { min(@count(), vector.width(@expected.rows)) }
+
 // The start and the end of the actual vectors that the order lets expected vector `at` pair with.
 pub fn Problem.source_range(self, at: Int) -> (Int, Int) {
   if @allowed.order { (0, @count()) } else { (at, at + 1) }

@@ -43,6 +43,23 @@ pub fn best_mirror(targets: [Vector], sources: [Vector]) -> Turn {
   Turn { mirrors: [both.turn.inverse().apply(padded(pairs[0].direction, vector.width(targets)))] }
 }
 
+// If one mirror takes the second moments of the sources to different ones of the targets, then its
+// normal is among those returned. The moments differ by u w^T + w u^T, for the normal u and some w
+// that's perpendicular to it, so the outermost eigenvectors lie halfway between u and w.
+pub fn mirrors_between_moments(targets: [Vector], sources: [Vector]) -> List<Vector> {
+  both = compress(targets + sources)
+  signed =
+    both.rows[..targets.size] + both.rows[targets.size..].map(row => vector.scaled(row, -1.0))
+  pairs = jacobi.eigenpairs(correlation(both.rows, signed))
+  if pairs.size < 2 { return [] }
+
+  [1.0, -1.0].map(sign => {
+    var normal = copy pairs[0].direction
+    vector.add_multiple(edit normal, pairs[pairs.size - 1].direction, sign)
+    both.turn.inverse().apply(padded(vector.direction(normal), vector.width(targets)))
+  })
+}
+
 // The matrix a^T b.
 fn correlation(a: [Vector], b: [Vector]) -> List<Vector> { vector.product(vector.transposed(a), b) }
 

@@ -2,7 +2,10 @@
 
 import ./transformation { Transformation }
 
-pub type Verdict = agree | differ
+pub type Verdict =
+  | agree
+  | differ
+  | undecided  // The search found no alignment that agrees, but it may have missed one.
 
 pub data Comparison {
   verdict: Verdict,

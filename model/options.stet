@@ -19,6 +19,9 @@ pub data Options {
   value_tolerance: Tolerance? = none,
   // Expected values that are this close are tied. If it's none, the values' tolerance is used.
   tie_tolerance: Tolerance? = none,
+  // Limits the search that's needed if a rotation or a reflection is free together with signs,
+  // order, lengths or bases. Its longest time is in proportion to this.
+  search_effort: Size = 100,
 }
 
 // What the tolerances come to for one expected answer.

@@ -3,6 +3,7 @@
 import math
 import ../align/problem { Problem }
 import ../linear/jacobi
+import ../linear/procrustes
 import ../linear/vector { Vector }
 
 // Each vector has a landmark, at its own position in the list.
@@ -29,10 +30,7 @@ pub fn Landmarks.new(problem: Problem) -> Landmarks {
   }
 
   choose_bases(edit landmarks.expected, problem.values.ties)
-  choose_bases(
-    edit landmarks.actual,
-    problem.values.ties.map(members => members.map(at => problem.values.partner(at))),
-  )
+  choose_bases(edit landmarks.actual, tied_sources(problem))
   landmarks
 }
 
@@ -86,22 +84,40 @@ fn Landmarks.orthonormalize(edit self, problem: Problem, members: [Int]) {
 // Mixes each group into the principal axes of its dot products with all the points. Those depend
 // on neither the turn nor the basis that it came in, so both answers get the same ones up to sign,
 // unless two of the axes are tied.
-fn choose_bases(edit points: List<Vector>, groups: [List<Int>]) {
+fn choose_bases(edit points: [Vector], groups: [List<Int>]) {
   if groups.is_empty() { return }
 
-  // Giving each group its own weight breaks the ties that a symmetry between groups would cause.
-  var weighted = copy points
+  var probes = weighted_by_group(points, groups)
+  for number, members in groups {
+    rows = members.map(at => points[at])
+    terms = jacobi.singular_terms(rows.map(row => probes.map(probe => math.dot(row, probe))))
+    for i, axis in vector.product(terms.map(term => term.left), rows) {
+      points[members[i]] = axis
+
+      // If this group's choice was arbitrary, a weight for each axis makes later groups follow it.
+      probes[members[i]] =
+        vector.scaled(axis, (F64(number + 2) + F64(i) / F64(members.size)).sqrt())
+    }
+  }
+}
+
+// Giving each group its own weight breaks the ties that a symmetry between groups would cause.
+fn weighted_by_group(take points: List<Vector>, groups: [List<Int>]) -> List<Vector> {
   for number, members in groups {
     for at in members {
-      weighted[at] = vector.scaled(points[at], F64(number + 2).sqrt())
+      points[at] = vector.scaled(points[at], F64(number + 2).sqrt())
     }
   }
 
-  for members in groups {
-    rows = members.map(at => points[at])
-    terms = jacobi.singular_terms(rows.map(row => weighted.map(other => math.dot(row, other))))
-    for i, axis in vector.product(terms.map(term => term.left), rows) { points[members[i]] = axis }
-  }
+  points
+}
+
+// Single mirrors that may align the answers, found without pairing anything or choosing a basis.
+pub fn Landmarks.likely_mirrors(self, problem: Problem) -> List<Vector> {
+  procrustes.mirrors_between_moments(
+    weighted_by_group(@expected, problem.values.ties),
+    weighted_by_group(@actual, tied_sources(problem)),
+  )
 }
 
 // How far apart the landmarks can be if the answers agree.
@@ -136,4 +152,8 @@ fn untied_positions(problem: Problem) -> (List<Int>, List<Int>) {
   untied =
     List<Int>.filled_by(problem.count(), at => at).filter(at => not problem.values.is_tied(at))
   (untied, untied.map(at => problem.values.partner(at)))
+}
+
+fn tied_sources(problem: Problem) -> List<List<Int>> {
+  problem.values.ties.map(members => members.map(at => problem.values.partner(at)))
 }

@@ -1,0 +1,180 @@
+// Finds the best alignment. That takes a search when the turn and the steps for single vectors are
+// both unknown: each match of the anchors gives a turn, and the most promising turns are refined.
+
+import ../align/budget { Budget }
+import ../align/fit { Fit }
+import ../align/problem { Problem, rounding }
+import ../linear/turn { Turn }
+import ../linear/vector
+import ../model/transformation { permits }
+import ./anchors { Matcher }
+import ./landmarks { Landmarks }
+
+// Each pass allows this many times the slack of the last, and gets this share of the budget.
+const slack_growth = 8.0
+const pass_share = 0.25
+const typical_rounds = 8.0
+
+pub data Outcome {
+  best: Fit,
+  // Whether a best fit that's over the limit shows that the answers differ.
+  is_conclusive: Bool,
+}
+
+pub fn best_alignment(problem: Problem, effort: Size) -> Outcome {
+  claim problem.admits(result.best.transformation)
+
+  var work = budget_for(problem, effort)
+  if not needs_search(problem) {
+    return Outcome { best: fit.refine(problem, Turn {}, edit work), is_conclusive: true }
+  }
+
+  marks = Landmarks(problem)
+  var search = Search(problem, work, F64.infinity())
+  has_covered = search.scan(marks, work, F64.infinity())
+  has_refined_all = search.refine_shortlist(work)
+
+  // Tied axes in a group leave its landmarks arbitrary, so matches may have been missed.
+  is_thorough =
+    has_covered and has_refined_all and not marks.is_guess and problem.values.ties.is_empty()
+  best = search.best else panic("the first start is always refined or shortlisted")
+  Outcome {
+    best,
+    is_conclusive: is_thorough or best.error <= rounding or marks.rule_out_agreement(problem),
+  }
+}
+
+fn needs_search(problem: Problem) -> Bool {
+  allowed = problem.allowed
+  allowed.may_turn()
+    and (allowed.sign or allowed.order or allowed.length or not problem.values.ties.is_empty())
+}
+
+// A unit of effort pays for trying about one alignment, or many if the problem is small.
+fn budget_for(problem: Problem, effort: Size) -> Budget {
+  Budget { steps: F64(effort) * (20_000.0 + steps_per_round(problem)) }
+}
+
+fn steps_per_round(problem: Problem) -> F64 {
+  count = F64(problem.count())
+  rank = F64(problem.max_rank())
+  to_pair = if problem.allowed.order { count * count + count * rank * rank / 4.0 } else { 0.0 }
+  to_pair + F64(fit.steps_to_turn(problem))
+}
+
+// A turn to refine. Its score is an estimate of the error that it leaves.
+type Start { turn: Turn, score: F64 }
+
+type Search {
+  problem: read Problem,
+  // A start that scores worse than this is of no interest.
+  worst_score: F64,
+  // The best starts that are still to be refined, in order.
+  shortlist: List<Start> = [],
+  capacity: Size,
+  best: Fit? = none,
+}
+  claim every start in @shortlist { permits(@problem.allowed, start.turn) }
+  claim if @best is some(found) { @problem.admits(found.transformation) }
+
+// The shortlist holds about as many starts as the budget could refine.
+fn Search.new(problem: Problem, work: Budget, worst_score: F64) -> Search {
+  affordable = work.steps / (typical_rounds * (steps_per_round(problem) + 1.0))
+  Search { problem, worst_score, capacity: affordable.to_int_clamped(4, 1 << 56) }
+}
+
+// Gathers starts, in passes that let the anchors match ever more loosely, up to `max_slack`. Close
+// matches are thus found first, whatever the tolerance. Returns whether it has seen every match
+// that could make the answers agree.
+fn Search.scan(edit self, marks: Landmarks, take work: Budget, max_slack: F64) -> Bool {
+  pass_steps = pass_share * work.steps
+  by_value =
+    List.filled_by(@problem.count(), at => @problem.actual.rows[@problem.values.partner(at)])
+  @consider(Turn {}, edit work)
+  if @best_error() <= min(rounding, @problem.error_limit) { return true }
+  @consider(fit.best_turn(@problem.allowed, @problem.expected.rows, by_value), edit work)
+
+  if @problem.allowed.reflection and not @problem.allowed.rotation {
+    for normal in marks.likely_mirrors(@problem) {
+      @consider(Turn { mirrors: [normal] }, edit work)
+    }
+  }
+
+  var matcher = Matcher(@problem, marks)
+  targets = matcher.anchor_points()
+  needed_slack = marks.slack_for_agreement(@problem)
+  var slack = rounding, has_covered = false
+  while @best_error() > rounding and not work.is_spent() {
+    var pass = Budget { steps: pass_steps }
+    matcher.restart(slack, edit pass)
+    while @best_error() > rounding and matcher.next(edit pass) is some(sources) {
+      @consider(fit.best_turn(@problem.allowed, targets, sources), edit pass)
+    }
+
+    work.steps -= pass_steps - pass.steps
+    if slack < needed_slack {
+      // Once passes are being cut short, the next has to be the one that decides the verdict.
+      slack = if matcher.is_finished() {
+        min(slack * slack_growth, needed_slack)
+      } else {
+        needed_slack
+      }
+
+      continue
+    }
+
+    if matcher.is_finished() { has_covered = true }
+    admits_all = slack >= vector.total_length(marks.expected) + vector.total_length(marks.actual)
+    if admits_all or slack >= min(max_slack, marks.sensitivity * @error_to_beat()) { break }
+    slack *= slack_growth
+  }
+
+  has_covered
+}
+
+// Refining a poor start is slow, so it waits in the shortlist for better ones to push it out.
+fn Search.consider(edit self, take start: Turn, edit work: Budget) {
+  proved require permits(@problem.allowed, start)
+
+  score = fit.estimate_error(@problem, start, @worst_score, edit work) else return
+  if score <= 2.0 * @problem.resolution() and score < @best_error() {
+    @refine(start, edit work)
+    return
+  }
+
+  // Each pass finds the earlier passes' starts again, and a symmetric shape has equivalent ones.
+  if @shortlist.any(other => (other.score - score).abs() <= 1e-12 * score) { return }
+  @shortlist.insert(@shortlist.count(other => other.score < score), Start { turn: start, score })
+  @shortlist.truncate(@capacity)
+  if @shortlist.size == @capacity { @worst_score = @shortlist[@capacity - 1].score }
+}
+
+// Returns whether every start that might lead to agreement has been refined.
+fn Search.refine_shortlist(edit self, take work: Budget) -> Bool {
+  hopeless_score = anchor_leeway(@problem) * @problem.resolution()
+  for start in copy @shortlist {
+    if start.score > anchor_leeway(@problem) * @best_error() { break }
+    @refine(start.turn, edit work)
+    if work.is_spent() { return start.score > hopeless_score }
+  }
+
+  @worst_score > hopeless_score
+}
+
+// A turn that's fitted to the anchors alone spreads their noise to all the other vectors. So a
+// start may score about this many times the error that refining it would leave.
+fn anchor_leeway(problem: Problem) -> F64 { 10.0 * F64(problem.count() + 1).sqrt() }
+
+fn Search.refine(edit self, start: Turn, edit work: Budget) {
+  proved require permits(@problem.allowed, start)
+
+  refined = fit.refine(@problem, start, edit work)
+  if @best is none or refined.error < @best_error() { @best = refined }
+}
+
+fn Search.best_error(self) -> F64 { @best?.error else F64.infinity() }
+
+// A score may be too hopeful, since it lets two vectors share a partner.
+fn Search.error_to_beat(self) -> F64 {
+  min(@best_error(), 2.0 * (@shortlist.first()?.score else F64.infinity()))
+}
