@@ -29,8 +29,12 @@ pub fn Landmarks.new(problem: Problem) -> Landmarks {
     for members in problem.values.ties { landmarks.orthonormalize(problem, members) }
   }
 
-  choose_bases(edit landmarks.expected, problem.values.ties)
-  choose_bases(edit landmarks.actual, tied_sources(problem))
+  if not problem.values.ties.is_empty() {
+    (groups, source_groups) = all_groups(problem)
+    choose_bases(edit landmarks.expected, groups)
+    choose_bases(edit landmarks.actual, source_groups)
+  }
+
   landmarks
 }
 
@@ -85,18 +89,18 @@ fn Landmarks.orthonormalize(edit self, problem: Problem, members: [Int]) {
 // on neither the turn nor the basis that it came in, so both answers get the same ones up to sign,
 // unless two of the axes are tied.
 fn choose_bases(edit points: [Vector], groups: [List<Int>]) {
-  if groups.is_empty() { return }
-
   var probes = weighted_by_group(points, groups)
   for number, members in groups {
+    if members.size == 1 { continue }
     rows = members.map(at => points[at])
     terms = jacobi.singular_terms(rows.map(row => probes.map(probe => math.dot(row, probe))))
     for i, axis in vector.product(terms.map(term => term.left), rows) {
       points[members[i]] = axis
 
       // If this group's choice was arbitrary, a weight for each axis makes later groups follow it.
+      // The weights fall as the axes do, so that they can't cancel out into a new tie.
       probes[members[i]] =
-        vector.scaled(axis, (F64(number + 2) + F64(i) / F64(members.size)).sqrt())
+        vector.scaled(axis, (F64(number + 2) - F64(i) / F64(members.size)).sqrt())
     }
   }
 }
@@ -114,9 +118,10 @@ fn weighted_by_group(take points: List<Vector>, groups: [List<Int>]) -> List<Vec
 
 // Single mirrors that may align the answers, found without pairing anything or choosing a basis.
 pub fn Landmarks.likely_mirrors(self, problem: Problem) -> List<Vector> {
+  (groups, source_groups) = all_groups(problem)
   procrustes.mirrors_between_moments(
-    weighted_by_group(@expected, problem.values.ties),
-    weighted_by_group(@actual, tied_sources(problem)),
+    weighted_by_group(@expected, groups),
+    weighted_by_group(@actual, source_groups),
   )
 }
 
@@ -154,6 +159,12 @@ fn untied_positions(problem: Problem) -> (List<Int>, List<Int>) {
   (untied, untied.map(at => problem.values.partner(at)))
 }
 
-fn tied_sources(problem: Problem) -> List<List<Int>> {
-  problem.values.ties.map(members => members.map(at => problem.values.partner(at)))
+// The tied groups and then each untied vector by itself, for the expected answer and the actual
+// one. Without ties there are no groups, since the values may not say which vectors correspond.
+fn all_groups(problem: Problem) -> (List<List<Int>>, List<List<Int>>) {
+  if problem.values.ties.is_empty() { return ([], []) }
+
+  var groups = copy problem.values.ties
+  for at in untied_positions(problem).0 { groups.push([at]) }
+  (groups, groups.map(members => members.map(at => problem.values.partner(at))))
 }

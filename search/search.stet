@@ -24,15 +24,15 @@ pub data Outcome {
 pub fn best_alignment(problem: Problem, effort: Size) -> Outcome {
   claim problem.admits(result.best.transformation)
 
-  var work = budget_for(problem, effort)
   if not needs_search(problem) {
+    var work = budget_for(problem, effort)
     return Outcome { best: fit.refine(problem, Turn {}, edit work), is_conclusive: true }
   }
 
   marks = Landmarks(problem)
-  var search = Search(problem, work, F64.infinity())
-  has_covered = search.scan(marks, work, F64.infinity())
-  has_refined_all = search.refine_shortlist(work)
+  var search = Search(problem, effort, F64.infinity())
+  has_covered = search.scan(marks, F64.infinity())
+  has_refined_all = search.refine_shortlist()
 
   // Tied axes in a group leave its landmarks arbitrary, so matches may have been missed.
   is_thorough =
@@ -67,6 +67,8 @@ type Start { turn: Turn, score: F64 }
 
 type Search {
   problem: read Problem,
+  // Gathering starts and refining them each get a budget of this much.
+  effort: Size,
   // A start that scores worse than this is of no interest.
   worst_score: F64,
   // The best starts that are still to be refined, in order.
@@ -78,15 +80,17 @@ type Search {
   claim if @best is some(found) { @problem.admits(found.transformation) }
 
 // The shortlist holds about as many starts as the budget could refine.
-fn Search.new(problem: Problem, work: Budget, worst_score: F64) -> Search {
-  affordable = work.steps / (typical_rounds * (steps_per_round(problem) + 1.0))
-  Search { problem, worst_score, capacity: affordable.to_int_clamped(4, 1 << 56) }
+fn Search.new(problem: Problem, effort: Size, worst_score: F64) -> Search {
+  affordable =
+    budget_for(problem, effort).steps / (typical_rounds * (steps_per_round(problem) + 1.0))
+  Search { problem, effort, worst_score, capacity: affordable.to_int_clamped(4, 1 << 56) }
 }
 
 // Gathers starts, in passes that let the anchors match ever more loosely, up to `max_slack`. Close
 // matches are thus found first, whatever the tolerance. Returns whether it has seen every match
 // that could make the answers agree.
-fn Search.scan(edit self, marks: Landmarks, take work: Budget, max_slack: F64) -> Bool {
+fn Search.scan(edit self, marks: Landmarks, max_slack: F64) -> Bool {
+  var work = budget_for(@problem, @effort)
   pass_steps = pass_share * work.steps
   by_value =
     List.filled_by(@problem.count(), at => @problem.actual.rows[@problem.values.partner(at)])
@@ -150,7 +154,8 @@ fn Search.consider(edit self, take start: Turn, edit work: Budget) {
 }
 
 // Returns whether every start that might lead to agreement has been refined.
-fn Search.refine_shortlist(edit self, take work: Budget) -> Bool {
+fn Search.refine_shortlist(edit self) -> Bool {
+  var work = budget_for(@problem, @effort)
   hopeless_score = anchor_leeway(@problem) * @problem.resolution()
   for start in copy @shortlist {
     if start.score > anchor_leeway(@problem) * @best_error() { break }

@@ -90,3 +90,16 @@ test "subspaces that have no axes of their own are matched" {
     expect compare(expected, actual, [turning, :basis, :order]).error < 1e-11
   }
 }
+
+// A long run of generated cases found these, which are full of accidental symmetries.
+test "tied groups are matched even if their axes are tied by chance" {
+  seed = each(102, 996, 1643, 5343, 7769, 25466, 31834, 49378, 63321)
+  var rng = random.new(seed)
+  freedoms = freedoms_in(seed % 128)
+  shape = Shape.all[rng.below(3)]
+  count = rng.between(1, 12)
+  dimension = rng.between(1, 6)
+  expected = random_answer(edit rng, shape, count, dimension, freedoms)
+  same = with_noise(edit rng, expected, 0.0)  // That run drew these numbers too.
+  expect compare(expected, disguised(edit rng, same, freedoms), freedoms).agrees()
+}
