@@ -13,10 +13,10 @@ import ../model/transformation {
 }
 import ./assignment
 import ./budget { Budget }
-import ./problem { Problem, Vectors }
+import ./problem { Problem, Vectors, rounding }
 
 // Refining ends after this many rounds, or at one that removes less than this share of the error.
-const max_rounds = 200
+const max_rounds = 1000
 const least_progress = 1e-9
 
 // Both are in the problem's working units.
@@ -30,18 +30,33 @@ pub fn refine(problem: Problem, start: Turn, edit work: Budget) -> Fit {
 
   var best = fit_given_turn(problem, start, edit work)
   if not problem.allowed.may_turn() { return best }
+
+  // Plain alternation creeps when a turn and a change of basis nearly undo each other. So a round
+  // carries on in the direction of the last, the more so the longer that has kept helping.
+  var previous = copy problem.actual.rows, streak = 0.0
   for _ in 0..max_rounds {
     invariant problem.admits(best.transformation)
 
     sources = apply_without_turn(best.transformation, problem.actual.rows)
+    ahead = extrapolated(previous, sources, streak / (streak + 3.0))
     next =
-      fit_given_turn(problem, best_turn(problem.allowed, problem.expected.rows, sources), edit work)
-    has_settled = next.error >= best.error * (1.0 - least_progress)
+      fit_given_turn(problem, best_turn(problem.allowed, problem.expected.rows, ahead), edit work)
+    has_stalled = next.error >= best.error * (1.0 - least_progress)
     if next.error < best.error { best = next }
-    if has_settled or work.is_spent() { break }
+    if (has_stalled and streak == 0.0) or best.error <= rounding or work.is_spent() { break }
+    streak = if has_stalled { 0.0 } else { streak + 1.0 }
+    previous = sources
   }
 
   best
+}
+
+fn extrapolated(previous: [Vector], take current: List<Vector>, momentum: F64) -> List<Vector> {
+  for at, row in previous {
+    vector.add_multiple(edit current[at], vector.difference(current[at], row), momentum)
+  }
+
+  current
 }
 
 pub fn best_turn(allowed: Allowed, targets: [Vector], sources: [Vector]) -> Turn {

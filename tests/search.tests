@@ -93,7 +93,7 @@ test "subspaces that have no axes of their own are matched" {
 
 // A long run of generated cases found these, which are full of accidental symmetries.
 test "tied groups are matched even if their axes are tied by chance" {
-  seed = each(102, 996, 1643, 5343, 7769, 25466, 31834, 49378, 63321)
+  seed = each(102, 996, 1643, 5343, 7769, 25466, 31834, 49378, 63321, 74872, 166367, 197747)
   var rng = random.new(seed)
   freedoms = freedoms_in(seed % 128)
   shape = Shape.all[rng.below(3)]
