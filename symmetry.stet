@@ -3,16 +3,16 @@
 
 pub module
 
+import ./align/measure { measure }
 import ./align/problem { Problem }
-import ./align/values
 import ./linear/turn
-import ./linear/vector
 import ./model/answer
 import ./model/comparison
 import ./model/freedom { Allowed }
 import ./model/options as settings
 import ./model/pairing
 import ./model/transformation as steps
+import ./search/remedies { find_remedies }
 import ./search/search
 
 pub type Answer = answer.Answer
@@ -58,28 +58,10 @@ pub fn compare(
   problem = Problem(expected, actual, Allowed.of(allowed), limits)
   outcome = search.best_alignment(problem, options.search_effort)
   transformation = problem.in_original_units(outcome.best.transformation)
-  if not steps.has_positive_factors(transformation) { fail CompareError.out_of_range }
-
-  // The error is measured on the caller's own numbers, so a slip in the fitting can't cause a pass.
-  distances = vector.distances(expected.vectors, transformation.apply(actual.vectors))
-  error = vector.length(distances)
-  value_error =
-    values.largest_difference(expected.values, actual.values, transformation.pairing.sources)
-  if not (error.is_finite() and value_error.is_finite()) { fail CompareError.out_of_range }
-
-  Comparison {
-    verdict: if error <= limits.error and value_error <= limits.value_error {
-      :agree
-    } else if outcome.is_conclusive or value_error > limits.value_error {
-      :differ
-    } else {
-      :undecided
-    },
-    transformation,
-    distances,
-    error,
-    error_limit: limits.error,
-    value_error,
-    value_error_limit: limits.value_error,
+  var found = measure(expected, actual, transformation, limits, outcome.is_conclusive)
+  if options.finds_remedies and not found.agrees() {
+    found.remedies = find_remedies(expected, actual, allowed, limits, options.search_effort)
   }
+
+  found
 }

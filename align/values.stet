@@ -9,7 +9,7 @@ pub type Values {
   partners: List<Int>,
   // Two vectors may be paired if their values are this close. It's the tolerance, or if no pairing
   // meets that, the least that some pairing does.
-  reach: F64,
+  pub readonly reach: F64,
   // The groups of two or more expected vectors that are compared as subspaces.
   pub readonly ties: List<List<Int>>,
   tied: List<Bool>,

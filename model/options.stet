@@ -22,6 +22,8 @@ pub data Options {
   // Limits the search that's needed if a rotation or a reflection is free together with signs,
   // order, lengths or bases. Its longest time is in proportion to this.
   search_effort: Size = 100,
+  // Whether to work out `remedies` when the answers don't agree, which takes further comparisons.
+  finds_remedies: Bool = true,
 }
 
 // What the tolerances come to for one expected answer.

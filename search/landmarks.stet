@@ -153,7 +153,7 @@ fn spread(points: [Vector]) -> F64 {
 }
 
 // The expected vectors that are in no tied group, and the actual ones.
-fn untied_positions(problem: Problem) -> (List<Int>, List<Int>) {
+pub fn untied_positions(problem: Problem) -> (List<Int>, List<Int>) {
   untied =
     List<Int>.filled_by(problem.count(), at => at).filter(at => not problem.values.is_tied(at))
   (untied, untied.map(at => problem.values.partner(at)))

@@ -44,6 +44,26 @@ pub fn best_alignment(problem: Problem, effort: Size) -> Outcome {
   }
 }
 
+// Looks only for an alignment that's within the tolerance, so it gives up much sooner. What it
+// returns is its best try, which may still be over the limit.
+pub fn agreeing_alignment(problem: Problem, effort: Size) -> Fit? {
+  var work = budget_for(problem, effort)
+  if not problem.allowed.may_turn() {
+    _ = try fit.estimate_error(problem, Turn {}, 2.0 * problem.resolution(), edit work)
+    return fit.refine(problem, Turn {}, edit work)
+  }
+
+  marks = Landmarks(problem)
+  if marks.rule_out_agreement(problem) { return none }
+  if not needs_search(problem) { return fit.refine(problem, Turn {}, edit work) }
+
+  var search = Search(problem, effort, anchor_leeway(problem) * problem.resolution())
+  search.good_enough = max(problem.error_limit, rounding)
+  _ = search.scan(marks, marks.slack_for_agreement(problem))
+  _ = search.refine_shortlist()
+  search.best
+}
+
 fn needs_search(problem: Problem) -> Bool {
   allowed = problem.allowed
   allowed.may_turn()
@@ -71,6 +91,8 @@ type Search {
   effort: Size,
   // A start that scores worse than this is of no interest.
   worst_score: F64,
+  // The search ends once it has a fit with no more error than this.
+  good_enough: F64 = rounding,
   // The best starts that are still to be refined, in order.
   shortlist: List<Start> = [],
   capacity: Size,
@@ -92,26 +114,16 @@ fn Search.new(problem: Problem, effort: Size, worst_score: F64) -> Search {
 fn Search.scan(edit self, marks: Landmarks, max_slack: F64) -> Bool {
   var work = budget_for(@problem, @effort)
   pass_steps = pass_share * work.steps
-  by_value =
-    List.filled_by(@problem.count(), at => @problem.actual.rows[@problem.values.partner(at)])
-  @consider(Turn {}, edit work)
-  if @best_error() <= min(rounding, @problem.error_limit) { return true }
-  @consider(fit.best_turn(@problem.allowed, @problem.expected.rows, by_value), edit work)
-
-  if @problem.allowed.reflection and not @problem.allowed.rotation {
-    for normal in marks.likely_mirrors(@problem) {
-      @consider(Turn { mirrors: [normal] }, edit work)
-    }
-  }
+  @consider_plain_starts(marks, edit work)
 
   var matcher = Matcher(@problem, marks)
   targets = matcher.anchor_points()
   needed_slack = marks.slack_for_agreement(@problem)
   var slack = rounding, has_covered = false
-  while @best_error() > rounding and not work.is_spent() {
+  while not @is_satisfied() and not work.is_spent() {
     var pass = Budget { steps: pass_steps }
     matcher.restart(slack, edit pass)
-    while @best_error() > rounding and matcher.next(edit pass) is some(sources) {
+    while not @is_satisfied() and matcher.next(edit pass) is some(sources) {
       @consider(fit.best_turn(@problem.allowed, targets, sources), edit pass)
     }
 
@@ -136,6 +148,23 @@ fn Search.scan(edit self, marks: Landmarks, max_slack: F64) -> Bool {
   has_covered
 }
 
+// The starts that need no matching. The first keeps equal answers free of even a rounding error.
+fn Search.consider_plain_starts(edit self, marks: Landmarks, edit work: Budget) {
+  @consider(Turn {}, edit work)
+  if @is_satisfied() { return }
+
+  (untied, partners) = landmarks.untied_positions(@problem)
+  targets = untied.map(at => @problem.expected.rows[at])
+  sources = partners.map(source => @problem.actual.rows[source])
+  @consider(fit.best_turn(@problem.allowed, targets, sources), edit work)
+
+  if @problem.allowed.reflection and not @problem.allowed.rotation {
+    for normal in marks.likely_mirrors(@problem) {
+      @consider(Turn { mirrors: [normal] }, edit work)
+    }
+  }
+}
+
 // Refining a poor start is slow, so it waits in the shortlist for better ones to push it out.
 fn Search.consider(edit self, take start: Turn, edit work: Budget) {
   proved require permits(@problem.allowed, start)
@@ -158,7 +187,7 @@ fn Search.refine_shortlist(edit self) -> Bool {
   var work = budget_for(@problem, @effort)
   hopeless_score = anchor_leeway(@problem) * @problem.resolution()
   for start in copy @shortlist {
-    if start.score > anchor_leeway(@problem) * @best_error() { break }
+    if @is_satisfied() or start.score > anchor_leeway(@problem) * @best_error() { break }
     @refine(start.turn, edit work)
     if work.is_spent() { return start.score > hopeless_score }
   }
@@ -176,6 +205,8 @@ fn Search.refine(edit self, start: Turn, edit work: Budget) {
   refined = fit.refine(@problem, start, edit work)
   if @best is none or refined.error < @best_error() { @best = refined }
 }
+
+fn Search.is_satisfied(self) -> Bool { @best is some(found) and found.error <= @good_enough }
 
 fn Search.best_error(self) -> F64 { @best?.error else F64.infinity() }
 

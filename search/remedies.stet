@@ -1,0 +1,53 @@
+// Works out which further freedoms would make two answers agree.
+
+import ../align/measure { measure }
+import ../align/problem { Problem }
+import ../model/answer { Answer }
+import ../model/freedom { Allowed, Freedom }
+import ../model/options { Limits }
+import ./search
+
+// Each set of freedoms that's enough and has none to spare, with the smallest sets first.
+pub fn find_remedies(
+  expected: Answer,
+  actual: Answer,
+  allowed: [Freedom],
+  limits: Limits,
+  effort: Size,
+) -> List<List<Freedom>> {
+  var remedies = List<List<Freedom>>()
+  for extra in nonempty_subsets(Freedom.all.filter(other => not allowed.has(other))) {
+    if remedies.any(smaller => smaller.all(needed => extra.has(needed))) { continue }
+
+    wider = Allowed.of(allowed + extra)
+    if extra.has(:scale) and wider.length { continue }
+    if extra.has(:basis) and expected.values.is_empty() { continue }
+
+    posed = Problem(expected, actual, wider, limits)
+    if posed.values.reach > limits.value_error { continue }
+    if extra.has(:basis) and posed.values.ties.is_empty() { continue }
+
+    found = search.agreeing_alignment(posed, effort) else continue
+
+    // A freedom is no remedy if the factor that it takes doesn't fit in a float.
+    trial = measure(
+      expected,
+      actual,
+      posed.in_original_units(found.transformation),
+      limits,
+      true,
+    ) catch :out_of_range {
+      continue
+    }
+
+    if trial.agrees() { remedies.push(extra) }
+  }
+
+  remedies
+}
+
+fn nonempty_subsets(freedoms: [Freedom]) -> List<List<Freedom>> {
+  var subsets: List<List<Freedom>> = [[]]
+  for next in freedoms { subsets.append(subsets.map(subset => subset + [next])) }
+  subsets[1..].sorted_by(subset => subset.size)
+}
