@@ -96,9 +96,11 @@ fn fit_given_turn(problem: Problem, given: Turn, edit work: Budget) -> Fit {
 pub fn estimate_error(problem: Problem, given: Turn, limit: F64, edit work: Budget) -> F64? {
   work.spend(steps_to_turn(problem))
   turned = Vectors(given.apply_to_all(problem.actual.rows))
+  negligible_cost = problem.resolution().powi(2) / F64(problem.count())
   var squared = 0.0
   for at in 0..problem.count() {
     if problem.values.is_tied(at) { continue }
+    if pair_cost(problem, turned, at, problem.values.partner(at)) <= negligible_cost { continue }
     (first, end) = problem.source_range(at)
     work.spend(end - first)
     var least = F64.infinity()

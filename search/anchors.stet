@@ -15,6 +15,7 @@ type Anchor {
   at: Int,
   point: Vector,
   profile: List<F64>,
+  profile_length: F64,
   // How badly each actual landmark's profile fits this one's, for those that have been tried.
   profile_mismatches: Map<Int, F64> = Map(),
 }
@@ -28,6 +29,7 @@ pub type Matcher {
   problem: read Problem,
   actual: [Vector],
   actual_size: F64,
+  profile_lengths: List<F64>,
   anchors: List<Anchor>,
   slack: F64 = 0.0,
   // The position and the signed point of each partner that has been chosen so far.
@@ -39,10 +41,17 @@ pub type Matcher {
 
 pub fn Matcher.new(problem: Problem, marks: Landmarks) -> Matcher {
   anchors = choose_anchors(problem, marks.expected).map(at => {
-    Anchor { at, point: marks.expected[at], profile: profile(problem, marks.expected, at) }
+    dots = profile(problem, marks.expected, at)
+    Anchor { at, point: marks.expected[at], profile: dots, profile_length: vector.length(dots) }
   })
 
-  Matcher { problem, actual: marks.actual, actual_size: vector.total_length(marks.actual), anchors }
+  Matcher {
+    problem,
+    actual: marks.actual,
+    actual_size: vector.total_length(marks.actual),
+    profile_lengths: landmarks.profile_lengths(marks.actual),
+    anchors,
+  }
 }
 
 pub fn Matcher.anchor_points(self) -> List<Vector> { @anchors.map(anchor => anchor.point) }
@@ -137,9 +146,13 @@ fn Matcher.profile_mismatch(edit self, depth: Int, source: Int, edit work: Budge
   edit anchor = @anchors[depth]
   if anchor.profile_mismatches.get(source) is some(known) { return known }
 
+  // Most points can be turned down by their profile's length, without working the profile out.
+  unit = vector.length(anchor.point) + @actual_size
+  at_least = (anchor.profile_length - @profile_lengths[source]).abs() / unit
+  if at_least > @slack { return at_least }
+
   work.spend(steps_to_sort_an_item * @actual.size)
-  gap = vector.distance(anchor.profile, profile(@problem, @actual, source))
-  mismatch = gap / (vector.length(anchor.point) + @actual_size)
+  mismatch = vector.distance(anchor.profile, profile(@problem, @actual, source)) / unit
   anchor.profile_mismatches[source] = mismatch
   mismatch
 }

@@ -4,6 +4,7 @@ import math
 import ../align/problem { Problem }
 import ../linear/jacobi
 import ../linear/procrustes
+import ../linear/turn { compress }
 import ../linear/vector { Vector }
 
 // Each vector has a landmark, at its own position in the list.
@@ -147,9 +148,18 @@ pub fn Landmarks.rule_out_agreement(self, problem: Problem) -> Bool {
 }
 
 // The 4-norm of the singular values. Moving the points changes it by no more than they moved.
-fn spread(points: [Vector]) -> F64 {
-  rows = if points.size <= vector.width(points) { copy points } else { vector.transposed(points) }
-  vector.total_length(rows.map(a => rows.map(b => math.dot(a, b)))).sqrt()
+fn spread(points: [Vector]) -> F64 { vector.length(profile_lengths(points)).sqrt() }
+
+// For each point, the length of the list of its dot products with all the points.
+pub fn profile_lengths(points: [Vector]) -> List<F64> {
+  // Mixing the probes orthogonally leaves those lengths alone, so many can be mixed into a few.
+  probes = if points.size <= vector.width(points) {
+    copy points
+  } else {
+    vector.transposed(compress(vector.transposed(points)).rows)
+  }
+
+  points.map(point => vector.length(probes.map(probe => math.dot(point, probe))))
 }
 
 // The expected vectors that are in no tied group, and the actual ones.

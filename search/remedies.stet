@@ -7,6 +7,10 @@ import ../model/freedom { Allowed, Freedom }
 import ../model/options { Limits }
 import ./search
 
+// Pairing takes quadratic time, which a caller with many vectors in a fixed order never asked for.
+// For them, a search gets no more than this for each unit of effort to spend on it.
+const unasked_pairing_steps = 1e6
+
 // Each set of freedoms that's enough and has none to spare, with the smallest sets first.
 pub fn find_remedies(
   expected: Answer,
@@ -15,6 +19,7 @@ pub fn find_remedies(
   limits: Limits,
   effort: Size,
 ) -> List<List<Freedom>> {
+  max_pairing_steps = if allowed.has(:order) { F64.infinity() } else { unasked_pairing_steps }
   var remedies = List<List<Freedom>>()
   for extra in nonempty_subsets(Freedom.all.filter(other => not allowed.has(other))) {
     if remedies.any(smaller => smaller.all(needed => extra.has(needed))) { continue }
@@ -27,7 +32,7 @@ pub fn find_remedies(
     if posed.values.reach > limits.value_error { continue }
     if extra.has(:basis) and posed.values.ties.is_empty() { continue }
 
-    found = search.agreeing_alignment(posed, effort) else continue
+    found = search.agreeing_alignment(posed, effort, max_pairing_steps) else continue
 
     // A freedom is no remedy if the factor that it takes doesn't fit in a float.
     trial = measure(

@@ -14,6 +14,7 @@ import ./landmarks { Landmarks }
 const slack_growth = 8.0
 const pass_share = 0.25
 const typical_rounds = 8.0
+const least_steps_per_effort = 20_000.0
 
 pub data Outcome {
   best: Fit,
@@ -24,13 +25,13 @@ pub data Outcome {
 pub fn best_alignment(problem: Problem, effort: Size) -> Outcome {
   claim problem.admits(result.best.transformation)
 
+  var work = budget_for(problem, effort)
   if not needs_search(problem) {
-    var work = budget_for(problem, effort)
     return Outcome { best: fit.refine(problem, Turn {}, edit work), is_conclusive: true }
   }
 
   marks = Landmarks(problem)
-  var search = Search(problem, effort, F64.infinity())
+  var search = Search(problem, work, F64.infinity())
   has_covered = search.scan(marks, F64.infinity())
   has_refined_all = search.refine_shortlist()
 
@@ -46,18 +47,20 @@ pub fn best_alignment(problem: Problem, effort: Size) -> Outcome {
 
 // Looks only for an alignment that's within the tolerance, so it gives up much sooner. What it
 // returns is its best try, which may still be over the limit.
-pub fn agreeing_alignment(problem: Problem, effort: Size) -> Fit? {
-  var work = budget_for(problem, effort)
-  if not problem.allowed.may_turn() {
-    _ = try fit.estimate_error(problem, Turn {}, 2.0 * problem.resolution(), edit work)
-    return fit.refine(problem, Turn {}, edit work)
-  }
-
+pub fn agreeing_alignment(problem: Problem, effort: Size, max_pairing_steps: F64) -> Fit? {
   marks = Landmarks(problem)
   if marks.rule_out_agreement(problem) { return none }
+
+  var work = budget_for(problem, effort, max_pairing_steps)
+  if not problem.allowed.may_turn() {
+    _ = try fit.estimate_error(problem, Turn {}, 2.0 * problem.resolution(), edit work)
+  }
+
   if not needs_search(problem) { return fit.refine(problem, Turn {}, edit work) }
 
-  var search = Search(problem, effort, anchor_leeway(problem) * problem.resolution())
+  if steps_to_pair(problem) > work.steps { return none }
+
+  var search = Search(problem, work, anchor_leeway(problem) * problem.resolution())
   search.good_enough = max(problem.error_limit, rounding)
   _ = search.scan(marks, marks.slack_for_agreement(problem))
   _ = search.refine_shortlist()
@@ -71,15 +74,15 @@ fn needs_search(problem: Problem) -> Bool {
 }
 
 // A unit of effort pays for trying about one alignment, or many if the problem is small.
-fn budget_for(problem: Problem, effort: Size) -> Budget {
-  Budget { steps: F64(effort) * (20_000.0 + steps_per_round(problem)) }
+fn budget_for(problem: Problem, effort: Size, max_pairing_steps: F64 = F64.infinity()) -> Budget {
+  round = F64(fit.steps_to_turn(problem)) + min(steps_to_pair(problem), max_pairing_steps)
+  Budget { steps: F64(effort) * (least_steps_per_effort + round) }
 }
 
-fn steps_per_round(problem: Problem) -> F64 {
+fn steps_to_pair(problem: Problem) -> F64 {
   count = F64(problem.count())
   rank = F64(problem.max_rank())
-  to_pair = if problem.allowed.order { count * count + count * rank * rank / 4.0 } else { 0.0 }
-  to_pair + F64(fit.steps_to_turn(problem))
+  if problem.allowed.order { count * count + count * rank * rank / 4.0 } else { 0.0 }
 }
 
 // A turn to refine. Its score is an estimate of the error that it leaves.
@@ -88,7 +91,7 @@ type Start { turn: Turn, score: F64 }
 type Search {
   problem: read Problem,
   // Gathering starts and refining them each get a budget of this much.
-  effort: Size,
+  steps: F64,
   // A start that scores worse than this is of no interest.
   worst_score: F64,
   // The search ends once it has a fit with no more error than this.
@@ -102,17 +105,17 @@ type Search {
   claim if @best is some(found) { @problem.admits(found.transformation) }
 
 // The shortlist holds about as many starts as the budget could refine.
-fn Search.new(problem: Problem, effort: Size, worst_score: F64) -> Search {
-  affordable =
-    budget_for(problem, effort).steps / (typical_rounds * (steps_per_round(problem) + 1.0))
-  Search { problem, effort, worst_score, capacity: affordable.to_int_clamped(4, 1 << 56) }
+fn Search.new(problem: Problem, work: Budget, worst_score: F64) -> Search {
+  round = F64(fit.steps_to_turn(problem)) + steps_to_pair(problem)
+  capacity = (work.steps / (typical_rounds * round + 1.0)).to_int_clamped(4, 1 << 56)
+  Search { problem, steps: work.steps, worst_score, capacity }
 }
 
 // Gathers starts, in passes that let the anchors match ever more loosely, up to `max_slack`. Close
 // matches are thus found first, whatever the tolerance. Returns whether it has seen every match
 // that could make the answers agree.
 fn Search.scan(edit self, marks: Landmarks, max_slack: F64) -> Bool {
-  var work = budget_for(@problem, @effort)
+  var work = Budget { steps: @steps }
   pass_steps = pass_share * work.steps
   @consider_plain_starts(marks, edit work)
 
@@ -184,7 +187,7 @@ fn Search.consider(edit self, take start: Turn, edit work: Budget) {
 
 // Returns whether every start that might lead to agreement has been refined.
 fn Search.refine_shortlist(edit self) -> Bool {
-  var work = budget_for(@problem, @effort)
+  var work = Budget { steps: @steps }
   hopeless_score = anchor_leeway(@problem) * @problem.resolution()
   for start in copy @shortlist {
     if @is_satisfied() or start.score > anchor_leeway(@problem) * @best_error() { break }
