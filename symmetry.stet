@@ -6,6 +6,7 @@ pub module
 import ./align/measure { measure }
 import ./align/problem { Problem }
 import ./linear/turn
+import ./linear/vector
 import ./model/answer
 import ./model/comparison
 import ./model/freedom { Allowed }
@@ -37,16 +38,32 @@ pub fn compare(
   allowed: [Freedom] = [],
   options: Options = Options {},
 ) -> Comparison fails CompareError {
+  // Only the allowed freedoms are used, and so nothing is mirrored unless it may be.
+  claim if succeeds and not allowed.has(:reflection) { not result.transformation.turn.reflects() }
   claim if succeeds {
     steps.uses_only(result.transformation, Allowed.of(allowed))
       and steps.has_positive_factors(result.transformation)
   }
 
+  // Every vector of each answer has exactly one partner.
   claim if succeeds {
     sources = result.transformation.pairing.sources
     sources.size == expected.vectors.size
       and sources.size == actual.vectors.size
       and pairing.is_one_to_one(sources)
+  }
+
+  // The error is what the transformation leaves, and the verdict follows from it.
+  claim if succeeds {
+    identical(
+      result.error,
+      vector.total_distance(expected.vectors, result.transformation.apply(actual.vectors)),
+    )
+  }
+
+  claim if succeeds {
+    result.agrees()
+      == (result.error <= result.error_limit and result.value_error <= result.value_error_limit)
   }
 
   answer.check_comparable(expected, actual)

@@ -70,12 +70,14 @@ fn Solver.add_row(edit self, row: Int, edit work: Budget, cost: fn(Int, Int) -> 
   @owners[end] = row
 }
 
-// A tie goes to a free column, which keeps the paths short when many vectors are equal.
+// A tie goes to the first free column, which keeps equal vectors in order and their paths short.
 fn Solver.nearest_open_column(self, routes: [Route]) -> Int {
   var nearest = 0, least = F64.infinity()
   for column, route in routes {
     if route.is_final or route.cost > least { continue }
-    if route.cost < least or @owners[column] is none { (nearest, least) = (column, route.cost) }
+    if route.cost < least or (@owners[column] is none and @owners[nearest] is not none) {
+      (nearest, least) = (column, route.cost)
+    }
   }
 
   if not least.is_finite() { panic("every pairing has a forbidden pair") }

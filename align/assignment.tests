@@ -20,6 +20,11 @@ test "tiny costs are told apart beside large ones" {
   expect cheapest_pairing(3, edit work, (row, column) => costs[row][column]).sources == [1, 0, 2]
 }
 
+test "rows with nothing to choose between stay in order" {
+  var work = Budget { steps: 0.0 }
+  expect cheapest_pairing(3, edit work, (_, _) => 0.0).sources == [0, 1, 2]
+}
+
 fn total(costs: [List<F64>], columns: [Int]) -> F64 {
   var sum = 0.0
   for row, column in columns { sum += costs[row][column] }
