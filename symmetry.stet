@@ -41,8 +41,14 @@ pub fn compare(
   // Only the allowed freedoms are used, and so nothing is mirrored unless it may be.
   claim if succeeds and not allowed.has(:reflection) { not result.transformation.turn.reflects() }
   claim if succeeds {
-    steps.uses_only(result.transformation, Allowed.of(allowed))
-      and steps.has_positive_factors(result.transformation)
+    used = result.transformation
+    (allowed.has(:sign) or every step in used.adjustments { not step.is_negated })
+      and (allowed.has(:order) or pairing.is_in_order(used.pairing.sources))
+      and (allowed.has(:scale) or used.scale == 1.0)
+      and (allowed.has(:length) or every step in used.adjustments { step.stretch == 1.0 })
+      and (allowed.has(:rotation) or used.turn.mirrors.size <= 1)
+      and (allowed.has(:basis) or used.basis_changes.size == 0)
+      and steps.has_positive_factors(used)
   }
 
   // Every vector of each answer has exactly one partner.
