@@ -4,11 +4,24 @@
 - **Is "scale" one factor, or one for each vector?** Shapes need the first and eigenvectors the second, so they are two freedoms, `:scale` and `:length`.
 - **May a mirror image pass by another freedom?** The spec says that it never passes *by reflection*. We let it pass if the allowed freedoms reach it anyway: negating every vector in three dimensions, reordering a symmetric shape, or choosing a basis of the other handedness for a tied subspace.
 - **May a shape be moved as well as turned?** The spec doesn't list translation, so no. Rotations and mirrors go through the origin.
+- **What if the best alignment can't be found in reasonable time?** A free rotation together with a free order is as hard as graph isomorphism. The search is bounded by `search_effort`, and has a third verdict, `:undecided`, which doesn't pass. Rules 5 and 6 hold as far as that search reaches.
 
 ## Rules that must always hold
 1. The transformation uses only the freedoms that I allowed. A mirror image never passes by reflection unless I allowed reflection.
 2. Each of my vectors is paired with exactly one of the other answer's.
 3. If I apply the transformation, I get the error that was reported.
-4. Answers pass only if they're within my tolerance, and never because a vector or a direction was scaled to nothing.
+4. Answers pass only if they're within my tolerance, and never by a transformation that wipes out a vector or a direction.
 5. Answers that differ only in ways that I allowed pass, and I get the best alignment.
 6. When answers fail, I'm told which further freedoms would make them agree, and each suggestion works.
+
+## Other rules that a user would notice
+- Values are never transformed, even by `:scale`. Both answers have them, or neither does.
+- Vectors are only paired if their values agree. If no pairing manages that, the values are paired as closely as they can be.
+- Ties are read from the expected values, and form chains: if a is tied with b and b with c, all three are one group.
+- `:basis` doesn't free the sign of an untied vector, and is refused for answers that have no values.
+- A tied vector's sign and stretch are part of its group's weights. With `:length`, `scale` is 1, and the stretches and the weights hold the whole factor.
+- Nothing is shrunk to fit an expected zero, or an expected subspace of fewer dimensions. What's left over counts as error, though shrinking it would give less.
+- A vector that points away from its partner, and may be stretched but not negated, gets a tiny positive stretch.
+- A factor, a length or an error that doesn't fit in an F64 is refused as `:out_of_range`.
+- Fitting stops at about 1e-13 of the answers' size, so a tighter tolerance may fail on rounding alone. Equal answers agree at any tolerance.
+- If the order wasn't allowed and there are over about 10,000 vectors, a remedy that needs `:order` along with a rotation or a reflection is only looked for at a higher `search_effort`.
