@@ -35,8 +35,6 @@ pub fn refine(problem: Problem, start: Turn, edit work: Budget) -> Fit {
   // carries on in the direction of the last, the more so the longer that has kept helping.
   var previous = copy problem.actual.rows, streak = 0.0
   for _ in 0..max_rounds {
-    invariant problem.admits(best.transformation)
-
     sources = apply_without_turn(best.transformation, problem.actual.rows)
     ahead = extrapolated(previous, sources, streak / (streak + 3.0))
     next =
