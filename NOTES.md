@@ -16,7 +16,7 @@
 
 ## Other rules that a user would notice
 - Values are never transformed, even by `:scale`. Both answers have them, or neither does.
-- Vectors are only paired if their values agree. If no pairing manages that, the values are paired as closely as they can be.
+- With `:order`, vectors are only paired if their values agree. If no pairing manages that, the values are paired as closely as they can be.
 - Ties are read from the expected values, and form chains: if a is tied with b and b with c, all three are one group.
 - `:basis` doesn't free the sign of an untied vector, and is refused for answers that have no values.
 - A tied vector's sign and stretch are part of its group's weights. With `:length`, `scale` is 1, and the stretches and the weights hold the whole factor.

@@ -60,3 +60,8 @@ test "a size or an error that overflows is refused" {
   expect compare(Answer([[huge]]), Answer([[-huge]])) fails :out_of_range
   expect compare(Answer([[huge, huge]]), Answer([[huge, 0.0]])) fails :out_of_range
 }
+
+test "a refusal says which vector is at fault" {
+  message = ("{compare(Answer([[1.0], [2.0]]), Answer([[1.0], [F64.nan()]]))}") catch e { "{e}" }
+  expect message == "actual vector 1 holds a NaN or an infinity"
+}
