@@ -14,7 +14,7 @@ import ./model/options as settings
 import ./model/pairing
 import ./model/transformation as steps
 import ./search/remedies { find_remedies }
-import ./search/search
+import ./search/groupings
 
 pub type Answer = answer.Answer
 pub type CompareError = answer.CompareError
@@ -79,7 +79,7 @@ pub fn compare(
 
   limits = settings.limits_for(expected, options)
   problem = Problem(expected, actual, Allowed.of(allowed), limits)
-  outcome = search.best_alignment(problem, options.search_effort)
+  outcome = groupings.best_alignment(problem, options.search_effort)
   transformation = problem.in_original_units(outcome.best.transformation)
   var found = measure(expected, actual, transformation, limits, outcome.is_conclusive)
   if options.finds_remedies and not found.agrees() {

@@ -19,6 +19,8 @@ pub data Problem {
   actual: Vectors,
   values: Values,
   error_limit: F64,
+  // Whether some pairing that's allowed makes the values agree.
+  can_values_agree: Bool,
   // If sizes are free, the actual vectors were multiplied by this to make them as large as the
   // expected ones. Otherwise it's 1.
   gain: F64,
@@ -43,12 +45,14 @@ pub fn Problem.new(expected: Answer, actual: Answer, allowed: Allowed, limits: L
   common_unit = power_of_two_near(max(expected_size, actual_size))
   expected_unit = if evens_sizes { expected_size } else { common_unit }
   actual_unit = if evens_sizes { actual_size } else { common_unit }
+  paired = Values(expected.values, actual.values, allowed, limits)
 
   Problem {
     allowed,
     expected: Vectors(in_units(expected.vectors, expected_unit)),
     actual: Vectors(in_units(actual.vectors, actual_unit)),
-    values: Values(expected.values, actual.values, allowed, limits),
+    can_values_agree: paired.reach <= limits.value_error,
+    values: paired,
     error_limit: limits.error / expected_unit,
     gain: expected_unit / actual_unit,
   }

@@ -12,19 +12,20 @@ pub type Values {
   pub readonly reach: F64,
   // The groups of two or more expected vectors that are compared as subspaces.
   pub readonly ties: List<List<Int>>,
-  tied: List<Bool>,
+  // For each expected vector, which of `ties` it's in.
+  groups: List<Int?>,
 }
 
 pub fn Values.new(expected: [F64], actual: [F64], allowed: Allowed, limits: Limits) -> Values {
   partners = if allowed.order { partners_by_rank(expected, actual) } else { positions(expected) }
   reach = max(limits.value_error, largest_difference(expected, actual, partners))
   ties: List<List<Int>> = if allowed.basis { tied_groups(expected, limits.tie) } else { [] }
-  var tied = List.filled(expected.size, false)
-  for group in ties {
-    for at in group { tied[at] = true }
+  var groups = List<Int?>.filled(expected.size, none)
+  for number, members in ties {
+    for at in members { groups[at] = number }
   }
 
-  Values { expected, actual, partners, reach, ties, tied }
+  Values { expected, actual, partners, reach, ties, groups }
 }
 
 // The actual vector that expected vector `at` is paired with, if only the values are looked at.
@@ -32,21 +33,67 @@ pub fn Values.partner(self, at: Int) -> Int {
   if @partners.is_empty() { at } else { @partners[at] }
 }
 
-pub fn Values.is_tied(self, at: Int) -> Bool { not @ties.is_empty() and @tied[at] }
+pub fn Values.is_tied(self, at: Int) -> Bool { not @ties.is_empty() and @groups[at] is not none }
 
 pub fn Values.may_pair(self, at: Int, source: Int) -> Bool {
   // A change of basis can reorder its members, so one pairing of them is as good as another.
   if @is_tied(at) { return source == @partners[at] }
-  @expected.is_empty() or (@expected[at] - @actual[source]).abs() <= @reach
+  @expected.is_empty() or @are_close(at, source)
+}
+
+pub fn Values.are_close(self, at: Int, source: Int) -> Bool {
+  (@expected[at] - @actual[source]).abs() <= @reach
+}
+
+pub fn Values.set_partners(edit self, take partners: List<Int>) { @partners = partners }
+
+// Noise may have moved an actual value past its neighbor, so that pairing by rank gives a tied
+// group the wrong vector. These are the partners for each other way to fill the groups, with the
+// fewest exchanges first. It stops once it has more than `most`.
+pub fn Values.other_groupings(self, most: Size) -> List<List<Int>> {
+  // Each lists the expected vectors in the order of their partners' values.
+  var lineups: List<List<Int>> = [ranked(@expected)]
+  var seen = Set.of(lineups), next = 0
+  sources = ranked(@actual)
+  while next < lineups.size {
+    for rank in 1..sources.size {
+      if lineups.size - 1 > most { break }
+      (lower, upper) = (lineups[next][rank - 1], lineups[next][rank])
+      if @groups[lower] == @groups[upper] { continue }
+      if not (@are_close(lower, sources[rank]) and @are_close(upper, sources[rank - 1])) {
+        continue
+      }
+
+      var lineup = copy lineups[next]
+      lineup.swap(rank - 1, rank)
+      if seen.add(lineup) { lineups.push(lineup) }
+    }
+
+    next += 1
+  }
+
+  lineups[1..].map(lineup => paired_off(lineup, sources))
+}
+
+// The untied vectors, in sets that the values may not tell apart if the order is free.
+pub fn Values.untied_lookalikes(self) -> List<List<Int>> {
+  chains(@expected, 2.0 * @reach)
+    .map(chain => chain.filter(at => not @is_tied(at)))
+    .filter(chain => not chain.is_empty())
+    .sorted_by(chain => chain[0])
+}
+
+fn tied_groups(values: [F64], limit: F64) -> List<List<Int>> {
+  chains(values, limit).filter(chain => chain.size > 1)
 }
 
 // The runs of sorted values in which each is within `limit` of the next.
-fn tied_groups(values: [F64], limit: F64) -> List<List<Int>> {
+fn chains(values: [F64], limit: F64) -> List<List<Int>> {
   order = ranked(values)
   var groups = List<List<Int>>(), start = 0
   for end in 1..=order.size {
     if end < order.size and values[order[end]] - values[order[end - 1]] <= limit { continue }
-    if end - start > 1 { groups.push(order[start..end].sorted()) }
+    groups.push(order[start..end].sorted())
     start = end
   }
 
@@ -62,9 +109,13 @@ pub fn largest_difference(expected: [F64], actual: [F64], sources: [Int]) -> F64
 
 // Pairs the values in sorted order, which makes the largest difference as small as it can be.
 fn partners_by_rank(expected: [F64], actual: [F64]) -> List<Int> {
-  sources = ranked(actual)
-  var partners = List.filled(expected.size, 0)
-  for rank, at in ranked(expected) { partners[at] = sources[rank] }
+  paired_off(ranked(expected), ranked(actual))
+}
+
+// The partners, if each expected vector in `lineup` gets the source that's beside it.
+fn paired_off(lineup: [Int], sources: [Int]) -> List<Int> {
+  var partners = List.filled(lineup.size, 0)
+  for rank, at in lineup { partners[at] = sources[rank] }
   partners
 }
 

@@ -32,8 +32,8 @@ pub fn Landmarks.new(problem: Problem) -> Landmarks {
 
   if not problem.values.ties.is_empty() {
     (groups, source_groups) = all_groups(problem)
-    choose_bases(edit landmarks.expected, groups)
-    choose_bases(edit landmarks.actual, source_groups)
+    choose_bases(edit landmarks.expected, groups, problem.values.ties.size)
+    choose_bases(edit landmarks.actual, source_groups, problem.values.ties.size)
   }
 
   landmarks
@@ -86,13 +86,12 @@ fn Landmarks.orthonormalize(edit self, problem: Problem, members: [Int]) {
   }
 }
 
-// Mixes each group into the principal axes of its dot products with all the points. Those depend
-// on neither the turn nor the basis that it came in, so both answers get the same ones up to sign,
-// unless two of the axes are tied.
-fn choose_bases(edit points: [Vector], groups: [List<Int>]) {
+// Mixes each of the first `tie_count` groups into the principal axes of its dot products with all
+// the points. Those depend on neither the turn nor the basis that it came in, so both answers get
+// the same ones up to sign, unless two of the axes are tied.
+fn choose_bases(edit points: [Vector], groups: [List<Int>], tie_count: Size) {
   var probes = weighted_by_group(points, groups)
-  for number, members in groups {
-    if members.size == 1 { continue }
+  for number, members in groups[..tie_count] {
     rows = members.map(at => points[at])
     terms = jacobi.singular_terms(rows.map(row => probes.map(probe => math.dot(row, probe))))
     for i, axis in vector.product(terms.map(term => term.left), rows) {
@@ -169,12 +168,18 @@ pub fn untied_positions(problem: Problem) -> (List<Int>, List<Int>) {
   (untied, untied.map(at => problem.values.partner(at)))
 }
 
-// The tied groups and then each untied vector by itself, for the expected answer and the actual
-// one. Without ties there are no groups, since the values may not say which vectors correspond.
+// The tied groups and then the untied vectors, for the expected answer and the actual one. An
+// untied vector is by itself, unless it might be paired with another's partner. Without ties there
+// are no groups, since the values may not say which vectors correspond.
 fn all_groups(problem: Problem) -> (List<List<Int>>, List<List<Int>>) {
   if problem.values.ties.is_empty() { return ([], []) }
 
-  var groups = copy problem.values.ties
-  for at in untied_positions(problem).0 { groups.push([at]) }
+  untied: List<List<Int>> = if problem.allowed.order {
+    problem.values.untied_lookalikes()
+  } else {
+    untied_positions(problem).0.map(at => [at])
+  }
+
+  groups = problem.values.ties + untied
   (groups, groups.map(members => members.map(at => problem.values.partner(at))))
 }

@@ -5,7 +5,7 @@ import ../align/problem { Problem }
 import ../model/answer { Answer }
 import ../model/freedom { Allowed, Freedom }
 import ../model/options { Limits }
-import ./search
+import ./groupings
 
 // Pairing takes quadratic time, which a caller with many vectors in a fixed order never asked for.
 // For them, a search gets no more than this for each unit of effort to spend on it.
@@ -29,10 +29,10 @@ pub fn find_remedies(
     if extra.has(:basis) and expected.values.is_empty() { continue }
 
     posed = Problem(expected, actual, wider, limits)
-    if posed.values.reach > limits.value_error { continue }
+    if not posed.can_values_agree { continue }
     if extra.has(:basis) and posed.values.ties.is_empty() { continue }
 
-    found = search.agreeing_alignment(posed, effort, max_pairing_steps) else continue
+    found = groupings.agreeing_alignment(posed, effort, max_pairing_steps) else continue
 
     // A freedom is no remedy if the factor that it takes doesn't fit in a float.
     trial = measure(

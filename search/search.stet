@@ -73,6 +73,12 @@ fn needs_search(problem: Problem) -> Bool {
     and (allowed.sign or allowed.order or allowed.length or not problem.values.ties.is_empty())
 }
 
+// About how many alignments the effort pays for.
+pub fn affordable_tries(problem: Problem, effort: Size, max_pairing_steps: F64) -> Size {
+  round = F64(fit.steps_to_turn(problem)) + steps_to_pair(problem)
+  (budget_for(problem, effort, max_pairing_steps).steps / round).to_int_clamped(0, 1 << 48)
+}
+
 // A unit of effort pays for trying about one alignment, or many if the problem is small.
 fn budget_for(problem: Problem, effort: Size, max_pairing_steps: F64 = F64.infinity()) -> Budget {
   round = F64(fit.steps_to_turn(problem)) + min(steps_to_pair(problem), max_pairing_steps)

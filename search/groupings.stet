@@ -1,0 +1,101 @@
+// Decides which actual vectors fill each tied group. Nearly always the values leave no choice. But
+// if the order is free and a group's values are close to others, each choice has to be aligned.
+
+import math
+import ../align/assignment
+import ../align/budget { Budget }
+import ../align/fit { Fit }
+import ../align/problem { Problem, rounding }
+import ../linear/mixing
+import ../linear/vector { Vector }
+import ./landmarks { Landmarks }
+import ./search { Outcome }
+
+pub fn best_alignment(problem: Problem, effort: Size) -> Outcome {
+  claim problem.admits(result.best.transformation)
+
+  var outcome = search.best_alignment(problem, effort)
+  if outcome.best.error <= rounding { return outcome }
+
+  others = Choices(problem, effort, F64.infinity())
+  if not others.is_complete { outcome.is_conclusive = false }
+  for partners in others.groupings {
+    next = search.best_alignment(regrouped(problem, partners), others.effort_each)
+    if not next.is_conclusive { outcome.is_conclusive = false }
+    if next.best.error < outcome.best.error { outcome.best = next.best }
+    if outcome.best.error <= rounding { return Outcome { best: outcome.best, is_conclusive: true } }
+  }
+
+  outcome
+}
+
+// Like `search.agreeing_alignment`, it returns its best try, which may still be over the limit.
+pub fn agreeing_alignment(problem: Problem, effort: Size, max_pairing_steps: F64) -> Fit? {
+  first = search.agreeing_alignment(problem, effort, max_pairing_steps)
+  if first is some(found) and found.error <= problem.resolution() { return first }
+
+  others = Choices(problem, effort, max_pairing_steps)
+  for partners in others.groupings {
+    posed = regrouped(problem, partners)
+    found = search.agreeing_alignment(posed, others.effort_each, max_pairing_steps) else continue
+    if found.error <= problem.resolution() { return found }
+  }
+
+  first
+}
+
+// The groupings to try after the one by rank, each as a partner for every expected vector.
+type Choices {
+  groupings: List<List<Int>>,
+  // Whether these include every one that could make the answers agree.
+  is_complete: Bool,
+  effort_each: Size,
+}
+
+fn Choices.new(problem: Problem, effort: Size, max_pairing_steps: F64) -> Choices {
+  if problem.values.ties.is_empty() or not (problem.allowed.order and problem.can_values_agree) {
+    return Choices { groupings: [], is_complete: true, effort_each: effort }
+  }
+
+  most = search.affordable_tries(problem, effort, max_pairing_steps)
+  var groupings = problem.values.other_groupings(most)
+  is_complete = groupings.size <= most
+  groupings.truncate(most)
+  if problem.allowed.may_turn() {
+    groupings.retain(partners => might_agree(regrouped(problem, partners)))
+  } else if not is_complete {
+    groupings.insert(0, partners_by_span(problem))
+  }
+
+  Choices { is_complete, effort_each: effort.ceil_div(max(groupings.size, 1)), groupings }
+}
+
+fn might_agree(problem: Problem) -> Bool { not Landmarks(problem).rule_out_agreement(problem) }
+
+fn regrouped(problem: Problem, partners: [Int]) -> Problem {
+  var posed = copy problem
+  posed.values.set_partners(partners)
+  posed
+}
+
+// Gives each group the actual vectors that lie nearest to its subspace. For eigenvectors that
+// agree, that's the right grouping, however many others there are.
+fn partners_by_span(problem: Problem) -> List<Int> {
+  wanted = problem.expected.directions
+  var overlaps = wanted.map(direction => overlaps_with([direction], problem.actual.directions))
+  for members in problem.values.ties {
+    span = mixing.spanning_terms(members.map(at => wanted[at])).map(term => term.right)
+    shared = overlaps_with(span, problem.actual.directions)
+    for at in members { overlaps[at] = shared }
+  }
+
+  var work = Budget { steps: 0.0 }
+  assignment.cheapest_pairing(problem.count(), edit work, (at, source) => {
+    if problem.values.are_close(at, source) { 1.0 - overlaps[at][source] } else { F64.infinity() }
+  }).sources
+}
+
+// The squared length of each direction's projection onto some orthonormal axes.
+fn overlaps_with(axes: [Vector], directions: [Vector]) -> List<F64> {
+  directions.map(direction => math.sum_of(axes, axis => math.dot(axis, direction).powi(2)))
+}
