@@ -4,6 +4,7 @@
 - **Is "scale" one factor, or one for each vector?** Shapes need the first and eigenvectors the second, so they are two freedoms, `:scale` and `:length`.
 - **May a mirror image pass by another freedom?** The spec says that it never passes *by reflection*. We let it pass if the allowed freedoms reach it anyway: negating every vector in three dimensions, reordering a symmetric shape, or choosing a basis of the other handedness for a tied subspace.
 - **May a shape be moved as well as turned?** The spec doesn't list translation, so no. Rotations and mirrors go through the origin.
+- **When is a vector wiped out?** Rule 4 gives no measure, and a factor of 1e-16 is positive. We say that it's wiped out if it's shrunk to under half of its partner's length, and by more than it takes to even out the two answers' sizes. That never passes, even if it would give the least error. But with `:length`, an expected vector that's tiny and not zero is still matched by any vector, shrunk to about its length.
 - **What if the best alignment can't be found in reasonable time?** A free rotation together with a free order is as hard as graph isomorphism. The search is bounded by `search_effort`, and has a third verdict, `:undecided`, which doesn't pass. Rules 5 and 6 hold as far as that search reaches.
 
 ## Rules that must always hold
@@ -21,7 +22,7 @@
 - `:basis` doesn't free the sign of an untied vector, and is refused for answers that have no values.
 - A tied vector's sign and stretch are part of its group's weights. With `:length`, `scale` is 1, and the stretches and the weights hold the whole factor.
 - Nothing is shrunk to fit an expected zero, or an expected subspace of fewer dimensions. What's left over counts as error, though shrinking it would give less.
-- A vector that points away from its partner, and may be stretched but not negated, gets a tiny positive stretch.
+- A vector that points away from its partner, and may be stretched but not negated, gets a tiny positive stretch if its partner is over twice as long as the error limit, since it fails either way. Otherwise it keeps half of its partner's length.
 - A factor, a length or an error that doesn't fit in an F64 is refused as `:out_of_range`.
 - Fitting stops at about 1e-13 of the answers' size, so a tighter tolerance may fail on rounding alone. Equal answers agree at any tolerance.
 - If the order wasn't allowed and there are over about 10,000 vectors, a remedy that needs `:order` along with a rotation or a reflection is only looked for at a higher `search_effort`.

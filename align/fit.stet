@@ -81,7 +81,7 @@ fn fit_given_turn(problem: Problem, given: Turn, edit work: Budget) -> Fit {
   basis_changes = best_basis_changes(problem, turned)
   var steps = Transformation { pairing, adjustments, basis_changes, scale: 1.0, turn: given }
   if problem.allowed.scale and not problem.allowed.length {
-    steps.scale = best_scale(problem.expected.rows, apply_without_turn(steps, turned.rows))
+    steps.scale = best_scale(problem, apply_without_turn(steps, turned.rows))
   }
 
   error = vector.total_distance(problem.expected.rows, apply_without_turn(steps, turned.rows))
@@ -153,7 +153,7 @@ fn best_adjustment(problem: Problem, actual: Vectors, at: Int, source: Int) -> A
   if not problem.allowed.length { return Adjustment { is_negated } }
 
   reach = if is_negated { -along } else { along }
-  stretch = positive_factor(reach, problem.expected.lengths[at], actual.lengths[source])
+  stretch = positive_factor(problem, reach, problem.expected.lengths[at], actual.lengths[source])
   Adjustment { is_negated, stretch }
 }
 
@@ -189,19 +189,32 @@ fn best_mixing(problem: Problem, actual: Vectors, members: [Int]) -> Mixing {
   best
 }
 
-fn best_scale(expected: [Vector], aligned: [Vector]) -> F64 {
+fn best_scale(problem: Problem, aligned: [Vector]) -> F64 {
   size = vector.total_length(aligned)
   if size == 0.0 { return 1.0 }
+  expected = problem.expected.rows
   reach = vector.total_dot(expected, aligned) / size
-  positive_factor(reach, vector.total_length(expected), vector.total_dot(aligned, aligned) / size)
+  positive_factor(
+    problem,
+    reach,
+    vector.total_length(expected),
+    vector.total_dot(aligned, aligned) / size,
+  )
 }
 
 // The best positive factor for a source, given how far its target reaches in the source's
 // direction. If they point apart, a smaller factor is always better, so this stops at one that's
-// within rounding of the limit. Nothing is shrunk to match a zero, or any vector would pass for
-// one.
-fn positive_factor(reach: F64, target_length: F64, source_length: F64) -> F64 {
+// within rounding of the limit, or sooner if wiping the source out could pass. Nothing is shrunk to
+// match a zero, or any vector would pass for one.
+fn positive_factor(problem: Problem, reach: F64, target_length: F64, source_length: F64) -> F64 {
   // In working units a subnormal length is as good as zero, and dividing by it could overflow.
-  if min(target_length, source_length) < F64.smallest_normal() { return 1.0 }
-  max(reach, F64.epsilon() * target_length) / source_length
+  if min(target_length, source_length) < F64.smallest_normal() { return problem.neutral_factor() }
+
+  shortest = if target_length <= problem.faint_length() {
+    min(target_length / 2.0, source_length * problem.neutral_factor())
+  } else {
+    F64.epsilon() * target_length
+  }
+
+  max(reach, shortest) / source_length
 }

@@ -76,6 +76,15 @@ pub fn Problem.source_range(self, at: Int) -> (Int, Int) {
 // The largest difference that might not matter.
 pub fn Problem.resolution(self) -> F64 { @error_limit + rounding }
 
+// If an expected vector is longer than this, a partner that's under half as long can't pass.
+pub fn Problem.faint_length(self) -> F64 { 2.0 * @resolution() }
+
+// The factor that shrinks nothing, except along with the whole answer. If the whole expected answer
+// is faint, its size means little, and so the actual one needn't be enlarged to match it.
+pub fn Problem.neutral_factor(self) -> F64 {
+  if @gain > 1.0 and @faint_length() >= 1.0 { 1.0 / @gain } else { 1.0 }
+}
+
 // What's true of every transformation that's fitted, however good or bad it is.
 pub spec fn Problem.admits(self, steps: Transformation) -> Bool {
   uses_only(steps, @allowed) and steps.pairing.sources.size == @count()

@@ -19,6 +19,8 @@ pub fn distance(a: Rows, b: Rows) -> F64 {
   total
 }
 
+pub fn size_of(rows: Rows) -> F64 { distance(rows, rows.map(row => times(row, 0.0))) }
+
 pub fn is_close(a: F64, b: F64) -> Bool { (a - b).abs() <= 1e-11 }
 
 pub fn permutations(count: Size) -> List<List<Int>> {

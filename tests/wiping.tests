@@ -1,0 +1,85 @@
+// A pass never wipes out a vector or a direction.
+
+import random { Rng }
+import symmetry { Answer, Comparison, Freedom, Options, Tolerance, compare }
+import ./cases { exactly }
+import ./disguises { Count, Dimension, FreedomBits, Shape, freedoms_in, random_answer }
+import ./helpers { Rows, is_close, size_of, times }
+
+// Gives some of the vectors a length that a loose tolerance could hide.
+fn with_faint_vectors(edit rng: Rng, answer: Answer) -> Answer {
+  Answer(
+    answer.vectors.map(row => times(row, [1.0, 1.0, 0.1, 1e-3, 1e-9, 0.0][rng.below(6)])),
+    answer.values,
+  )
+}
+
+// The tightest pass is the likeliest to rely on wiping something out. A tighter limit can raise the
+// error, so this tries limits ever further above the error of a strict comparison.
+fn narrow_pass(expected: Answer, actual: Answer, allowed: [Freedom]) -> Comparison {
+  quick = Options { search_effort: 3, finds_remedies: false }
+  var limit = 1.001 * compare(expected, actual, allowed, quick).error + 1e-12
+  loop {
+    found = compare(expected, actual, allowed, Options { ..quick, tolerance: exactly(limit) })
+    if found.agrees() { return found }
+    limit *= 1.25
+  }
+}
+
+// The factor that gives the sources the targets' size, or 1 if either has none.
+fn evening_factor(targets: Rows, sources: Rows) -> F64 {
+  if size_of(targets) == 0.0 or size_of(sources) == 0.0 { return 1.0 }
+  size_of(targets) / size_of(sources)
+}
+
+test "in a pass, no vector is shrunk to under half of its partner, nor to fit a zero" (
+  seed: u32,
+  shape: Shape,
+  count: Count,
+  dimension: Dimension,
+  bits: FreedomBits,
+) {
+  var rng = random.new(seed)
+  allowed = freedoms_in(bits).filter(freedom => freedom != :basis) + [:length]
+  expected = with_faint_vectors(edit rng, random_answer(edit rng, shape, count, dimension, []))
+  actual = Answer(random_answer(edit rng, shape, count, dimension, []).vectors, expected.values)
+  steps = narrow_pass(expected, actual, allowed).transformation
+  unshrunk = min(evening_factor(expected.vectors, actual.vectors), 1.0)
+  for at, aligned in steps.apply(actual.vectors) {
+    wanted = size_of([expected.vectors[at]])
+    given = unshrunk * size_of([actual.vectors[steps.pairing.sources[at]]])
+    expect size_of([aligned])
+      >= 0.999 * (if wanted == 0.0 { given } else { min(wanted / 2.0, given) })
+  }
+}
+
+test "in a pass, a scale doesn't shrink the answer to under half of the expected one" (
+  seed: u32,
+  shape: Shape,
+  count: Count,
+  dimension: Dimension,
+  bits: FreedomBits,
+) {
+  var rng = random.new(seed)
+  allowed = freedoms_in(bits).filter(freedom => freedom != :length) + [:scale]
+  expected = random_answer(edit rng, shape, count, dimension, allowed)
+  actual = Answer(random_answer(edit rng, shape, count, dimension, []).vectors, expected.values)
+  aligned = narrow_pass(expected, actual, allowed).transformation.apply(actual.vectors)
+  expect size_of(aligned) >= 0.999 * min(size_of(expected.vectors) / 2.0, size_of(actual.vectors))
+}
+
+test "a short vector that points the wrong way isn't wiped out to pass" {
+  expected = Answer([[10.0, 0.0], [0.0, 1.0]])
+  actual = Answer([[10.0, 0.0], each([0.0, -1.0], [1.0, 0.0], [1.0, 1e-9])])
+  found = compare(expected, actual, [:length], Options { tolerance: Tolerance { relative: 0.1 } })
+  expect found.verdict == :differ and is_close(found.transformation.adjustments[1].stretch, 0.5)
+}
+
+test "a vector that came short needn't be enlarged" {
+  options = Options { tolerance: exactly(1.1) }
+  expect compare(Answer([[10.0], [1.0]]), Answer([[10.0], [-0.001]]), [:length], options).agrees()
+
+  freedom = each(Freedom.scale, :length)
+  expect compare(Answer([[1.0], [0.0]]), Answer([[-0.001], [0.001]]), [freedom], options).agrees()
+  expect not compare(Answer([[1.0], [0.0]]), Answer([[-5.0], [0.0]]), [freedom], options).agrees()
+}
