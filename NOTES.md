@@ -4,7 +4,7 @@
 - **Is "scale" one factor, or one for each vector?** Shapes need the first and eigenvectors the second, so they are two freedoms, `:scale` and `:length`.
 - **May a mirror image pass by another freedom?** The spec says that it never passes *by reflection*. We let it pass if the allowed freedoms reach it anyway: negating every vector in three dimensions, reordering a symmetric shape, or choosing a basis of the other handedness for a tied subspace.
 - **May a shape be moved as well as turned?** The spec doesn't list translation, so no. Rotations and mirrors go through the origin.
-- **When is a vector wiped out?** Rule 4 gives no measure, and a factor of 1e-16 is positive. We say that it's wiped out if it's shrunk to under half of its partner's length, and by more than it takes to even out the two answers' sizes. That never passes, even if it would give the least error. But with `:length`, an expected vector that's tiny and not zero is still matched by any vector, shrunk to about its length.
+- **When is a vector wiped out?** Rule 4 gives no measure, and a factor of 1e-16 is positive. We say that it's wiped out if it's shrunk to under half of its partner's length, and by more than it takes to even out the sizes of the two answers, or of its tied group. The same goes for each principal direction of a tied group. That never passes, even if it would give the least error. But with `:length`, an expected vector that's tiny and not zero is still matched by any vector, shrunk to about its length.
 - **What if the best alignment can't be found in reasonable time?** A free rotation together with a free order is as hard as graph isomorphism. The search is bounded by `search_effort`, and has a third verdict, `:undecided`, which doesn't pass. Rules 5 and 6 hold as far as that search reaches.
 
 ## Rules that must always hold

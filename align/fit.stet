@@ -173,7 +173,9 @@ fn best_mixing(problem: Problem, actual: Vectors, members: [Int]) -> Mixing {
   targets = members.map(at => problem.expected.rows[at])
   sources = members.map(at => actual.rows[problem.values.partner(at)])
   var choices: List<List<Vector>> = [mixing.best_orthogonal(targets, sources)]
-  if problem.allowed.length { choices.push(mixing.best_invertible(targets, sources)) }
+  if problem.allowed.length {
+    choices.append(mixing.invertible_choices(targets, sources, problem.faint_length()))
+  }
 
   // Starting from the identity leaves equal answers with no error at all, even from rounding.
   var best = Mixing {

@@ -15,11 +15,42 @@ pub fn best_orthogonal(targets: [Vector], sources: [Vector]) -> List<Vector> {
   found.matrix(targets.size)
 }
 
+// Invertible mixings, of which one is the best. None takes a direction that's no more than `faint`
+// among the targets to under half of that, unless the sources had no more of it to begin with.
+pub fn invertible_choices(targets: [Vector], sources: [Vector], faint: F64) -> List<List<Vector>> {
+  // Shrinking would be the only way to come nearer to zeros.
+  if vector.total_length(targets) == 0.0 { return [] }
+
+  by_direction = best_invertible(targets, sources)
+  wanted = extents(targets)
+  if wanted.all(extent => extent > faint) { return [by_direction] }
+
+  // A vector that's only noise has a direction like any other, so here the lengths have to count.
+  target_size = vector.total_length(targets)
+  source_size = max(vector.total_length(sources), F64.smallest_normal())
+  by_extent = invertible_for_units(
+    targets.map(row => row.map(x => x / target_size)),
+    sources.map(row => row.map(x => x / source_size)),
+    faint / target_size,
+  ).map(row => vector.scaled(row, target_size / source_size))
+
+  given = extents(sources)
+  for at, left in extents(vector.product(by_direction, sources)) {
+    least = min(wanted[at] / 2.0, given[at] * target_size / source_size)
+    if left < least - negligible_extent * target_size { return [by_extent] }
+  }
+
+  [by_direction, by_extent]
+}
+
+// The singular values, largest first.
+fn extents(rows: [Vector]) -> List<F64> { jacobi.singular_terms(rows).map(term => term.size) }
+
 // An invertible mixing that takes the sources to the targets' projections onto their span. A
 // direction that the targets have no use for is kept, and so counts as error. If it were dropped, a
 // plane would pass for any line in it.
-pub fn best_invertible(targets: [Vector], sources: [Vector]) -> List<Vector> {
-  var weights = invertible_for_units(vector.directions(targets), vector.directions(sources))
+fn best_invertible(targets: [Vector], sources: [Vector]) -> List<Vector> {
+  var weights = invertible_for_units(vector.directions(targets), vector.directions(sources), 0.0)
   source_lengths = sources.map(row => length_or_one(row))
   for at, target in targets {
     target_length = length_or_one(target)
@@ -35,23 +66,26 @@ pub fn spanning_terms(units: [Vector]) -> List<Term> {
 }
 
 // The mixing is built as a product of turns and nonzero stretches, so it can't be singular.
-fn invertible_for_units(targets: [Vector], sources: [Vector]) -> List<Vector> {
+fn invertible_for_units(targets: [Vector], sources: [Vector], faint: F64) -> List<Vector> {
+  wanted = spanning_terms(targets)
   var span = spanning_terms(sources)
-  span.truncate(spanning_terms(targets).size)
+  span.truncate(wanted.size)
 
   // The targets' coordinates in the span's orthonormal basis.
   projection =
     jacobi.singular_terms(span.map(term => targets.map(row => math.dot(row, term.right))))
   to_axes = onto_axes(span.map(term => term.left))
   from_axes = onto_axes(projection.map(term => term.right)).inverse()
+  new_extents = List.filled_by(projection.size, at => {
+    best = projection[at].size
+    if wanted[at].size <= faint { return max(best, min(wanted[at].size / 2.0, span[at].size)) }
+    if best > negligible_extent { best } else { 1.0 }
+  })
 
   columns = vector.identity(targets.size).map(unit => {
     var point = to_axes.apply(unit)
     in_span = List.filled_by(span.size, at => point[at] / span[at].size)
-    for at, term in projection {
-      extent = if term.size > negligible_extent { term.size } else { 1.0 }
-      point[at] = extent * math.dot(term.left, in_span)
-    }
+    for at, term in projection { point[at] = new_extents[at] * math.dot(term.left, in_span) }
 
     from_axes.apply(point)
   })

@@ -101,6 +101,26 @@ pub fn determinant(rows: Rows) -> F64 {
   total
 }
 
+// How far the rows reach along each of their principal axes, furthest first. These are the singular
+// values, found by turning each pair of rows until they're perpendicular.
+pub fn extents(take rows: Rows) -> List<F64> {
+  for _ in 0..12 {
+    for p in 0..rows.size {
+      for q in 0..p {
+        (a, b) = (copy rows[p], copy rows[q])
+        if dot(a, b) == 0.0 { continue }
+        angle = (2.0 * dot(a, b) / (dot(a, a) - dot(b, b))).atan() / 2.0
+        (cos, sin) = (angle.cos(), angle.sin())
+        for i, x in a {
+          (rows[p][i], rows[q][i]) = (cos * x + sin * b[i], cos * b[i] - sin * x)
+        }
+      }
+    }
+  }
+
+  rows.map(row => size_of([row])).sorted_by(extent => -extent)
+}
+
 pub fn cube(dimension: Size) -> Rows {
   List.filled_by(
     1 << dimension,

@@ -3,8 +3,10 @@
 import random { Rng }
 import symmetry { Answer, Comparison, Freedom, Options, Tolerance, compare }
 import ./cases { exactly }
-import ./disguises { Count, Dimension, FreedomBits, Shape, freedoms_in, random_answer }
-import ./helpers { Rows, is_close, size_of, times }
+import ./disguises {
+  Count, Dimension, FreedomBits, Shape, disguised, freedoms_in, random_answer, with_noise,
+}
+import ./helpers { Rows, extents, is_close, product, random_rows, size_of, times }
 
 // Gives some of the vectors a length that a loose tolerance could hide.
 fn with_faint_vectors(edit rng: Rng, answer: Answer) -> Answer {
@@ -66,6 +68,83 @@ test "in a pass, a scale doesn't shrink the answer to under half of the expected
   actual = Answer(random_answer(edit rng, shape, count, dimension, []).vectors, expected.values)
   aligned = narrow_pass(expected, actual, allowed).transformation.apply(actual.vectors)
   expect size_of(aligned) >= 0.999 * min(size_of(expected.vectors) / 2.0, size_of(actual.vectors))
+}
+
+test "in a pass, a change of basis is invertible, and keeps half of each expected extent" (
+  seed: u32,
+  shape: Shape,
+  count: Count,
+  dimension: Dimension,
+  bits: FreedomBits,
+) {
+  var rng = random.new(seed)
+  allowed = freedoms_in(bits) + [:basis, :length]
+  expected = with_faint_vectors(edit rng, random_answer(edit rng, shape, count, dimension, allowed))
+  actual = Answer(random_answer(edit rng, shape, count, dimension, []).vectors, expected.values)
+  steps = narrow_pass(expected, actual, allowed).transformation
+  aligned = steps.apply(actual.vectors)
+  for change in steps.basis_changes {
+    // With its rows at length 1, a matrix that's singular but for rounding would show about 1e-16.
+    expect extents(change.weights.map(row => times(row, 1.0 / size_of([row]))))
+      .all(extent => extent > 1e-14)
+
+    targets = change.members.map(at => expected.vectors[at])
+    sources = change.members.map(at => actual.vectors[steps.pairing.sources[at]])
+    unshrunk =
+      min(evening_factor(expected.vectors, actual.vectors), evening_factor(targets, sources))
+    (wanted, given) = (extents(targets), extents(sources))
+    for i, left in extents(change.members.map(at => aligned[at])) {
+      expect left >= 0.999 * min(wanted[i] / 2.0, unshrunk * given[i]) - 1e-12 * wanted[0]
+    }
+  }
+}
+
+test "a subspace never passes for one of fewer dimensions that lies in it, nor the reverse" (
+  seed: u32,
+  dimension: Dimension,
+  spare: Dimension,
+  bits: FreedomBits,
+) {
+  var rng = random.new(seed)
+  allowed = freedoms_in(bits) + [:basis, :length]
+  basis = random_rows(edit rng, dimension + 1, 5)
+  count = dimension + spare
+  larger = Answer.subspace(product(random_rows(edit rng, count, dimension + 1), basis))
+  smaller = Answer.subspace(product(random_rows(edit rng, count, dimension), basis[1..]))
+  quick = Options { search_effort: 3, finds_remedies: false }
+  expect not compare(smaller, disguised(edit rng, larger, allowed), allowed, quick).agrees()
+  expect not compare(larger, disguised(edit rng, smaller, allowed), allowed, quick).agrees()
+}
+
+test "a tied group with faint or zero vectors passes despite noise" (
+  seed: u32,
+  shape: Shape,
+  count: Count,
+  dimension: Dimension,
+) {
+  var rng = random.new(seed)
+  vectors = random_answer(edit rng, shape, count, dimension, []).vectors
+  expected = with_faint_vectors(edit rng, Answer.subspace(vectors))
+
+  // Noise in a faint vector may change its direction altogether.
+  stretched = disguised(edit rng, with_noise(edit rng, expected, 1e-9), [:length])
+  options = Options { tolerance: exactly(1e-5), finds_remedies: false }
+  expect compare(expected, stretched, [:length, :basis], options).agrees()
+}
+
+test "a short direction of a subspace isn't wiped out to pass" {
+  expected = Answer.subspace([[10.0, 0.0, 0.0], [0.0, 1.0, 0.0]])
+  actual = Answer.subspace([[10.0, 0.0, 0.0], [0.0, each(0.0, 1e-12, 1e-3), 1.0]])
+  options = Options { tolerance: Tolerance { relative: 0.1 } }
+  expect compare(expected, actual, [:length, :basis], options).verdict == :differ
+}
+
+test "noise in place of a tied zero doesn't spoil the stretch of another member" {
+  values = [1.0, 1.0, 2.0]
+  expected =
+    Answer([[1.0, 0.0, 0.0], each([0.0, 0.0, 0.0], [1e-12, 0.0, 1e-12]), [1.0, 1.0, 0.0]], values)
+  actual = Answer([[2.0, 0.0, 0.0], [0.0, 1e-12, 0.0], [1.0, 1.0, 0.0]], values)
+  expect compare(expected, actual, [:length, :basis]).agrees()
 }
 
 test "a short vector that points the wrong way isn't wiped out to pass" {
