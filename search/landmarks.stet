@@ -1,7 +1,7 @@
 // Reduces each answer to points that have no freedom left but their signs, their order and a turn.
 
 import math
-import ../align/problem { Problem }
+import ../align/problem { Problem, rounding }
 import ../linear/jacobi
 import ../linear/procrustes
 import ../linear/turn { compress }
@@ -144,6 +144,30 @@ pub fn Landmarks.rule_out_agreement(self, problem: Problem) -> Bool {
 
   gap = max(vector.distance(wanted, given), (spread(@expected) - spread(@actual)).abs())
   gap > @slack_for_agreement(problem)
+}
+
+// Whether a landmark that has moved by up to `drift` still can't be taken for another, or for its
+// own opposite. Those that are equal, or zero, don't count, since mixing them up costs nothing.
+pub fn Landmarks.are_distinct(self, problem: Problem, drift: F64) -> Bool {
+  if problem.allowed.length
+      and problem.expected.lengths.any(length => 0.0 < length <= problem.resolution()) {
+    return false
+  }
+
+  signs: [F64] = if problem.allowed.sign { [-1.0, 1.0] } else { [1.0] }
+  for at, point in @actual {
+    if rounding < vector.length(point) <= drift { return false }
+    if not problem.allowed.order { continue }
+    for other in @actual[..at] {
+      if signs.any(
+        sign => rounding < vector.squared_gap(point, other, sign).sqrt() <= 2.0 * drift
+      ) {
+        return false
+      }
+    }
+  }
+
+  true
 }
 
 // The 4-norm of the singular values. Moving the points changes it by no more than they moved.

@@ -13,6 +13,9 @@ import ./landmarks { Landmarks }
 // Each pass allows this many times the slack of the last, and gets this share of the budget.
 const slack_growth = 8.0
 const pass_share = 0.25
+
+// A turn that's fitted to the anchors alone moves another point by up to this times their noise.
+const anchor_drift = 10.0
 const typical_rounds = 8.0
 const least_steps_per_effort = 20_000.0
 
@@ -36,9 +39,12 @@ pub fn best_alignment(problem: Problem, effort: Size) -> Outcome {
   has_refined_all = search.refine_shortlist()
 
   // Tied axes in a group leave its landmarks arbitrary, so matches may have been missed.
-  is_thorough =
-    has_covered and has_refined_all and not marks.is_guess and problem.values.ties.is_empty()
   best = search.best else panic("the first start is always refined or shortlisted")
+  is_thorough = has_covered
+    and has_refined_all
+    and not marks.is_guess
+    and problem.values.ties.is_empty()
+    and not search.may_have_stuck(marks)
   Outcome {
     best,
     is_conclusive: is_thorough or best.error <= rounding or marks.rule_out_agreement(problem),
@@ -106,6 +112,8 @@ type Search {
   shortlist: List<Start> = [],
   capacity: Size,
   best: Fit? = none,
+  // Whether the anchors matched as closely as they would if the answers agreed.
+  has_close_match: Bool = false,
 }
   claim every start in @shortlist { permits(@problem.allowed, start.turn) }
   claim if @best is some(found) { @problem.admits(found.transformation) }
@@ -127,13 +135,20 @@ fn Search.scan(edit self, marks: Landmarks, max_slack: F64) -> Bool {
 
   var matcher = Matcher(@problem, marks)
   targets = matcher.anchor_points()
+  @has_close_match = targets.is_empty()
   needed_slack = marks.slack_for_agreement(@problem)
   var slack = rounding, has_covered = false
   while not @is_satisfied() and not work.is_spent() {
     var pass = Budget { steps: pass_steps }
     matcher.restart(slack, edit pass)
     while not @is_satisfied() and matcher.next(edit pass) is some(sources) {
-      @consider(fit.best_turn(@problem.allowed, targets, sources), edit pass)
+      start = fit.best_turn(@problem.allowed, targets, sources)
+      if not @has_close_match {
+        @has_close_match =
+          vector.total_distance(targets, start.apply_to_all(sources)) <= needed_slack
+      }
+
+      @consider(start, edit pass)
     }
 
     work.steps -= pass_steps - pass.steps
@@ -204,9 +219,17 @@ fn Search.refine_shortlist(edit self) -> Bool {
   @worst_score > hopeless_score
 }
 
+// Refining keeps to the signs and the partners that look best from its start. If others are nearly
+// as good, it can stop just over the limit, though they would have led to agreement.
+fn Search.may_have_stuck(self, marks: Landmarks) -> Bool {
+  @has_close_match
+    and @best_error() <= anchor_leeway(@problem) * @problem.resolution()
+    and not marks.are_distinct(@problem, anchor_drift * marks.slack_for_agreement(@problem))
+}
+
 // A turn that's fitted to the anchors alone spreads their noise to all the other vectors. So a
 // start may score about this many times the error that refining it would leave.
-fn anchor_leeway(problem: Problem) -> F64 { 10.0 * F64(problem.count() + 1).sqrt() }
+fn anchor_leeway(problem: Problem) -> F64 { anchor_drift * F64(problem.count() + 1).sqrt() }
 
 fn Search.refine(edit self, start: Turn, edit work: Budget) {
   proved require permits(@problem.allowed, start)
