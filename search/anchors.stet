@@ -9,6 +9,9 @@ import ./landmarks { Landmarks }
 
 // An anchor that's perpendicular to the earlier ones counts as if this were its cosine with them.
 const weakest_link = 1e-4
+
+// A turn that's fitted to well spread anchors moves another point by up to this times their noise.
+const least_drift = 10.0
 const steps_to_sort_an_item = 8
 
 type Anchor {
@@ -31,6 +34,8 @@ pub type Matcher {
   actual_size: F64,
   profile_lengths: List<F64>,
   anchors: List<Anchor>,
+  // How many times the anchors' noise another point may be moved, by a turn that's fitted to them.
+  pub readonly drift: F64,
   slack: F64 = 0.0,
   // The position and the signed point of each partner that has been chosen so far.
   sources: List<Int> = [],
@@ -40,7 +45,8 @@ pub type Matcher {
 }
 
 pub fn Matcher.new(problem: Problem, marks: Landmarks) -> Matcher {
-  anchors = choose_anchors(problem, marks.expected).map(at => {
+  (positions, leverage) = choose_anchors(problem, marks.expected)
+  anchors = positions.map(at => {
     dots = profile(problem, marks.expected, at)
     Anchor { at, point: marks.expected[at], profile: dots, profile_length: vector.length(dots) }
   })
@@ -51,6 +57,7 @@ pub fn Matcher.new(problem: Problem, marks: Landmarks) -> Matcher {
     actual_size: vector.total_length(marks.actual),
     profile_lengths: landmarks.profile_lengths(marks.actual),
     anchors,
+    drift: max(least_drift, 4.0 * leverage),
   }
 }
 
@@ -168,8 +175,9 @@ fn profile(problem: Problem, points: [Vector], at: Int) -> List<F64> {
 
 // Each anchor is far from the span of the earlier ones, so that together they fix the turn firmly.
 // If it can be, it's also far from perpendicular to one of them, so that their angle gives its sign
-// away. Otherwise the search would have to try every choice of signs.
-fn choose_anchors(problem: Problem, points: [Vector]) -> List<Int> {
+// away. Otherwise the search would have to try every choice of signs. That may pass over a much
+// further point, so this also returns the most times further that one was.
+fn choose_anchors(problem: Problem, points: [Vector]) -> (List<Int>, F64) {
   directions = vector.directions(points)
 
   // A short vector makes a poor anchor even if its length is free, since noise turns it further.
@@ -181,14 +189,15 @@ fn choose_anchors(problem: Problem, points: [Vector]) -> List<Int> {
     }
   })
 
-  var links = List.filled(points.size, weakest_link), anchors = List<Int>()
+  var links = List.filled(points.size, weakest_link), anchors = List<Int>(), leverage = 1.0
   for _ in 0..vector.width(points) {
-    merits =
-      List.filled_by(points.size, at => max(vector.length(rests[at]) - rounding, 0.0) * links[at])
+    reaches = rests.map(rest => vector.length(rest))
+    merits = List.filled_by(points.size, at => max(reaches[at] - rounding, 0.0) * links[at])
     next = merits.find_max_by(merit => merit) else break
     if merits[next] == 0.0 { break }
 
     anchors.push(next)
+    leverage = max(leverage, vector.largest_magnitude(reaches) / reaches[next])
     new_direction = vector.direction(rests[next])
     for at in 0..points.size {
       vector.add_multiple(edit rests[at], new_direction, -math.dot(rests[at], new_direction))
@@ -196,5 +205,5 @@ fn choose_anchors(problem: Problem, points: [Vector]) -> List<Int> {
     }
   }
 
-  anchors
+  (anchors, leverage)
 }

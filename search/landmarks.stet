@@ -72,7 +72,13 @@ fn Landmarks.of_directions(problem: Problem) -> Landmarks {
 fn Landmarks.orthonormalize(edit self, problem: Problem, members: [Int]) {
   sources = members.map(at => problem.values.partner(at))
   wanted = jacobi.singular_terms(members.map(at => problem.expected.rows[at]))
-  given = jacobi.singular_terms(sources.map(source => problem.actual.directions[source]))
+
+  // Where a vector may be nothing but noise, its direction mustn't count as much as the others'.
+  has_faint = wanted.any(term => term.size <= problem.resolution())
+  given = jacobi.singular_terms(sources.map(source => {
+    if has_faint { problem.actual.rows[source] } else { problem.actual.directions[source] }
+  }))
+
   for i, at in members {
     if i < wanted.size and wanted[i].size > problem.resolution() {
       @expected[at] = wanted[i].right

@@ -13,9 +13,6 @@ import ./landmarks { Landmarks }
 // Each pass allows this many times the slack of the last, and gets this share of the budget.
 const slack_growth = 8.0
 const pass_share = 0.25
-
-// A turn that's fitted to the anchors alone moves another point by up to this times their noise.
-const anchor_drift = 10.0
 const typical_rounds = 8.0
 const least_steps_per_effort = 20_000.0
 
@@ -34,8 +31,9 @@ pub fn best_alignment(problem: Problem, effort: Size) -> Outcome {
   }
 
   marks = Landmarks(problem)
-  var search = Search(problem, work, F64.infinity())
-  has_covered = search.scan(marks, F64.infinity())
+  var matcher = Matcher(problem, marks)
+  var search = Search(problem, work, matcher.drift)
+  has_covered = search.scan(marks, edit matcher, F64.infinity())
   has_refined_all = search.refine_shortlist()
 
   // Tied axes in a group leave its landmarks arbitrary, so matches may have been missed.
@@ -66,10 +64,20 @@ pub fn agreeing_alignment(problem: Problem, effort: Size, max_pairing_steps: F64
 
   if steps_to_pair(problem) > work.steps { return none }
 
-  var search = Search(problem, work, anchor_leeway(problem) * problem.resolution())
+  var matcher = Matcher(problem, marks)
+  var search = Search(problem, work, matcher.drift)
+  search.worst_score = search.hopeless_score()
   search.good_enough = max(problem.error_limit, rounding)
-  _ = search.scan(marks, marks.slack_for_agreement(problem))
+  _ = search.scan(marks, edit matcher, marks.slack_for_agreement(problem))
   _ = search.refine_shortlist()
+
+  // A tied group's axes may be arbitrary, or moved far by noise, so that only a loose match leads
+  // to agreement. A small problem can afford to look for one.
+  is_small = F64(fit.steps_to_turn(problem)) + steps_to_pair(problem) <= least_steps_per_effort
+  if is_small and not (search.is_satisfied() or problem.values.ties.is_empty()) {
+    return best_alignment(problem, effort).best
+  }
+
   search.best
 }
 
@@ -104,8 +112,10 @@ type Search {
   problem: read Problem,
   // Gathering starts and refining them each get a budget of this much.
   steps: F64,
+  // The matcher's drift.
+  drift: F64,
   // A start that scores worse than this is of no interest.
-  worst_score: F64,
+  worst_score: F64 = F64.infinity(),
   // The search ends once it has a fit with no more error than this.
   good_enough: F64 = rounding,
   // The best starts that are still to be refined, in order.
@@ -119,21 +129,20 @@ type Search {
   claim if @best is some(found) { @problem.admits(found.transformation) }
 
 // The shortlist holds about as many starts as the budget could refine.
-fn Search.new(problem: Problem, work: Budget, worst_score: F64) -> Search {
+fn Search.new(problem: Problem, work: Budget, drift: F64) -> Search {
   round = F64(fit.steps_to_turn(problem)) + steps_to_pair(problem)
   capacity = (work.steps / (typical_rounds * round + 1.0)).to_int_clamped(4, 1 << 56)
-  Search { problem, steps: work.steps, worst_score, capacity }
+  Search { problem, steps: work.steps, drift, capacity }
 }
 
 // Gathers starts, in passes that let the anchors match ever more loosely, up to `max_slack`. Close
 // matches are thus found first, whatever the tolerance. Returns whether it has seen every match
 // that could make the answers agree.
-fn Search.scan(edit self, marks: Landmarks, max_slack: F64) -> Bool {
+fn Search.scan(edit self, marks: Landmarks, edit matcher: Matcher, max_slack: F64) -> Bool {
   var work = Budget { steps: @steps }
   pass_steps = pass_share * work.steps
   @consider_plain_starts(marks, edit work)
 
-  var matcher = Matcher(@problem, marks)
   targets = matcher.anchor_points()
   @has_close_match = targets.is_empty()
   needed_slack = marks.slack_for_agreement(@problem)
@@ -209,27 +218,29 @@ fn Search.consider(edit self, take start: Turn, edit work: Budget) {
 // Returns whether every start that might lead to agreement has been refined.
 fn Search.refine_shortlist(edit self) -> Bool {
   var work = Budget { steps: @steps }
-  hopeless_score = anchor_leeway(@problem) * @problem.resolution()
   for start in copy @shortlist {
-    if @is_satisfied() or start.score > anchor_leeway(@problem) * @best_error() { break }
+    if @is_satisfied() or start.score > @anchor_leeway() * @best_error() { break }
     @refine(start.turn, edit work)
-    if work.is_spent() { return start.score > hopeless_score }
+    if work.is_spent() { return start.score > @hopeless_score() }
   }
 
-  @worst_score > hopeless_score
+  @worst_score > @hopeless_score()
 }
 
 // Refining keeps to the signs and the partners that look best from its start. If others are nearly
 // as good, it can stop just over the limit, though they would have led to agreement.
 fn Search.may_have_stuck(self, marks: Landmarks) -> Bool {
   @has_close_match
-    and @best_error() <= anchor_leeway(@problem) * @problem.resolution()
-    and not marks.are_distinct(@problem, anchor_drift * marks.slack_for_agreement(@problem))
+    and @best_error() <= @hopeless_score()
+    and not marks.are_distinct(@problem, @drift * marks.slack_for_agreement(@problem))
 }
 
 // A turn that's fitted to the anchors alone spreads their noise to all the other vectors. So a
 // start may score about this many times the error that refining it would leave.
-fn anchor_leeway(problem: Problem) -> F64 { anchor_drift * F64(problem.count() + 1).sqrt() }
+fn Search.anchor_leeway(self) -> F64 { @drift * F64(@problem.count() + 1).sqrt() }
+
+// A start that scores worse than this can't lead to agreement.
+fn Search.hopeless_score(self) -> F64 { @anchor_leeway() * @problem.resolution() }
 
 fn Search.refine(edit self, start: Turn, edit work: Budget) {
   proved require permits(@problem.allowed, start)

@@ -1,8 +1,10 @@
 // The freedoms that are suggested when answers don't agree.
 
-import random
+import random { Rng }
 import symmetry { Answer, Freedom, Options, compare }
-import ./disguises { FreedomBits, disguised, freedoms_in, random_answer }
+import ./cases { exactly, noisy_case }
+import ./disguises { FreedomBits, Shape, disguised, freedoms_in, random_answer, with_noise }
+import ./helpers { distance }
 
 const modes = Answer([[1.0, 0.0, 0.0], [0.0, 2.0, 0.0], [0.0, 0.0, 3.0], [1.0, 2.0, 4.0]])
 const quiet = Options { finds_remedies: false }
@@ -55,6 +57,65 @@ test "more freedoms help exactly when they include a remedy, and no remedy has o
       expect not compare(expected, actual, allowed + fewer, quiet).agrees()
     }
   }
+}
+
+// Draws a case of any shape and size, with close values, and a limit that's `margin` times its
+// noise.
+fn expect_right_remedies(edit rng: Rng, deviation: F64, margin: F64) {
+  used = freedoms_in(rng.below(128))
+  shape = Shape.all[rng.below(3)]
+  case = noisy_case(edit rng, shape, rng.between(1, 6), rng.between(1, 4), used, deviation)
+  allowed = freedoms_in(rng.below(128) & rng.below(128))
+  options = Options { ..case.options, tolerance: exactly(margin * case.noise + 1e-12) }
+  found = compare(case.expected, case.actual, allowed, Options { ..options, finds_remedies: true })
+  if found.agrees() {
+    expect found.remedies.is_empty()
+    return
+  }
+
+  for more in [used, freedoms_in(rng.below(128))] {
+    if compare(case.expected, case.actual, allowed + more, options).agrees() {
+      expect found.remedies.any(remedy => remedy.all(needed => more.has(needed)))
+    }
+  }
+
+  for remedy in found.remedies {
+    expect not remedy.any(needed => allowed.has(needed))
+    expect compare(case.expected, case.actual, allowed + remedy, options).agrees()
+    for dropped in remedy {
+      fewer = remedy.filter(kept => kept != dropped)
+      expect not compare(case.expected, case.actual, allowed + fewer, options).agrees()
+    }
+  }
+}
+
+test "with noise and any tolerance, each remedy works, and none is missed or has one to spare" (
+  seed: u32,
+) {
+  set_time_limit(120s)
+  var rng = random.new(seed)
+  deviation = [0.0, 1e-9, 1e-5, 1e-3][rng.below(4)]
+  margin = [0.5, 1.01, 10.0][rng.below(3)]
+  expect_right_remedies(edit rng, deviation, margin)
+}
+
+// A long run of generated cases found these.
+test "a remedy isn't missed because a tied group has a zero, or axes that are tied or nearly so" {
+  set_time_limit(120s)
+  var rng = random.new(each(1105, 1409, 9458, 15285, 15638, 25644, 29116))
+  expect_right_remedies(edit rng, 1e-5, 1.01)
+}
+
+test "a remedy isn't missed because the turn was fixed by nearly parallel vectors" {
+  var rng = random.new(each(0..5))
+
+  // The search prefers the last two to the perpendicular ones, and they magnify the noise.
+  expected =
+    Answer([[2.0, 0.0, 0.0], [0.0, 1.0, 0.0], [0.0, 0.0, 1.0], [1.0, 1e-3, 0.0], [1.0, 0.0, 1e-3]])
+  noisy = with_noise(edit rng, expected, 1e-8)
+  actual = disguised(edit rng, noisy, [:order, :rotation])
+  options = Options { tolerance: exactly(1.01 * distance(expected.vectors, noisy.vectors)) }
+  expect compare(expected, actual, [:order], options).remedies.has([:rotation])
 }
 
 test "a mirror that leaves a tied subspace in place is suggested" {
