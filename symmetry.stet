@@ -12,6 +12,7 @@ import ./model/comparison
 import ./model/freedom { Allowed }
 import ./model/options as settings
 import ./model/pairing
+import ./model/rules
 import ./model/transformation as steps
 import ./search/remedies { find_remedies }
 import ./search/groupings
@@ -59,7 +60,7 @@ pub fn compare(
       and pairing.is_one_to_one(sources)
   }
 
-  // The error is what the transformation leaves, and the verdict follows from it.
+  // The error is what the transformation leaves, and so is each of the distances that make it up.
   claim if succeeds {
     identical(
       result.error,
@@ -68,8 +69,38 @@ pub fn compare(
   }
 
   claim if succeeds {
+    aligned = result.transformation.apply(actual.vectors)
+    result.distances.size == expected.vectors.size
+      and identical(result.error, vector.length(result.distances))
+      and every at, distance in result.distances {
+        identical(distance, vector.distance(expected.vectors[at], aligned[at]))
+      }
+  }
+
+  // The error of the values is the largest difference between two that are paired.
+  claim if succeeds {
+    sources = result.transformation.pairing.sources
+    rules.is_largest_gap(result.value_error, expected.values, actual.values, sources)
+  }
+
+  // The limits are the caller's, and the answers agree exactly when they keep to both.
+  claim if succeeds {
+    identical(result.error_limit, rules.error_limit(expected, options))
+      and identical(result.value_error_limit, rules.value_limit(expected, options))
+  }
+
+  claim if succeeds {
     result.agrees()
       == (result.error <= result.error_limit and result.value_error <= result.value_error_limit)
+  }
+
+  // No pair of values is further apart in a pass than the caller allowed.
+  claim if succeeds and result.agrees() {
+    sources = result.transformation.pairing.sources
+    every at in 0..expected.values.size {
+      rules.gap_at(at, expected.values, actual.values, sources)
+        <= rules.value_limit(expected, options)
+    }
   }
 
   answer.check_comparable(expected, actual)

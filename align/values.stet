@@ -2,6 +2,7 @@
 
 import ../model/freedom { Allowed }
 import ../model/options { Limits }
+import ../model/rules
 
 pub type Values {
   expected: List<F64>,
@@ -102,8 +103,23 @@ fn chains(values: [F64], limit: F64) -> List<List<Int>> {
 
 // The most that an expected value differs from its source's.
 pub fn largest_difference(expected: [F64], actual: [F64], sources: [Int]) -> F64 {
+  claim result.is_nan() or rules.is_largest_gap(result, expected, actual, sources)
+
   var largest = 0.0
-  for at, value in expected { largest = max(largest, (value - actual[sources[at]]).abs()) }
+  for at, value in expected {
+    invariant largest.is_nan()
+      or every done in 0..at { rules.gap_at(done, expected, actual, sources) <= largest }
+    invariant largest.is_nan()
+      or largest == 0.0
+      or any done in 0..at { rules.gap_at(done, expected, actual, sources) == largest }
+
+    largest = max(largest, (value - actual[sources[at]]).abs())
+    prove identical(
+      rules.gap_at(at, expected, actual, sources),
+      (value - actual[sources[at]]).abs(),
+    )
+  }
+
   largest
 }
 

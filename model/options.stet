@@ -2,6 +2,7 @@
 
 import ../linear/vector
 import ./answer { Answer }
+import ./rules
 
 // Accepts a difference of up to `absolute + relative * size`, for the expected answer's size.
 pub data Tolerance { relative: F64 = 1e-8, absolute: F64 = 0.0 }
@@ -30,6 +31,11 @@ pub data Options {
 pub data Limits { error: F64, value_error: F64, tie: F64 }
 
 pub fn limits_for(expected: Answer, options: Options) -> Limits {
+  claim if succeeds {
+    identical(result.error, rules.error_limit(expected, options))
+      and identical(result.value_error, rules.value_limit(expected, options))
+  }
+
   for_values = options.value_tolerance else options.tolerance
   for_ties = options.tie_tolerance else for_values
   if not (options.tolerance.is_valid() and for_values.is_valid() and for_ties.is_valid()) {
@@ -38,6 +44,7 @@ pub fn limits_for(expected: Answer, options: Options) -> Limits {
 
   size = vector.total_length(expected.vectors)
   largest_value = vector.largest_magnitude(expected.values)
+  proof rules.largest_magnitude_is_found(expected.values)
   Limits {
     error: options.tolerance.limit(size),
     value_error: for_values.limit(largest_value),

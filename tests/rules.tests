@@ -4,7 +4,7 @@ import random { Rng }
 import symmetry { Answer, Comparison, Freedom, Options, Tolerance, Transformation, compare }
 import ./disguises { Count, Dimension, FreedomBits, Shape, disguised, freedoms_in, random_answer }
 import ./helpers {
-  Rows, determinant, distance, dot, is_close, is_orthonormal, product, random_rows, times,
+  Rows, determinant, distance, dot, is_close, is_orthonormal, product, random_rows, size_of, times,
 }
 
 const quick = Options { search_effort: 3, finds_remedies: false }
@@ -59,6 +59,40 @@ test "the transformation is allowed, and reproduces the error" (
 
   aligned = applied_by_hand(found.transformation, actual.vectors)
   expect (distance(expected.vectors, aligned) - found.error).abs() < 1e-9
+}
+
+// The claims on `compare` share the package's length function, so this measures by hand.
+test "the distances, the limits and the verdict are as measured from the caller's numbers" (
+  seed: u32,
+  count: Count,
+  dimension: Dimension,
+  bits: FreedomBits,
+) {
+  var rng = random.new(seed)
+  values = random_rows(edit rng, 2, count)
+  expected = Answer(random_rows(edit rng, count, dimension), values[0])
+  actual = Answer(random_rows(edit rng, count, dimension), values[1])
+  tolerance = Tolerance { relative: rng.float(), absolute: rng.float() }
+  for_values = if rng.chance(0.5) { tolerance } else { Tolerance { relative: 2.0 * rng.float() } }
+  value_tolerance = if for_values == tolerance { none } else { some(for_values) }
+  found =
+    compare(expected, actual, freedoms_in(bits), Options { ..quick, tolerance, value_tolerance })
+
+  aligned = applied_by_hand(found.transformation, actual.vectors)
+  expect found.distances.size == count
+  for at, row in aligned {
+    expect (found.distances[at] - distance([expected.vectors[at]], [row])).abs() < 1e-9
+  }
+
+  largest = expected.values.map(value => value.abs()).max() else 0.0
+  limit = tolerance.absolute + tolerance.relative * size_of(expected.vectors)
+  value_limit = for_values.absolute + for_values.relative * largest
+  expect is_close(found.error_limit, limit) and is_close(found.value_error_limit, value_limit)
+
+  sources = found.transformation.pairing.sources
+  gaps = List.filled_by(count, at => (expected.values[at] - actual.values[sources[at]]).abs())
+  expect found.agrees()
+    == (distance(expected.vectors, aligned) <= limit and gaps.all(gap => gap <= value_limit))
 }
 
 test "a mirror image never passes by rotating, scaling, stretching or reordering" (
