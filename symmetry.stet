@@ -52,6 +52,12 @@ pub fn compare(
       and steps.has_positive_factors(used)
   }
 
+  // A change of basis mixes only vectors whose values are tied, and no vector is in two of them.
+  claim if succeeds {
+    groups = result.transformation.basis_changes.map(change => change.members)
+    rules.are_tied_groups(groups, expected.values, rules.tie_limit(expected, options))
+  }
+
   // Every vector of each answer has exactly one partner.
   claim if succeeds {
     sources = result.transformation.pairing.sources

@@ -159,6 +159,7 @@ fn best_adjustment(problem: Problem, actual: Vectors, at: Int, source: Int) -> A
 
 fn best_basis_changes(problem: Problem, actual: Vectors) -> List<BasisChange> {
   claim problem.allowed.basis or result.size == 0
+  claim if problem.allowed.basis { result.map(change => change.members) == problem.values.ties }
 
   if not problem.allowed.basis { return [] }
   problem.values.ties.map(members => BasisChange {

@@ -5,6 +5,7 @@ import ../linear/vector { Vector }
 import ../model/answer { Answer }
 import ../model/freedom { Allowed }
 import ../model/options { Limits }
+import ../model/rules
 import ../model/transformation { Adjustment, Transformation, uses_only }
 import ./values { Values }
 
@@ -38,6 +39,9 @@ pub fn Vectors.new(take rows: List<Vector>) -> Vectors {
 
 pub fn Problem.new(expected: Answer, actual: Answer, allowed: Allowed, limits: Limits) -> Problem {
   claim result.allowed == allowed
+  claim if rules.are_finite(expected.values) {
+    rules.are_tied_groups(result.values.ties, expected.values, limits.tie)
+  }
 
   expected_size = vector.total_length(expected.vectors)
   actual_size = vector.total_length(actual.vectors)
@@ -87,7 +91,9 @@ pub fn Problem.neutral_factor(self) -> F64 {
 
 // What's true of every transformation that's fitted, however good or bad it is.
 pub spec fn Problem.admits(self, steps: Transformation) -> Bool {
-  uses_only(steps, @allowed) and steps.pairing.sources.size == @count()
+  uses_only(steps, @allowed)
+    and steps.pairing.sources.size == @count()
+    and (not @allowed.basis or steps.basis_changes.map(change => change.members) == @values.ties)
 }
 
 // Converts a transformation that was fitted in working units to one for the original vectors.

@@ -1,7 +1,10 @@
 // What the values say about which vectors belong together.
 
+part proofs/values
+
 import ../model/freedom { Allowed }
 import ../model/options { Limits }
+import ../model/pairing { is_one_to_one }
 import ../model/rules
 
 pub type Values {
@@ -18,6 +21,8 @@ pub type Values {
 }
 
 pub fn Values.new(expected: [F64], actual: [F64], allowed: Allowed, limits: Limits) -> Values {
+  claim if rules.are_finite(expected) { rules.are_tied_groups(result.ties, expected, limits.tie) }
+
   partners = if allowed.order { partners_by_rank(expected, actual) } else { positions(expected) }
   reach = max(limits.value_error, largest_difference(expected, actual, partners))
   ties: List<List<Int>> = if allowed.basis { tied_groups(expected, limits.tie) } else { [] }
@@ -85,16 +90,55 @@ pub fn Values.untied_lookalikes(self) -> List<List<Int>> {
 }
 
 fn tied_groups(values: [F64], limit: F64) -> List<List<Int>> {
+  claim if rules.are_finite(values) { rules.are_tied_groups(result, values, limit) }
+
   chains(values, limit).filter(chain => chain.size > 1)
 }
 
 // The runs of sorted values in which each is within `limit` of the next.
 fn chains(values: [F64], limit: F64) -> List<List<Int>> {
+  claim if rules.are_finite(values) {
+    every chain in result { rules.is_chain(chain, values, limit) }
+  }
+
+  claim rules.are_disjoint(result)
+
   order = ranked(values)
   var groups = List<List<Int>>(), start = 0
-  for end in 1..=order.size {
+  for end in 1..order.size + 1 {
+    invariant 0 <= start < end
+    invariant every rank in start + 1..min(end, order.size) {
+      values[order[rank]] - values[order[rank - 1]] <= limit
+    }
+
+    invariant if rules.are_finite(values) {
+      every chain in groups { rules.is_chain(chain, values, limit) }
+    }
+
+    invariant rules.are_disjoint(groups)
+    invariant every chain in groups {
+      every rank in start..order.size { not chain.has(order[rank]) }
+    }
+
     if end < order.size and values[order[end]] - values[order[end - 1]] <= limit { continue }
-    groups.push(order[start..end].sorted())
+    run = order[start..end]
+    members = run.sorted()
+    proof permutation_has_same_items(members, run)
+    prove every at in members {
+      any rank in start..end { order[rank] == at }
+    }
+
+    prove every chain in groups {
+      every at in members { not chain.has(at) }
+    }
+
+    prove every rank in end..order.size { not members.has(order[rank]) }
+    prove if rules.are_finite(values) { rules.is_chain(members, values, limit) } by {
+      run_is_chain(run, values, limit)
+      chain_in_any_order(members, run, values, limit)
+    }
+
+    groups.push(members)
     start = end
   }
 
@@ -136,6 +180,15 @@ fn paired_off(lineup: [Int], sources: [Int]) -> List<Int> {
 }
 
 // The positions of the values, from the smallest value to the largest.
-fn ranked(values: [F64]) -> List<Int> { positions(values).sorted_by(at => values[at]) }
+fn ranked(values: [F64]) -> List<Int> {
+  claim result.size == values.size and is_one_to_one(result)
+  claim if rules.are_finite(values) {
+    every i in 0..result.size {
+      every j in 0..=i { values[result[j]] <= values[result[i]] }
+    }
+  }
+
+  positions(values).sorted_by(at => values[at])
+}
 
 fn positions(values: [F64]) -> List<Int> { List.filled_by(values.size, at => at) }

@@ -34,6 +34,7 @@ pub fn limits_for(expected: Answer, options: Options) -> Limits {
   claim if succeeds {
     identical(result.error, rules.error_limit(expected, options))
       and identical(result.value_error, rules.value_limit(expected, options))
+      and identical(result.tie, rules.tie_limit(expected, options))
   }
 
   for_values = options.value_tolerance else options.tolerance

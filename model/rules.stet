@@ -13,6 +13,11 @@ pub spec fn value_limit(expected: Answer, options: Options) -> F64 {
   allowance(options.value_tolerance else options.tolerance, largest_magnitude(expected.values))
 }
 
+pub spec fn tie_limit(expected: Answer, options: Options) -> F64 {
+  for_values = options.value_tolerance else options.tolerance
+  allowance(options.tie_tolerance else for_values, largest_magnitude(expected.values))
+}
+
 spec fn allowance(tolerance: Tolerance, size: F64) -> F64 {
   tolerance.absolute + tolerance.relative * size
 }
@@ -39,4 +44,37 @@ pub spec fn gap_at(at: Int, expected: [F64], actual: [F64], sources: [Int]) -> F
   }
 
   (expected[at] - actual[sources[at]]).abs()
+}
+
+pub spec fn are_finite(numbers: [F64]) -> Bool {
+  every number in numbers { number.is_finite() }
+}
+
+pub spec fn are_tied_groups(groups: [List<Int>], values: [F64], limit: F64) -> Bool {
+  are_disjoint(groups)
+    and every members in groups { members.size >= 2 and is_chain(members, values, limit) }
+}
+
+// Different positions, whose values are all joined by ties.
+pub spec fn is_chain(members: [Int], values: [F64], limit: F64) -> Bool {
+  (every at in members { 0 <= at < values.size })
+    and members.all_distinct(at => at)
+    and every at in members { is_linked(values[at], members, values, limit) }
+}
+
+// The value is the highest among the members', or is within `limit` of a higher one.
+pub spec fn is_linked(value: F64, members: [Int], values: [F64], limit: F64) -> Bool {
+  require every at in members { 0 <= at < values.size }
+
+  (every at in members { values[at] <= value })
+    or any at in members { value < values[at] and values[at] - value <= limit }
+}
+
+// No position is in two of the groups.
+pub spec fn are_disjoint(groups: [List<Int>]) -> Bool {
+  every i in 0..groups.size {
+    every j in 0..i {
+      every at in groups[i] { not groups[j].has(at) }
+    }
+  }
 }

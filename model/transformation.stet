@@ -30,20 +30,50 @@ pub data Transformation {
 pub fn Transformation.apply(self, vectors: [Vector]) -> List<Vector> {
   require vectors.size == @pairing.sources.size, vectors.size == @adjustments.size
 
+  // A vector that's in no change of basis isn't mixed with any other.
+  claim every at in 0..vectors.size {
+    is_mixed(self, at)
+      or identical(result[at], @turn.apply(vector.scaled(adjusted_at(self, vectors, at), @scale)))
+  }
+
   @turn.apply_to_all(apply_without_turn(self, vectors))
 }
 
 pub fn apply_without_turn(steps: Transformation, vectors: [Vector]) -> List<Vector> {
-  var adjusted = List.filled_by(vectors.size, at => {
-    vector.scaled(vectors[steps.pairing.sources[at]], steps.adjustments[at].factor())
-  })
+  claim result.size == vectors.size
+  claim every at in 0..vectors.size {
+    is_mixed(steps, at)
+      or identical(result[at], vector.scaled(adjusted_at(steps, vectors, at), steps.scale))
+  }
 
+  var adjusted = List.filled_by(vectors.size, at => adjusted_at(steps, vectors, at))
+  spec unmixed = adjusted
   for change in steps.basis_changes {
+    invariant adjusted.size == vectors.size and every other in 0..vectors.size {
+      is_mixed(steps, other) or identical(adjusted[other], unmixed[other])
+    }
+
     mixed = vector.product(change.weights, change.members.map(at => adjusted[at]))
-    for i, at in change.members { adjusted[at] = mixed[i] }
+    for i, at in change.members {
+      invariant adjusted.size == vectors.size and every other in 0..vectors.size {
+        is_mixed(steps, other) or identical(adjusted[other], unmixed[other])
+      }
+
+      prove is_mixed(steps, at)
+      adjusted[at] = mixed[i]
+    }
   }
 
   adjusted.map(row => vector.scaled(row, steps.scale))
+}
+
+// Position `at` after the pairing and its adjustment.
+fn adjusted_at(steps: Transformation, vectors: [Vector], at: Int) -> Vector {
+  vector.scaled(vectors[steps.pairing.sources[at]], steps.adjustments[at].factor())
+}
+
+spec fn is_mixed(steps: Transformation, at: Int) -> Bool {
+  any change in steps.basis_changes { change.members.has(at) }
 }
 
 pub spec fn permits(allowed: Allowed, chosen: Turn) -> Bool {
