@@ -39,6 +39,14 @@ pub fn compare(
   allowed: [Freedom] = [],
   options: Options = Options {},
 ) -> Comparison fails CompareError {
+  // Answers that can be compared are refused only if a number is out of range, and others always
+  // are.
+  claim if rules.are_comparable(expected, actual, allowed, options) {
+    succeeds or fails CompareError.out_of_range
+  } else {
+    fails
+  }
+
   // Only the allowed freedoms are used, and so nothing is mirrored unless it may be.
   claim if succeeds and not allowed.has(:reflection) { not result.transformation.turn.reflects() }
   claim if succeeds {

@@ -1,6 +1,7 @@
 // What a tester supplies, and the reasons that two answers can't be compared.
 
 import ../linear/vector { Vector }
+import ./rules
 
 // The vectors that a routine returned. `values` is empty, or has one for each vector, such as its
 // eigenvalue.
@@ -50,6 +51,12 @@ pub CompareError is Shown {
 
 // Fails unless the answers have the same shape, and hold only finite numbers.
 pub fn check_comparable(expected: Answer, actual: Answer) {
+  claim if rules.have_one_shape(expected, actual) {
+    succeeds or fails CompareError.out_of_range
+  } else {
+    fails
+  }
+
   has_values = not expected.values.is_empty() or not actual.values.is_empty()
   check_answer(expected, :expected, has_values)
   check_answer(actual, :actual, has_values)

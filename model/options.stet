@@ -31,6 +31,7 @@ pub data Options {
 pub data Limits { error: F64, value_error: F64, tie: F64 }
 
 pub fn limits_for(expected: Answer, options: Options) -> Limits {
+  claim succeeds == rules.has_valid_tolerances(options)
   claim if succeeds {
     identical(result.error, rules.error_limit(expected, options))
       and identical(result.value_error, rules.value_limit(expected, options))

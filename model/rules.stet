@@ -3,7 +3,44 @@
 
 import ../linear/vector
 import ./answer { Answer }
+import ./freedom { Freedom }
 import ./options { Options, Tolerance }
+
+pub spec fn are_comparable(
+  expected: Answer,
+  actual: Answer,
+  allowed: [Freedom],
+  options: Options,
+) -> Bool {
+  have_one_shape(expected, actual)
+    and (expected.values.size == expected.vectors.size or not allowed.has(:basis))
+    and has_valid_tolerances(options)
+}
+
+pub spec fn have_one_shape(expected: Answer, actual: Answer) -> Bool {
+  count = expected.vectors.size
+  dimension = if count == 0 { 0 } else { expected.vectors[0].size }
+  value_count = if expected.values.size == 0 { 0 } else { count }
+  has_shape(expected, count, dimension, value_count)
+    and has_shape(actual, count, dimension, value_count)
+}
+
+spec fn has_shape(answer: Answer, count: Int, dimension: Int, value_count: Int) -> Bool {
+  answer.vectors.size == count
+    and answer.values.size == value_count
+    and are_finite(answer.values)
+    and every row in answer.vectors { row.size == dimension and are_finite(row) }
+}
+
+pub spec fn has_valid_tolerances(options: Options) -> Bool {
+  is_valid(options.tolerance)
+    and (if options.value_tolerance is some(given) { is_valid(given) } else { true })
+    and (if options.tie_tolerance is some(given) { is_valid(given) } else { true })
+}
+
+spec fn is_valid(tolerance: Tolerance) -> Bool {
+  0.0 <= tolerance.relative <= F64.max_value() and 0.0 <= tolerance.absolute <= F64.max_value()
+}
 
 pub spec fn error_limit(expected: Answer, options: Options) -> F64 {
   allowance(options.tolerance, vector.total_length(expected.vectors))

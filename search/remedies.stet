@@ -19,6 +19,8 @@ pub fn find_remedies(
   limits: Limits,
   effort: Size,
 ) -> List<List<Freedom>> {
+  claim succeeds
+
   max_pairing_steps = if allowed.has(:order) { F64.infinity() } else { unasked_pairing_steps }
   var remedies = List<List<Freedom>>()
   for extra in nonempty_subsets(Freedom.all.filter(other => not allowed.has(other))) {

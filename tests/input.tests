@@ -1,6 +1,9 @@
 // Tolerances, and the input that's refused.
 
+import random { Rng }
 import symmetry { Answer, Options, Tolerance, compare }
+import ./cases { exactly }
+import ./disguises { Dimension, FreedomBits, freedoms_in }
 
 test "the error is the root of the summed squares, and passes up to the limit" {
   expected = Answer([[0.0, 0.0], [6.0, 8.0]])
@@ -51,7 +54,11 @@ test "numbers that aren't finite are refused" {
 test "a tolerance that's negative or not finite is refused" {
   bad = each(F64.nan(), F64.infinity(), -1.0)
   tolerance = each(Tolerance { relative: bad }, Tolerance { absolute: bad })
-  options = each(Options { tolerance }, Options { value_tolerance: tolerance })
+  options = each(
+    Options { tolerance },
+    Options { value_tolerance: tolerance },
+    Options { tie_tolerance: tolerance },
+  )
   expect compare(Answer([]), Answer([]), options: options) fails :bad_tolerance
 }
 
@@ -59,6 +66,32 @@ test "a size or an error that overflows is refused" {
   huge = F64.max_value()
   expect compare(Answer([[huge]]), Answer([[-huge]])) fails :out_of_range
   expect compare(Answer([[huge, huge]]), Answer([[huge, 0.0]])) fails :out_of_range
+}
+
+// Each vector has one of two sizes, which may be zero or far apart.
+fn wide_ranging_answer(edit rng: Rng, count: Size, dimension: Size) -> Answer {
+  sizes = rng.sample([0.0, 1e-50, 1e-17, 1e-8, 1.0, 1.0, 1e17, 1e50], 2)
+  vectors = List.filled_by(count, _ => {
+    size = sizes[rng.below(2)]
+    List.filled_by(dimension, _ => F64(rng.between(-2, 2)) * size)
+  })
+
+  Answer(vectors, List.filled_by(count, _ => F64(rng.between(-1, 1)) * sizes[rng.below(2)]))
+}
+
+// The claim on `compare` lets it fail with :out_of_range, so this checks that it seldom needs to.
+test "numbers from 1e-50 to 1e50 are never out of range" (
+  seed: u32,
+  count: Dimension,
+  dimension: Dimension,
+  bits: FreedomBits,
+) {
+  var rng = random.new(seed)
+  expected = wide_ranging_answer(edit rng, count, dimension)
+  actual = wide_ranging_answer(edit rng, count, dimension)
+  tolerance = [Tolerance {}, exactly(0.0), exactly(1.0), Tolerance { relative: 1.0 }][rng.below(4)]
+  options = Options { tolerance, search_effort: 1, finds_remedies: rng.chance(0.1) }
+  expect compare(expected, actual, freedoms_in(bits), options) succeeds
 }
 
 test "a refusal says which vector is at fault" {
