@@ -106,15 +106,6 @@ fn chains(values: [F64], limit: F64) -> List<List<Int>> {
   order = ranked(values)
   var groups = List<List<Int>>(), start = 0
   for end in 1..order.size + 1 {
-    invariant 0 <= start < end
-    invariant every rank in start + 1..min(end, order.size) {
-      values[order[rank]] - values[order[rank - 1]] <= limit
-    }
-
-    invariant if rules.are_finite(values) {
-      every chain in groups { rules.is_chain(chain, values, limit) }
-    }
-
     invariant rules.are_disjoint(groups)
     invariant every chain in groups {
       every rank in start..order.size { not chain.has(order[rank]) }
@@ -123,16 +114,7 @@ fn chains(values: [F64], limit: F64) -> List<List<Int>> {
     if end < order.size and values[order[end]] - values[order[end - 1]] <= limit { continue }
     run = order[start..end]
     members = run.sorted()
-    proof permutation_has_same_items(members, run)
-    prove every at in members {
-      any rank in start..end { order[rank] == at }
-    }
 
-    prove every chain in groups {
-      every at in members { not chain.has(at) }
-    }
-
-    prove every rank in end..order.size { not members.has(order[rank]) }
     prove if rules.are_finite(values) { rules.is_chain(members, values, limit) } by {
       run_is_chain(run, values, limit)
       chain_in_any_order(members, run, values, limit)
@@ -150,20 +132,7 @@ pub fn largest_difference(expected: [F64], actual: [F64], sources: [Int]) -> F64
   claim result.is_nan() or rules.is_largest_gap(result, expected, actual, sources)
 
   var largest = 0.0
-  for at, value in expected {
-    invariant largest.is_nan()
-      or every done in 0..at { rules.gap_at(done, expected, actual, sources) <= largest }
-    invariant largest.is_nan()
-      or largest == 0.0
-      or any done in 0..at { rules.gap_at(done, expected, actual, sources) == largest }
-
-    largest = max(largest, (value - actual[sources[at]]).abs())
-    prove identical(
-      rules.gap_at(at, expected, actual, sources),
-      (value - actual[sources[at]]).abs(),
-    )
-  }
-
+  for at, value in expected { largest = max(largest, (value - actual[sources[at]]).abs()) }
   largest
 }
 

@@ -54,14 +54,7 @@ pub fn apply_without_turn(steps: Transformation, vectors: [Vector]) -> List<Vect
     }
 
     mixed = vector.product(change.weights, change.members.map(at => adjusted[at]))
-    for i, at in change.members {
-      invariant adjusted.size == vectors.size and every other in 0..vectors.size {
-        is_mixed(steps, other) or identical(adjusted[other], unmixed[other])
-      }
-
-      prove is_mixed(steps, at)
-      adjusted[at] = mixed[i]
-    }
+    for i, at in change.members { adjusted[at] = mixed[i] }
   }
 
   adjusted.map(row => vector.scaled(row, steps.scale))

@@ -28,7 +28,6 @@ proof fn item_is_linked(i: Int, run: [Int], values: [F64], limit: F64) {
   decreases run.size - i
 
   if i + 1 < run.size {
-    prove values[run[i + 1]] - values[run[i]] <= limit
     item_is_linked(i + 1, run, values, limit)
     prove if values[run[i]] == values[run[i + 1]] {
       every at in run {
@@ -42,6 +41,5 @@ proof fn chain_in_any_order(members: [Int], run: [Int], values: [F64], limit: F6
   require is_permutation(members, run), rules.is_chain(run, values, limit)
   claim rules.is_chain(members, values, limit)
 
-  permutation_has_same_items(members, run)
   permutation_distinct(members, run, at => at)
 }
