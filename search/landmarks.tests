@@ -44,3 +44,20 @@ test "the angles between landmarks depend on neither the basis nor the turn" (se
     }
   }
 }
+
+test "noise in place of a tied zero doesn't move the group's landmark" {
+  expected = Answer.subspace([[1.0, 0.0], [0.0, 0.0]])
+  actual = Answer.subspace([[1.0, 0.0], [1e-12, 1e-12]])
+  marks = Landmarks(problem_of(expected, actual, [:basis, :length, :rotation]))
+  expect marks.actual[0][1].abs() < 1e-12
+}
+
+test "near landmarks can be confused only if the order, and for opposites the sign, is free" {
+  side = each(1.0, -1.0)
+  points = Answer([[1.0, 0.0], [side, 1e-3], [1.0, 0.0], [0.0, 0.0]])
+  freedoms = freedoms_in(each(0..4))
+  problem = problem_of(points, points, freedoms)
+  can_confuse = freedoms.has(:order) and (side == 1.0 or freedoms.has(:sign))
+  expect Landmarks(problem).are_distinct(problem, 1e-3) == not can_confuse
+  expect Landmarks(problem).are_distinct(problem, 1e-4)
+}

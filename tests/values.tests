@@ -12,7 +12,7 @@ const axes: Rows = [[1.0, 0.0, 0.0], [0.0, 1.0, 0.0], [0.0, 0.0, 1.0]]
 const near_tie = Answer(axes, [1.0, 1.0, 1.000000015])
 const crossed_values: List<F64> = [1.0, 1.000000008, 1.000000007]
 
-test "answers that differ only in allowed ways agree, despite noise and close values" (
+fn expect_noisy_case_to_agree(
   seed: u32,
   shape: Shape,
   count: Count,
@@ -27,6 +27,20 @@ test "answers that differ only in allowed ways agree, despite noise and close va
     options = Options { ..case.options, tolerance: exactly(1e-5) }
     expect compare(case.expected, case.actual, freedoms, options).agrees()
   }
+}
+
+test "answers that differ only in allowed ways agree, despite noise and close values" (
+  seed: u32,
+  shape: Shape,
+  count: Count,
+  dimension: Dimension,
+  bits: FreedomBits,
+) {
+  expect_noisy_case_to_agree(seed, shape, count, dimension, bits)
+}
+
+test "untied vectors that may change places don't disturb a tied group's axes" {
+  expect_noisy_case_to_agree(0, :lattice, 7, 3, 127)
 }
 
 test "the changes of basis are for exactly the chains of tied values" (seed: u32, count: Count) {
@@ -55,6 +69,15 @@ test "answers differ once every grouping has been tried, and are undecided befor
   expect found.verdict == :differ and found.error == 1.0
   expect compare(near_tie, wrong, [:order, :basis], Options { search_effort: 0 }).verdict
     == :undecided
+}
+
+test "one grouping that can't be decided leaves the verdict undecided" {
+  expected = Answer([[1.0, 0.0, 0.0], [0.0, 2.0, 0.0], [0.0, 0.0, 3.0]], near_tie.values)
+
+  // The lengths rule out the grouping by rank, but this shear hardly shows in them.
+  sheared = Answer([[1.0, 0.0, 0.0], [0.0, 2.0, 0.0], [0.0, 0.003, 3.0]], crossed_values)
+  options = Options { tolerance: exactly(1e-4), value_tolerance: exactly(1e-8) }
+  expect compare(expected, sheared, [:order, :basis, :rotation], options).verdict == :undecided
 }
 
 test "eigenvectors are grouped even if there are far too many groupings to try" {

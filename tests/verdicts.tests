@@ -82,7 +82,7 @@ test "a search that may have stuck just over the limit doesn't say that the answ
   expect case.compare_within(1.0001 * case.least_error + 1e-9, 100).verdict != :differ
 }
 
-test "in any dimension, answers never differ at a limit just above their noise" (
+fn expect_noisy_case_not_to_differ(
   seed: u32,
   shape: Shape,
   count: Count,
@@ -101,6 +101,20 @@ test "in any dimension, answers never differ at a limit just above their noise" 
     options = Options { ..case.options, tolerance: exactly(limit), search_effort }
     expect compare(case.expected, case.actual, allowed, options).verdict != :differ
   }
+}
+
+test "in any dimension, answers never differ at a limit just above their noise" (
+  seed: u32,
+  shape: Shape,
+  count: Count,
+  dimension: Dimension,
+  bits: FreedomBits,
+) {
+  expect_noisy_case_not_to_differ(seed, shape, count, dimension, bits)
+}
+
+test "a search that may have missed a tied group's axes doesn't say that the answers differ" {
+  expect_noisy_case_not_to_differ(3819217473, :scattered, 4, 2, 112)
 }
 
 test "with slight noise and no ties, even a narrow failure is decided" {
