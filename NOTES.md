@@ -22,7 +22,9 @@
 - `:basis` doesn't free the sign of an untied vector, and is refused for answers that have no values.
 - A tied vector's sign and stretch are part of its group's weights. With `:length`, `scale` is 1, and the stretches and the weights hold the whole factor.
 - Nothing is shrunk to fit an expected zero, or an expected subspace of fewer dimensions. What's left over counts as error, though shrinking it would give less.
-- A vector that points away from its partner, and may be stretched but not negated, gets a tiny positive stretch if its partner is over twice as long as the error limit, since it fails either way. Otherwise it keeps half of its partner's length.
+- With `:basis` and `:length`, an expected group that's nearly or wholly degenerate gets the best of a few mixings, which needn't be the best there is. Such answers may be said to differ at a tolerance that's close to their noise.
+- A vector that points away from its partner, and may be stretched but not negated, gets a tiny positive stretch if its partner is over twice as long as the error limit, since it fails either way. Otherwise it's shrunk no further than to half of its partner's length.
 - A factor, a length or an error that doesn't fit in an F64 is refused as `:out_of_range`.
 - Fitting stops at about 1e-13 of the answers' size, so a tighter tolerance may fail on rounding alone. Equal answers agree at any tolerance.
+- With heavy noise, or with ties in a large answer, the quicker search for remedies may miss one, and so suggest a set that has a freedom to spare.
 - If the order wasn't allowed and there are over about 10,000 vectors, a remedy that needs `:order` along with a rotation or a reflection is only looked for at a higher `search_effort`.

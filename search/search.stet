@@ -35,9 +35,9 @@ pub fn best_alignment(problem: Problem, effort: Size) -> Outcome {
   var search = Search(problem, work, matcher.drift)
   has_covered = search.scan(marks, edit matcher, F64.infinity())
   has_refined_all = search.refine_shortlist()
+  best = search.best else panic("the first start is always refined or shortlisted")
 
   // Tied axes in a group leave its landmarks arbitrary, so matches may have been missed.
-  best = search.best else panic("the first start is always refined or shortlisted")
   is_thorough = has_covered
     and has_refined_all
     and not marks.is_guess
