@@ -1,6 +1,16 @@
 // Answers whose vectors have very different lengths.
 
-import symmetry { Answer, compare }
+import random { Rng }
+import symmetry { Answer, Freedom, Options, compare }
+import ./cases { exactly }
+import ./disguises { Count, Dimension, FreedomBits, disguised, freedoms_in, with_noise }
+import ./helpers { Rows, random_rows, size_of, times }
+
+// Each row's length is 1 divided by one of the given powers of ten.
+fn uneven_rows(edit rng: Rng, count: Size, dimension: Size, powers: [Int]) -> Rows {
+  vectors = random_rows(edit rng, count, dimension)
+  vectors.map(row => times(row, F64(10).powi(-powers[rng.below(powers.size)]) / size_of([row])))
+}
 
 test "a short vector's noise doesn't hide the turn that aligns the long one" {
   expected = Answer([[1.0, 0.0, 0.0], [1e-7, 3e-7, 0.0]])
@@ -9,4 +19,23 @@ test "a short vector's noise doesn't hide the turn that aligns the long one" {
   actual = Answer([[1.0, 0.0, 0.0], [-1.001e-7, 3e-7, 0.0]])
   expect compare(expected, actual, [:sign, :rotation]).agrees()
   expect compare(expected, actual, [:sign, :rotation, :length]).verdict == :agree
+}
+
+test "answers with slight noise agree, however their vectors' lengths vary" (
+  seed: u32,
+  count: Count,
+  dimension: Dimension,
+  bits: FreedomBits,
+) {
+  var rng = random.new(seed)
+  expected = Answer(uneven_rows(edit rng, count, dimension, [0, 3, 6, 7]))
+  noisy = with_noise(edit rng, expected, 5e-10)
+  options = Options { tolerance: exactly(1e-8), finds_remedies: false }
+
+  // Uneven lengths matter most if these three are free, so each set is also tried with them.
+  drawn = freedoms_in(bits).filter(freedom => freedom != :basis)
+  for allowed in [drawn, drawn + [Freedom.sign, :length, :rotation]] {
+    actual = disguised(edit rng, noisy, allowed)
+    expect compare(expected, actual, allowed, options).verdict == :agree
+  }
 }
