@@ -17,6 +17,7 @@ const steps_to_sort_an_item = 8
 type Anchor {
   at: Int,
   point: Vector,
+  weight: F64,
   profile: List<F64>,
   profile_length: F64,
   // How badly each actual landmark's profile fits this one's, for those that have been tried.
@@ -45,10 +46,16 @@ pub type Matcher {
 }
 
 pub fn Matcher.new(problem: Problem, marks: Landmarks) -> Matcher {
-  (positions, leverage) = choose_anchors(problem, marks.expected)
+  (positions, leverage) = choose_anchors(marks)
   anchors = positions.map(at => {
     dots = profile(problem, marks.expected, at)
-    Anchor { at, point: marks.expected[at], profile: dots, profile_length: vector.length(dots) }
+    Anchor {
+      at,
+      point: marks.expected[at],
+      weight: marks.weights[at],
+      profile: dots,
+      profile_length: vector.length(dots),
+    }
   })
 
   Matcher {
@@ -61,7 +68,14 @@ pub fn Matcher.new(problem: Problem, marks: Landmarks) -> Matcher {
   }
 }
 
-pub fn Matcher.anchor_points(self) -> List<Vector> { @anchors.map(anchor => anchor.point) }
+pub fn Matcher.weighted_anchors(self) -> List<Vector> {
+  @weighted(@anchors.map(anchor => anchor.point))
+}
+
+// The anchors or their partners, made ready to have a turn fitted to them.
+fn Matcher.weighted(self, points: [Vector]) -> List<Vector> {
+  List.filled_by(points.size, depth => vector.scaled(points[depth], @anchors[depth].weight))
+}
 
 // Starts over, to find every match that could leave the landmarks within `slack` of each other.
 pub fn Matcher.restart(edit self, slack: F64, edit work: Budget) {
@@ -72,7 +86,7 @@ pub fn Matcher.restart(edit self, slack: F64, edit work: Budget) {
   if not @anchors.is_empty() { @pending.push(@next_choices(edit work)) }
 }
 
-// Returns a partner for each anchor, or none if the matches or the budget have run out.
+// Returns a weighted partner for each anchor, or none if the matches or the budget have run out.
 pub fn Matcher.next(edit self, edit work: Budget) -> List<Vector>? {
   while not @pending.is_empty() and not work.is_spent() {
     depth = @pending.size - 1
@@ -86,7 +100,7 @@ pub fn Matcher.next(edit self, edit work: Budget) -> List<Vector>? {
     @sources.push(choice.source)
     @partners.truncate(depth)
     @partners.push(vector.scaled(@actual[choice.source], choice.sign))
-    if @partners.size == @anchors.size { return @partners }
+    if @partners.size == @anchors.size { return @weighted(@partners) }
     @pending.push(@next_choices(edit work))
   }
 
@@ -177,18 +191,12 @@ fn profile(problem: Problem, points: [Vector], at: Int) -> List<F64> {
 // If it can be, it's also far from perpendicular to one of them, so that their angle gives its sign
 // away. Otherwise the search would have to try every choice of signs. That may pass over a much
 // further point, so this also returns the most times further that one was.
-fn choose_anchors(problem: Problem, points: [Vector]) -> (List<Int>, F64) {
+fn choose_anchors(marks: Landmarks) -> (List<Int>, F64) {
+  points = marks.expected
   directions = vector.directions(points)
 
   // A short vector makes a poor anchor even if its length is free, since noise turns it further.
-  var rests = List.filled_by(points.size, at => {
-    if problem.values.is_tied(at) {
-      points[at]
-    } else {
-      vector.scaled(directions[at], problem.expected.lengths[at])
-    }
-  })
-
+  var rests = List.filled_by(points.size, at => vector.scaled(points[at], marks.weights[at]))
   var links = List.filled(points.size, weakest_link), anchors = List<Int>(), leverage = 1.0
   for _ in 0..vector.width(points) {
     reaches = rests.map(rest => vector.length(rest))

@@ -11,6 +11,9 @@ import ../linear/vector { Vector }
 pub data Landmarks {
   expected: List<Vector>,
   actual: List<Vector>,
+  // A landmark that was brought to length 1 has had its noise magnified. Multiplying it and its
+  // partner by its weight undoes that, so that no short vector's noise is spread to long ones.
+  weights: List<F64>,
   // An alignment leaves the landmarks no further apart than its error times this.
   sensitivity: F64,
   // True if some actual vectors were left out by a guess, so that a mismatch proves nothing.
@@ -23,7 +26,8 @@ pub fn Landmarks.new(problem: Problem) -> Landmarks {
   } else {
     // Evening out the sizes leaves at most twice the error of the best scale.
     sensitivity = if problem.allowed.scale { 2.0 } else { 1.0 }
-    Landmarks { expected: problem.expected.rows, actual: problem.actual.rows, sensitivity }
+    weights = List.filled(problem.count(), 1.0)
+    Landmarks { expected: problem.expected.rows, actual: problem.actual.rows, weights, sensitivity }
   }
 
   if problem.allowed.length {
@@ -63,6 +67,7 @@ fn Landmarks.of_directions(problem: Problem) -> Landmarks {
   Landmarks {
     expected,
     actual,
+    weights: problem.expected.lengths,
     sensitivity,
     is_guess: problem.allowed.order and not faint.is_empty(),
   }
@@ -79,7 +84,10 @@ fn Landmarks.orthonormalize(edit self, problem: Problem, members: [Int]) {
     if has_faint { problem.actual.rows[source] } else { problem.actual.directions[source] }
   }))
 
+  // Choosing a basis will mix the members, so each is as noisy as the shortest direction.
+  shortest = wanted.last_where(term => term.size > problem.resolution())?.size else 0.0
   for i, at in members {
+    @weights[at] = shortest
     if i < wanted.size and wanted[i].size > problem.resolution() {
       @expected[at] = wanted[i].right
       @actual[sources[i]] = given[i].right

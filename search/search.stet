@@ -143,7 +143,7 @@ fn Search.scan(edit self, marks: Landmarks, edit matcher: Matcher, max_slack: F6
   pass_steps = pass_share * work.steps
   @consider_plain_starts(marks, edit work)
 
-  targets = matcher.anchor_points()
+  targets = matcher.weighted_anchors()
   @has_close_match = targets.is_empty()
   needed_slack = marks.slack_for_agreement(@problem)
   var slack = rounding, has_covered = false
