@@ -4,7 +4,7 @@ import random { Rng }
 import symmetry { Answer, Freedom, Options, compare }
 import ./cases { exactly }
 import ./disguises { Count, Dimension, FreedomBits, disguised, freedoms_in, with_noise }
-import ./helpers { Rows, random_rows, size_of, times }
+import ./helpers { Rows, product, random_rows, size_of, times }
 
 // Each row's length is 1 divided by one of the given powers of ten.
 fn uneven_rows(edit rng: Rng, count: Size, dimension: Size, powers: [Int]) -> Rows {
@@ -38,4 +38,11 @@ test "answers with slight noise agree, however their vectors' lengths vary" (
     actual = disguised(edit rng, noisy, allowed)
     expect compare(expected, actual, allowed, options).verdict == :agree
   }
+}
+
+test "another basis passes for a subspace that has a long vector and a short one" {
+  expected = Answer.subspace([[3e-8, -1e-8, 2e-8], [1.0, 2.0, 3.0]])
+  actual = Answer.subspace(product([[1.2, 1.6], [-0.8, 0.6]], expected.vectors))
+  options = Options { tolerance: exactly(1e-10) }
+  expect compare(expected, actual, [:basis, :length], options).verdict == :agree
 }
