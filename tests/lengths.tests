@@ -1,10 +1,10 @@
 // Answers whose vectors have very different lengths.
 
 import random { Rng }
-import symmetry { Answer, Freedom, Options, compare }
+import symmetry { Answer, Freedom, Options, Tolerance, compare }
 import ./cases { exactly }
 import ./disguises { Count, Dimension, FreedomBits, disguised, freedoms_in, with_noise }
-import ./helpers { Rows, product, random_rows, size_of, times }
+import ./helpers { Rows, extents, product, random_rows, size_of, times }
 
 // Each row's length is 1 divided by one of the given powers of ten.
 fn uneven_rows(edit rng: Rng, count: Size, dimension: Size, powers: [Int]) -> Rows {
@@ -45,4 +45,23 @@ test "another basis passes for a subspace that has a long vector and a short one
   actual = Answer.subspace(product([[1.2, 1.6], [-0.8, 0.6]], expected.vectors))
   options = Options { tolerance: exactly(1e-10) }
   expect compare(expected, actual, [:basis, :length], options).verdict == :agree
+}
+
+test "any basis of a subspace passes to within rounding, however its vectors' lengths vary" (
+  seed: u32,
+  count: Count,
+  dimension: Dimension,
+) {
+  var rng = random.new(seed)
+  expected = Answer.subspace(uneven_rows(edit rng, count, dimension, [0, 4, 7, 9, 11]))
+  mixed = disguised(edit rng, expected, [:basis, :length]).vectors
+  actual = Answer.subspace(mixed.map(row => times(row, F64(10).powi(rng.between(-9, 9)))))
+
+  // A direction that the actual vectors span by under 1e-13 is taken for rounding, and isn't used.
+  thinnest = extents(mixed.map(row => times(row, 1.0 / size_of([row]))))[min(count, dimension) - 1]
+  for relative in [1e-8, 1e-10, 1e-12] {
+    if thinnest < 2e-13 and relative < 1e-8 { continue }
+    options = Options { tolerance: Tolerance { relative }, finds_remedies: false }
+    expect compare(expected, actual, [:basis, :length], options).verdict == :agree
+  }
 }
