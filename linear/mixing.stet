@@ -19,14 +19,19 @@ pub fn best_orthogonal(targets: [Vector], sources: [Vector]) -> List<Vector> {
 // among the targets to under half of that, unless the sources had no more of it to begin with.
 pub fn invertible_choices(targets: [Vector], sources: [Vector], faint: F64) -> List<List<Vector>> {
   // Shrinking would be the only way to come nearer to zeros.
-  if vector.total_length(targets) == 0.0 { return [] }
+  target_size = vector.total_length(targets)
+  if target_size == 0.0 { return [] }
 
-  by_direction = best_invertible(targets, sources)
+  // The first reaches a target however short it is. But that may take huge weights, whose rounding
+  // spoils the long targets too. In the second, rounding stays small beside the whole group.
+  var choices: List<List<Vector>> = [
+    best_invertible(targets, sources),
+    best_invertible(targets, sources, target_size),
+  ]
   wanted = extents(targets)
-  if wanted.all(extent => extent > faint) { return [by_direction] }
+  if wanted.all(extent => extent > faint) { return choices }
 
   // A vector that's only noise has a direction like any other, so here the lengths have to count.
-  target_size = vector.total_length(targets)
   source_size = max(vector.total_length(sources), F64.smallest_normal())
   by_extent = invertible_for_units(
     targets.map(row => row.map(x => x / target_size)),
@@ -35,12 +40,16 @@ pub fn invertible_choices(targets: [Vector], sources: [Vector], faint: F64) -> L
   ).map(row => vector.scaled(row, target_size / source_size))
 
   given = extents(sources)
-  for at, left in extents(vector.product(by_direction, sources)) {
-    least = min(wanted[at] / 2.0, given[at] * target_size / source_size)
-    if left < least - negligible_extent * target_size { return [by_extent] }
-  }
+  choices.retain(weights => {
+    for at, left in extents(vector.product(weights, sources)) {
+      least = min(wanted[at] / 2.0, given[at] * target_size / source_size)
+      if left < least - negligible_extent * target_size { return false }
+    }
 
-  [by_direction, by_extent]
+    true
+  })
+
+  choices + [by_extent]
 }
 
 // The singular values, largest first.
@@ -48,13 +57,15 @@ fn extents(rows: [Vector]) -> List<F64> { jacobi.singular_terms(rows).map(term =
 
 // An invertible mixing that takes the sources to the targets' projections onto their span. A
 // direction that the targets have no use for is kept, and so counts as error. If it were dropped, a
-// plane would pass for any line in it.
-fn best_invertible(targets: [Vector], sources: [Vector]) -> List<Vector> {
-  var weights = invertible_for_units(vector.directions(targets), vector.directions(sources), 0.0)
+// plane would pass for any line in it. Each target is measured in `unit`, or else in its own
+// length.
+fn best_invertible(targets: [Vector], sources: [Vector], unit: F64? = none) -> List<Vector> {
+  units = targets.map(row => unit else length_or_one(row))
+  measured = List.filled_by(targets.size, at => targets[at].map(x => x / units[at]))
+  var weights = invertible_for_units(measured, vector.directions(sources), 0.0)
   source_lengths = sources.map(row => length_or_one(row))
-  for at, target in targets {
-    target_length = length_or_one(target)
-    for column, length in source_lengths { weights[at][column] *= target_length / length }
+  for at, target_unit in units {
+    for column, length in source_lengths { weights[at][column] *= target_unit / length }
   }
 
   weights
