@@ -4,7 +4,7 @@ import random { Rng }
 import symmetry { Answer, Freedom, Options, compare }
 import ./cases { exactly, noisy_case }
 import ./disguises { FreedomBits, Shape, disguised, freedoms_in, random_answer, with_noise }
-import ./helpers { distance }
+import ./helpers { distance, random_rows }
 
 const modes = Answer([[1.0, 0.0, 0.0], [0.0, 2.0, 0.0], [0.0, 0.0, 3.0], [1.0, 2.0, 4.0]])
 const quiet = Options { finds_remedies: false }
@@ -132,4 +132,12 @@ test "a comparison prints as a line for a test's report" {
     == "differ: error 3.33 (limit 5e-8), worst at expected vector 0; would agree with scale, or with length"
   expect "{compare(one, Answer(one.vectors, [3.0]))}"
     == "differ: error 0 (limit 5e-8); values differ by 2 (limit 1e-8)"
+}
+
+test "a failure among thousands of points that share a few values doesn't take minutes" {
+  var rng = random.new(1)
+  atoms = Answer(random_rows(edit rng, 1500, 3), List.filled_by(1500, at => F64(at % 3)))
+  var moved = copy atoms
+  moved.vectors[1][0] += 0.5
+  expect compare(atoms, moved, [:rotation]).remedies == [[:length, :basis]]
 }
