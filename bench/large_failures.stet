@@ -1,0 +1,68 @@
+// A large comparison that fails has to come back, with its remedies, in about the time that the
+// caller's own freedoms take. Each of these needs a few seconds at most.
+
+import random { Rng }
+import symmetry { Answer, Freedom, Turn, compare }
+import tasks
+
+const limits = tasks.Limits { cpu: :total(40s), memory: 1 << 30 }
+
+type Fault = one_negated | shuffled | noisy
+
+fn main() -> u8 {
+  var rng = random.new(1)
+  for fault in Fault.all {
+    for dimension in [1, 3] {
+      // How many different values there are, from none to one for each pair of points.
+      for kinds in [0, 1, 3, 50_000] {
+        points = cloud(edit rng, 100_000, dimension, kinds)
+        allowed: List<Freedom> = if rng.chance(0.5) { [] } else { [:rotation] }
+        if not fails_promptly(edit rng, points, fault, allowed) { return 1 }
+      }
+    }
+  }
+
+  modes = eigenvectors(edit rng, 1000)
+  if fails_promptly(edit rng, modes, :noisy, [:sign, :order, :basis]) { 0 } else { 1 }
+}
+
+fn fails_promptly(edit rng: Rng, expected: Answer, fault: Fault, allowed: [Freedom]) -> Bool {
+  actual = with_fault(edit rng, expected, fault)
+  title = "{expected.vectors.size} by {expected.dimension()}, {fault.name}, with {allowed}"
+  agrees = tasks.isolated(
+    limits: limits,
+    () => compare(expected, actual, allowed).agrees(),
+  ) catch e {
+    Console.print("{title}: {e}")
+    return false
+  }
+
+  if agrees { Console.print("{title}: agreed") }
+  not agrees
+}
+
+fn with_fault(edit rng: Rng, take answer: Answer, fault: Fault) -> Answer {
+  match fault {
+    :one_negated => answer.vectors[1] = answer.vectors[1].map(x => -x)
+    :shuffled => rng.shuffle(edit answer.vectors)
+    :noisy => answer.vectors = answer.vectors.map(row => row.map(x => x + 1e-7 * rng.normal()))
+  }
+
+  answer
+}
+
+fn cloud(edit rng: Rng, count: Size, dimension: Size, kinds: Size) -> Answer {
+  points = List.filled_by(count, _ => List.filled_by(dimension, _ => rng.normal()))
+  if kinds == 0 {
+    Answer(points)
+  } else {
+    Answer(points, List.filled_by(count, at => F64(at % kinds)))
+  }
+}
+
+// An orthonormal frame, whose values are tied in pairs.
+fn eigenvectors(edit rng: Rng, count: Size) -> Answer {
+  normal =
+    List.filled_by(count, _ => (if rng.chance(0.5) { 1.0 } else { -1.0 }) / F64(count).sqrt())
+  Answer(Turn { mirrors: [normal] }.matrix(count), List.filled_by(count, at => F64(at / 2)))
+}
