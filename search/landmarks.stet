@@ -106,7 +106,12 @@ fn Landmarks.orthonormalize(edit self, problem: Problem, members: [Int]) {
 fn choose_bases(edit points: [Vector], groups: [List<Int>], tie_count: Size) {
   var probes = weighted_by_group(points, groups)
   for number, members in groups[..tie_count] {
-    rows = members.map(at => points[at])
+    rows = mixed_into_few(members.map(at => points[at]))
+    for at in members[rows.size..] {
+      points[at].fill(0.0)
+      probes[at].fill(0.0)
+    }
+
     terms = jacobi.singular_terms(rows.map(row => probes.map(probe => math.dot(row, probe))))
     for i, axis in vector.product(terms.map(term => term.left), rows) {
       points[members[i]] = axis
@@ -190,13 +195,15 @@ fn spread(points: [Vector]) -> F64 { vector.length(profile_lengths(points)).sqrt
 // For each point, the length of the list of its dot products with all the points.
 pub fn profile_lengths(points: [Vector]) -> List<F64> {
   // Mixing the probes orthogonally leaves those lengths alone, so many can be mixed into a few.
-  probes = if points.size <= vector.width(points) {
-    copy points
-  } else {
-    vector.transposed(compress(vector.transposed(points)).rows)
-  }
-
+  probes = mixed_into_few(points)
   points.map(point => vector.length(probes.map(probe => math.dot(point, probe))))
+}
+
+// The points after an orthogonal mixing that leaves no more of them than there are dimensions,
+// without the others, which it makes zero.
+fn mixed_into_few(take points: List<Vector>) -> List<Vector> {
+  if points.size <= vector.width(points) { return points }
+  vector.transposed(compress(vector.transposed(points)).rows)
 }
 
 // The expected vectors that are in no tied group, and the actual ones.
