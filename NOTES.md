@@ -27,4 +27,4 @@
 - A factor, a length or an error that doesn't fit in an F64 is refused as `:out_of_range`.
 - Fitting stops at about 1e-13 of the answers' size, so a tighter tolerance may fail on rounding alone. Equal answers agree at any tolerance.
 - With heavy noise, or with ties in a large answer, the quicker search for remedies may miss one, and so suggest a set that has a freedom to spare.
-- If the order wasn't allowed and there are over about 10,000 vectors, a remedy that needs `:order` along with a rotation or a reflection is only looked for at a higher `search_effort`.
+- A remedy that would cost far more than the comparison itself is only looked for at a higher `search_effort`. By default, that's `:order` for over about 10,000 vectors, `:basis` for over about 1,400 vectors in a group or 15,000 in small groups, and a rotation or a reflection for over about 700 vectors in as many dimensions (1,400 without `:order`).

@@ -115,9 +115,9 @@ pub fn estimate_error(problem: Problem, given: Turn, limit: F64, edit work: Budg
   squared.sqrt()
 }
 
-// Roughly what it costs to fit a turn, and apply it to every vector.
+// Roughly what it costs to fit any turn that's allowed, apply it, and mix the tied groups.
 pub fn steps_to_turn(problem: Problem) -> Int {
-  rank = problem.max_rank()
+  rank = problem.turned_rank()
   ties = problem.values.ties.sum(members => members.size * members.size)
   problem.count() * (2 * rank + 20) + 50 * (rank * rank + ties)
 }

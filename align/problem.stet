@@ -69,8 +69,11 @@ fn in_units(rows: [Vector], unit: F64) -> List<Vector> { rows.map(row => row.map
 // How many vectors each answer has.
 pub fn Problem.count(self) -> Size { @expected.rows.size }
 
-// The most dimensions that either answer can span.
-pub fn Problem.max_rank(self) -> Size { min(@count(), vector.width(@expected.rows)) }
+// How many dimensions a turn has to be fitted in: the most that either answer can span, or 0 if no
+// turn is allowed.
+pub fn Problem.turned_rank(self) -> Size {
+  if @allowed.may_turn() { min(@count(), vector.width(@expected.rows)) } else { 0 }
+}
 
 // The start and the end of the actual vectors that the order lets expected vector `at` pair with.
 pub fn Problem.source_range(self, at: Int) -> (Int, Int) {

@@ -30,14 +30,14 @@ pub fn best_alignment(problem: Problem, effort: Size) -> Outcome {
 }
 
 // Like `search.agreeing_alignment`, it returns its best try, which may still be over the limit.
-pub fn agreeing_alignment(problem: Problem, effort: Size, max_pairing_steps: F64) -> Fit? {
-  first = search.agreeing_alignment(problem, effort, max_pairing_steps)
+pub fn agreeing_alignment(problem: Problem, effort: Size, max_round_steps: F64) -> Fit? {
+  first = search.agreeing_alignment(problem, effort, max_round_steps)
   if first is some(found) and found.error <= problem.resolution() { return first }
 
-  others = Choices(problem, effort, max_pairing_steps)
+  others = Choices(problem, effort, max_round_steps)
   for partners in others.groupings {
     posed = regrouped(problem, partners)
-    found = search.agreeing_alignment(posed, others.effort_each, max_pairing_steps) else continue
+    found = search.agreeing_alignment(posed, others.effort_each, max_round_steps) else continue
     if found.error <= problem.resolution() { return found }
   }
 
@@ -52,12 +52,12 @@ type Choices {
   effort_each: Size,
 }
 
-fn Choices.new(problem: Problem, effort: Size, max_pairing_steps: F64) -> Choices {
+fn Choices.new(problem: Problem, effort: Size, max_round_steps: F64) -> Choices {
   if problem.values.ties.is_empty() or not (problem.allowed.order and problem.can_values_agree) {
     return Choices { groupings: [], is_complete: true, effort_each: effort }
   }
 
-  most = search.affordable_tries(problem, effort, max_pairing_steps)
+  most = search.affordable_tries(problem, effort, max_round_steps)
   var groupings = problem.values.other_groupings(most)
   is_complete = groupings.size <= most
   groupings.truncate(most)

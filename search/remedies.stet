@@ -6,10 +6,11 @@ import ../model/answer { Answer }
 import ../model/freedom { Allowed, Freedom }
 import ../model/options { Limits }
 import ./groupings
+import ./search
 
-// Pairing takes quadratic time, which a caller with many vectors in a fixed order never asked for.
-// For them, a search gets no more than this for each unit of effort to spend on it.
-const unasked_pairing_steps = 1e6
+// Pairing, mixing and turning take quadratic time or worse, which a caller with a large answer may
+// never have asked for. So a unit of effort pays for only this much beyond their own freedoms.
+const unasked_steps = 1e6
 
 // Each set of freedoms that's enough and has none to spare, with the smallest sets first.
 pub fn find_remedies(
@@ -21,7 +22,8 @@ pub fn find_remedies(
 ) -> List<List<Freedom>> {
   claim succeeds
 
-  max_pairing_steps = if allowed.has(:order) { F64.infinity() } else { unasked_pairing_steps }
+  asked = Problem(expected, actual, Allowed.of(allowed), limits)
+  max_round_steps = search.steps_per_round(asked) + unasked_steps
   var remedies = List<List<Freedom>>()
   for extra in nonempty_subsets(Freedom.all.filter(other => not allowed.has(other))) {
     if remedies.any(smaller => smaller.all(needed => extra.has(needed))) { continue }
@@ -33,8 +35,9 @@ pub fn find_remedies(
     posed = Problem(expected, actual, wider, limits)
     if not posed.can_values_agree { continue }
     if extra.has(:basis) and posed.values.ties.is_empty() { continue }
+    if search.steps_to_start(posed) > F64(max(effort, 1)) * max_round_steps { continue }
 
-    found = groupings.agreeing_alignment(posed, effort, max_pairing_steps) else continue
+    found = groupings.agreeing_alignment(posed, effort, max_round_steps) else continue
 
     // A freedom is no remedy if the factor that it takes doesn't fit in a float.
     trial = measure(

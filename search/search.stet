@@ -51,18 +51,16 @@ pub fn best_alignment(problem: Problem, effort: Size) -> Outcome {
 
 // Looks only for an alignment that's within the tolerance, so it gives up much sooner. What it
 // returns is its best try, which may still be over the limit.
-pub fn agreeing_alignment(problem: Problem, effort: Size, max_pairing_steps: F64) -> Fit? {
+pub fn agreeing_alignment(problem: Problem, effort: Size, max_round_steps: F64) -> Fit? {
   marks = Landmarks(problem)
   if marks.rule_out_agreement(problem) { return none }
 
-  var work = budget_for(problem, effort, max_pairing_steps)
+  var work = budget_for(problem, effort, max_round_steps)
   if not problem.allowed.may_turn() {
     _ = try fit.estimate_error(problem, Turn {}, 2.0 * problem.resolution(), edit work)
   }
 
   if not needs_search(problem) { return fit.refine(problem, Turn {}, edit work) }
-
-  if steps_to_pair(problem) > work.steps { return none }
 
   var matcher = Matcher(problem, marks)
   var search = Search(problem, work, matcher.drift)
@@ -73,7 +71,7 @@ pub fn agreeing_alignment(problem: Problem, effort: Size, max_pairing_steps: F64
 
   // A tied group's axes may be arbitrary, or moved far by noise, so that only a loose match leads
   // to agreement. A small problem can afford to look for one.
-  is_small = F64(fit.steps_to_turn(problem)) + steps_to_pair(problem) <= least_steps_per_effort
+  is_small = steps_per_round(problem) <= least_steps_per_effort
   if is_small and not (search.is_satisfied() or problem.values.ties.is_empty()) {
     return best_alignment(problem, effort).best
   }
@@ -88,21 +86,29 @@ fn needs_search(problem: Problem) -> Bool {
 }
 
 // About how many alignments the effort pays for.
-pub fn affordable_tries(problem: Problem, effort: Size, max_pairing_steps: F64) -> Size {
-  round = F64(fit.steps_to_turn(problem)) + steps_to_pair(problem)
-  (budget_for(problem, effort, max_pairing_steps).steps / round).to_int_clamped(0, 1 << 48)
+pub fn affordable_tries(problem: Problem, effort: Size, max_round_steps: F64) -> Size {
+  round = steps_per_round(problem)
+  (budget_for(problem, effort, max_round_steps).steps / round).to_int_clamped(0, 1 << 48)
 }
 
 // A unit of effort pays for trying about one alignment, or many if the problem is small.
-fn budget_for(problem: Problem, effort: Size, max_pairing_steps: F64 = F64.infinity()) -> Budget {
-  round = F64(fit.steps_to_turn(problem)) + min(steps_to_pair(problem), max_pairing_steps)
+fn budget_for(problem: Problem, effort: Size, max_round_steps: F64 = F64.infinity()) -> Budget {
+  round = min(steps_per_round(problem), max_round_steps)
   Budget { steps: F64(effort) * (least_steps_per_effort + round) }
 }
 
-fn steps_to_pair(problem: Problem) -> F64 {
+// Roughly what it costs to try one alignment.
+pub fn steps_per_round(problem: Problem) -> F64 {
   count = F64(problem.count())
-  rank = F64(problem.max_rank())
-  if problem.allowed.order { count * count + count * rank * rank / 4.0 } else { 0.0 }
+  rank = F64(problem.turned_rank())
+  to_pair = if problem.allowed.order { count * count + count * rank * rank / 4.0 } else { 0.0 }
+  F64(fit.steps_to_turn(problem)) + to_pair
+}
+
+// The least that `agreeing_alignment` may cost, whatever the effort. It compares each tied group
+// with all the vectors, to choose its landmarks, and then tries one alignment.
+pub fn steps_to_start(problem: Problem) -> F64 {
+  F64(problem.values.ties.size) * F64(problem.count()) + steps_per_round(problem)
 }
 
 // A turn to refine. Its score is an estimate of the error that it leaves.
@@ -130,7 +136,7 @@ type Search {
 
 // The shortlist holds about as many starts as the budget could refine.
 fn Search.new(problem: Problem, work: Budget, drift: F64) -> Search {
-  round = F64(fit.steps_to_turn(problem)) + steps_to_pair(problem)
+  round = steps_per_round(problem)
   capacity = (work.steps / (typical_rounds * round + 1.0)).to_int_clamped(4, 1 << 56)
   Search { problem, steps: work.steps, drift, capacity }
 }

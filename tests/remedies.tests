@@ -141,3 +141,11 @@ test "a failure among thousands of points that share a few values doesn't take m
   moved.vectors[1][0] += 0.5
   expect compare(atoms, moved, [:rotation]).remedies == [[:length, :basis]]
 }
+
+test "a remedy that's too costly for the effort is found with more" {
+  var rng = random.new(1)
+  expected = Answer(random_rows(edit rng, 1500, 3))
+  actual = disguised(edit rng, expected, [:order])
+  expect compare(expected, actual, [], Options { search_effort: 1 }).remedies.is_empty()
+  expect compare(expected, actual, [], Options { search_effort: 3 }).remedies == [[:order]]
+}
