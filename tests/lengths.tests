@@ -65,3 +65,9 @@ test "any basis of a subspace passes to within rounding, however its vectors' le
     expect compare(expected, actual, [:basis, :length], options).verdict == :agree
   }
 }
+
+test "lengths that are too far apart to fit together don't make answers differ" {
+  (plain, wide) = (Answer([[1.0, 0.0], [0.0, 1.0]]), Answer([[1e160, 0.0], [0.0, 1e-160]]))
+  expect compare(plain, wide, [:length]).verdict != :differ
+  expect compare(wide, plain, [:length]).verdict != :differ
+}
