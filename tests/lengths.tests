@@ -3,7 +3,9 @@
 import random { Rng }
 import symmetry { Answer, Freedom, Options, Tolerance, compare }
 import ./cases { exactly }
-import ./disguises { Count, Dimension, FreedomBits, disguised, freedoms_in, with_noise }
+import ./disguises {
+  Count, Dimension, FreedomBits, disguised, freedoms_in, random_answer, with_noise,
+}
 import ./helpers { Rows, extents, product, random_rows, size_of, times }
 
 // Each row's length is 1 divided by one of the given powers of ten.
@@ -70,4 +72,25 @@ test "lengths that are too far apart to fit together don't make answers differ" 
   (plain, wide) = (Answer([[1.0, 0.0], [0.0, 1.0]]), Answer([[1e160, 0.0], [0.0, 1e-160]]))
   expect compare(plain, wide, [:length]).verdict != :differ
   expect compare(wide, plain, [:length]).verdict != :differ
+}
+
+test "answers that differ only in allowed ways are never said to differ, at any lengths" (
+  seed: u32,
+  count: Dimension,
+  dimension: Dimension,
+  bits: FreedomBits,
+) {
+  var rng = random.new(seed)
+  allowed = freedoms_in(bits) + [:length]
+  same = random_answer(edit rng, :scattered, count, dimension, allowed)
+  expected = with_extreme_lengths(edit rng, same)
+  actual = with_extreme_lengths(edit rng, disguised(edit rng, same, allowed))
+  options = Options { search_effort: 3, finds_remedies: false }
+  found = compare(expected, actual, allowed, options) catch :out_of_range { return }
+  expect found.verdict != :differ
+}
+
+fn with_extreme_lengths(edit rng: Rng, answer: Answer) -> Answer {
+  factors = [1e-170, 1e-140, 1e-20, 1.0, 1e140, 1e170]
+  Answer(answer.vectors.map(row => times(row, factors[rng.below(6)])), answer.values)
 }
