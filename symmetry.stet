@@ -126,7 +126,8 @@ pub fn compare(
   problem = Problem(expected, actual, Allowed.of(allowed), limits)
   outcome = groupings.best_alignment(problem, options.search_effort)
   transformation = problem.in_original_units(outcome.best.transformation)
-  var found = measure(expected, actual, transformation, limits, outcome.is_conclusive)
+  is_conclusive = outcome.is_conclusive and problem.is_true_failure(outcome.best.error)
+  var found = measure(expected, actual, transformation, limits, is_conclusive)
   if options.finds_remedies and not found.agrees() {
     found.remedies = find_remedies(expected, actual, allowed, limits, options.search_effort)
   }

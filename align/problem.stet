@@ -12,6 +12,10 @@ import ./values { Values }
 // In working units, an error this small may be nothing but rounding.
 pub const rounding = 1e-13
 
+// In working units, a vector that's shorter than this may underflow, or take a factor that
+// overflows.
+const shortest_fitted = 1e-280
+
 // The vectors are in working units, in which the larger answer has a size of about 1, so that
 // squaring them is safe however large or small the originals are.
 pub data Problem {
@@ -25,6 +29,8 @@ pub data Problem {
   // If sizes are free, the actual vectors were multiplied by this to make them as large as the
   // expected ones. Otherwise it's 1.
   gain: F64,
+  // Whether lengths are free, and some vector is too short beside the rest of its answer to fit.
+  has_lost_vector: Bool,
 }
 
 pub data Vectors { rows: List<Vector>, directions: List<Vector>, lengths: List<F64> }
@@ -59,7 +65,15 @@ pub fn Problem.new(expected: Answer, actual: Answer, allowed: Allowed, limits: L
     values: paired,
     error_limit: limits.error / expected_unit,
     gain: expected_unit / actual_unit,
+    has_lost_vector: allowed.length
+      and (loses_vector(expected, expected_unit) or loses_vector(actual, actual_unit)),
   }
+}
+
+fn loses_vector(answer: Answer, unit: F64) -> Bool {
+  answer.vectors
+    .map(row => vector.length(row))
+    .any(length => length > 0.0 and length / unit < shortest_fitted)
 }
 
 fn power_of_two_near(size: F64) -> F64 { F64(0.5).ldexp(size.frexp().1) }
@@ -90,6 +104,12 @@ pub fn Problem.faint_length(self) -> F64 { 2.0 * @resolution() }
 // is faint, its size means little, and so the actual one needn't be enlarged to match it.
 pub fn Problem.neutral_factor(self) -> F64 {
   if @gain > 1.0 and @faint_length() >= 1.0 { 1.0 / @gain } else { 1.0 }
+}
+
+// Whether the best fit's error shows that the original vectors can't agree either. A fit that's
+// within the limit here can still fail on them, if a step of it underflows.
+pub fn Problem.is_true_failure(self, least_error: F64) -> Bool {
+  least_error > @error_limit and not @has_lost_vector
 }
 
 // What's true of every transformation that's fitted, however good or bad it is.
