@@ -61,3 +61,13 @@ test "near landmarks can be confused only if the order, and for opposites the si
   expect Landmarks(problem).are_distinct(problem, 1e-3) == not can_confuse
   expect Landmarks(problem).are_distinct(problem, 1e-4)
 }
+
+test "a group with more members than dimensions gets the same landmarks in any basis" (seed: u32) {
+  var rng = random.new(seed)
+  vectors = random_answer(edit rng, :scattered, 6, 3, []).vectors
+  expected = Answer(vectors, [1.0, 1.0, 1.0, 1.0, 1.0, 2.0])
+  marks = Landmarks(problem_of(expected, disguised(edit rng, expected, [:basis]), [:basis]))
+  for at, point in marks.expected {
+    expect (dot(point, point) - dot(point, marks.actual[at]).abs()).abs() < 1e-8
+  }
+}
