@@ -107,13 +107,10 @@ fn choose_bases(edit points: [Vector], groups: [List<Int>], tie_count: Size) {
   var probes = weighted_by_group(points, groups)
   for number, members in groups[..tie_count] {
     rows = mixed_into_few(members.map(at => points[at]))
-    for at in members[rows.size..] {
-      points[at].fill(0.0)
-      probes[at].fill(0.0)
-    }
-
     terms = jacobi.singular_terms(rows.map(row => probes.map(probe => math.dot(row, probe))))
-    for i, axis in vector.product(terms.map(term => term.left), rows) {
+    var axes = vector.product(terms.map(term => term.left), rows)
+    axes.grow_to(members.size, List.filled(vector.width(points), 0.0))
+    for i, axis in axes {
       points[members[i]] = axis
 
       // If this group's choice was arbitrary, a weight for each axis makes later groups follow it.
