@@ -1,9 +1,13 @@
 // An expected vector is faint if it's no longer than the error limit, and under a thousandth of the
 // longest. It may be a true vector, or rounding where a zero belongs.
 
+import random { Rng }
 import symmetry { Answer, Freedom, Options, Tolerance, compare }
 import ./cases { exactly }
-import ./helpers { is_close }
+import ./disguises { Count, Dimension, FreedomBits, Shape, disguised, freedoms_in, random_answer }
+import ./helpers { distance, is_close, random_rows, size_of, times }
+
+const quiet = Options { finds_remedies: false }
 
 test "a wrong vector doesn't pass for a faint one, any more than for a zero" {
   expected = Answer([[1.0, 0.0], [each(1e-17, 0.0), 0.0]])
@@ -44,4 +48,95 @@ test "a vector that's just as long as the limit is faint" {
   options = Options { tolerance: exactly(limit) }
   expect compare(expected, Answer([[1.0, 0.0], [4.0, 3.0]]), [:length], options).agrees()
     == (limit < 5.0)
+}
+
+// What a routine returns where the reference has a faint vector.
+type Partner = right | nearly_right | rounding | askew | garbage
+
+data FaintCase { expected: Answer, actual: Answer }
+
+// The first vector is long. Each of the others may be made faint, and given one of the partners.
+fn faint_case(edit rng: Rng, plain: Answer, partners: [Partner], allowed: [Freedom]) -> FaintCase {
+  var expected = copy plain, actual = copy plain
+  expected.vectors[0][0] = 2.0
+  actual.vectors[0][0] = 2.0
+  for at in 1..plain.vectors.size {
+    if rng.chance(0.5) or size_of([plain.vectors[at]]) == 0.0 { continue }
+    row = times(plain.vectors[at], 1.0 / size_of([plain.vectors[at]]))
+    expected.vectors[at] = times(row, [5e-9, 1e-12, 1e-17, 1e-40, 1e-200][rng.below(5)])
+    actual.vectors[at] = match partners[rng.below(partners.size)] {
+      :right => times(row, [1.0, 1.0, 1e-8, 1e-17][rng.below(4)])
+      :nearly_right => nudged(edit rng, row, 0.003)
+      :rounding => nudged(edit rng, times(row, 0.0), 1e-16)
+      :askew => nudged(edit rng, row, 0.03)
+      :garbage => nudged(edit rng, row, 10.0)
+    }
+  }
+
+  FaintCase { expected, actual: disguised(edit rng, actual, allowed) }
+}
+
+fn nudged(edit rng: Rng, row: [F64], length: F64) -> List<F64> {
+  step = random_rows(edit rng, 1, row.size)
+  List.filled_by(row.size, i => row[i] + length * step[0][i] / size_of(step))
+}
+
+fn untied_freedoms(bits: FreedomBits) -> List<Freedom> {
+  freedoms_in(bits).filter(freedom => freedom != :basis) + [:length]
+}
+
+test "in a pass, a faint vector's partner is within a hundredth of it, or wasn't shrunk" (
+  seed: u32,
+  shape: Shape,
+  count: Count,
+  dimension: Dimension,
+  bits: FreedomBits,
+) {
+  var rng = random.new(seed)
+  allowed = untied_freedoms(bits)
+  plain = random_answer(edit rng, shape, count, dimension, [])
+  FaintCase { expected, actual } = faint_case(edit rng, plain, Partner.all, allowed)
+  found = compare(expected, actual, allowed, Options { ..quiet, search_effort: 3 })
+  if not found.agrees() { return }
+
+  evening = size_of(expected.vectors) / size_of(actual.vectors)
+  for at, aligned in found.transformation.apply(actual.vectors) {
+    wanted = size_of([expected.vectors[at]])
+    if wanted > found.error_limit { continue }
+    given = size_of([actual.vectors[found.transformation.pairing.sources[at]]])
+    expect distance([expected.vectors[at]], [aligned]) <= 0.010001 * wanted
+      or size_of([aligned]) >= 0.999 * evening * given
+  }
+}
+
+test "right answers agree, however faint some of the expected vectors are" (
+  seed: u32,
+  shape: Shape,
+  count: Count,
+  dimension: Dimension,
+  bits: FreedomBits,
+) {
+  var rng = random.new(seed)
+  allowed = untied_freedoms(bits)
+  plain = random_answer(edit rng, shape, count, dimension, [])
+  FaintCase { expected, actual } = faint_case(edit rng, plain, [:right], allowed)
+  expect compare(expected, actual, allowed, quiet).verdict == :agree
+}
+
+test "partners that are nearly right or only rounding never make answers differ" (
+  seed: u32,
+  shape: Shape,
+  count: Count,
+  dimension: Dimension,
+  bits: FreedomBits,
+) {
+  var rng = random.new(seed)
+  allowed = untied_freedoms(bits)
+  plain = random_answer(edit rng, shape, count, dimension, [])
+  FaintCase { expected, actual } = faint_case(edit rng, plain, [:nearly_right, :rounding], allowed)
+  verdict = compare(expected, actual, allowed, quiet).verdict
+
+  // If the order is free too, the search for a turn has to guess which partners are rounding.
+  must_guess = allowed.has(:order) and (allowed.has(:rotation) or allowed.has(:reflection))
+  expect verdict == :agree or (must_guess and verdict == :undecided)
 }
