@@ -175,7 +175,7 @@ fn best_mixing(problem: Problem, actual: Vectors, members: [Int]) -> Mixing {
   sources = members.map(at => actual.rows[problem.values.partner(at)])
   var choices: List<List<Vector>> = [mixing.best_orthogonal(targets, sources)]
   if problem.allowed.length {
-    choices.append(mixing.invertible_choices(targets, sources, problem.faint_length()))
+    choices.append(mixing.invertible_choices(targets, sources, problem.short_length()))
   }
 
   // Starting from the identity leaves equal answers with no error at all, even from rounding.
@@ -213,7 +213,7 @@ fn positive_factor(problem: Problem, reach: F64, target_length: F64, source_leng
   // In working units a subnormal length is as good as zero, and dividing by it could overflow.
   if min(target_length, source_length) < F64.smallest_normal() { return problem.neutral_factor() }
 
-  shortest = if target_length <= problem.faint_length() {
+  shortest = if target_length <= problem.short_length() {
     min(target_length / 2.0, source_length * problem.neutral_factor())
   } else {
     F64.epsilon() * target_length

@@ -98,12 +98,12 @@ pub fn Problem.source_range(self, at: Int) -> (Int, Int) {
 pub fn Problem.resolution(self) -> F64 { @error_limit + rounding }
 
 // If an expected vector is longer than this, a partner that's under half as long can't pass.
-pub fn Problem.faint_length(self) -> F64 { 2.0 * @resolution() }
+pub fn Problem.short_length(self) -> F64 { 2.0 * @resolution() }
 
 // The factor that shrinks nothing, except along with the whole answer. If the whole expected answer
-// is faint, its size means little, and so the actual one needn't be enlarged to match it.
+// is short, its size means little, and so the actual one needn't be enlarged to match it.
 pub fn Problem.neutral_factor(self) -> F64 {
-  if @gain > 1.0 and @faint_length() >= 1.0 { 1.0 / @gain } else { 1.0 }
+  if @gain > 1.0 and @short_length() >= 1.0 { 1.0 / @gain } else { 1.0 }
 }
 
 // Whether the best fit's error shows that the original vectors can't agree either. A fit that's

@@ -15,9 +15,9 @@ pub fn best_orthogonal(targets: [Vector], sources: [Vector]) -> List<Vector> {
   found.matrix(targets.size)
 }
 
-// Invertible mixings, of which one is the best. None takes a direction that's no more than `faint`
+// Invertible mixings, of which one is the best. None takes a direction that's no more than `short`
 // among the targets to under half of that, unless the sources had no more of it to begin with.
-pub fn invertible_choices(targets: [Vector], sources: [Vector], faint: F64) -> List<List<Vector>> {
+pub fn invertible_choices(targets: [Vector], sources: [Vector], short: F64) -> List<List<Vector>> {
   // Shrinking would be the only way to come nearer to zeros.
   target_size = vector.total_length(targets)
   if target_size == 0.0 { return [] }
@@ -29,14 +29,14 @@ pub fn invertible_choices(targets: [Vector], sources: [Vector], faint: F64) -> L
     best_invertible(targets, sources, target_size),
   ]
   wanted = extents(targets)
-  if wanted.all(extent => extent > faint) { return choices }
+  if wanted.all(extent => extent > short) { return choices }
 
   // A vector that's only noise has a direction like any other, so here the lengths have to count.
   source_size = max(vector.total_length(sources), F64.smallest_normal())
   by_extent = invertible_for_units(
     targets.map(row => row.map(x => x / target_size)),
     sources.map(row => row.map(x => x / source_size)),
-    faint / target_size,
+    short / target_size,
   ).map(row => vector.scaled(row, target_size / source_size))
 
   given = extents(sources)
@@ -77,7 +77,7 @@ pub fn spanning_terms(units: [Vector]) -> List<Term> {
 }
 
 // The mixing is built as a product of turns and nonzero stretches, so it can't be singular.
-fn invertible_for_units(targets: [Vector], sources: [Vector], faint: F64) -> List<Vector> {
+fn invertible_for_units(targets: [Vector], sources: [Vector], short: F64) -> List<Vector> {
   wanted = spanning_terms(targets)
   var span = spanning_terms(sources)
   span.truncate(wanted.size)
@@ -89,7 +89,7 @@ fn invertible_for_units(targets: [Vector], sources: [Vector], faint: F64) -> Lis
   from_axes = onto_axes(projection.map(term => term.right)).inverse()
   new_extents = List.filled_by(projection.size, at => {
     best = projection[at].size
-    if wanted[at].size <= faint { return max(best, min(wanted[at].size / 2.0, span[at].size)) }
+    if wanted[at].size <= short { return max(best, min(wanted[at].size / 2.0, span[at].size)) }
     if best > negligible_extent { best } else { 1.0 }
   })
 

@@ -47,19 +47,19 @@ pub fn Landmarks.new(problem: Problem) -> Landmarks {
 // zero, as is that of its likely partner.
 fn Landmarks.of_directions(problem: Problem) -> Landmarks {
   var expected = copy problem.expected.directions, actual = copy problem.actual.directions
-  var faint = List<Int>(), sensitivity = 1.0
+  var short = List<Int>(), sensitivity = 1.0
   (untied, untied_sources) = untied_positions(problem)
   for at in untied {
     length = problem.expected.lengths[at]
     if length <= problem.resolution() {
-      faint.push(at)
+      short.push(at)
     } else {
       sensitivity = max(sensitivity, 2.0 / length)
     }
   }
 
   shortest = untied_sources.sorted_by(source => problem.actual.lengths[source])
-  for rank, at in faint {
+  for rank, at in short {
     expected[at].fill(0.0)
     actual[if problem.allowed.order { shortest[rank] } else { at }].fill(0.0)
   }
@@ -69,7 +69,7 @@ fn Landmarks.of_directions(problem: Problem) -> Landmarks {
     actual,
     weights: problem.expected.lengths,
     sensitivity,
-    is_guess: problem.allowed.order and not faint.is_empty(),
+    is_guess: problem.allowed.order and not short.is_empty(),
   }
 }
 
@@ -79,9 +79,9 @@ fn Landmarks.orthonormalize(edit self, problem: Problem, members: [Int]) {
   wanted = jacobi.singular_terms(members.map(at => problem.expected.rows[at]))
 
   // Where a vector may be nothing but noise, its direction mustn't count as much as the others'.
-  has_faint = wanted.any(term => term.size <= problem.resolution())
+  has_short = wanted.any(term => term.size <= problem.resolution())
   given = jacobi.singular_terms(sources.map(source => {
-    if has_faint { problem.actual.rows[source] } else { problem.actual.directions[source] }
+    if has_short { problem.actual.rows[source] } else { problem.actual.directions[source] }
   }))
 
   // Choosing a basis will mix the members, so each is as noisy as the shortest direction.

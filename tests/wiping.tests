@@ -9,7 +9,7 @@ import ./disguises {
 import ./helpers { Rows, extents, is_close, product, random_rows, size_of, times }
 
 // Gives some of the vectors a length that a loose tolerance could hide.
-fn with_faint_vectors(edit rng: Rng, answer: Answer) -> Answer {
+fn with_short_vectors(edit rng: Rng, answer: Answer) -> Answer {
   Answer(
     answer.vectors.map(row => times(row, [1.0, 1.0, 0.1, 1e-3, 1e-9, 0.0][rng.below(6)])),
     answer.values,
@@ -43,7 +43,7 @@ test "in a pass, no vector is shrunk to under half of its partner, nor to fit a 
 ) {
   var rng = random.new(seed)
   allowed = freedoms_in(bits).filter(freedom => freedom != :basis) + [:length]
-  expected = with_faint_vectors(edit rng, random_answer(edit rng, shape, count, dimension, []))
+  expected = with_short_vectors(edit rng, random_answer(edit rng, shape, count, dimension, []))
   actual = Answer(random_answer(edit rng, shape, count, dimension, []).vectors, expected.values)
   steps = narrow_pass(expected, actual, allowed).transformation
   unshrunk = min(evening_factor(expected.vectors, actual.vectors), 1.0)
@@ -79,7 +79,7 @@ test "in a pass, a change of basis is invertible, and keeps half of each expecte
 ) {
   var rng = random.new(seed)
   allowed = freedoms_in(bits) + [:basis, :length]
-  expected = with_faint_vectors(edit rng, random_answer(edit rng, shape, count, dimension, allowed))
+  expected = with_short_vectors(edit rng, random_answer(edit rng, shape, count, dimension, allowed))
   actual = Answer(random_answer(edit rng, shape, count, dimension, []).vectors, expected.values)
   steps = narrow_pass(expected, actual, allowed).transformation
   aligned = steps.apply(actual.vectors)
@@ -116,7 +116,7 @@ test "a subspace never passes for one of fewer dimensions that lies in it, nor t
   expect not compare(larger, disguised(edit rng, smaller, allowed), allowed, quick).agrees()
 }
 
-test "a tied group with faint or zero vectors passes despite noise" (
+test "a tied group with short or zero vectors passes despite noise" (
   seed: u32,
   shape: Shape,
   count: Count,
@@ -124,9 +124,9 @@ test "a tied group with faint or zero vectors passes despite noise" (
 ) {
   var rng = random.new(seed)
   vectors = random_answer(edit rng, shape, count, dimension, []).vectors
-  expected = with_faint_vectors(edit rng, Answer.subspace(vectors))
+  expected = with_short_vectors(edit rng, Answer.subspace(vectors))
 
-  // Noise in a faint vector may change its direction altogether.
+  // Noise in a short vector may change its direction altogether.
   stretched = disguised(edit rng, with_noise(edit rng, expected, 1e-9), [:length])
   options = Options { tolerance: exactly(1e-5), finds_remedies: false }
   expect compare(expected, stretched, [:length, :basis], options).agrees()
