@@ -13,7 +13,7 @@ import ../model/transformation {
 }
 import ./assignment
 import ./budget { Budget }
-import ./problem { Problem, Vectors, rounding }
+import ./problem { Problem, Vectors, faint_leeway, rounding }
 
 // Refining ends after this many rounds, or at one that removes less than this share of the error.
 const max_rounds = 1000
@@ -153,7 +153,12 @@ fn best_adjustment(problem: Problem, actual: Vectors, at: Int, source: Int) -> A
   if not problem.allowed.length { return Adjustment { is_negated } }
 
   reach = if is_negated { -along } else { along }
-  stretch = positive_factor(problem, reach, problem.expected.lengths[at], actual.lengths[source])
+  length = problem.expected.lengths[at]
+
+  // A faint vector counts as a zero, unless its partner points its way.
+  is_zero = problem.is_faint[at] and reach / length < (1.0 - faint_leeway * faint_leeway).sqrt()
+  stretch =
+    positive_factor(problem, reach, if is_zero { 0.0 } else { length }, actual.lengths[source])
   Adjustment { is_negated, stretch }
 }
 

@@ -16,6 +16,9 @@ pub const rounding = 1e-13
 // overflows.
 const shortest_fitted = 1e-280
 
+// A partner may only be shrunk to fit a faint vector if it ends up within this share of its length.
+pub const faint_leeway = 0.01
+
 // The vectors are in working units, in which the larger answer has a size of about 1, so that
 // squaring them is safe however large or small the originals are.
 pub data Problem {
@@ -31,6 +34,8 @@ pub data Problem {
   gain: F64,
   // Whether lengths are free, and some vector is too short beside the rest of its answer to fit.
   has_lost_vector: Bool,
+  // For each expected vector, whether lengths are free and it may be rounding in place of a zero.
+  is_faint: List<Bool>,
 }
 
 pub data Vectors { rows: List<Vector>, directions: List<Vector>, lengths: List<F64> }
@@ -56,6 +61,8 @@ pub fn Problem.new(expected: Answer, actual: Answer, allowed: Allowed, limits: L
   expected_unit = if evens_sizes { expected_size } else { common_unit }
   actual_unit = if evens_sizes { actual_size } else { common_unit }
   paired = Values(expected.values, actual.values, allowed, limits)
+  lengths = expected.vectors.map(row => vector.length(row))
+  faint_limit = if allowed.length { longest_faint(lengths, limits) } else { 0.0 }
 
   Problem {
     allowed,
@@ -67,7 +74,13 @@ pub fn Problem.new(expected: Answer, actual: Answer, allowed: Allowed, limits: L
     gain: expected_unit / actual_unit,
     has_lost_vector: allowed.length
       and (loses_vector(expected, expected_unit) or loses_vector(actual, actual_unit)),
+    is_faint: lengths.map(length => 0.0 < length <= faint_limit),
   }
+}
+
+// A faint vector is no longer than the error limit, and under a thousandth of the longest.
+fn longest_faint(lengths: [F64], limits: Limits) -> F64 {
+  min(limits.error, (vector.largest_magnitude(lengths) / 1000.0).nextafter(0.0))
 }
 
 fn loses_vector(answer: Answer, unit: F64) -> Bool {

@@ -8,19 +8,20 @@ import ../align/fit { Fit }
 import ../align/problem { Problem, rounding }
 import ../linear/mixing
 import ../linear/vector { Vector }
+import ./faint
 import ./landmarks { Landmarks }
 import ./search { Outcome }
 
 pub fn best_alignment(problem: Problem, effort: Size) -> Outcome {
   claim problem.admits(result.best.transformation)
 
-  var outcome = search.best_alignment(problem, effort)
+  var outcome = faint.best_alignment(problem, effort)
   if outcome.best.error <= rounding { return outcome }
 
   others = Choices(problem, effort, F64.infinity())
   if not others.is_complete { outcome.is_conclusive = false }
   for partners in others.groupings {
-    next = search.best_alignment(regrouped(problem, partners), others.effort_each)
+    next = faint.best_alignment(regrouped(problem, partners), others.effort_each)
     if not next.is_conclusive { outcome.is_conclusive = false }
     if next.best.error < outcome.best.error { outcome.best = next.best }
     if outcome.best.error <= rounding { return Outcome { best: outcome.best, is_conclusive: true } }
@@ -31,13 +32,13 @@ pub fn best_alignment(problem: Problem, effort: Size) -> Outcome {
 
 // Like `search.agreeing_alignment`, it returns its best try, which may still be over the limit.
 pub fn agreeing_alignment(problem: Problem, effort: Size, max_round_steps: F64) -> Fit? {
-  first = search.agreeing_alignment(problem, effort, max_round_steps)
+  first = faint.agreeing_alignment(problem, effort, max_round_steps)
   if first is some(found) and found.error <= problem.resolution() { return first }
 
   others = Choices(problem, effort, max_round_steps)
   for partners in others.groupings {
     posed = regrouped(problem, partners)
-    found = search.agreeing_alignment(posed, others.effort_each, max_round_steps) else continue
+    found = faint.agreeing_alignment(posed, others.effort_each, max_round_steps) else continue
     if found.error <= problem.resolution() { return found }
   }
 

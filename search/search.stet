@@ -79,6 +79,15 @@ pub fn agreeing_alignment(problem: Problem, effort: Size, max_round_steps: F64) 
   search.best
 }
 
+// The best alignment near a turn that was found some other way.
+pub fn refined(problem: Problem, start: Turn, effort: Size) -> Fit {
+  proved require permits(problem.allowed, start)
+  claim problem.admits(result.transformation)
+
+  var work = budget_for(problem, effort)
+  fit.refine(problem, start, edit work)
+}
+
 fn needs_search(problem: Problem) -> Bool {
   allowed = problem.allowed
   allowed.may_turn()

@@ -31,6 +31,21 @@ test "a rotation has to bring a faint vector's partner into line too" {
   expect compare(expected, Answer([[0.0, 0.0, 2.0], [3.0, 0.0, 4.0]]), allowed).verdict == :differ
 }
 
+test "a short vector is told from rounding, though the order and the turn are unknown" {
+  var rng = random.new(each(0..20))
+  expected = Answer([[1.0, 0.0, 0.0], [2e-17, 1e-17, -3e-17], [3e-12, 4e-12, 0.0]])
+  normalized = Answer([[1.0, 0.0, 0.0], [-1e-17, 0.0, 1e-17], [0.6, 0.8, 0.0]])
+  allowed: List<Freedom> = [:length, :order, :rotation]
+  expect compare(expected, disguised(edit rng, normalized, allowed), allowed).agrees()
+}
+
+test "a turn that a faint vector needs is suggested, and one that can't help it isn't" {
+  expected = Answer([[1.0, 0.0, 0.0], [0.0, 1e-17, 0.0]])
+  expect compare(expected, Answer([[0.0, 0.0, 2.0], [3.0, 4.0, 0.0]]), [:length]).remedies
+    == [[:rotation]]
+  expect compare(expected, Answer([[0.0, 0.0, 2.0], [3.0, 0.0, 4.0]]), [:length]).remedies == []
+}
+
 test "a vector that's under the limit isn't faint unless it's tiny beside the longest" {
   options = Options { tolerance: Tolerance { relative: 0.02 } }
   actual = Answer([[100.0, 0.0], [0.0, -50.0]])
@@ -123,7 +138,7 @@ test "right answers agree, however faint some of the expected vectors are" (
   expect compare(expected, actual, allowed, quiet).verdict == :agree
 }
 
-test "partners that are nearly right or only rounding never make answers differ" (
+test "partners that are nearly right or only rounding agree, in any mixture" (
   seed: u32,
   shape: Shape,
   count: Count,
@@ -134,9 +149,5 @@ test "partners that are nearly right or only rounding never make answers differ"
   allowed = untied_freedoms(bits)
   plain = random_answer(edit rng, shape, count, dimension, [])
   FaintCase { expected, actual } = faint_case(edit rng, plain, [:nearly_right, :rounding], allowed)
-  verdict = compare(expected, actual, allowed, quiet).verdict
-
-  // If the order is free too, the search for a turn has to guess which partners are rounding.
-  must_guess = allowed.has(:order) and (allowed.has(:rotation) or allowed.has(:reflection))
-  expect verdict == :agree or (must_guess and verdict == :undecided)
+  expect compare(expected, actual, allowed, quiet).verdict == :agree
 }

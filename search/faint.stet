@@ -1,0 +1,142 @@
+// A faint vector counts for nothing in a least-squares fit, yet a turn may have to bring its
+// partner into line with it. So the turn is looked for in stand-ins for the problem, in which faint
+// vectors are lengthened until they count, and is then judged on the problem itself.
+
+import ../align/fit { Fit }
+import ../align/problem { Problem, Vectors, faint_leeway }
+import ../linear/vector
+import ./landmarks
+import ./search { Outcome }
+
+pub fn best_alignment(problem: Problem, effort: Size) -> Outcome {
+  claim problem.admits(result.best.transformation)
+
+  var best: Fit? = none
+  guesses = guesses_for(problem, effort)
+  for guess in guesses {
+    invariant if best is some(earlier) { problem.admits(earlier.transformation) }
+
+    posed = stand_in(problem, guess)
+    outcome = search.best_alignment(posed, guess.effort)
+    found = better(search.refined(problem, outcome.best.transformation.turn, guess.effort), best)
+    differs = guess.is_safe and outcome.is_conclusive and posed.is_true_failure(outcome.best.error)
+    if differs or found.error <= problem.error_limit {
+      return Outcome { best: found, is_conclusive: true }
+    }
+
+    best = found
+  }
+
+  // This comes last, since it can't see the turn that a faint vector needs. But unlike a stand-in,
+  // it's never satisfied by shrinking a wrong partner.
+  plain = search.best_alignment(problem, effort)
+  Outcome {
+    best: better(plain.best, best),
+    is_conclusive: plain.is_conclusive and guesses.is_empty(),
+  }
+}
+
+fn better(take found: Fit, take other: Fit?) -> Fit {
+  if other is some(earlier) and earlier.error <= found.error { earlier } else { found }
+}
+
+// Like `search.agreeing_alignment`, it returns its best try, which may still be over the limit.
+pub fn agreeing_alignment(problem: Problem, effort: Size, max_round_steps: F64) -> Fit? {
+  for guess in guesses_for(problem, effort) {
+    tried = search.agreeing_alignment(
+      stand_in(problem, guess),
+      guess.effort,
+      max_round_steps,
+    ) else {
+      if guess.is_safe { return none }
+      continue
+    }
+
+    found = search.refined(problem, tried.transformation.turn, guess.effort)
+    if found.error <= problem.error_limit { return found }
+  }
+
+  search.agreeing_alignment(problem, effort, max_round_steps)
+}
+
+// Which faint vectors have partners that point their way.
+type Guess {
+  vectors: List<Int>,
+  effort: Size,
+  // Whether it's true of any alignment that agrees. If its stand-in differs, the answers then do.
+  is_safe: Bool = false,
+}
+
+// The likeliest comes first. There are none if there's no turn to find, or nothing is faint.
+fn guesses_for(problem: Problem, effort: Size) -> List<Guess> {
+  if not problem.allowed.may_turn() { return [] }
+  (untied, sources) = landmarks.untied_positions(problem)
+  all = untied.filter(at => problem.is_faint[at]).sorted_by(at => -problem.expected.lengths[at])
+  if all.is_empty() { return [] }
+
+  needed = all.filter(at => must_shrink_partner(problem, at))
+  var guesses: List<Guess> = [Guess { vectors: needed, effort, is_safe: true }]
+  if needed != all { guesses.push(Guess { vectors: all, effort }) }
+
+  // A free order shows how many of them have long partners, but not which.
+  long_count = sources.count(source => problem.actual.lengths[source] > problem.resolution())
+    - untied.count(at => problem.expected.lengths[at] > 0.0 and not problem.is_faint[at])
+  if problem.allowed.order and needed.size < long_count < all.size {
+    picks = combinations(all.size, long_count, effort)
+    for pick in picks {
+      guesses.push(Guess { vectors: pick.map(i => all[i]), effort: effort.ceil_div(picks.size) })
+    }
+  }
+
+  // Lengthening loosens the limit, so a narrow failure is only decided without it.
+  if not needed.is_empty() { guesses.push(Guess { vectors: [], effort, is_safe: true }) }
+  guesses
+}
+
+// The first `most` ways to choose `size` of the numbers below `count`, starting with the lowest.
+fn combinations(count: Size, size: Size, most: Size) -> List<List<Int>> {
+  var found = List<List<Int>>(), pick = List<Int>.filled_by(size, i => i)
+  while found.size < most {
+    found.push(pick)
+    moved =
+      List<Int>.filled_by(size, i => i).find_last_where(i => pick[i] < count - size + i) else break
+    start = pick[moved] + 1
+    for i in moved..size { pick[i] = start + i - moved }
+  }
+
+  found
+}
+
+// Whether each vector that might be its partner is too long to pass for a zero.
+fn must_shrink_partner(problem: Problem, at: Int) -> Bool {
+  (first, end) = problem.source_range(at)
+  longest_passing = (problem.expected.lengths[at] + problem.resolution()) / problem.neutral_factor()
+  for source in first..end {
+    if problem.values.may_pair(at, source) and problem.actual.lengths[source] <= longest_passing {
+      return false
+    }
+  }
+
+  true
+}
+
+// Nothing in it is faint, so any partner passes for a vector that's left short. The guessed ones
+// are so long that a partner which strays by all of its leeway costs about the limit, which is
+// raised to match.
+fn stand_in(problem: Problem, guess: Guess) -> Problem {
+  claim result.allowed == problem.allowed
+
+  length = min(problem.resolution() / faint_leeway, 1.0)
+  var rows = copy problem.expected.rows
+  for at in guess.vectors {
+    rows[at] = vector.scaled(problem.expected.directions[at], length)
+  }
+
+  straying = faint_leeway * length * F64(guess.vectors.size).sqrt()
+  Problem {
+    ..problem,
+    expected: Vectors(rows),
+    error_limit: problem.error_limit.hypot(straying),
+    is_faint: List.filled(problem.count(), false),
+  }
+}
