@@ -8,6 +8,9 @@ import ./helpers { distance }
 
 pub const value_limit = 1e-6
 
+// What a routine returns where the reference has a faint vector or direction.
+pub type Partner = right | nearly_right | rounding | askew | garbage
+
 pub data Case {
   expected: Answer,
   actual: Answer,

@@ -3,7 +3,7 @@
 
 import random { Rng }
 import symmetry { Answer, Freedom, Options, Tolerance, compare }
-import ./cases { exactly }
+import ./cases { Partner, exactly }
 import ./disguises { Count, Dimension, FreedomBits, Shape, disguised, freedoms_in, random_answer }
 import ./helpers { distance, is_close, random_rows, size_of, times }
 
@@ -64,9 +64,6 @@ test "a vector that's just as long as the limit is faint" {
   expect compare(expected, Answer([[1.0, 0.0], [4.0, 3.0]]), [:length], options).agrees()
     == (limit < 5.0)
 }
-
-// What a routine returns where the reference has a faint vector.
-type Partner = right | nearly_right | rounding | askew | garbage
 
 data FaintCase { expected: Answer, actual: Answer }
 

@@ -1,9 +1,13 @@
 // A principal direction of a tied group is faint by the same measure as a vector.
 
-import symmetry { Answer, Freedom, compare }
-import ./helpers { Rows, is_close }
+import random { Rng }
+import symmetry { Answer, Freedom, Options, compare }
+import ./cases { Partner }
+import ./disguises { FreedomBits, disguised, freedoms_in, random_answer }
+import ./helpers { Rows, is_close, product, random_rows, times }
 
 const skewing: List<Freedom> = [:length, :basis]
+const quiet = Options { finds_remedies: false }
 const x: List<F64> = [1.0, 0.0, 0.0]
 const y: List<F64> = [0.0, 1.0, 0.0]
 const z: List<F64> = [0.0, 0.0, 1.0]
@@ -49,4 +53,77 @@ test "a rotation has to bring a faint direction into line too" {
   allowed = skewing + [:rotation]
   expect compare(expected, Answer([y, z, [1.0, 1.0, 0.0]], values), allowed).agrees()
   expect not compare(expected, Answer([y, z, [0.0, 1.0, 1.0]], values), allowed).agrees()
+}
+
+type Few = Int where 0 <= it <= 2
+
+data GroupCase { expected: Answer, actual: Answer }
+
+// A tied group with some clear directions, a faint one for each partner, and some spare members.
+// One long untied vector goes with it.
+fn group_case(edit rng: Rng, clear: Few, partners: [Partner], spare: Few) -> GroupCase {
+  axes = random_answer(edit rng, :orthonormal, 7, 7, []).vectors
+  zeros = List.filled(spare, times(axes[0], 0.0))
+  var wanted = copy axes[..clear], given = copy axes[..clear]
+
+  // Mixing the members would lose a direction that's below their rounding.
+  faintness = [1.0, 1.0, 1e-8, 1e-100][rng.below(4)]
+  for i, partner in partners {
+    (axis, unused) = (axes[2 + i], axes[4 + i])
+    wanted.push(times(axis, faintness * [3e-9, 1e-10][i]))
+    weights: List<F64> = match partner {
+      :right => [1.0, 0.0]
+      :nearly_right => [1.0, 0.003]
+      :rounding => [1e-16, 1e-16]
+      :askew => [1.0, 0.03]
+      :garbage => [0.0, 1.0]
+    }
+
+    given.append(product([weights], [axis, unused]))
+  }
+
+  group = Answer.subspace(wanted + zeros)
+  members = if faintness == 1.0 { disguised(edit rng, group, [:basis]) } else { group }
+  untied = random_rows(edit rng, 1, 7)
+  values = members.values + [1.0]
+  GroupCase {
+    expected: Answer(members.vectors + untied, values),
+    actual: Answer(given + zeros + untied, values),
+  }
+}
+
+test "a group passes exactly if each faint direction's partner is nearly right, or is rounding" (
+  seed: u32,
+  clear: Few,
+  partners: (Partner, Partner),
+  spare: Few,
+  bits: FreedomBits,
+) {
+  var rng = random.new(seed)
+  drawn = copy [partners.0, partners.1][..rng.between(1, 2)]
+  case = group_case(edit rng, clear, drawn, spare)
+  allowed = freedoms_in(bits).filter(freedom => freedom is not (:rotation | :reflection)) + skewing
+  found = compare(case.expected, disguised(edit rng, case.actual, allowed), allowed, quiet)
+  expect found.agrees() == drawn.all(partner => partner is not (:askew | :garbage))
+}
+
+test "the right subspace agrees with any freedoms, however faint some of its directions are" (
+  seed: u32,
+  clear: Few,
+  faint: Few,
+  spare: Few,
+  bits: FreedomBits,
+) {
+  var rng = random.new(seed)
+  case = group_case(edit rng, clear, List.filled(faint, :right), spare)
+  allowed = freedoms_in(bits) + skewing
+  expect compare(case.expected, disguised(edit rng, case.actual, allowed), allowed, quiet).agrees()
+}
+
+test "noise doesn't fail a group whose faint direction is nearly as long as the limit" (seed: u32) {
+  var rng = random.new(seed)
+  values = [1.0, 1.0, 2.0]
+  expected = Answer([x, [0.0, 9e-9, 0.0], times(z, 0.1)], values)
+  noisy = Answer([times(x, 0.5), [0.0, 4.5e-9, 5e-10], z], values)
+  expect compare(expected, disguised(edit rng, noisy, [:basis]), skewing, quiet).agrees()
 }
