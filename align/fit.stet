@@ -13,7 +13,7 @@ import ../model/transformation {
 }
 import ./assignment
 import ./budget { Budget }
-import ./problem { Problem, Vectors, faint_leeway, rounding }
+import ./problem { Problem, Vectors, rounding }
 
 // Refining ends after this many rounds, or at one that removes less than this share of the error.
 const max_rounds = 1000
@@ -156,7 +156,7 @@ fn best_adjustment(problem: Problem, actual: Vectors, at: Int, source: Int) -> A
   length = problem.expected.lengths[at]
 
   // A faint vector counts as a zero, unless its partner points its way.
-  is_zero = problem.is_faint[at] and reach / length < (1.0 - faint_leeway * faint_leeway).sqrt()
+  is_zero = problem.is_faint[at] and not mixing.points_along(reach / length)
   stretch =
     positive_factor(problem, reach, if is_zero { 0.0 } else { length }, actual.lengths[source])
   Adjustment { is_negated, stretch }
@@ -180,7 +180,9 @@ fn best_mixing(problem: Problem, actual: Vectors, members: [Int]) -> Mixing {
   sources = members.map(at => actual.rows[problem.values.partner(at)])
   var choices: List<List<Vector>> = [mixing.best_orthogonal(targets, sources)]
   if problem.allowed.length {
-    choices.append(mixing.invertible_choices(targets, sources, problem.short_length()))
+    choices.append(
+      mixing.invertible_choices(targets, sources, problem.short_length(), problem.faint_limit)
+    )
   }
 
   // Starting from the identity leaves equal answers with no error at all, even from rounding.

@@ -16,9 +16,6 @@ pub const rounding = 1e-13
 // overflows.
 const shortest_fitted = 1e-280
 
-// A partner may only be shrunk to fit a faint vector if it ends up within this share of its length.
-pub const faint_leeway = 0.01
-
 // The vectors are in working units, in which the larger answer has a size of about 1, so that
 // squaring them is safe however large or small the originals are.
 pub data Problem {
@@ -36,6 +33,8 @@ pub data Problem {
   has_lost_vector: Bool,
   // For each expected vector, whether lengths are free and it may be rounding in place of a zero.
   is_faint: List<Bool>,
+  // The same goes for a principal direction of a tied group, if its extent is no more than this.
+  faint_limit: F64,
 }
 
 pub data Vectors { rows: List<Vector>, directions: List<Vector>, lengths: List<F64> }
@@ -75,6 +74,7 @@ pub fn Problem.new(expected: Answer, actual: Answer, allowed: Allowed, limits: L
     has_lost_vector: allowed.length
       and (loses_vector(expected, expected_unit) or loses_vector(actual, actual_unit)),
     is_faint: lengths.map(length => 0.0 < length <= faint_limit),
+    faint_limit: faint_limit / expected_unit,
   }
 }
 

@@ -1,5 +1,7 @@
 // Changes of basis. Row i of a mixing matrix has the weights that make target i from the sources.
 
+part faint_group
+
 import math
 import ./jacobi { Term }
 import ./procrustes
@@ -16,44 +18,71 @@ pub fn best_orthogonal(targets: [Vector], sources: [Vector]) -> List<Vector> {
 }
 
 // Invertible mixings, of which one is the best. None takes a direction that's no more than `short`
-// among the targets to under half of that, unless the sources had no more of it to begin with.
-pub fn invertible_choices(targets: [Vector], sources: [Vector], short: F64) -> List<List<Vector>> {
+// among the targets to under half of that, unless the sources had no more of it to begin with. One
+// that's no more than `faint` counts as a zero, unless the sources have it too.
+pub fn invertible_choices(
+  targets: [Vector],
+  sources: [Vector],
+  short: F64,
+  faint: F64,
+) -> List<List<Vector>> {
   // Shrinking would be the only way to come nearer to zeros.
   target_size = vector.total_length(targets)
   if target_size == 0.0 { return [] }
 
-  // The first reaches a target however short it is. But that may take huge weights, whose rounding
-  // spoils the long targets too. In the second, rounding stays small beside the whole group.
-  var choices: List<List<Vector>> = [
-    best_invertible(targets, sources),
-    best_invertible(targets, sources, target_size),
-  ]
   wanted = extents(targets)
-  if wanted.all(extent => extent > short) { return choices }
+  if wanted.all(extent => extent > short) { return exact_choices(targets, sources, target_size) }
 
-  // A vector that's only noise has a direction like any other, so here the lengths have to count.
+  // A vector that's only noise has a direction like any other, so in some choices the sources'
+  // lengths have to count.
   source_size = max(vector.total_length(sources), F64.smallest_normal())
-  by_extent = invertible_for_units(
-    targets.map(row => row.map(x => x / target_size)),
-    sources.map(row => row.map(x => x / source_size)),
-    short / target_size,
-  ).map(row => vector.scaled(row, target_size / source_size))
+  sized = sources.map(row => row.map(x => x / source_size))
+  group = FaintGroup(targets, faint)
+  var choices = List<List<Vector>>(), by_extent = List<List<Vector>>()
+  if vector.total_length(group.clear) > 0.0 {
+    choices = exact_choices(group.clear, sources, target_size)
+    clear = group.clear.map(row => row.map(x => x / target_size))
+    weights = invertible_for_units(clear, sized, short / target_size)
+    by_extent.push(weights.map(row => vector.scaled(row, target_size / source_size)))
+  }
 
   given = extents(sources)
-  choices.retain(weights => {
-    for at, left in extents(vector.product(weights, sources)) {
-      least = min(wanted[at] / 2.0, given[at] * target_size / source_size)
-      if left < least - negligible_extent * target_size { return false }
-    }
-
-    true
+  least = List.filled_by(wanted.size, at => {
+    min(wanted[at] / 2.0, given[at] * target_size / source_size) - negligible_extent * target_size
   })
 
-  choices + [by_extent]
+  // Losing half of a direction that isn't short fails anyway, and may still be the best fit.
+  first_short = wanted.count(extent => extent > short)
+  choices.retain(weights => keeps(weights, sources, least, 0))
+  by_extent.retain(weights => keeps(weights, sources, least, first_short))
+  choices = (choices + by_extent).map(weights => group.facing(weights, sources))
+  for reach in group.reaching(sources) {
+    // A faint direction that's reached may take the rank of a wider one that counts as a zero.
+    end = if reach.has_faint { wanted.count(extent => extent > faint) } else { wanted.size }
+    if keeps(reach.weights, sources, least[..end], first_short) { choices.push(reach.weights) }
+  }
+
+  choices
+}
+
+// Whether the mixed sources have at least these extents, from the rank `first` on.
+fn keeps(weights: [Vector], sources: [Vector], least: [F64], first: Int) -> Bool {
+  left = extents(vector.product(weights, sources))
+  for at in first..least.size {
+    if left[at] < least[at] { return false }
+  }
+
+  true
+}
+
+// The first reaches a target however short it is. But that may take huge weights, whose rounding
+// spoils the long targets too. In the second, rounding stays small beside the group's size.
+fn exact_choices(targets: [Vector], sources: [Vector], size: F64) -> List<List<Vector>> {
+  [best_invertible(targets, sources), best_invertible(targets, sources, size)]
 }
 
 // The singular values, largest first.
-fn extents(rows: [Vector]) -> List<F64> { jacobi.singular_terms(rows).map(term => term.size) }
+pub fn extents(rows: [Vector]) -> List<F64> { jacobi.singular_terms(rows).map(term => term.size) }
 
 // An invertible mixing that takes the sources to the targets' projections onto their span. A
 // direction that the targets have no use for is kept, and so counts as error. If it were dropped, a

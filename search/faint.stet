@@ -3,7 +3,9 @@
 // vectors are lengthened until they count, and is then judged on the problem itself.
 
 import ../align/fit { Fit }
-import ../align/problem { Problem, Vectors, faint_leeway }
+import ../align/problem { Problem, Vectors }
+import ../linear/jacobi { Term }
+import ../linear/mixing { faint_leeway }
 import ../linear/vector
 import ./landmarks
 import ./search { Outcome }
@@ -59,9 +61,12 @@ pub fn agreeing_alignment(problem: Problem, effort: Size, max_round_steps: F64) 
   search.agreeing_alignment(problem, effort, max_round_steps)
 }
 
-// Which faint vectors have partners that point their way.
+// A faint principal direction of some expected vectors: a tied group, or one vector by itself.
+type Part { members: List<Int>, direction: Term }
+
+// Which faint parts have partners that point their way.
 type Guess {
-  vectors: List<Int>,
+  parts: List<Part>,
   effort: Size,
   // Whether it's true of any alignment that agrees. If its stand-in differs, the answers then do.
   is_safe: Bool = false,
@@ -69,28 +74,56 @@ type Guess {
 
 // The likeliest comes first. There are none if there's no turn to find, or nothing is faint.
 fn guesses_for(problem: Problem, effort: Size) -> List<Guess> {
-  if not problem.allowed.may_turn() { return [] }
+  if not (problem.allowed.length and problem.allowed.may_turn()) { return [] }
   (untied, sources) = landmarks.untied_positions(problem)
-  all = untied.filter(at => problem.is_faint[at]).sorted_by(at => -problem.expected.lengths[at])
-  if all.is_empty() { return [] }
+  vectors = untied
+    .filter(at => problem.is_faint[at])
+    .map(at => part_for(problem, at))
+    .sorted_by(found => -found.direction.size)
+  (directions, likely_directions) = tied_parts(problem)
+  if vectors.is_empty() and directions.is_empty() { return [] }
 
-  needed = all.filter(at => must_shrink_partner(problem, at))
-  var guesses: List<Guess> = [Guess { vectors: needed, effort, is_safe: true }]
-  if needed != all { guesses.push(Guess { vectors: all, effort }) }
+  needed = vectors.filter(found => must_shrink_partner(problem, found.members[0]))
+  (likely, all) = (needed + likely_directions, vectors + directions)
+  var guesses: List<Guess> = [
+    Guess { parts: likely, effort, is_safe: likely_directions.is_empty() },
+  ]
+  if likely.size < all.size { guesses.push(Guess { parts: all, effort }) }
 
-  // A free order shows how many of them have long partners, but not which.
+  // A free order shows how many of the vectors have long partners, but not which.
   long_count = sources.count(source => problem.actual.lengths[source] > problem.resolution())
     - untied.count(at => problem.expected.lengths[at] > 0.0 and not problem.is_faint[at])
-  if problem.allowed.order and needed.size < long_count < all.size {
-    picks = combinations(all.size, long_count, effort)
+  if problem.allowed.order and needed.size < long_count < vectors.size {
+    picks = combinations(vectors.size, long_count, effort)
     for pick in picks {
-      guesses.push(Guess { vectors: pick.map(i => all[i]), effort: effort.ceil_div(picks.size) })
+      parts = pick.map(i => vectors[i]) + likely_directions
+      guesses.push(Guess { parts, effort: effort.ceil_div(picks.size) })
     }
   }
 
   // Lengthening loosens the limit, so a narrow failure is only decided without it.
-  if not needed.is_empty() { guesses.push(Guess { vectors: [], effort, is_safe: true }) }
+  if not likely.is_empty() { guesses.push(Guess { parts: [], effort, is_safe: true }) }
   guesses
+}
+
+fn part_for(problem: Problem, at: Int) -> Part {
+  (size, right) = (problem.expected.lengths[at], problem.expected.directions[at])
+  Part { members: [at], direction: Term { size, left: [1.0], right } }
+}
+
+// The tied groups' faint directions, and those of them that their partners have room for.
+fn tied_parts(problem: Problem) -> (List<Part>, List<Part>) {
+  var all = List<Part>(), likely = List<Part>()
+  for members in problem.values.ties {
+    given = mixing.extents(members.map(at => problem.actual.rows[problem.values.partner(at)]))
+    for i, direction in mixing.principal_directions(members.map(at => problem.expected.rows[at])) {
+      if direction.size > problem.faint_limit { continue }
+      all.push(Part { members, direction })
+      if given[i] > problem.resolution() { likely.push(Part { members, direction }) }
+    }
+  }
+
+  (all, likely)
 }
 
 // The first `most` ways to choose `size` of the numbers below `count`, starting with the lowest.
@@ -128,15 +161,19 @@ fn stand_in(problem: Problem, guess: Guess) -> Problem {
 
   length = min(problem.resolution() / faint_leeway, 1.0)
   var rows = copy problem.expected.rows
-  for at in guess.vectors {
-    rows[at] = vector.scaled(problem.expected.directions[at], length)
+  for guessed in guess.parts {
+    Term { size, left, right } = guessed.direction
+    for i, at in guessed.members {
+      vector.add_multiple(edit rows[at], right, (length - size) * left[i])
+    }
   }
 
-  straying = faint_leeway * length * F64(guess.vectors.size).sqrt()
+  straying = faint_leeway * length * F64(guess.parts.size).sqrt()
   Problem {
     ..problem,
     expected: Vectors(rows),
     error_limit: problem.error_limit.hypot(straying),
     is_faint: List.filled(problem.count(), false),
+    faint_limit: 0.0,
   }
 }

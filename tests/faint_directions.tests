@@ -1,10 +1,10 @@
 // A principal direction of a tied group is faint by the same measure as a vector.
 
 import random { Rng }
-import symmetry { Answer, Freedom, Options, compare }
+import symmetry { Answer, Freedom, Options, Tolerance, compare }
 import ./cases { Partner }
 import ./disguises { FreedomBits, disguised, freedoms_in, random_answer }
-import ./helpers { Rows, is_close, product, random_rows, times }
+import ./helpers { Rows, extents, is_close, product, random_rows, times }
 
 const skewing: List<Freedom> = [:length, :basis]
 const quiet = Options { finds_remedies: false }
@@ -45,6 +45,20 @@ test "a group that's faint all through is treated as zeros, unless it's the same
   right: Rows = each([x, z, y], [x, y, [1e-16, 0.0, 0.0]], [x, [1e-16, 0.0, 0.0], [0.0, 0.0, 0.0]])
   expect compare(expected, Answer(right, values), skewing).verdict == :agree
   expect compare(expected, Answer([x, y, x], values), skewing).verdict == :differ
+}
+
+test "a faint direction may be matched while a wider one counts as a zero" {
+  expected = Answer.subspace([x, times(y, 1e-9), times(z, 1e-12)])
+  expect compare(expected, Answer.subspace([x, times(y, 0.0), z]), skewing).verdict == :agree
+}
+
+test "faint members that add up to a direction that isn't faint keep half of it" {
+  values = [1.0, 1.0, 1.0, 2.0]
+  expected = Answer([times(y, 9e-4), times(y, 9e-4), [0.0, 9e-4, 1.1e-3], x], values)
+  actual = Answer([z, [0.1, 0.0, 0.0], times(y, 0.0), times(x, 1000.0)], values)
+  found = compare(expected, actual, skewing, Options { tolerance: Tolerance { relative: 0.1 } })
+  kept = extents(found.transformation.apply(actual.vectors)[..3])
+  expect found.agrees() and kept[0] >= 0.999 * extents(expected.vectors[..3])[0] / 2.0
 }
 
 test "a rotation has to bring a faint direction into line too" {

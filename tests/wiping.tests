@@ -81,8 +81,10 @@ test "in a pass, a change of basis is invertible, and keeps half of each expecte
   allowed = freedoms_in(bits) + [:basis, :length]
   expected = with_short_vectors(edit rng, random_answer(edit rng, shape, count, dimension, allowed))
   actual = Answer(random_answer(edit rng, shape, count, dimension, []).vectors, expected.values)
-  steps = narrow_pass(expected, actual, allowed).transformation
+  found = narrow_pass(expected, actual, allowed)
+  steps = found.transformation
   aligned = steps.apply(actual.vectors)
+  longest = expected.vectors.map(row => size_of([row])).max() else 0.0
   for change in steps.basis_changes {
     // With its rows at length 1, a matrix that's singular but for rounding would show about 1e-16.
     expect extents(change.weights.map(row => times(row, 1.0 / size_of([row]))))
@@ -93,7 +95,12 @@ test "in a pass, a change of basis is invertible, and keeps half of each expecte
     unshrunk =
       min(evening_factor(expected.vectors, actual.vectors), evening_factor(targets, sources))
     (wanted, given) = (extents(targets), extents(sources))
-    for i, left in extents(change.members.map(at => aligned[at])) {
+    kept = extents(change.members.map(at => aligned[at]))
+    for i, left in kept {
+      // A faint direction may count as a zero while a fainter one is matched, and takes its rank.
+      is_faint = wanted[i] <= found.error_limit and wanted[i] < longest / 1000.0
+      is_outranked = wanted[i + 1..].any(next => kept.any(x => (x - next).abs() < 0.01 * next))
+      if is_faint and is_outranked { continue }
       expect left >= 0.999 * min(wanted[i] / 2.0, unshrunk * given[i]) - 1e-12 * wanted[0]
     }
   }
