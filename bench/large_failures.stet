@@ -22,6 +22,10 @@ fn main() -> u8 {
     }
   }
 
+  for count in [30_000, 100_000] {
+    if not is_told_of_order(edit rng, cloud(edit rng, count, 3, 0)) { return 1 }
+  }
+
   modes = eigenvectors(edit rng, 1000)
   if fails_promptly(edit rng, modes, :noisy, [:sign, :order, :basis]) { 0 } else { 1 }
 }
@@ -39,6 +43,13 @@ fn fails_promptly(edit rng: Rng, expected: Answer, fault: Fault, allowed: [Freed
 
   if agrees { Console.print("{title}: agreed") }
   not agrees
+}
+
+fn is_told_of_order(edit rng: Rng, expected: Answer) -> Bool {
+  found = compare(expected, with_fault(edit rng, expected, :shuffled))
+  is_told = found.verdict == :differ and found.remedies.has([:order])
+  if not is_told { Console.print("{expected.vectors.size} shuffled points: {found}") }
+  is_told
 }
 
 fn with_fault(edit rng: Rng, take answer: Answer, fault: Fault) -> Answer {
