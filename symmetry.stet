@@ -117,6 +117,11 @@ pub fn compare(
     }
   }
 
+  // Nothing is said of remedies in a pass, or if they're turned off.
+  claim if succeeds and (result.agrees() or not options.finds_remedies) {
+    result.remedies.is_empty() and not result.has_untried_remedies
+  }
+
   answer.check_comparable(expected, actual)
   if allowed.has(:basis) and expected.values.size != expected.vectors.size {
     fail CompareError.basis_without_values
@@ -129,7 +134,9 @@ pub fn compare(
   is_conclusive = outcome.is_conclusive and problem.is_true_failure(outcome.best.error)
   var found = measure(expected, actual, transformation, limits, is_conclusive)
   if options.finds_remedies and not found.agrees() {
-    found.remedies = find_remedies(expected, actual, allowed, limits, options.search_effort)
+    remedies = find_remedies(expected, actual, allowed, limits, options.search_effort)
+    found.remedies = remedies.found
+    found.has_untried_remedies = remedies.is_cut_short
   }
 
   found

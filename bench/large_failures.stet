@@ -48,7 +48,10 @@ fn fails_promptly(edit rng: Rng, expected: Answer, fault: Fault, allowed: [Freed
 fn is_told_of_order(edit rng: Rng, expected: Answer) -> Bool {
   found = compare(expected, with_fault(edit rng, expected, :shuffled))
   is_told = found.verdict == :differ and found.remedies.has([:order])
-  if not is_told { Console.print("{expected.vectors.size} shuffled points: {found}") }
+  if not is_told {
+    Console.print("{expected.vectors.size} shuffled points: {found}")
+  }
+
   is_told
 }
 

@@ -23,6 +23,9 @@ pub data Comparison {
   // If the answers don't agree, each set of further freedoms that was found to make them, with none
   // to spare. The smallest sets come first.
   remedies: List<List<Freedom>> = [],
+  // Whether some set of further freedoms was skipped or given up on because of its cost, so that
+  // `remedies` may lack one. A higher `search_effort` tries more.
+  has_untried_remedies: Bool = false,
 }
 
 pub fn Comparison.agrees(self) -> Bool { @verdict is :agree }
@@ -43,6 +46,7 @@ pub Comparison is Shown {
       line.add("; would agree with {choices.join(", or with ")}")
     }
 
+    if @has_untried_remedies { line.add("; not every remedy was tried") }
     line
   }
 }

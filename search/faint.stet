@@ -8,7 +8,7 @@ import ../linear/jacobi { Term }
 import ../linear/mixing { faint_leeway }
 import ../linear/vector
 import ./landmarks
-import ./search { Outcome }
+import ./search { Allowance, Outcome }
 
 pub fn best_alignment(problem: Problem, effort: Size) -> Outcome {
   claim problem.admits(result.best.transformation)
@@ -43,13 +43,10 @@ fn better(take found: Fit, take other: Fit?) -> Fit {
 }
 
 // Like `search.agreeing_alignment`, it returns its best try, which may still be over the limit.
-pub fn agreeing_alignment(problem: Problem, effort: Size, max_round_steps: F64) -> Fit? {
+pub fn agreeing_alignment(problem: Problem, effort: Size, edit allowance: Allowance) -> Fit? {
   for guess in guesses_for(problem, effort) {
-    tried = search.agreeing_alignment(
-      stand_in(problem, guess),
-      guess.effort,
-      max_round_steps,
-    ) else {
+    if guess.is_one_of_too_many { allowance.is_cut_short = true }
+    tried = search.agreeing_alignment(stand_in(problem, guess), guess.effort, edit allowance) else {
       if guess.is_safe { return none }
       continue
     }
@@ -58,7 +55,7 @@ pub fn agreeing_alignment(problem: Problem, effort: Size, max_round_steps: F64) 
     if found.error <= problem.error_limit { return found }
   }
 
-  search.agreeing_alignment(problem, effort, max_round_steps)
+  search.agreeing_alignment(problem, effort, edit allowance)
 }
 
 // A faint principal direction of some expected vectors: a tied group, or one vector by itself.
@@ -70,6 +67,8 @@ type Guess {
   effort: Size,
   // Whether it's true of any alignment that agrees. If its stand-in differs, the answers then do.
   is_safe: Bool = false,
+  // Whether others like it were left out for lack of effort.
+  is_one_of_too_many: Bool = false,
 }
 
 // The likeliest comes first. There are none if there's no turn to find, or nothing is faint.
@@ -94,10 +93,14 @@ fn guesses_for(problem: Problem, effort: Size) -> List<Guess> {
   long_count = sources.count(source => problem.actual.lengths[source] > problem.resolution())
     - untied.count(at => problem.expected.lengths[at] > 0.0 and not problem.is_faint[at])
   if problem.allowed.order and needed.size < long_count < vectors.size {
-    picks = combinations(vectors.size, long_count, effort)
-    for pick in picks {
-      parts = pick.map(i => vectors[i]) + likely_directions
-      guesses.push(Guess { parts, effort: effort.ceil_div(picks.size) })
+    most = max(effort, 1)
+    picks = combinations(vectors.size, long_count, most)
+    for pick in picks.first_items(most) {
+      guesses.push(Guess {
+        parts: pick.map(i => vectors[i]) + likely_directions,
+        effort: effort.ceil_div(picks.size),
+        is_one_of_too_many: picks.size > most,
+      })
     }
   }
 
@@ -126,10 +129,11 @@ fn tied_parts(problem: Problem) -> (List<Part>, List<Part>) {
   (all, likely)
 }
 
-// The first `most` ways to choose `size` of the numbers below `count`, starting with the lowest.
+// The ways to choose `size` of the numbers below `count`, starting with the lowest. It stops once
+// it has more than `most`.
 fn combinations(count: Size, size: Size, most: Size) -> List<List<Int>> {
   var found = List<List<Int>>(), pick = List<Int>.filled_by(size, i => i)
-  while found.size < most {
+  while found.size <= most {
     found.push(pick)
     moved =
       List<Int>.filled_by(size, i => i).find_last_where(i => pick[i] < count - size + i) else break

@@ -10,7 +10,7 @@ import ../linear/mixing
 import ../linear/vector { Vector }
 import ./faint
 import ./landmarks { Landmarks }
-import ./search { Outcome }
+import ./search { Allowance, Outcome }
 
 pub fn best_alignment(problem: Problem, effort: Size) -> Outcome {
   claim problem.admits(result.best.transformation)
@@ -31,14 +31,15 @@ pub fn best_alignment(problem: Problem, effort: Size) -> Outcome {
 }
 
 // Like `search.agreeing_alignment`, it returns its best try, which may still be over the limit.
-pub fn agreeing_alignment(problem: Problem, effort: Size, max_round_steps: F64) -> Fit? {
-  first = faint.agreeing_alignment(problem, effort, max_round_steps)
+pub fn agreeing_alignment(problem: Problem, effort: Size, edit allowance: Allowance) -> Fit? {
+  first = faint.agreeing_alignment(problem, effort, edit allowance)
   if first is some(found) and found.error <= problem.resolution() { return first }
 
-  others = Choices(problem, effort, max_round_steps)
+  others = Choices(problem, effort, allowance.max_round_steps)
+  if not others.is_complete { allowance.is_cut_short = true }
   for partners in others.groupings {
     posed = regrouped(problem, partners)
-    found = faint.agreeing_alignment(posed, others.effort_each, max_round_steps) else continue
+    found = faint.agreeing_alignment(posed, others.effort_each, edit allowance) else continue
     if found.error <= problem.resolution() { return found }
   }
 

@@ -1,32 +1,39 @@
 // Works out which further freedoms would make two answers agree.
 
+import ../align/fit { Fit }
 import ../align/measure { measure }
 import ../align/problem { Problem }
 import ../model/answer { Answer }
 import ../model/freedom { Allowed, Freedom }
 import ../model/options { Limits }
 import ./groupings
-import ./search
+import ./search { Allowance }
 
 // Pairing, mixing and turning take quadratic time or worse, which a caller with a large answer may
 // never have asked for. So a unit of effort pays for only this much beyond their own freedoms.
 const unasked_steps = 1e6
 
-// Each set of freedoms that's enough and has none to spare, with the smallest sets first.
+pub data Remedies {
+  // Each set of freedoms that's enough and has none to spare, with the smallest sets first.
+  found: List<List<Freedom>> = [],
+  // Whether another set was skipped or given up on because of its cost.
+  is_cut_short: Bool = false,
+}
+
 pub fn find_remedies(
   expected: Answer,
   actual: Answer,
   allowed: [Freedom],
   limits: Limits,
   effort: Size,
-) -> List<List<Freedom>> {
+) -> Remedies {
   claim succeeds
 
   asked = Problem(expected, actual, Allowed.of(allowed), limits)
   max_round_steps = search.steps_per_round(asked) + unasked_steps
-  var remedies = List<List<Freedom>>()
+  var remedies = Remedies {}
   for extra in nonempty_subsets(Freedom.all.filter(other => not allowed.has(other))) {
-    if remedies.any(smaller => smaller.all(needed => extra.has(needed))) { continue }
+    if remedies.found.any(smaller => smaller.all(needed => extra.has(needed))) { continue }
 
     wider = Allowed.of(allowed + extra)
     if extra.has(:scale) and wider.length { continue }
@@ -35,25 +42,29 @@ pub fn find_remedies(
     posed = Problem(expected, actual, wider, limits)
     if not posed.can_values_agree { continue }
     if extra.has(:basis) and posed.values.ties.is_empty() { continue }
-    if search.steps_to_start(posed) > F64(max(effort, 1)) * max_round_steps { continue }
-
-    found = groupings.agreeing_alignment(posed, effort, max_round_steps) else continue
-
-    // A freedom is no remedy if the factor that it takes doesn't fit in a float.
-    trial = measure(
-      expected,
-      actual,
-      posed.in_original_units(found.transformation),
-      limits,
-      true,
-    ) catch :out_of_range {
+    if search.steps_to_start(posed) > F64(max(effort, 1)) * max_round_steps {
+      remedies.is_cut_short = true
       continue
     }
 
-    if trial.agrees() { remedies.push(extra) }
+    var allowance = Allowance { max_round_steps }
+    tried = groupings.agreeing_alignment(posed, effort, edit allowance)
+    if tried is some(found) and passes(expected, actual, limits, posed, found) {
+      remedies.found.push(extra)
+    } else if allowance.is_cut_short {
+      remedies.is_cut_short = true
+    }
   }
 
   remedies
+}
+
+fn passes(expected: Answer, actual: Answer, limits: Limits, posed: Problem, found: Fit) -> Bool {
+  claim succeeds
+
+  // A freedom is no remedy if the factor that it takes doesn't fit in a float.
+  steps = posed.in_original_units(found.transformation)
+  measure(expected, actual, steps, limits, true).agrees() catch :out_of_range { false }
 }
 
 fn nonempty_subsets(freedoms: [Freedom]) -> List<List<Freedom>> {

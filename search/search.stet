@@ -20,7 +20,12 @@ pub data Outcome {
   best: Fit,
   // Whether a best fit that's over the limit shows that the answers differ.
   is_conclusive: Bool,
+  // Whether the effort ran out while there was more to try.
+  is_cut_short: Bool = false,
 }
+
+// What may be spent on one remedy, besides the effort, and whether that was too little.
+pub data Allowance { max_round_steps: F64, is_cut_short: Bool = false }
 
 pub fn best_alignment(problem: Problem, effort: Size) -> Outcome {
   claim problem.admits(result.best.transformation)
@@ -46,37 +51,52 @@ pub fn best_alignment(problem: Problem, effort: Size) -> Outcome {
   Outcome {
     best,
     is_conclusive: is_thorough or best.error <= rounding or marks.rule_out_agreement(problem),
+    is_cut_short: search.has_run_out,
   }
 }
 
 // Looks only for an alignment that's within the tolerance, so it gives up much sooner. What it
 // returns is its best try, which may still be over the limit.
-pub fn agreeing_alignment(problem: Problem, effort: Size, max_round_steps: F64) -> Fit? {
+pub fn agreeing_alignment(problem: Problem, effort: Size, edit allowance: Allowance) -> Fit? {
   marks = Landmarks(problem)
   if marks.rule_out_agreement(problem) { return none }
 
-  var work = budget_for(problem, effort, max_round_steps)
+  var work = budget_for(problem, effort, allowance.max_round_steps)
   if not problem.allowed.may_turn() {
     _ = try fit.estimate_error(problem, Turn {}, 2.0 * problem.resolution(), edit work)
   }
 
-  if not needs_search(problem) { return fit.refine(problem, Turn {}, edit work) }
+  if not needs_search(problem) {
+    direct = fit.refine(problem, Turn {}, edit work)
+
+    // One round is exact, unless a turn was fitted to vectors that a poor scale had shrunk.
+    if work.is_spent() and problem.allowed.may_turn() and problem.allowed.scale {
+      allowance.is_cut_short = true
+    }
+
+    return direct
+  }
 
   var matcher = Matcher(problem, marks)
   var search = Search(problem, work, matcher.drift)
   search.worst_score = search.hopeless_score()
   search.good_enough = max(problem.error_limit, rounding)
-  _ = search.scan(marks, edit matcher, marks.slack_for_agreement(problem))
-  _ = search.refine_shortlist()
+  has_covered = search.scan(marks, edit matcher, marks.slack_for_agreement(problem))
+  has_refined_all = search.refine_shortlist()
+  if search.is_satisfied() { return search.best }
+  if not (has_covered and has_refined_all) { allowance.is_cut_short = true }
+  if problem.values.ties.is_empty() { return search.best }
 
   // A tied group's axes may be arbitrary, or moved far by noise, so that only a loose match leads
   // to agreement. A small problem can afford to look for one.
-  is_small = steps_per_round(problem) <= least_steps_per_effort
-  if is_small and not (search.is_satisfied() or problem.values.ties.is_empty()) {
-    return best_alignment(problem, effort).best
+  if steps_per_round(problem) > least_steps_per_effort {
+    allowance.is_cut_short = true
+    return search.best
   }
 
-  search.best
+  loose = best_alignment(problem, effort)
+  if loose.is_cut_short { allowance.is_cut_short = true }
+  loose.best
 }
 
 // The best alignment near a turn that was found some other way.
@@ -139,6 +159,7 @@ type Search {
   best: Fit? = none,
   // Whether the anchors matched as closely as they would if the answers agreed.
   has_close_match: Bool = false,
+  has_run_out: Bool = false,
 }
   claim every start in @shortlist { permits(@problem.allowed, start.turn) }
   claim if @best is some(found) { @problem.admits(found.transformation) }
@@ -176,6 +197,7 @@ fn Search.scan(edit self, marks: Landmarks, edit matcher: Matcher, max_slack: F6
     }
 
     work.steps -= pass_steps - pass.steps
+    if pass.is_spent() or work.is_spent() { @has_run_out = true }
     if slack < needed_slack {
       // Once passes are being cut short, the next has to be the one that decides the verdict.
       slack = if matcher.is_finished() {
@@ -236,10 +258,11 @@ fn Search.refine_shortlist(edit self) -> Bool {
   for start in copy @shortlist {
     if @is_satisfied() or start.score > @anchor_leeway() * @best_error() { break }
     @refine(start.turn, edit work)
+    if work.is_spent() { @has_run_out = true }
     if work.is_spent() { return start.score > @hopeless_score() }
   }
 
-  @worst_score > @hopeless_score()
+  @worst_score >= @hopeless_score()
 }
 
 // Refining keeps to the signs and the partners that look best from its start. If others are nearly

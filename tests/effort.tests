@@ -7,7 +7,10 @@ import ./disguises {
   Count, Dimension, FreedomBits, Shape, disguised, freedoms_in, random_answer, with_noise,
 }
 
-fn says_cut_short(found: Comparison) -> Bool { "{found}".ends_with("; not every remedy was tried") }
+fn says_cut_short(found: Comparison) -> Bool {
+  expect found.has_untried_remedies == "{found}".ends_with("; not every remedy was tried")
+  found.has_untried_remedies
+}
 
 fn suggests_some_of(found: Comparison, freedoms: [Freedom]) -> Bool {
   found.remedies.any(remedy => remedy.all(needed => freedoms.has(needed)))
