@@ -13,6 +13,7 @@ import ../model/transformation {
 }
 import ./assignment
 import ./budget { Budget }
+import ./nearest
 import ./problem { Problem, Vectors, rounding }
 
 // Refining ends after this many rounds, or at one that removes less than this share of the error.
@@ -75,7 +76,30 @@ fn fit_given_turn(problem: Problem, given: Turn, edit work: Budget) -> Fit {
 
   work.spend(steps_to_turn(problem))
   turned = Vectors(given.apply_to_all(problem.actual.rows))
-  pairing = best_pairing(problem, turned, edit work)
+  fit_given_pairing(problem, given, turned, best_pairing(problem, turned, edit work))
+}
+
+// An alignment with a free order and no turn, found without comparing every pair of vectors.
+// Returns none if that doesn't come near the limit, though a better pairing might.
+pub fn fit_greedily(problem: Problem, edit work: Budget) -> Fit? {
+  require problem.allowed.order
+
+  pairing = try nearest.greedy_pairing(
+    problem,
+    edit work,
+    (at, source) => pair_cost(problem, problem.actual, at, source),
+  )
+
+  work.spend(steps_to_turn(problem))
+  fit_given_pairing(problem, Turn {}, problem.actual, pairing)
+}
+
+fn fit_given_pairing(problem: Problem, given: Turn, turned: Vectors, take pairing: Pairing) -> Fit {
+  proved require permits(problem.allowed, given)
+  proved require pairing.sources.size == problem.count()
+  proved require problem.allowed.order or is_in_order(pairing.sources)
+  claim problem.admits(result.transformation)
+
   adjustments =
     List.filled_by(problem.count(), at => best_adjustment(problem, turned, at, pairing.sources[at]))
   basis_changes = best_basis_changes(problem, turned)

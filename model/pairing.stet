@@ -20,6 +20,22 @@ pub fn Pairing.in_order(count: Size) -> Pairing {
   Pairing { sources: List.filled_by(count, at => at) }
 }
 
+// The pairing with these sources, which have to be one to one.
+pub fn Pairing.of(wanted: [Int]) -> Pairing {
+  claim result.sources.size == wanted.size
+
+  var sources = List<Int>.filled_by(wanted.size, at => at), places = copy sources
+  for at, source in wanted {
+    invariant sources.size == wanted.size and is_one_to_one(sources)
+
+    place = places[source]
+    places[sources[at]] = place
+    sources.swap(at, place)
+  }
+
+  Pairing { sources }
+}
+
 // Pairs expected vector `at` with `source`, whose former partner gets the source that `at` had.
 pub fn Pairing.pair(edit self, at: Int, source: Int) {
   claim @sources.size == old @sources.size and @sources[at] == source

@@ -1,5 +1,6 @@
 // Works out which further freedoms would make two answers agree.
 
+import ../align/budget { Budget }
 import ../align/fit { Fit }
 import ../align/measure { measure }
 import ../align/problem { Problem }
@@ -31,6 +32,7 @@ pub fn find_remedies(
 
   asked = Problem(expected, actual, Allowed.of(allowed), limits)
   max_round_steps = search.steps_per_round(asked) + unasked_steps
+  max_start_steps = F64(max(effort, 1)) * max_round_steps
   var remedies = Remedies {}
   for extra in nonempty_subsets(Freedom.all.filter(other => not allowed.has(other))) {
     if remedies.found.any(smaller => smaller.all(needed => extra.has(needed))) { continue }
@@ -42,7 +44,14 @@ pub fn find_remedies(
     posed = Problem(expected, actual, wider, limits)
     if not posed.can_values_agree { continue }
     if extra.has(:basis) and posed.values.ties.is_empty() { continue }
-    if search.steps_to_start(posed) > F64(max(effort, 1)) * max_round_steps {
+
+    if quick_alignment(posed, max_start_steps) is some(found)
+        and passes(expected, actual, limits, posed, found) {
+      remedies.found.push(extra)
+      continue
+    }
+
+    if search.steps_to_start(posed) > max_start_steps {
       remedies.is_cut_short = true
       continue
     }
@@ -57,6 +66,14 @@ pub fn find_remedies(
   }
 
   remedies
+}
+
+// Vectors that are only shuffled can be paired in far less time than the best pairing takes.
+fn quick_alignment(posed: Problem, steps: F64) -> Fit? {
+  if not posed.allowed.order or posed.allowed.may_turn() { return none }
+  if F64(fit.steps_to_turn(posed)) > steps { return none }
+  var work = Budget { steps }
+  fit.fit_greedily(posed, edit work)
 }
 
 fn passes(expected: Answer, actual: Answer, limits: Limits, posed: Problem, found: Fit) -> Bool {

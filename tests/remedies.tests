@@ -145,9 +145,10 @@ test "a failure among thousands of points that share a few values doesn't take m
 test "a remedy that's too costly for the effort is found with more" {
   var rng = random.new(1)
   expected = Answer(random_rows(edit rng, 1500, 3))
-  actual = disguised(edit rng, expected, [:order])
+  actual = disguised(edit rng, expected, [:order, :rotation])
   expect compare(expected, actual, [], Options { search_effort: 1 }).remedies.is_empty()
-  expect compare(expected, actual, [], Options { search_effort: 3 }).remedies == [[:order]]
+  expect compare(expected, actual, [], Options { search_effort: 10 }).remedies
+    == [[:order, :rotation]]
 }
 
 test "a shuffled copy of 12,000 points is told that it needs order" {

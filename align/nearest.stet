@@ -1,0 +1,92 @@
+// A quick pairing for answers that nearly agree. Both are sorted along one line, so that a vector's
+// partner is among the few that lie near it there. The pairing needn't be the best.
+
+import math
+import random
+import ../linear/vector
+import ../model/pairing { Pairing }
+import ./budget { Budget }
+import ./problem { Problem, Vectors }
+
+const steps_to_sort_an_item = 8
+
+// Gives each expected vector in turn the cheapest partner that's left, or the first that costs no
+// more than its share of the limit. A cost is a squared distance. Returns none as soon as the
+// pairing can't be within the limit, or the budget is spent.
+pub fn greedy_pairing(problem: Problem, edit work: Budget, cost: fn(Int, Int) -> F64) -> Pairing? {
+  claim if result is some(found) { found.sources.size == problem.count() }
+
+  count = problem.count()
+  work.spend(2 * steps_to_sort_an_item * count)
+  wanted = lined_up(problem, problem.expected)
+  given = lined_up(problem, problem.actual)
+  share = problem.resolution().powi(2) / F64(count)
+
+  // Fitting a common scale may halve the error.
+  var room = (2.0 * problem.resolution()).powi(2)
+
+  // A tied vector keeps the partner that its value gives it.
+  var sources = List.filled_by(count, at => problem.values.partner(at))
+  var is_taken = List.filled(count, false)
+  for at, source in sources { is_taken[source] = problem.values.is_tied(at) }
+
+  for rank in choosing_order(problem, wanted) {
+    target = wanted[rank]
+    if problem.values.is_tied(target.at) { continue }
+
+    // Vectors are at least this many times as far apart as their places are.
+    spacing = if problem.allowed.length { problem.expected.lengths[target.at] / 2.0 } else { 1.0 }
+    var best: Int? = none, least = room
+    for step in [1, -1] {
+      var next = if step > 0 { rank } else { rank - 1 }
+      while 0 <= next < count and (best is none or least > share) {
+        ahead = F64(step) * (given[next].place - target.place) * spacing
+        if ahead > 0.0 and ahead * ahead > least { break }
+        work.spend(1)
+        source = given[next].at
+        if not is_taken[source] {
+          price = cost(target.at, source)
+          if price <= least { (best, least) = (source, price) }
+        }
+
+        next += step
+      }
+    }
+
+    chosen = try best
+    if work.is_spent() { return none }
+    is_taken[chosen] = true
+    sources[target.at] = chosen
+    room -= least
+  }
+
+  Pairing.of(sources)
+}
+
+// With free lengths, the choosiest go first: zeros, which need short partners, and then the
+// longest, which need the truest directions.
+fn choosing_order(problem: Problem, wanted: [Spot]) -> List<Int> {
+  ranks = List<Int>.filled_by(wanted.size, rank => rank)
+  if not problem.allowed.length { return ranks }
+  ranks.sorted_by(rank => {
+    at = wanted[rank].at
+    length = problem.expected.lengths[at]
+    (length > 0.0 and not problem.is_faint[at], -length)
+  })
+}
+
+// How far along the line a vector lies, in a measure that its free sign or length doesn't change.
+type Spot { at: Int, place: F64 }
+
+fn lined_up(problem: Problem, vectors: Vectors) -> List<Spot> {
+  // Any line would do but one that a lattice's points share places on, so it's drawn, always alike.
+  var rng = random.new(0)
+  line = vector.direction(List.filled_by(vector.width(vectors.rows), _ => rng.normal()))
+  points = if problem.allowed.length { vectors.directions } else { vectors.rows }
+  spots = List.filled_by(points.size, at => {
+    along = math.dot(points[at], line)
+    Spot { at, place: if problem.allowed.sign { along.abs() } else { along } }
+  })
+
+  spots.sorted_by(spot => spot.place)
+}
