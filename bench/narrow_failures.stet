@@ -1,0 +1,67 @@
+// A failure whose noise is just over the tolerance is the slowest to find remedies for, since every
+// freedom nearly helps. It has to come back within about ten seconds.
+
+import math { tau }
+import random { Rng }
+import symmetry { Answer, Comparison, Freedom, compare }
+import tasks
+
+fn main() -> u8 {
+  var rng = random.new(1)
+  modes = ring_modes(600)
+  noisy = compare_within(10s, modes, with_noise(edit rng, modes, 6e-10), [:sign, :order, :basis])
+  if not (3.5e-7 < noisy.error < 3.7e-7 and 2.44e-7 < noisy.error_limit < 2.46e-7) { return 1 }
+  if noisy.verdict != :differ or not noisy.has_untried_remedies { return 1 }
+
+  mixed =
+    compare_within(20s, modes, with_pairs_turned(modes, F64(30).to_radians()), [:sign, :order])
+  if mixed.remedies.has([:basis]) { 0 } else { 1 }
+}
+
+fn compare_within(
+  time: Duration,
+  expected: Answer,
+  actual: Answer,
+  allowed: [Freedom],
+) -> Comparison {
+  Console.print("{expected.vectors.size} by {expected.dimension()}, with {allowed}")
+  start = Clock.monotonic()
+  limits = tasks.Limits { cpu: :total(time), memory: 1 << 30 }
+  found = tasks.isolated(limits: limits, () => compare(expected, actual, allowed))
+  Console.print("  {(Clock.monotonic() - start).float_seconds().to_fixed(2)} s  {found}")
+  found
+}
+
+// The constant mode comes first, then each tied pair of a cosine and a sine, and last the fastest.
+fn ring_modes(count: Size) -> Answer {
+  var modes = Answer([])
+  for at in 0..count {
+    frequency = tau * F64((at + 1) / 2) / F64(count)
+    row = List.filled_by(count, j => {
+      angle = frequency * F64(j)
+      if at > 0 and at % 2 == 0 { angle.sin() } else { angle.cos() }
+    })
+
+    length = math.dot(row, row).sqrt()
+    modes.vectors.push(row.map(x => x / length))
+    modes.values.push(2.0 - 2.0 * frequency.cos())
+  }
+
+  modes
+}
+
+fn with_pairs_turned(take modes: Answer, angle: F64) -> Answer {
+  (cos, sin) = (angle.cos(), angle.sin())
+  for at in 1..modes.vectors.size - 1 by 2 {
+    for j in 0..modes.dimension() {
+      (x, y) = (modes.vectors[at][j], modes.vectors[at + 1][j])
+      (modes.vectors[at][j], modes.vectors[at + 1][j]) = (cos * x + sin * y, cos * y - sin * x)
+    }
+  }
+
+  modes
+}
+
+fn with_noise(edit rng: Rng, answer: Answer, deviation: F64) -> Answer {
+  Answer(answer.vectors.map(row => row.map(x => x + deviation * rng.normal())), answer.values)
+}
