@@ -15,7 +15,26 @@ fn main() -> u8 {
 
   mixed =
     compare_within(20s, modes, with_pairs_turned(modes, F64(30).to_radians()), [:sign, :order])
-  if mixed.remedies.has([:basis]) { 0 } else { 1 }
+  if not mixed.remedies.has([:basis]) { return 1 }
+
+  // The time has to hold at every size, and above all where a costly remedy is just within reach.
+  cases: List<(Answer, List<Freedom>)> = [
+    (ring_modes(200), []),
+    (ring_modes(400), [:sign, :order, :basis]),
+    (ring_modes(1000), [:sign]),
+    (cloud(edit rng, 2000, 50), []),
+    (cloud(edit rng, 9000, 3), []),
+  ]
+
+  for (expected, allowed) in cases {
+    // This makes an error of about one and a half times the default limit.
+    squares = math.sum_of(expected.vectors, row => math.dot(row, row))
+    deviation = 1.5e-8 * (squares / F64(expected.vectors.size * expected.dimension())).sqrt()
+    found = compare_within(20s, expected, with_noise(edit rng, expected, deviation), allowed)
+    if found.verdict != :differ { return 1 }
+  }
+
+  0
 }
 
 fn compare_within(
@@ -48,6 +67,10 @@ fn ring_modes(count: Size) -> Answer {
   }
 
   modes
+}
+
+fn cloud(edit rng: Rng, count: Size, dimension: Size) -> Answer {
+  Answer(List.filled_by(count, _ => List.filled_by(dimension, _ => rng.normal())))
 }
 
 fn with_pairs_turned(take modes: Answer, angle: F64) -> Answer {
