@@ -90,7 +90,6 @@ pub fn fit_greedily(problem: Problem, edit work: Budget) -> Fit? {
     (at, source) => pair_cost(problem, problem.actual, at, source),
   )
 
-  work.spend(steps_to_turn(problem))
   fit_given_pairing(problem, Turn {}, problem.actual, pairing)
 }
 

@@ -8,7 +8,9 @@ import ../model/pairing { Pairing }
 import ./budget { Budget }
 import ./problem { Problem, Vectors }
 
-const steps_to_sort_an_item = 8
+// Noise may cost one vector this many times its share of the limit. A partner of the same rank that
+// costs no more is taken at once, or each of many repeated vectors would look at all the others.
+const noise_spread = 16.0
 
 // Gives each expected vector in turn the cheapest partner that's left, or the first that costs no
 // more than its share of the limit. A cost is a squared distance. Returns none as soon as the
@@ -17,7 +19,6 @@ pub fn greedy_pairing(problem: Problem, edit work: Budget, cost: fn(Int, Int) ->
   claim if result is some(found) { found.sources.size == problem.count() }
 
   count = problem.count()
-  work.spend(2 * steps_to_sort_an_item * count)
   wanted = lined_up(problem, problem.expected)
   given = lined_up(problem, problem.actual)
   share = problem.resolution().powi(2) / F64(count)
@@ -36,10 +37,10 @@ pub fn greedy_pairing(problem: Problem, edit work: Budget, cost: fn(Int, Int) ->
 
     // Vectors are at least this many times as far apart as their places are.
     spacing = if problem.allowed.length { problem.expected.lengths[target.at] / 2.0 } else { 1.0 }
-    var best: Int? = none, least = room
+    var best: Int? = none, least = room, is_settled = false
     for step in [1, -1] {
       var next = if step > 0 { rank } else { rank - 1 }
-      while 0 <= next < count and (best is none or least > share) {
+      while 0 <= next < count and not is_settled {
         ahead = F64(step) * (given[next].place - target.place) * spacing
         if ahead > 0.0 and ahead * ahead > least { break }
         work.spend(1)
@@ -49,6 +50,8 @@ pub fn greedy_pairing(problem: Problem, edit work: Budget, cost: fn(Int, Int) ->
           if price <= least { (best, least) = (source, price) }
         }
 
+        enough = if next == rank { noise_spread * share } else { share }
+        is_settled = best is not none and least <= enough
         next += step
       }
     }

@@ -7,8 +7,9 @@ import ../align/problem { Problem, Vectors }
 import ../linear/jacobi { Term }
 import ../linear/mixing { faint_leeway }
 import ../linear/vector
+import ./allowance { Allowance }
 import ./landmarks
-import ./search { Allowance, Outcome }
+import ./search { Outcome }
 
 pub fn best_alignment(problem: Problem, effort: Size) -> Outcome {
   claim problem.admits(result.best.transformation)
@@ -20,7 +21,8 @@ pub fn best_alignment(problem: Problem, effort: Size) -> Outcome {
 
     posed = stand_in(problem, guess)
     outcome = search.best_alignment(posed, guess.effort)
-    found = better(search.refined(problem, outcome.best.transformation.turn, guess.effort), best)
+    var work = search.budget_for(problem, guess.effort)
+    found = better(fit.refine(problem, outcome.best.transformation.turn, edit work), best)
     differs = guess.is_safe and outcome.is_conclusive and posed.is_true_failure(outcome.best.error)
     if differs or found.error <= problem.error_limit {
       return Outcome { best: found, is_conclusive: true }
@@ -51,7 +53,10 @@ pub fn agreeing_alignment(problem: Problem, effort: Size, edit allowance: Allowa
       continue
     }
 
-    found = search.refined(problem, tried.transformation.turn, guess.effort)
+    budget = allowance.budget_for(problem, guess.effort)
+    var work = copy budget
+    found = fit.refine(problem, tried.transformation.turn, edit work)
+    allowance.charge(budget.steps - work.steps)
     if found.error <= problem.error_limit { return found }
   }
 

@@ -8,9 +8,10 @@ import ../align/fit { Fit }
 import ../align/problem { Problem, rounding }
 import ../linear/mixing
 import ../linear/vector { Vector }
+import ./allowance { Allowance }
 import ./faint
 import ./landmarks { Landmarks }
-import ./search { Allowance, Outcome }
+import ./search { Outcome }
 
 pub fn best_alignment(problem: Problem, effort: Size) -> Outcome {
   claim problem.admits(result.best.transformation)
@@ -18,7 +19,7 @@ pub fn best_alignment(problem: Problem, effort: Size) -> Outcome {
   var outcome = faint.best_alignment(problem, effort)
   if outcome.best.error <= rounding { return outcome }
 
-  others = Choices(problem, effort, F64.infinity())
+  others = Choices(problem, effort, search.budget_for(problem, effort))
   if not others.is_complete { outcome.is_conclusive = false }
   for partners in others.groupings {
     next = faint.best_alignment(regrouped(problem, partners), others.effort_each)
@@ -35,7 +36,8 @@ pub fn agreeing_alignment(problem: Problem, effort: Size, edit allowance: Allowa
   first = faint.agreeing_alignment(problem, effort, edit allowance)
   if first is some(found) and found.error <= problem.resolution() { return first }
 
-  others = Choices(problem, effort, allowance.max_round_steps)
+  others = Choices(problem, effort, allowance.budget_for(problem, effort))
+  allowance.charge(others.steps_spent)
   if not others.is_complete { allowance.is_cut_short = true }
   for partners in others.groupings {
     posed = regrouped(problem, partners)
@@ -52,24 +54,33 @@ type Choices {
   // Whether these include every one that could make the answers agree.
   is_complete: Bool,
   effort_each: Size,
+  steps_spent: F64 = 0.0,
 }
 
-fn Choices.new(problem: Problem, effort: Size, max_round_steps: F64) -> Choices {
+fn Choices.new(problem: Problem, effort: Size, budget: Budget) -> Choices {
   if problem.values.ties.is_empty() or not (problem.allowed.order and problem.can_values_agree) {
     return Choices { groupings: [], is_complete: true, effort_each: effort }
   }
 
-  most = search.affordable_tries(problem, effort, max_round_steps)
+  most = (budget.steps / search.steps_per_round(problem)).to_int_clamped(0, 1 << 48)
   var groupings = problem.values.other_groupings(most)
   is_complete = groupings.size <= most
   groupings.truncate(most)
+  var steps_spent = 0.0
   if problem.allowed.may_turn() {
+    steps_spent = F64(groupings.size) * landmarks.steps_to_find(problem)
     groupings.retain(partners => might_agree(regrouped(problem, partners)))
   } else if not is_complete {
     groupings.insert(0, partners_by_span(problem))
+    steps_spent = search.steps_per_round(problem)
   }
 
-  Choices { is_complete, effort_each: effort.ceil_div(max(groupings.size, 1)), groupings }
+  Choices {
+    is_complete,
+    effort_each: effort.ceil_div(max(groupings.size, 1)),
+    steps_spent,
+    groupings,
+  }
 }
 
 fn might_agree(problem: Problem) -> Bool { not Landmarks(problem).rule_out_agreement(problem) }

@@ -43,6 +43,13 @@ pub fn Landmarks.new(problem: Problem) -> Landmarks {
   landmarks
 }
 
+// Roughly what it costs to find the landmarks and to test them for agreement.
+pub fn steps_to_find(problem: Problem) -> F64 {
+  rank = min(problem.count(), vector.width(problem.expected.rows))
+  tied = problem.values.ties.sum(members => members.size * min(members.size, rank))
+  F64(problem.count()) * F64(4 * rank + 20 + 2 * tied)
+}
+
 // An expected vector that's lost in the tolerance has no direction to trust, so its landmark is
 // zero, as is that of its likely partner.
 fn Landmarks.of_directions(problem: Problem) -> Landmarks {

@@ -1,5 +1,6 @@
 // Works out which further freedoms would make two answers agree.
 
+import math
 import ../align/budget { Budget }
 import ../align/fit { Fit }
 import ../align/measure { measure }
@@ -7,12 +8,12 @@ import ../align/problem { Problem }
 import ../model/answer { Answer }
 import ../model/freedom { Allowed, Freedom }
 import ../model/options { Limits }
+import ./allowance { Allowance }
 import ./groupings
-import ./search { Allowance }
+import ./search
 
-// Pairing, mixing and turning take quadratic time or worse, which a caller with a large answer may
-// never have asked for. So a unit of effort pays for only this much beyond their own freedoms.
-const unasked_steps = 1e6
+// A greedy pairing that needs more than this share of the allowance is given up.
+const greedy_share = 0.1
 
 pub data Remedies {
   // Each set of freedoms that's enough and has none to spare, with the smallest sets first.
@@ -30,11 +31,17 @@ pub fn find_remedies(
 ) -> Remedies {
   claim succeeds
 
-  asked = Problem(expected, actual, Allowed.of(allowed), limits)
-  max_round_steps = search.steps_per_round(asked) + unasked_steps
-  max_start_steps = F64(max(effort, 1)) * max_round_steps
+  var allowance = Allowance(Problem(expected, actual, Allowed.of(allowed), limits), effort)
+  others = Freedom.all.filter(other => not allowed.has(other))
+  costs = Map.of(others, other => {
+    (other, search.steps_to_start(Problem(expected, actual, Allowed.of(allowed + [other]), limits)))
+  })
+
+  // The cheap sets go first, so that a costly one can't use up what they need. A set still comes
+  // after its subsets.
+  sets = nonempty_subsets(others)
   var remedies = Remedies {}
-  for extra in nonempty_subsets(Freedom.all.filter(other => not allowed.has(other))) {
+  for extra in sets.sorted_by(set => (math.sum_of(set, other => costs[other]), set.size)) {
     if remedies.found.any(smaller => smaller.all(needed => extra.has(needed))) { continue }
 
     wider = Allowed.of(allowed + extra)
@@ -45,18 +52,20 @@ pub fn find_remedies(
     if not posed.can_values_agree { continue }
     if extra.has(:basis) and posed.values.ties.is_empty() { continue }
 
-    if quick_alignment(posed, max_start_steps) is some(found)
+    // A pairing that leaves the order alone would only suggest a freedom to spare.
+    if quick_alignment(posed, allowance) is some(found)
+        and not (extra.has(:order) and found.transformation.pairing.sources.is_sorted())
         and passes(expected, actual, limits, posed, found) {
       remedies.found.push(extra)
       continue
     }
 
-    if search.steps_to_start(posed) > max_start_steps {
+    if search.steps_to_start(posed) > allowance.max_start_steps {
       remedies.is_cut_short = true
       continue
     }
 
-    var allowance = Allowance { max_round_steps }
+    allowance.is_cut_short = false
     tried = groupings.agreeing_alignment(posed, effort, edit allowance)
     if tried is some(found) and passes(expected, actual, limits, posed, found) {
       remedies.found.push(extra)
@@ -65,14 +74,15 @@ pub fn find_remedies(
     }
   }
 
-  remedies
+  Remedies { ..remedies, found: sets.filter(set => remedies.found.has(set)) }
 }
 
-// Vectors that are only shuffled can be paired in far less time than the best pairing takes.
-fn quick_alignment(posed: Problem, steps: F64) -> Fit? {
+// Vectors that are only shuffled can be paired in far less time than the best pairing takes. That's
+// tried even if the allowance has run out.
+fn quick_alignment(posed: Problem, allowance: Allowance) -> Fit? {
   if not posed.allowed.order or posed.allowed.may_turn() { return none }
-  if F64(fit.steps_to_turn(posed)) > steps { return none }
-  var work = Budget { steps }
+  if F64(fit.steps_to_turn(posed)) > allowance.max_start_steps { return none }
+  var work = Budget { steps: greedy_share * allowance.total_steps }
   fit.fit_greedily(posed, edit work)
 }
 

@@ -7,6 +7,7 @@ import ../align/problem { Problem, rounding }
 import ../linear/turn { Turn }
 import ../linear/vector
 import ../model/transformation { permits }
+import ./allowance { Allowance }
 import ./anchors { Matcher }
 import ./landmarks { Landmarks }
 
@@ -22,15 +23,18 @@ pub data Outcome {
   is_conclusive: Bool,
   // Whether the effort ran out while there was more to try.
   is_cut_short: Bool = false,
+  steps_spent: F64 = 0.0,
 }
-
-// What may be spent on one remedy, besides the effort, and whether that was too little.
-pub data Allowance { max_round_steps: F64, is_cut_short: Bool = false }
 
 pub fn best_alignment(problem: Problem, effort: Size) -> Outcome {
   claim problem.admits(result.best.transformation)
 
-  var work = budget_for(problem, effort)
+  best_within(problem, budget_for(problem, effort))
+}
+
+fn best_within(problem: Problem, take work: Budget) -> Outcome {
+  claim problem.admits(result.best.transformation)
+
   if not needs_search(problem) {
     return Outcome { best: fit.refine(problem, Turn {}, edit work), is_conclusive: true }
   }
@@ -52,37 +56,65 @@ pub fn best_alignment(problem: Problem, effort: Size) -> Outcome {
     best,
     is_conclusive: is_thorough or best.error <= rounding or marks.rule_out_agreement(problem),
     is_cut_short: search.has_run_out,
+    steps_spent: search.steps_spent,
   }
 }
 
 // Looks only for an alignment that's within the tolerance, so it gives up much sooner. What it
 // returns is its best try, which may still be over the limit.
 pub fn agreeing_alignment(problem: Problem, effort: Size, edit allowance: Allowance) -> Fit? {
+  // Without a turn, the landmarks are only a way to save the cost of a fit.
+  landmark_steps = landmarks.steps_to_find(problem)
+  if not problem.allowed.may_turn() and landmark_steps > steps_per_round(problem) {
+    return agreeing_fit(problem, effort, edit allowance)
+  }
+
+  if not allowance.lets_start(landmark_steps) { return none }
+  allowance.charge(landmark_steps)
   marks = Landmarks(problem)
   if marks.rule_out_agreement(problem) { return none }
 
-  var work = budget_for(problem, effort, allowance.max_round_steps)
-  if not problem.allowed.may_turn() {
-    _ = try fit.estimate_error(problem, Turn {}, 2.0 * problem.resolution(), edit work)
+  if needs_search(problem) {
+    agreeing_search(problem, marks, effort, edit allowance)
+  } else {
+    agreeing_fit(problem, effort, edit allowance)
+  }
+}
+
+fn agreeing_fit(problem: Problem, effort: Size, edit allowance: Allowance) -> Fit? {
+  if not allowance.lets_start(steps_per_round(problem)) { return none }
+  budget = allowance.budget_for(problem, effort)
+  var work = copy budget
+  is_hopeless = not problem.allowed.may_turn()
+    and fit.estimate_error(problem, Turn {}, 2.0 * problem.resolution(), edit work) is none
+  direct = if is_hopeless { none } else { some(fit.refine(problem, Turn {}, edit work)) }
+  allowance.charge(budget.steps - work.steps)
+
+  // One round is exact, unless a turn was fitted to vectors that a poor scale had shrunk.
+  if work.is_spent() and problem.allowed.may_turn() and problem.allowed.scale {
+    allowance.is_cut_short = true
   }
 
-  if not needs_search(problem) {
-    direct = fit.refine(problem, Turn {}, edit work)
+  direct
+}
 
-    // One round is exact, unless a turn was fitted to vectors that a poor scale had shrunk.
-    if work.is_spent() and problem.allowed.may_turn() and problem.allowed.scale {
-      allowance.is_cut_short = true
-    }
-
-    return direct
-  }
+fn agreeing_search(
+  problem: Problem,
+  marks: Landmarks,
+  effort: Size,
+  edit allowance: Allowance,
+) -> Fit? {
+  // It fits a few turns even if its budget is spent.
+  least_steps = steps_per_round(problem) + 2.0 * F64(fit.steps_to_turn(problem))
+  if not allowance.lets_start(least_steps) { return none }
 
   var matcher = Matcher(problem, marks)
-  var search = Search(problem, work, matcher.drift)
+  var search = Search(problem, allowance.budget_for(problem, effort), matcher.drift)
   search.worst_score = search.hopeless_score()
   search.good_enough = max(problem.error_limit, rounding)
   has_covered = search.scan(marks, edit matcher, marks.slack_for_agreement(problem))
   has_refined_all = search.refine_shortlist()
+  allowance.charge(search.steps_spent)
   if search.is_satisfied() { return search.best }
   if not (has_covered and has_refined_all) { allowance.is_cut_short = true }
   if problem.values.ties.is_empty() { return search.best }
@@ -94,18 +126,10 @@ pub fn agreeing_alignment(problem: Problem, effort: Size, edit allowance: Allowa
     return search.best
   }
 
-  loose = best_alignment(problem, effort)
+  loose = best_within(problem, allowance.budget_for(problem, effort))
+  allowance.charge(loose.steps_spent)
   if loose.is_cut_short { allowance.is_cut_short = true }
   loose.best
-}
-
-// The best alignment near a turn that was found some other way.
-pub fn refined(problem: Problem, start: Turn, effort: Size) -> Fit {
-  proved require permits(problem.allowed, start)
-  claim problem.admits(result.transformation)
-
-  var work = budget_for(problem, effort)
-  fit.refine(problem, start, edit work)
 }
 
 fn needs_search(problem: Problem) -> Bool {
@@ -114,14 +138,8 @@ fn needs_search(problem: Problem) -> Bool {
     and (allowed.sign or allowed.order or allowed.length or not problem.values.ties.is_empty())
 }
 
-// About how many alignments the effort pays for.
-pub fn affordable_tries(problem: Problem, effort: Size, max_round_steps: F64) -> Size {
-  round = steps_per_round(problem)
-  (budget_for(problem, effort, max_round_steps).steps / round).to_int_clamped(0, 1 << 48)
-}
-
 // A unit of effort pays for trying about one alignment, or many if the problem is small.
-fn budget_for(problem: Problem, effort: Size, max_round_steps: F64 = F64.infinity()) -> Budget {
+pub fn budget_for(problem: Problem, effort: Size, max_round_steps: F64 = F64.infinity()) -> Budget {
   round = min(steps_per_round(problem), max_round_steps)
   Budget { steps: F64(effort) * (least_steps_per_effort + round) }
 }
@@ -159,6 +177,7 @@ type Search {
   best: Fit? = none,
   // Whether the anchors matched as closely as they would if the answers agreed.
   has_close_match: Bool = false,
+  steps_spent: F64 = 0.0,
   has_run_out: Bool = false,
 }
   claim every start in @shortlist { permits(@problem.allowed, start.turn) }
@@ -215,6 +234,7 @@ fn Search.scan(edit self, marks: Landmarks, edit matcher: Matcher, max_slack: F6
     slack *= slack_growth
   }
 
+  @steps_spent += @steps - work.steps
   has_covered
 }
 
@@ -257,7 +277,9 @@ fn Search.refine_shortlist(edit self) -> Bool {
   var work = Budget { steps: @steps }
   for start in copy @shortlist {
     if @is_satisfied() or start.score > @anchor_leeway() * @best_error() { break }
+    before = work.steps
     @refine(start.turn, edit work)
+    @steps_spent += before - work.steps
     if work.is_spent() { @has_run_out = true }
     if work.is_spent() { return start.score > @hopeless_score() }
   }

@@ -1,0 +1,56 @@
+// Limits the search for remedies. There may be nearly a hundred sets of freedoms to try, and in a
+// narrow failure few are ruled out, so they all draw on one budget.
+
+import ../align/budget { Budget }
+import ../align/problem { Problem }
+import ../linear/vector
+import ./search
+
+// Pairing, mixing and turning take quadratic time or worse, which a caller with a large answer may
+// never have asked for. So a unit of effort pays for only this much of one set beyond their own
+// freedoms.
+const unasked_steps = 1e6
+
+// It pays for this much of all the sets together, and for this share of a round with the caller's
+// own freedoms. That's a few seconds at the default effort.
+const shared_steps = 6e6
+const shared_rounds = 0.05
+
+// A step's overhead takes about as long as this many coordinates do.
+const coordinates_per_step = 50.0
+
+pub type Allowance {
+  max_round_steps: F64,
+  // A set whose first round would take more than this isn't tried.
+  pub readonly max_start_steps: F64,
+  pub readonly total_steps: F64,
+  steps_left: F64,
+  // Whether the set that's being tried has needed more than it got.
+  pub is_cut_short: Bool = false,
+}
+
+pub fn Allowance.new(asked: Problem, effort: Size) -> Allowance {
+  units = F64(max(effort, 1))
+  round = search.steps_per_round(asked)
+  slowness = 1.0 + F64(vector.width(asked.expected.rows)) / coordinates_per_step
+  total_steps = units * (shared_steps / slowness + shared_rounds * round)
+  Allowance {
+    max_round_steps: round + unasked_steps,
+    max_start_steps: units * (round + unasked_steps),
+    total_steps,
+    steps_left: total_steps,
+  }
+}
+
+// Whether work that can't be stopped partway may begin. If not, the set has been cut short.
+pub fn Allowance.lets_start(edit self, steps: F64) -> Bool {
+  if steps > @steps_left { @is_cut_short = true }
+  steps <= @steps_left
+}
+
+// For one stage of the work, which has to be charged afterward.
+pub fn Allowance.budget_for(self, problem: Problem, effort: Size) -> Budget {
+  Budget { steps: min(search.budget_for(problem, effort, @max_round_steps).steps, @steps_left) }
+}
+
+pub fn Allowance.charge(edit self, steps: F64) { @steps_left -= steps }
