@@ -8,16 +8,20 @@ import ./budget { Budget }
 
 // Gives each row its own column at the least total cost. An infinite cost forbids a pair, and there
 // has to be a way to avoid them all. It takes count^2 steps if the rows prefer different columns,
-// and count^3 at worst. They're charged to `work`, but it always finishes.
+// and count^3 at worst. They're charged to `work`. If that's overdrawn, the remaining rows get any
+// columns that are left.
 pub fn cheapest_pairing(count: Size, edit work: Budget, cost: fn(Int, Int) -> F64) -> Pairing {
   claim result.sources.size == count
 
   var solver = Solver(count)
-  for row in 0..count { solver.add_row(row, edit work, cost) }
+  for row in 0..count {
+    if work.is_overdrawn() { break }
+    solver.add_row(row, edit work, cost)
+  }
 
   var pairing = Pairing.in_order(count)
   for column, owner in solver.owners {
-    pairing.pair(owner else panic("a column is left over"), column)
+    if owner is some(row) { pairing.pair(row, column) }
   }
 
   pairing

@@ -25,6 +25,14 @@ test "rows with nothing to choose between stay in order" {
   expect cheapest_pairing(3, edit work, (_, _) => 0.0).sources == [0, 1, 2]
 }
 
+test "a pairing that overdraws its budget stops after the row that it's on" {
+  var work = Budget { steps: 1000.0, overdraft: 1000.0 }
+
+  // Every row wants the same columns, so the whole pairing would take about 200^3 / 2 steps.
+  found = cheapest_pairing(200, edit work, (row, column) => F64(row * column))
+  expect found.sources.size == 200 and -3000.0 < work.steps < -1000.0
+}
+
 fn total(costs: [List<F64>], columns: [Int]) -> F64 {
   var sum = 0.0
   for row, column in columns { sum += costs[row][column] }

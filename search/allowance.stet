@@ -50,7 +50,8 @@ pub fn Allowance.lets_start(edit self, steps: F64) -> Bool {
 
 // For one stage of the work, which has to be charged afterward.
 pub fn Allowance.budget_for(self, problem: Problem, effort: Size) -> Budget {
-  Budget { steps: min(search.budget_for(problem, effort, @max_round_steps).steps, @steps_left) }
+  steps = min(search.budget_for(problem, effort, @max_round_steps).steps, @steps_left)
+  Budget { steps, overdraft: @steps_left - steps }
 }
 
 pub fn Allowance.charge(edit self, steps: F64) { @steps_left -= steps }

@@ -58,6 +58,7 @@ pub fn agreeing_alignment(problem: Problem, effort: Size, edit allowance: Allowa
     found = fit.refine(problem, tried.transformation.turn, edit work)
     allowance.charge(budget.steps - work.steps)
     if found.error <= problem.error_limit { return found }
+    if work.is_overdrawn() { allowance.is_cut_short = true }
   }
 
   search.agreeing_alignment(problem, effort, edit allowance)

@@ -32,16 +32,17 @@ pub fn best_alignment(problem: Problem, effort: Size) -> Outcome {
   best_within(problem, budget_for(problem, effort))
 }
 
-fn best_within(problem: Problem, take work: Budget) -> Outcome {
+fn best_within(problem: Problem, budget: Budget) -> Outcome {
   claim problem.admits(result.best.transformation)
 
   if not needs_search(problem) {
+    var work = copy budget
     return Outcome { best: fit.refine(problem, Turn {}, edit work), is_conclusive: true }
   }
 
   marks = Landmarks(problem)
   var matcher = Matcher(problem, marks)
-  var search = Search(problem, work, matcher.drift)
+  var search = Search(problem, budget, matcher.drift)
   has_covered = search.scan(marks, edit matcher, F64.infinity())
   has_refined_all = search.refine_shortlist()
   best = search.best else panic("the first start is always refined or shortlisted")
@@ -91,9 +92,9 @@ fn agreeing_fit(problem: Problem, effort: Size, edit allowance: Allowance) -> Fi
   allowance.charge(budget.steps - work.steps)
 
   // One round is exact, unless a turn was fitted to vectors that a poor scale had shrunk.
-  if work.is_spent() and problem.allowed.may_turn() and problem.allowed.scale {
-    allowance.is_cut_short = true
-  }
+  needs_rounds = problem.allowed.may_turn() and problem.allowed.scale
+  has_paired_in_part = problem.allowed.order and not is_hopeless and work.is_overdrawn()
+  if has_paired_in_part or (needs_rounds and work.is_spent()) { allowance.is_cut_short = true }
 
   direct
 }
@@ -115,9 +116,14 @@ fn agreeing_search(
   has_covered = search.scan(marks, edit matcher, marks.slack_for_agreement(problem))
   has_refined_all = search.refine_shortlist()
   allowance.charge(search.steps_spent)
-  if search.is_satisfied() { return search.best }
-  if not (has_covered and has_refined_all) { allowance.is_cut_short = true }
-  if problem.values.ties.is_empty() { return search.best }
+  is_finished = if search.is_satisfied() {
+    not search.has_run_out
+  } else {
+    has_covered and has_refined_all
+  }
+
+  if not is_finished { allowance.is_cut_short = true }
+  if search.is_satisfied() or problem.values.ties.is_empty() { return search.best }
 
   // A tied group's axes may be arbitrary, or moved far by noise, so that only a loose match leads
   // to agreement. A small problem can afford to look for one.
@@ -164,7 +170,7 @@ type Start { turn: Turn, score: F64 }
 type Search {
   problem: read Problem,
   // Gathering starts and refining them each get a budget of this much.
-  steps: F64,
+  budget: Budget,
   // The matcher's drift.
   drift: F64,
   // A start that scores worse than this is of no interest.
@@ -187,14 +193,14 @@ type Search {
 fn Search.new(problem: Problem, work: Budget, drift: F64) -> Search {
   round = steps_per_round(problem)
   capacity = (work.steps / (typical_rounds * round + 1.0)).to_int_clamped(4, 1 << 56)
-  Search { problem, steps: work.steps, drift, capacity }
+  Search { problem, budget: work, drift, capacity }
 }
 
 // Gathers starts, in passes that let the anchors match ever more loosely, up to `max_slack`. Close
 // matches are thus found first, whatever the tolerance. Returns whether it has seen every match
 // that could make the answers agree.
 fn Search.scan(edit self, marks: Landmarks, edit matcher: Matcher, max_slack: F64) -> Bool {
-  var work = Budget { steps: @steps }
+  var work = copy @budget
   pass_steps = pass_share * work.steps
   @consider_plain_starts(marks, edit work)
 
@@ -203,7 +209,7 @@ fn Search.scan(edit self, marks: Landmarks, edit matcher: Matcher, max_slack: F6
   needed_slack = marks.slack_for_agreement(@problem)
   var slack = rounding, has_covered = false
   while not @is_satisfied() and not work.is_spent() {
-    var pass = Budget { steps: pass_steps }
+    var pass = Budget { steps: pass_steps, overdraft: work.overdraft + work.steps - pass_steps }
     matcher.restart(slack, edit pass)
     while not @is_satisfied() and matcher.next(edit pass) is some(sources) {
       start = fit.best_turn(@problem.allowed, targets, sources)
@@ -234,7 +240,7 @@ fn Search.scan(edit self, marks: Landmarks, edit matcher: Matcher, max_slack: F6
     slack *= slack_growth
   }
 
-  @steps_spent += @steps - work.steps
+  @steps_spent += @budget.steps - work.steps
   has_covered
 }
 
@@ -274,7 +280,7 @@ fn Search.consider(edit self, take start: Turn, edit work: Budget) {
 
 // Returns whether every start that might lead to agreement has been refined.
 fn Search.refine_shortlist(edit self) -> Bool {
-  var work = Budget { steps: @steps }
+  var work = copy @budget
   for start in copy @shortlist {
     if @is_satisfied() or start.score > @anchor_leeway() * @best_error() { break }
     before = work.steps
