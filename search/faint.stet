@@ -48,11 +48,10 @@ fn better(take found: Fit, take other: Fit?) -> Fit {
 pub fn agreeing_alignment(problem: Problem, effort: Size, edit allowance: Allowance) -> Fit? {
   for guess in guesses_for(problem, effort) {
     if guess.is_one_of_too_many { allowance.is_cut_short = true }
-    tried = search.agreeing_alignment(stand_in(problem, guess), guess.effort, edit allowance) else {
-      if guess.is_safe { return none }
-      continue
-    }
 
+    // Within the stand-in's own limit, one partner could use up the leeway of them all.
+    (posed, good_enough) = (stand_in(problem, guess), min(problem.error_limit, faint_leeway))
+    tried = search.agreeing_alignment(posed, good_enough, guess.effort, edit allowance) else continue
     budget = allowance.budget_for(problem, guess.effort)
     var work = copy budget
     found = fit.refine(problem, tried.transformation.turn, edit work)
@@ -61,7 +60,7 @@ pub fn agreeing_alignment(problem: Problem, effort: Size, edit allowance: Allowa
     if work.is_overdrawn() { allowance.is_cut_short = true }
   }
 
-  search.agreeing_alignment(problem, effort, edit allowance)
+  search.agreeing_alignment(problem, problem.error_limit, effort, edit allowance)
 }
 
 // A faint principal direction of some expected vectors: a tied group, or one vector by itself.

@@ -62,8 +62,9 @@ fn best_within(problem: Problem, budget: Budget) -> Outcome {
 }
 
 // Looks only for an alignment that's within the tolerance, so it gives up much sooner. What it
-// returns is its best try, which may still be over the limit.
-pub fn agreeing_alignment(problem: Problem, effort: Size, edit allowance: Allowance) -> Fit? {
+// returns is its best try, which may still be over the limit. It stops early at an error of
+// `good_enough`.
+pub fn agreeing_alignment(problem: Problem, good_enough: F64, effort: Size, edit allowance: Allowance) -> Fit? {
   // Without a turn, the landmarks are only a way to save the cost of a fit.
   landmark_steps = landmarks.steps_to_find(problem)
   if not problem.allowed.may_turn() and landmark_steps > steps_per_round(problem) {
@@ -76,7 +77,7 @@ pub fn agreeing_alignment(problem: Problem, effort: Size, edit allowance: Allowa
   if marks.rule_out_agreement(problem) { return none }
 
   if needs_search(problem) {
-    agreeing_search(problem, marks, effort, edit allowance)
+    agreeing_search(problem, marks, good_enough, effort, edit allowance)
   } else {
     agreeing_fit(problem, effort, edit allowance)
   }
@@ -102,6 +103,7 @@ fn agreeing_fit(problem: Problem, effort: Size, edit allowance: Allowance) -> Fi
 fn agreeing_search(
   problem: Problem,
   marks: Landmarks,
+  good_enough: F64,
   effort: Size,
   edit allowance: Allowance,
 ) -> Fit? {
@@ -112,7 +114,7 @@ fn agreeing_search(
   var matcher = Matcher(problem, marks)
   var search = Search(problem, allowance.budget_for(problem, effort), matcher.drift)
   search.worst_score = search.hopeless_score()
-  search.good_enough = max(problem.error_limit, rounding)
+  search.good_enough = max(good_enough, rounding)
   has_covered = search.scan(marks, edit matcher, marks.slack_for_agreement(problem))
   has_refined_all = search.refine_shortlist()
   allowance.charge(search.steps_spent)

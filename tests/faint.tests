@@ -148,3 +148,38 @@ test "partners that are nearly right or only rounding agree, in any mixture" (
   FaintCase { expected, actual } = faint_case(edit rng, plain, [:nearly_right, :rounding], allowed)
   expect compare(expected, actual, allowed, quiet).verdict == :agree
 }
+
+fn expect_right_remedies(
+  seed: u32,
+  shape: Shape,
+  count: Dimension,
+  dimension: Dimension,
+  bits: FreedomBits,
+) {
+  var rng = random.new(seed)
+  used = untied_freedoms(bits)
+  plain = random_answer(edit rng, shape, count, dimension, [])
+  FaintCase { expected, actual } = faint_case(edit rng, plain, [:right, :rounding], used)
+  allowed = used.filter(_ => rng.chance(0.5))
+  found = compare(expected, actual, allowed)
+  expect found.agrees() or found.remedies.any(remedy => remedy.all(needed => used.has(needed)))
+  for remedy in found.remedies {
+    expect compare(expected, actual, allowed + remedy, quiet).agrees()
+  }
+}
+
+test "with faint vectors, each remedy works, and the freedoms that made the copy are suggested" (
+  seed: u32,
+  shape: Shape,
+  count: Dimension,
+  dimension: Dimension,
+  bits: FreedomBits,
+) {
+  set_time_limit(120s)
+  expect_right_remedies(seed, shape, count, dimension, bits)
+}
+
+test "a remedy isn't missed for a wrong guess at which partner is rounding, or a near miss" {
+  expect_right_remedies(4, :scattered, 4, 4, 82)
+  expect_right_remedies(0, :orthonormal, 2, 4, 29)
+}
