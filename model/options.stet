@@ -22,8 +22,7 @@ pub data Options {
   tie_tolerance: Tolerance? = none,
   // Limits the search that's needed if a rotation or a reflection is free together with signs,
   // order, lengths or bases, or if close values leave it open which vectors fill a tied group. Its
-  // longest time is in proportion to this. In a large answer, it also limits which remedies are
-  // looked for.
+  // longest time is in proportion to this. It also limits the search for remedies.
   search_effort: Size = 100,
   // Whether to work out `remedies` when the answers don't agree, which takes further comparisons.
   finds_remedies: Bool = true,

@@ -51,7 +51,8 @@ pub fn agreeing_alignment(problem: Problem, effort: Size, edit allowance: Allowa
 
     // Within the stand-in's own limit, one partner could use up the leeway of them all.
     (posed, good_enough) = (stand_in(problem, guess), min(problem.error_limit, faint_leeway))
-    tried = search.agreeing_alignment(posed, good_enough, guess.effort, edit allowance) else continue
+    tried =
+      search.agreeing_alignment(posed, good_enough, guess.effort, edit allowance) else continue
     budget = allowance.budget_for(problem, guess.effort)
     var work = copy budget
     found = fit.refine(problem, tried.transformation.turn, edit work)

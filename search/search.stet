@@ -64,7 +64,12 @@ fn best_within(problem: Problem, budget: Budget) -> Outcome {
 // Looks only for an alignment that's within the tolerance, so it gives up much sooner. What it
 // returns is its best try, which may still be over the limit. It stops early at an error of
 // `good_enough`.
-pub fn agreeing_alignment(problem: Problem, good_enough: F64, effort: Size, edit allowance: Allowance) -> Fit? {
+pub fn agreeing_alignment(
+  problem: Problem,
+  good_enough: F64,
+  effort: Size,
+  edit allowance: Allowance,
+) -> Fit? {
   // Without a turn, the landmarks are only a way to save the cost of a fit.
   landmark_steps = landmarks.steps_to_find(problem)
   if not problem.allowed.may_turn() and landmark_steps > steps_per_round(problem) {
