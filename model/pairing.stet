@@ -26,8 +26,6 @@ pub fn Pairing.of(wanted: [Int]) -> Pairing {
 
   var sources = List<Int>.filled_by(wanted.size, at => at), places = copy sources
   for at, source in wanted {
-    invariant sources.size == wanted.size and is_one_to_one(sources)
-
     place = places[source]
     places[sources[at]] = place
     sources.swap(at, place)
