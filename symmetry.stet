@@ -5,6 +5,7 @@ pub module
 
 import ./align/measure { measure }
 import ./align/problem { Problem }
+import ./linear/scalar
 import ./linear/turn
 import ./linear/vector
 import ./model/answer
@@ -18,6 +19,7 @@ import ./search/remedies { find_remedies }
 import ./search/groupings
 
 pub type Answer = answer.Answer
+pub type Complex = scalar.Complex
 pub type CompareError = answer.CompareError
 pub type Side = answer.Side
 pub type Freedom = freedom.Freedom

@@ -1,34 +1,34 @@
 // Singular values and eigenvalues by Jacobi's methods. They aren't the fastest, but they keep small
 // values accurate beside large ones, which matters for a shape that's nearly flat.
 
-import math
+import ./scalar { Scalar }
 import ./vector { Vector }
 
 // Convergence is quadratic, and takes about ten sweeps. This only stops rounding from cycling.
 const max_sweeps = 60
 
 // One term of a singular value decomposition. The vectors have length 1, unless `size` is 0.
-pub data Term { size: F64, left: Vector, right: Vector }
+pub data Term<T: Scalar = F64> { size: F64, left: List<T>, right: List<T> }
 
 // The matrix as a sum of terms `size * left * right^T`, largest first. There's one for each row or
-// for each column, whichever are fewer.
-pub fn singular_terms(rows: [Vector]) -> List<Term> {
+// for each column, whichever are fewer. A complex `right` isn't conjugated in that sum.
+pub fn singular_terms<T: Scalar>(rows: [List<T>]) -> List<Term<T>> {
   if rows.size <= vector.width(rows) { return terms_of_wide(rows) }
   terms_of_wide(vector.transposed(rows))
     .map(term => Term { size: term.size, left: term.right, right: term.left })
 }
 
-fn terms_of_wide(matrix: [Vector]) -> List<Term> {
+fn terms_of_wide<T: Scalar>(matrix: [List<T>]) -> List<Term<T>> {
   unit = max(vector.total_length(matrix), F64.smallest_normal())
   var rows = matrix.map(row => vector.scaled(row, 1.0 / unit))
-  var weights = vector.identity(rows.size)
+  var weights = vector.axes<T>(rows.size)
   for _ in 0..max_sweeps {
     if not orthogonalize_pairs(edit rows, edit weights) { break }
   }
 
   terms = List.filled_by(rows.size, at => Term {
-    size: vector.length(rows[at]) * unit,
-    left: weights[at],
+    size: vector.norm(rows[at]) * unit,
+    left: vector.conjugated(weights[at]),
     right: vector.direction(rows[at]),
   })
 
@@ -36,20 +36,20 @@ fn terms_of_wide(matrix: [Vector]) -> List<Term> {
 }
 
 // Makes each pair of rows perpendicular in turn. Returns false if they all were already.
-fn orthogonalize_pairs(edit rows: [Vector], edit weights: [Vector]) -> Bool {
+fn orthogonalize_pairs<T: Scalar>(edit rows: [List<T>], edit weights: [List<T>]) -> Bool {
   precision = F64.epsilon() * F64(vector.width(rows)).sqrt()
-  var lengths = rows.map(row => vector.length(row)), changed = false
+  var lengths = rows.map(row => vector.norm(row)), changed = false
   for p in 0..rows.size {
     for q in p + 1..rows.size {
       // A row that the others span shrinks forever, and never becomes perpendicular to them.
       if min(lengths[p], lengths[q]) < 1e-60 { continue }
-      coupling = math.dot(rows[p], rows[q])
-      if coupling.abs() <= precision * lengths[p] * lengths[q] { continue }
+      coupling = vector.inner(rows[p], rows[q])
+      if coupling.magnitude() <= precision * lengths[p] * lengths[q] { continue }
 
       angle = Angle.that_decouples(lengths[p] * lengths[p], lengths[q] * lengths[q], coupling)
       angle.rotate_rows(edit rows, p, q)
       angle.rotate_rows(edit weights, p, q)
-      (lengths[p], lengths[q]) = (vector.length(rows[p]), vector.length(rows[q]))
+      (lengths[p], lengths[q]) = (vector.norm(rows[p]), vector.norm(rows[q]))
       changed = true
     }
   }
@@ -94,23 +94,25 @@ fn diagonalize_pairs(edit matrix: [Vector], edit directions: [Vector]) -> Bool {
   changed
 }
 
-type Angle { cos: F64, sin: F64 }
+// A complex `sin` carries a phase as well.
+type Angle<T: Scalar> { cos: F64, sin: T }
 
-// The smallest angle that diagonalizes [[first, coupling], [coupling, second]].
-fn Angle.that_decouples(first: F64, second: F64, coupling: F64) -> Angle {
-  ratio = (second - first) / (2.0 * coupling)
+// The smallest angle that diagonalizes [[first, coupling], [coupling.conj(), second]].
+fn Angle.that_decouples(first: F64, second: F64, coupling: T) -> Angle<T> {
+  strength = coupling.magnitude()
+  ratio = (second - first) / (2.0 * strength)
   tan = F64(1).copysign(ratio) / (ratio.abs() + ratio.hypot(1.0))
   cos = 1.0 / (1.0 + tan * tan).sqrt()
-  Angle { cos, sin: cos * tan }
+  Angle { cos, sin: coupling / strength * (cos * tan) }
 }
 
-fn Angle.rotate(self, x: F64, y: F64) -> (F64, F64) { (@cos * x - @sin * y, @sin * x + @cos * y) }
+fn Angle.rotate(self, x: T, y: T) -> (T, T) { (x * @cos - @sin * y, @sin.conj() * x + y * @cos) }
 
-fn Angle.rotate_rows(self, edit rows: [Vector], p: Int, q: Int) {
+fn Angle.rotate_rows(self, edit rows: [List<T>], p: Int, q: Int) {
   rows.edit_two(p, q, (edit a, edit b) => @rotate_all(edit a, edit b))
 }
 
-simd fn Angle.rotate_all(self, edit xs: [F64], edit ys: [F64]) {
+simd fn Angle.rotate_all(self, edit xs: [T], edit ys: [T]) {
   require xs.size == ys.size
 
   for i in 0..xs.size { (xs[i], ys[i]) = @rotate(xs[i], ys[i]) }
