@@ -3,9 +3,9 @@
 part faint_group
 
 import math
+import ./isometry { onto_axes }
 import ./jacobi { Term }
 import ./procrustes
-import ./turn { onto_axes }
 import ./vector { Vector }
 
 // Among unit vectors, a direction with no more extent than this is only rounding.

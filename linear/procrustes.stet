@@ -1,7 +1,9 @@
 // The turn that brings each source nearest to its target, in the least-squares sense.
 
+import ./isometry { Isometry, compress, onto_axes }
 import ./jacobi
-import ./turn { Turn, compress, onto_axes }
+import ./scalar { Scalar }
+import ./turn { Turn }
 import ./vector { Vector }
 
 // The best rotation, or with `may_reflect` the best turn of either handedness (Kabsch's algorithm).
@@ -9,24 +11,38 @@ pub fn best_rotation(targets: [Vector], sources: [Vector], may_reflect: Bool) ->
   require targets.size == sources.size
   claim may_reflect or not result.reflects()
 
+  (to_axes, from_axes) = matching_axes(targets, sources)
+  dimension = vector.width(targets)
+  mirrors = with_few_mirrors(to_axes.then(from_axes), dimension).mirrors
+  var best = Turn { mirrors: mirrors.map(mirror => mirror.normal) }
+  if best.reflects() and not may_reflect {
+    // The last axis has the least correlation, so it's the cheapest one to get wrong.
+    best.mirrors.push(from_axes.apply(vector.axis<F64>(dimension, dimension - 1)))
+  }
+
+  best
+}
+
+// The best orthogonal or unitary map.
+pub fn best_isometry<T: Scalar>(targets: [List<T>], sources: [List<T>]) -> Isometry<T> {
+  require targets.size == sources.size
+
+  (to_axes, from_axes) = matching_axes(targets, sources)
+  with_few_mirrors(to_axes.then(from_axes), vector.width(targets))
+}
+
+// The best map, in two halves: from the sources to axes in order of their correlation, and from
+// those to the targets.
+fn matching_axes<T: Scalar>(targets: [List<T>], sources: [List<T>]) -> (Isometry<T>, Isometry<T>) {
   // Compressing keeps the matrix small if the vectors are long. It also gives a thin shape's small
   // extents their own coordinates, where squaring doesn't lose them beside the large ones.
   target = compress(targets)
   source = compress(sources)
   terms = jacobi.singular_terms(correlation(source.rows, target.rows))
-  to_axes = source.turn.then(onto_axes_within(vector.width(sources), terms.map(term => term.left)))
-  from_axes = target.turn.then(
-    onto_axes_within(vector.width(targets), terms.map(term => term.right))
-  ).inverse()
-
-  dimension = vector.width(targets)
-  var best = with_few_mirrors(to_axes.then(from_axes), dimension)
-  if best.reflects() and not may_reflect {
-    // The last axis has the least correlation, so it's the cheapest one to get wrong.
-    best.mirrors.push(from_axes.apply(vector.axis(dimension, dimension - 1)))
-  }
-
-  best
+  lefts = terms.map(term => term.left)
+  rights = terms.map(term => vector.conjugated(term.right))
+  to_axes = source.turn.then(onto_axes_within(vector.width(sources), lefts))
+  (to_axes, target.turn.then(onto_axes_within(vector.width(targets), rights)).inverse())
 }
 
 // The best single mirror, or no mirror if none helps.
@@ -60,19 +76,22 @@ pub fn mirrors_between_moments(targets: [Vector], sources: [Vector]) -> List<Vec
   })
 }
 
-// The matrix a^T b.
-fn correlation(a: [Vector], b: [Vector]) -> List<Vector> { vector.product(vector.transposed(a), b) }
+// The matrix a^T b, with b conjugated.
+fn correlation<T: Scalar>(a: [List<T>], b: [List<T>]) -> List<List<T>> {
+  vector.product(vector.transposed(a), b.map(row => vector.conjugated(row)))
+}
 
-fn onto_axes_within(dimension: Size, rows: [Vector]) -> Turn {
+fn onto_axes_within<T: Scalar>(dimension: Size, rows: [List<T>]) -> Isometry<T> {
   onto_axes(rows.map(row => padded(row, dimension)))
 }
 
-fn padded(take row: Vector, dimension: Size) -> Vector {
-  row.grow_to(dimension, 0.0)
+fn padded<T: Scalar>(take row: List<T>, dimension: Size) -> List<T> {
+  row.grow_to(dimension, T(0))
   row
 }
 
 // The same map, with at most one mirror for each dimension.
-fn with_few_mirrors(take long: Turn, dimension: Size) -> Turn {
-  if long.mirrors.size <= dimension { long } else { onto_axes(long.matrix(dimension)) }
+fn with_few_mirrors<T: Scalar>(take long: Isometry<T>, dimension: Size) -> Isometry<T> {
+  if long.mirrors.size <= dimension { return long }
+  onto_axes(long.matrix(dimension).map(row => vector.conjugated(row)))
 }

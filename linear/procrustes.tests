@@ -1,4 +1,5 @@
 import random
+import ../tests/complex_helpers as complex
 import ../tests/helpers {
   determinant, distance, dot, is_close, is_orthonormal, mirrored, random_rows, rotated,
 }
@@ -59,4 +60,30 @@ test "in the plane, the angle is the one from the textbook formula" (seed: u32, 
   angle = across.atan2(along)
   matrix = best_rotation(targets, sources, false).matrix(2)
   expect distance(matrix, [[angle.cos(), -angle.sin()], [angle.sin(), angle.cos()]]) < 1e-10
+}
+
+test "a unitary map is found to full precision, and no random one beats the best" (
+  seed: u32,
+  count: Extent,
+  dimension: Extent,
+  thinness: Thinness,
+) {
+  var rng = random.new(seed)
+  var thin = complex.random_rows(edit rng, count, dimension)
+  for edit row in thin {
+    for i in 1..row.size { row[i] *= F64(0.1).powi(thinness) }
+  }
+
+  shape = complex.product(thin, complex.random_unitary(edit rng, dimension))
+  turned = complex.product(shape, complex.random_unitary(edit rng, dimension))
+  expect complex.distance(shape, best_isometry(shape, turned).apply_to_all(turned)) < 1e-13
+
+  others = complex.random_rows(edit rng, count, dimension)
+  best = best_isometry(shape, others)
+  expect complex.is_orthonormal(best.matrix(dimension))
+  for _ in 0..30 {
+    tried = complex.product(others, complex.random_unitary(edit rng, dimension))
+    expect complex.distance(shape, best.apply_to_all(others))
+      <= complex.distance(shape, tried) + 1e-12
+  }
 }

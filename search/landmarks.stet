@@ -2,9 +2,9 @@
 
 import math
 import ../align/problem { Problem, rounding }
+import ../linear/isometry { compress }
 import ../linear/jacobi
 import ../linear/procrustes
-import ../linear/turn { compress }
 import ../linear/vector { Vector }
 
 // Each vector has a landmark, at its own position in the list.

@@ -46,6 +46,21 @@ pub fn identity(size: Size) -> Rows {
   List.filled_by(size, p => List.filled_by(size, q => if p == q { one } else { zero }))
 }
 
+// A random phase for each row, and then a random rotation in each plane of two rows.
+pub fn random_unitary(edit rng: Rng, size: Size) -> Rows {
+  var rows = identity(size).map(row => times(row, random_phase(edit rng)))
+  for p in 0..size {
+    for q in 0..p {
+      angle = tau * rng.float()
+      (cos, sin) = (one * angle.cos(), random_phase(edit rng) * angle.sin())
+      turned = product([[cos, -sin], [sin.conj(), cos]], [rows[p], rows[q]])
+      (rows[p], rows[q]) = (turned[0], turned[1])
+    }
+  }
+
+  rows
+}
+
 // The rows and i times the rows, which span the same subspace with real weights.
 fn with_quarter_turns(rows: Rows) -> helpers.Rows {
   flattened(rows + rows.map(row => times(row, i)))
