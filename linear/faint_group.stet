@@ -11,36 +11,36 @@ pub const faint_leeway = 0.01
 const shortest_decomposed = 1e-45
 const widest_gap = 1e-20
 
-type FaintGroup {
-  targets: [Vector],
+type FaintGroup<T: Scalar> {
+  targets: [List<T>],
   // The largest length or extent that's faint.
   limit: F64,
   // The targets' principal directions, or none at all if nothing about them is faint.
-  directions: List<Term>,
+  directions: List<Term<T>>,
   // The targets with zeros in place of all that's faint.
-  clear: List<Vector>,
+  clear: List<List<T>>,
 }
 
-fn FaintGroup.new(targets: [Vector], limit: F64) -> FaintGroup {
+fn FaintGroup.new(targets: [List<T>], limit: F64) -> FaintGroup<T> {
   directions = principal_directions(targets)
   has_faint = directions.any(term => term.size <= limit)
-    or targets.any(row => 0.0 < vector.length(row) <= limit)
+    or targets.any(row => 0.0 < vector.norm(row) <= limit)
   if not has_faint {
     return FaintGroup { targets, limit, directions: [], clear: targets }
   }
 
-  long = targets.map(row => vector.scaled(row, if vector.length(row) > limit { 1.0 } else { 0.0 }))
+  long = targets.map(row => vector.scaled(row, if vector.norm(row) > limit { 1.0 } else { 0.0 }))
   clear = projected(long, principal_directions(long).filter(term => term.size > limit))
   FaintGroup { targets, limit, directions, clear }
 }
 
 // The singular terms, largest first. It keeps those of the shortest rows, and leaves out any that
 // is only the rounding of longer ones.
-pub fn principal_directions(rows: [Vector]) -> List<Term> {
+pub fn principal_directions<T: Scalar>(rows: [List<T>]) -> List<Term<T>> {
   units = vector.directions(rows)
   span = spanning_terms(units)
   size = max(vector.total_length(rows), F64.smallest_normal())
-  lengths = closed_up(rows.map(row => vector.length(row) / size))
+  lengths = closed_up(rows.map(row => vector.norm(row) / size))
   relative =
     List.filled_by(rows.size, at => vector.scaled(coordinates(units[at], span), lengths[at]))
   axes = span.map(term => term.right)
@@ -65,27 +65,26 @@ fn closed_up(take lengths: List<F64>) -> List<F64> {
 
 // A mixing toward the clear targets leaves the sources' spare directions at any angle. This turns
 // them to face the faint ones, as an untied vector's sign would be chosen, and shrinks nothing.
-fn FaintGroup.facing(self, take weights: List<Vector>, sources: [Vector]) -> List<Vector> {
+fn FaintGroup.facing(self, take weights: List<List<T>>, sources: [List<T>]) -> List<List<T>> {
   rounding = negligible_extent * vector.total_length(@targets)
   faint = @directions.filter(term => rounding < term.size <= @limit)
   if faint.is_empty() { return weights }
 
   var mixed = projected(vector.product(weights, sources), faint)
-  for at, row in @clear { vector.add_multiple(edit mixed[at], row, 1.0) }
-  best = procrustes.best_rotation(vector.transposed(@targets), vector.transposed(mixed), true)
+  for at, row in @clear { vector.add_multiple(edit mixed[at], row, T(1)) }
+  best = procrustes.best_isometry(vector.transposed(@targets), vector.transposed(mixed))
   vector.transposed(best.apply_to_all(vector.transposed(weights)))
 }
 
 // `has_faint` says whether the weights make any of the targets' faint directions.
-type Reach { weights: List<Vector>, has_faint: Bool }
+type Reach<T: Scalar> { weights: List<List<T>>, has_faint: Bool }
 
 // Invertible mixings that also reach each faint direction that the sources have.
-fn FaintGroup.reaching(self, sources: [Vector]) -> List<Reach> {
+fn FaintGroup.reaching(self, sources: [List<T>]) -> List<Reach<T>> {
   if @directions.is_empty() { return [] }
 
   // With each source at length 1, a faint target is given as much that's spare as a zero is.
-  own_sizes =
-    @targets.map(row => if vector.length(row) > @limit { vector.length(row) } else { 1.0 })
+  own_sizes = @targets.map(row => if vector.norm(row) > @limit { vector.norm(row) } else { 1.0 })
   by_direction = @mixing(sources, sources.map(row => length_or_one(row)), own_sizes)
 
   // The sources are evened out with the group, unless all of that is faint.
@@ -100,7 +99,7 @@ fn FaintGroup.reaching(self, sources: [Vector]) -> List<Reach> {
 // Each source is measured in its unit. Their widest directions make the targets, and the spare ones
 // are kept, each target's share of them multiplied by its `spare_sizes`. Returns none if that would
 // be singular.
-fn FaintGroup.mixing(self, sources: [Vector], units: [F64], spare_sizes: [F64]) -> Reach? {
+fn FaintGroup.mixing(self, sources: [List<T>], units: [F64], spare_sizes: [F64]) -> Reach<T>? {
   measured = List.filled_by(sources.size, at => sources[at].map(x => x / units[at]))
   var span = spanning_terms(measured), reached = copy @directions
 
@@ -109,7 +108,7 @@ fn FaintGroup.mixing(self, sources: [Vector], units: [F64], spare_sizes: [F64]) 
     span.truncate(reached.size)
     count = reached.size
     reached.retain(
-      term => term.size > @limit or points_along(vector.length(coordinates(term.right, span)))
+      term => term.size > @limit or points_along(vector.norm(coordinates(term.right, span)))
     )
     if reached.size == count { break }
   }
@@ -120,13 +119,14 @@ fn FaintGroup.mixing(self, sources: [Vector], units: [F64], spare_sizes: [F64]) 
     return none
   }
 
-  recipes = vector.product(overlaps, span.map(term => vector.scaled(term.left, 1.0 / term.size)))
+  inverse = span.map(term => vector.scaled(vector.conjugated(term.left), 1.0 / term.size))
+  recipes = vector.product(overlaps, inverse)
   var weights = vector.product(@targets.map(row => coordinates(row, reached)), recipes)
   to_axes = onto_axes(span.map(term => term.left))
   from_axes = onto_axes(reached.map(term => term.left)).inverse()
   for column, unit in units {
-    var spare = to_axes.apply(vector.axis(units.size, column))
-    spare[..span.size].fill(0.0)
+    var spare = to_axes.apply(vector.axis<T>(units.size, column))
+    spare[..span.size].fill(T(0))
     for at, share in from_axes.apply(spare) {
       weights[at][column] = (weights[at][column] + share * spare_sizes[at]) / unit
     }
@@ -138,14 +138,16 @@ fn FaintGroup.mixing(self, sources: [Vector], units: [F64], spare_sizes: [F64]) 
 // Whether a partner at an angle with this cosine can be brought to within the leeway.
 pub fn points_along(cosine: F64) -> Bool { cosine >= (1.0 - faint_leeway * faint_leeway).sqrt() }
 
-fn coordinates(row: [F64], terms: [Term]) -> Vector { terms.map(term => math.dot(row, term.right)) }
+fn coordinates<T: Scalar>(row: [T], terms: [Term<T>]) -> List<T> {
+  terms.map(term => vector.inner(row, term.right))
+}
 
 // The rows' parts along the terms' directions.
-fn projected(rows: [Vector], terms: [Term]) -> List<Vector> {
+fn projected<T: Scalar>(rows: [List<T>], terms: [Term<T>]) -> List<List<T>> {
   rows.map(row => {
     var along = vector.scaled(row, 0.0)
     for term in terms {
-      vector.add_multiple(edit along, term.right, math.dot(row, term.right))
+      vector.add_multiple(edit along, term.right, vector.inner(row, term.right))
     }
 
     along

@@ -67,3 +67,9 @@ fn with_quarter_turns(rows: Rows) -> helpers.Rows {
 }
 
 pub fn is_orthonormal(rows: Rows) -> Bool { helpers.is_orthonormal(with_quarter_turns(rows)) }
+
+// The singular values, largest first. The real rows have each of them twice.
+pub fn extents(rows: Rows) -> List<F64> {
+  doubled = helpers.extents(with_quarter_turns(rows))
+  List.filled_by(rows.size, at => doubled[2 * at])
+}
