@@ -19,6 +19,7 @@ import ./search/remedies { find_remedies }
 import ./search/groupings
 
 pub type Answer = answer.Answer
+pub type ImaginaryParts = answer.ImaginaryParts
 pub type Complex = scalar.Complex
 pub type CompareError = answer.CompareError
 pub type Side = answer.Side
@@ -77,19 +78,29 @@ pub fn compare(
   }
 
   // The error is what the transformation leaves, and so is each of the distances that make it up.
-  claim if succeeds {
+  claim if succeeds and rules.are_real(expected, actual) {
     identical(
       result.error,
       vector.total_distance(expected.vectors, result.transformation.apply(actual.vectors)),
     )
   }
 
-  claim if succeeds {
+  claim if succeeds and rules.are_real(expected, actual) {
     aligned = result.transformation.apply(actual.vectors)
     result.distances.size == expected.vectors.size
       and identical(result.error, vector.length(result.distances))
       and every at, distance in result.distances {
         identical(distance, vector.distance(expected.vectors[at], aligned[at]))
+      }
+  }
+
+  claim if succeeds and not rules.are_real(expected, actual) {
+    wanted = expected.complex_vectors()
+    aligned = result.transformation.apply_complex(actual.complex_vectors())
+    result.distances.size == expected.vectors.size
+      and identical(result.error, vector.length(result.distances))
+      and every at, distance in result.distances {
+        identical(distance, vector.distance(wanted[at], aligned[at]))
       }
   }
 
@@ -127,6 +138,11 @@ pub fn compare(
   answer.check_comparable(expected, actual)
   if allowed.has(:basis) and expected.values.size != expected.vectors.size {
     fail CompareError.basis_without_values
+  }
+
+  is_complex = answer.either_is_complex(expected, actual)
+  if is_complex and (allowed.has(:rotation) or allowed.has(:reflection)) {
+    fail CompareError.turn_of_complex_answer
   }
 
   limits = settings.limits_for(expected, options)

@@ -3,14 +3,14 @@
 
 import math
 import ../linear/mixing
+import ../linear/parts
 import ../linear/procrustes
+import ../linear/scalar { Scalar }
 import ../linear/turn { Turn }
 import ../linear/vector { Vector }
 import ../model/freedom { Allowed }
 import ../model/pairing { Pairing, is_in_order }
-import ../model/transformation {
-  Adjustment, BasisChange, Transformation, apply_without_turn, permits, uses_only,
-}
+import ../model/transformation { Adjustment, BasisChange, Transformation, permits, uses_only }
 import ./assignment
 import ./budget { Budget }
 import ./nearest
@@ -36,7 +36,7 @@ pub fn refine(problem: Problem, start: Turn, edit work: Budget) -> Fit {
   // carries on in the direction of the last, the more so the longer that has kept helping.
   var previous = copy problem.actual.rows, streak = 0.0
   for _ in 0..max_rounds {
-    sources = apply_without_turn(best.transformation, problem.actual.rows)
+    sources = problem.aligned(best.transformation, problem.actual.rows)
     ahead = extrapolated(previous, sources, streak / (streak + 3.0))
     next =
       fit_given_turn(problem, best_turn(problem.allowed, problem.expected.rows, ahead), edit work)
@@ -104,10 +104,10 @@ fn fit_given_pairing(problem: Problem, given: Turn, turned: Vectors, take pairin
   basis_changes = best_basis_changes(problem, turned)
   var steps = Transformation { pairing, adjustments, basis_changes, scale: 1.0, turn: given }
   if problem.allowed.scale and not problem.allowed.length {
-    steps.scale = best_scale(problem, apply_without_turn(steps, turned.rows))
+    steps.scale = best_scale(problem, problem.aligned(steps, turned.rows))
   }
 
-  error = vector.total_distance(problem.expected.rows, apply_without_turn(steps, turned.rows))
+  error = vector.total_distance(problem.expected.rows, problem.aligned(steps, turned.rows))
   Fit { transformation: steps, error }
 }
 
@@ -190,18 +190,35 @@ fn best_basis_changes(problem: Problem, actual: Vectors) -> List<BasisChange> {
   claim if problem.allowed.basis { result.map(change => change.members) == problem.values.ties }
 
   if not problem.allowed.basis { return [] }
-  problem.values.ties.map(members => BasisChange {
-    members,
-    weights: best_mixing(problem, actual, members).weights,
+  problem.values.ties.map(members => {
+    Mixing { weights, imaginary_weights, .. } = best_mixing(problem, actual, members)
+    BasisChange { members, weights, imaginary_weights }
   })
 }
 
-type Mixing { weights: List<Vector>, error: F64 }
+type Mixing { weights: List<Vector>, imaginary_weights: List<Vector> = [], error: F64 }
 
 fn best_mixing(problem: Problem, actual: Vectors, members: [Int]) -> Mixing {
   targets = members.map(at => problem.expected.rows[at])
   sources = members.map(at => actual.rows[problem.values.partner(at)])
-  var choices: List<List<Vector>> = [mixing.best_orthogonal(targets, sources)]
+  if not problem.is_complex {
+    (weights, error) = best_weights(problem, targets, sources)
+    return Mixing { weights, error }
+  }
+
+  // Mixing the two parts as real vectors could hide a conjugation.
+  (weights, error) =
+    best_weights(problem, parts.from_side_by_side(targets), parts.from_side_by_side(sources))
+  Mixing { weights: parts.real(weights), imaginary_weights: parts.imaginary(weights), error }
+}
+
+// Returns them with the error that they leave.
+fn best_weights<T: Scalar>(
+  problem: Problem,
+  targets: [List<T>],
+  sources: [List<T>],
+) -> (List<List<T>>, F64) {
+  var choices: List<List<List<T>>> = [mixing.best_orthogonal(targets, sources)]
   if problem.allowed.length {
     choices.append(
       mixing.invertible_choices(targets, sources, problem.short_length(), problem.faint_limit)
@@ -209,17 +226,13 @@ fn best_mixing(problem: Problem, actual: Vectors, members: [Int]) -> Mixing {
   }
 
   // Starting from the identity leaves equal answers with no error at all, even from rounding.
-  var best = Mixing {
-    weights: vector.identity(members.size),
-    error: vector.total_distance(targets, sources),
-  }
-
+  var best = vector.axes<T>(targets.size), least = vector.total_distance(targets, sources)
   for weights in take choices {
     error = vector.total_distance(targets, vector.product(weights, sources))
-    if error < best.error { best = Mixing { weights, error } }
+    if error < least { (best, least) = (weights, error) }
   }
 
-  best
+  (best, least)
 }
 
 fn best_scale(problem: Problem, aligned: [Vector]) -> F64 {

@@ -16,7 +16,12 @@ pub fn measure(
   limits: Limits,
   is_conclusive: Bool,
 ) -> Comparison {
-  distances = vector.distances(expected.vectors, steps.apply(actual.vectors))
+  distances = if answer.either_is_complex(expected, actual) {
+    vector.distances(expected.complex_vectors(), steps.apply_complex(actual.complex_vectors()))
+  } else {
+    vector.distances(expected.vectors, steps.apply(actual.vectors))
+  }
+
   error = vector.length(distances)
   value_error = values.largest_difference(expected.values, actual.values, steps.pairing.sources)
   if not (has_positive_factors(steps) and error.is_finite() and value_error.is_finite()) {

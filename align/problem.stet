@@ -1,12 +1,13 @@
 // Two answers, made ready for fitting.
 
 import math
+import ../linear/parts
 import ../linear/vector { Vector }
 import ../model/answer { Answer }
 import ../model/freedom { Allowed }
 import ../model/options { Limits }
 import ../model/rules
-import ../model/transformation { Adjustment, Transformation, uses_only }
+import ../model/transformation { Adjustment, Transformation, apply_without_turn, uses_only }
 import ./values { Values }
 
 // In working units, an error this small may be nothing but rounding.
@@ -20,6 +21,8 @@ const shortest_fitted = 1e-280
 // squaring them is safe however large or small the originals are.
 pub data Problem {
   allowed: Allowed,
+  // If so, each row has a vector's real parts and its imaginary parts side by side.
+  is_complex: Bool,
   expected: Vectors,
   actual: Vectors,
   values: Values,
@@ -53,20 +56,37 @@ pub fn Problem.new(expected: Answer, actual: Answer, allowed: Allowed, limits: L
     rules.are_tied_groups(result.values.ties, expected.values, limits.tie)
   }
 
-  expected_size = vector.total_length(expected.vectors)
-  actual_size = vector.total_length(actual.vectors)
+  paired = Values(expected.values, actual.values, allowed, limits)
+  if not answer.either_is_complex(expected, actual) {
+    return Problem.of_rows(expected.vectors, actual.vectors, paired, allowed, limits)
+  }
+
+  wanted = parts.side_by_side(expected.complex_vectors())
+  given = parts.side_by_side(actual.complex_vectors())
+  Problem { ..Problem.of_rows(wanted, given, paired, allowed, limits), is_complex: true }
+}
+
+fn Problem.of_rows(
+  expected: [Vector],
+  actual: [Vector],
+  take paired: Values,
+  allowed: Allowed,
+  limits: Limits,
+) -> Problem {
+  expected_size = vector.total_length(expected)
+  actual_size = vector.total_length(actual)
   evens_sizes = (allowed.scale or allowed.length) and expected_size > 0.0 and actual_size > 0.0
   common_unit = power_of_two_near(max(expected_size, actual_size))
   expected_unit = if evens_sizes { expected_size } else { common_unit }
   actual_unit = if evens_sizes { actual_size } else { common_unit }
-  paired = Values(expected.values, actual.values, allowed, limits)
-  lengths = expected.vectors.map(row => vector.length(row))
+  lengths = expected.map(row => vector.length(row))
   faint_limit = if allowed.length { longest_faint(lengths, limits) } else { 0.0 }
 
   Problem {
     allowed,
-    expected: Vectors(in_units(expected.vectors, expected_unit)),
-    actual: Vectors(in_units(actual.vectors, actual_unit)),
+    is_complex: false,
+    expected: Vectors(in_units(expected, expected_unit)),
+    actual: Vectors(in_units(actual, actual_unit)),
     can_values_agree: paired.reach <= limits.value_error,
     values: paired,
     error_limit: limits.error / expected_unit,
@@ -83,8 +103,8 @@ fn longest_faint(lengths: [F64], limits: Limits) -> F64 {
   min(limits.error, (vector.largest_magnitude(lengths) / 1000.0).nextafter(0.0))
 }
 
-fn loses_vector(answer: Answer, unit: F64) -> Bool {
-  answer.vectors
+fn loses_vector(rows: [Vector], unit: F64) -> Bool {
+  rows
     .map(row => vector.length(row))
     .any(length => length > 0.0 and length / unit < shortest_fitted)
 }
@@ -123,6 +143,12 @@ pub fn Problem.neutral_factor(self) -> F64 {
 // within the limit here can still fail on them, if a step of it underflows.
 pub fn Problem.is_true_failure(self, least_error: F64) -> Bool {
   least_error > @error_limit and not @has_lost_vector
+}
+
+// Some rows like the actual ones, after every step but the turn.
+pub fn Problem.aligned(self, steps: Transformation, rows: [Vector]) -> List<Vector> {
+  if not @is_complex { return apply_without_turn(steps, rows) }
+  parts.side_by_side(steps.apply_complex(parts.from_side_by_side(rows)))
 }
 
 // What's true of every transformation that's fitted, however good or bad it is.

@@ -1,6 +1,7 @@
 // Rotations and reflections about the origin.
 
 import ./isometry { reflect }
+import ./scalar { Complex }
 import ./vector { Vector }
 
 // A map that keeps all lengths and angles, as reflections in one mirror after another. Each mirror
@@ -15,6 +16,14 @@ pub fn Turn.apply(self, point: [F64]) -> Vector {
   var image = copy point
   for normal in @mirrors { reflect(edit image, normal, 2.0) }
   image
+}
+
+pub fn Turn.apply_complex(self, take point: List<Complex>) -> List<Complex> {
+  for normal in @mirrors {
+    reflect(edit point, normal.map(x => Complex(x, 0.0)), Complex(2.0, 0.0))
+  }
+
+  point
 }
 
 pub fn Turn.apply_to_all(self, points: [Vector]) -> List<Vector> {

@@ -1,11 +1,20 @@
 // What a tester supplies, and the reasons that two answers can't be compared.
 
+import ../linear/parts
+import ../linear/scalar { Complex }
 import ../linear/vector { Vector }
 import ./rules
 
 // The vectors that a routine returned. `values` is empty, or has one for each vector, such as its
-// eigenvalue.
-pub data Answer { vectors: List<Vector>, values: List<F64> = [] }
+// eigenvalue. In a complex answer, those two hold only the real parts.
+pub data Answer {
+  vectors: List<Vector>,
+  values: List<F64> = [],
+  imaginary_parts: ImaginaryParts? = none,
+}
+
+// These have the shape of the real parts.
+pub data ImaginaryParts { vectors: List<Vector> }
 
 pub fn Answer.new(take vectors: List<Vector>, take values: List<F64> = []) -> Answer {
   Answer { vectors, values }
@@ -17,6 +26,36 @@ pub fn Answer.subspace(take vectors: List<Vector>) -> Answer {
   Answer { vectors, values }
 }
 
+// Complex vectors, with real values if they have any.
+pub fn Answer.complex(vectors: [List<Complex>], take values: List<F64> = []) -> Answer {
+  imaginary_parts = ImaginaryParts { vectors: parts.imaginary(vectors) }
+  Answer { vectors: parts.real(vectors), values, imaginary_parts }
+}
+
+pub fn Answer.complex_subspace(vectors: [List<Complex>]) -> Answer {
+  Answer.complex(vectors, List.filled(vectors.size, 0.0))
+}
+
+// Whether it was given as complex, even if its imaginary parts are all zero.
+pub fn Answer.is_complex(self) -> Bool { @imaginary_parts is not none }
+
+// Whether the two are compared as complex answers.
+pub fn either_is_complex(expected: Answer, actual: Answer) -> Bool {
+  expected.is_complex() or actual.is_complex()
+}
+
+// A real answer's have zero imaginary parts.
+pub fn Answer.complex_vectors(self) -> List<List<Complex>> {
+  imaginary = @imaginary_parts else return parts.widened(@vectors)
+  parts.joined(@vectors, imaginary.vectors)
+}
+
+// The Frobenius norm of the vectors.
+pub fn size_of(answer: Answer) -> F64 {
+  if answer.is_complex() { return vector.total_length(answer.complex_vectors()) }
+  vector.total_length(answer.vectors)
+}
+
 // How many coordinates each vector has.
 pub fn Answer.dimension(self) -> Size { vector.width(@vectors) }
 
@@ -26,10 +65,12 @@ pub type CompareError =
   | different_counts(Int, Int)
   | different_dimensions(Int, Int)
   | uneven_vector(Side, Int)
+  | uneven_parts(Side)
   | vector_not_finite(Side, Int)
   | value_not_finite(Side, Int)
   | wrong_value_count(Side)
   | basis_without_values
+  | turn_of_complex_answer
   | bad_tolerance
   | out_of_range
 
@@ -39,10 +80,12 @@ pub CompareError is Shown {
       :different_counts(wanted, got) => "expected {wanted} vectors, but got {got}"
       :different_dimensions(wanted, got) => "expected vectors of dimension {wanted}, but got {got}"
       :uneven_vector(side, at) => "{side.name} vector {at} doesn't have the dimension of vector 0"
+      :uneven_parts(side) => "the {side.name} answer's real and imaginary parts differ in shape"
       :vector_not_finite(side, at) => "{side.name} vector {at} holds a NaN or an infinity"
       :value_not_finite(side, at) => "{side.name} value {at} is a NaN or an infinity"
       :wrong_value_count(side) => "the {side.name} answer needs one value for each vector"
       :basis_without_values => "a free basis needs values to find ties by, or Answer.subspace"
+      :turn_of_complex_answer => "a complex answer can't be rotated or reflected"
       :bad_tolerance => "a tolerance has to be finite, and can't be negative"
       :out_of_range => "a length, a scale factor or the error doesn't fit in an F64"
     }
@@ -70,17 +113,25 @@ pub fn check_comparable(expected: Answer, actual: Answer) {
 }
 
 fn check_answer(answer: Answer, side: Side, needs_values: Bool) {
-  for at, row in answer.vectors {
-    if row.size != answer.dimension() { fail CompareError.uneven_vector(side, at) }
-    if row.any(x => not x.is_finite()) { fail CompareError.vector_not_finite(side, at) }
+  check_vectors(answer.vectors, answer.dimension(), side)
+  if answer.imaginary_parts is some(imaginary) {
+    if imaginary.vectors.size != answer.vectors.size { fail CompareError.uneven_parts(side) }
+    check_vectors(imaginary.vectors, answer.dimension(), side)
   }
 
-  if not vector.total_length(answer.vectors).is_finite() { fail CompareError.out_of_range }
+  if not size_of(answer).is_finite() { fail CompareError.out_of_range }
   if needs_values and answer.values.size != answer.vectors.size {
     fail CompareError.wrong_value_count(side)
   }
 
   if answer.values.find_where(x => not x.is_finite()) is some(at) {
     fail CompareError.value_not_finite(side, at)
+  }
+}
+
+fn check_vectors(rows: [Vector], dimension: Size, side: Side) {
+  for at, row in rows {
+    if row.size != dimension { fail CompareError.uneven_vector(side, at) }
+    if row.any(x => not x.is_finite()) { fail CompareError.vector_not_finite(side, at) }
   }
 }

@@ -9,6 +9,11 @@ pub type Freedom =
   | reflection  // All the vectors may be reflected in one mirror through the origin.
   | basis       // Tied vectors may be mixed orthogonally, or with `length` in any invertible way.
 
+pub table could_help(freedom: Freedom, is_complex: Bool) -> Bool {
+  :rotation or :reflection | true => false
+  _                        | _    => true
+}
+
 // A set of freedoms, in a form that's quick to test in an inner loop.
 pub data Allowed {
   sign: Bool,

@@ -45,7 +45,7 @@ pub fn limits_for(expected: Answer, options: Options) -> Limits {
     fail answer.CompareError.bad_tolerance
   }
 
-  size = vector.total_length(expected.vectors)
+  size = answer.size_of(expected)
   largest_value = vector.largest_magnitude(expected.values)
   proof rules.largest_magnitude_is_found(expected.values)
   Limits {

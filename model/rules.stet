@@ -14,7 +14,12 @@ pub spec fn are_comparable(
 ) -> Bool {
   have_one_shape(expected, actual)
     and (expected.values.size == expected.vectors.size or not allowed.has(:basis))
+    and (are_real(expected, actual) or not (allowed.has(:rotation) or allowed.has(:reflection)))
     and has_valid_tolerances(options)
+}
+
+pub spec fn are_real(expected: Answer, actual: Answer) -> Bool {
+  expected.imaginary_parts is none and actual.imaginary_parts is none
 }
 
 pub spec fn have_one_shape(expected: Answer, actual: Answer) -> Bool {
@@ -26,10 +31,16 @@ pub spec fn have_one_shape(expected: Answer, actual: Answer) -> Bool {
 }
 
 spec fn has_shape(answer: Answer, count: Int, dimension: Int, value_count: Int) -> Bool {
-  answer.vectors.size == count
+  is_finite_matrix(answer.vectors, count, dimension)
     and answer.values.size == value_count
     and are_finite(answer.values)
-    and every row in answer.vectors { row.size == dimension and are_finite(row) }
+    and if answer.imaginary_parts is some(imaginary) {
+      is_finite_matrix(imaginary.vectors, count, dimension)
+    }
+}
+
+spec fn is_finite_matrix(rows: [List<F64>], count: Int, dimension: Int) -> Bool {
+  rows.size == count and every row in rows { row.size == dimension and are_finite(row) }
 }
 
 pub spec fn has_valid_tolerances(options: Options) -> Bool {
@@ -43,7 +54,13 @@ spec fn is_valid(tolerance: Tolerance) -> Bool {
 }
 
 pub spec fn error_limit(expected: Answer, options: Options) -> F64 {
-  allowance(options.tolerance, vector.total_length(expected.vectors))
+  size = if expected.imaginary_parts is none {
+    vector.total_length(expected.vectors)
+  } else {
+    vector.total_length(expected.complex_vectors())
+  }
+
+  allowance(options.tolerance, size)
 }
 
 pub spec fn value_limit(expected: Answer, options: Options) -> F64 {

@@ -1,5 +1,7 @@
 // What has to be done to the actual vectors to align them with the expected ones.
 
+import ../linear/parts
+import ../linear/scalar { Complex }
 import ../linear/turn { Turn }
 import ../linear/vector { Vector }
 import ./freedom { Allowed }
@@ -14,7 +16,17 @@ pub fn Adjustment.factor(self) -> F64 {
 
 // Replaces some tied vectors with combinations of themselves. `members` are positions in the
 // expected answer, and member i becomes the sum of `weights[i][j]` times member j.
-pub data BasisChange { members: List<Int>, weights: List<Vector> }
+pub data BasisChange {
+  members: List<Int>,
+  weights: List<Vector>,
+  // For complex answers, `weights` has only the real parts. For real ones, this is empty.
+  imaginary_weights: List<Vector> = [],
+}
+
+pub fn BasisChange.complex_weights(self) -> List<List<Complex>> {
+  if @imaginary_weights.is_empty() { return parts.widened(@weights) }
+  parts.joined(@weights, @imaginary_weights)
+}
 
 // The steps are taken in the order of the fields.
 pub data Transformation {
@@ -26,9 +38,15 @@ pub data Transformation {
   turn: Turn,
 }
 
+// Whether it has no complex step, as is always so if two real answers were compared.
+pub fn Transformation.is_real(self) -> Bool {
+  @basis_changes.all(change => change.imaginary_weights.is_empty())
+}
+
 // Returns the vectors aligned. They need the count and the dimension of those that were compared.
 pub fn Transformation.apply(self, vectors: [Vector]) -> List<Vector> {
   require vectors.size == @pairing.sources.size, vectors.size == @adjustments.size
+  require @is_real(), "a complex transformation needs apply_complex"
 
   // A vector that's in no change of basis isn't mixed with any other.
   claim every at in 0..vectors.size {
@@ -62,6 +80,23 @@ pub fn apply_without_turn(steps: Transformation, vectors: [Vector]) -> List<Vect
 
 // Position `at` after the pairing and its adjustment.
 fn adjusted_at(steps: Transformation, vectors: [Vector], at: Int) -> Vector {
+  vector.scaled(vectors[steps.pairing.sources[at]], steps.adjustments[at].factor())
+}
+
+// The same for complex vectors.
+pub fn Transformation.apply_complex(self, vectors: [List<Complex>]) -> List<List<Complex>> {
+  require vectors.size == @pairing.sources.size, vectors.size == @adjustments.size
+
+  var adjusted = List.filled_by(vectors.size, at => complex_adjusted_at(self, vectors, at))
+  for change in @basis_changes {
+    mixed = vector.product(change.complex_weights(), change.members.map(at => adjusted[at]))
+    for i, at in change.members { adjusted[at] = mixed[i] }
+  }
+
+  adjusted.map(row => @turn.apply_complex(vector.scaled(row, @scale)))
+}
+
+fn complex_adjusted_at(steps: Transformation, vectors: [List<Complex>], at: Int) -> List<Complex> {
   vector.scaled(vectors[steps.pairing.sources[at]], steps.adjustments[at].factor())
 }
 

@@ -7,6 +7,7 @@ import ../align/budget { Budget }
 import ../align/fit { Fit }
 import ../align/problem { Problem, rounding }
 import ../linear/mixing
+import ../linear/parts
 import ../linear/vector { Vector }
 import ./allowance { Allowance }
 import ./faint
@@ -95,10 +96,9 @@ fn regrouped(problem: Problem, partners: [Int]) -> Problem {
 // agree, that's the right grouping, however many others there are.
 fn partners_by_span(problem: Problem) -> List<Int> {
   wanted = problem.expected.directions
-  var overlaps = wanted.map(direction => overlaps_with([direction], problem.actual.directions))
+  var overlaps = wanted.map(direction => overlaps_with(problem, [direction]))
   for members in problem.values.ties {
-    span = mixing.spanning_terms(members.map(at => wanted[at])).map(term => term.right)
-    shared = overlaps_with(span, problem.actual.directions)
+    shared = overlaps_with(problem, axes_of(problem, members.map(at => wanted[at])))
     for at in members { overlaps[at] = shared }
   }
 
@@ -108,7 +108,16 @@ fn partners_by_span(problem: Problem) -> List<Int> {
   }).sources
 }
 
-// The squared length of each direction's projection onto some orthonormal axes.
-fn overlaps_with(axes: [Vector], directions: [Vector]) -> List<F64> {
-  directions.map(direction => math.sum_of(axes, axis => math.dot(axis, direction).powi(2)))
+// An orthonormal basis for the span of some unit vectors.
+fn axes_of(problem: Problem, units: [Vector]) -> List<Vector> {
+  if not problem.is_complex { return mixing.spanning_terms(units).map(term => term.right) }
+  parts.side_by_side(mixing.spanning_terms(parts.from_side_by_side(units)).map(term => term.right))
+}
+
+// The squared length of each actual direction's projection onto some orthonormal axes.
+fn overlaps_with(problem: Problem, take axes: List<Vector>) -> List<F64> {
+  if problem.is_complex { axes.append(parts.times_i(axes)) }
+  problem.actual.directions.map(
+    direction => math.sum_of(axes, axis => math.dot(axis, direction).powi(2))
+  )
 }

@@ -31,8 +31,10 @@ pub fn find_remedies(
 ) -> Remedies {
   claim succeeds
 
+  is_complex = answer.either_is_complex(expected, actual)
   var allowance = Allowance(Problem(expected, actual, Allowed.of(allowed), limits), effort)
-  others = Freedom.all.filter(other => not allowed.has(other))
+  others =
+    Freedom.all.filter(other => not allowed.has(other) and freedom.could_help(other, is_complex))
   costs = Map.of(others, other => {
     (other, search.steps_to_start(Problem(expected, actual, Allowed.of(allowed + [other]), limits)))
   })

@@ -70,9 +70,11 @@ pub fn agreeing_alignment(
   effort: Size,
   edit allowance: Allowance,
 ) -> Fit? {
-  // Without a turn, the landmarks are only a way to save the cost of a fit.
+  // Without a turn, the landmarks are only a way to save the cost of a fit. They're real, so they
+  // would rule out complex steps.
   landmark_steps = landmarks.steps_to_find(problem)
-  if not problem.allowed.may_turn() and landmark_steps > steps_per_round(problem) {
+  if problem.is_complex
+      or (not problem.allowed.may_turn() and landmark_steps > steps_per_round(problem)) {
     return agreeing_fit(problem, effort, edit allowance)
   }
 

@@ -11,6 +11,8 @@ pub const zero = Complex(0.0, 0.0)
 pub const one = Complex(1.0, 0.0)
 pub const i = Complex(0.0, 1.0)
 
+pub fn c(re: F64, im: F64 = 0.0) -> Complex { Complex(re, im) }
+
 pub fn random_rows(edit rng: Rng, count: Size, dimension: Size) -> Rows {
   List.filled_by(count, _ => List.filled_by(dimension, _ => Complex(rng.normal(), rng.normal())))
 }
