@@ -54,7 +54,10 @@ pub fn compare(
   claim if succeeds and not allowed.has(:reflection) { not result.transformation.turn.reflects() }
   claim if succeeds {
     used = result.transformation
-    (allowed.has(:sign) or every step in used.adjustments { not step.is_negated })
+    (allowed.has(:sign)
+        or allowed.has(:phase)
+        or every step in used.adjustments { not step.is_negated })
+      and (allowed.has(:phase) or every step in used.adjustments { step.phase_shift == scalar.one })
       and (allowed.has(:order) or pairing.is_in_order(used.pairing.sources))
       and (allowed.has(:scale) or used.scale == 1.0)
       and (allowed.has(:length) or every step in used.adjustments { step.stretch == 1.0 })
@@ -62,6 +65,9 @@ pub fn compare(
       and (allowed.has(:basis) or used.basis_changes.size == 0)
       and steps.has_positive_factors(used)
   }
+
+  // Real answers are aligned by real steps, which `apply` can take.
+  claim if succeeds and rules.are_real(expected, actual) { result.transformation.is_real() }
 
   // A change of basis mixes only vectors whose values are tied, and no vector is in two of them.
   claim if succeeds {
@@ -146,7 +152,7 @@ pub fn compare(
   }
 
   limits = settings.limits_for(expected, options)
-  problem = Problem(expected, actual, Allowed.of(allowed), limits)
+  problem = Problem(expected, actual, Allowed.of(allowed, is_complex), limits)
   outcome = groupings.best_alignment(problem, options.search_effort)
   transformation = problem.in_original_units(outcome.best.transformation)
   is_conclusive = outcome.is_conclusive and problem.is_true_failure(outcome.best.error)

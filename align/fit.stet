@@ -99,8 +99,14 @@ fn fit_given_pairing(problem: Problem, given: Turn, turned: Vectors, take pairin
   proved require problem.allowed.order or is_in_order(pairing.sources)
   claim problem.admits(result.transformation)
 
-  adjustments =
-    List.filled_by(problem.count(), at => best_adjustment(problem, turned, at, pairing.sources[at]))
+  adjustments = List.filled_by(problem.count(), at => {
+    if problem.allowed.phase {
+      best_phased_adjustment(problem, turned, at, pairing.sources[at])
+    } else {
+      best_adjustment(problem, turned, at, pairing.sources[at])
+    }
+  })
+
   basis_changes = best_basis_changes(problem, turned)
   var steps = Transformation { pairing, adjustments, basis_changes, scale: 1.0, turn: given }
   if problem.allowed.scale and not problem.allowed.length {
@@ -160,6 +166,11 @@ fn best_pairing(problem: Problem, actual: Vectors, edit work: Budget) -> Pairing
 // The squared distance that would be left between two vectors if they were paired.
 fn pair_cost(problem: Problem, actual: Vectors, at: Int, source: Int) -> F64 {
   if not problem.values.may_pair(at, source) { return F64.infinity() }
+  if problem.allowed.phase {
+    Adjustment { phase_shift, stretch, .. } = best_phased_adjustment(problem, actual, at, source)
+    return parts.squared_gap(problem.expected.rows[at], actual.rows[source], phase_shift * stretch)
+  }
+
   factor = best_adjustment(problem, actual, at, source).factor()
   vector.squared_gap(problem.expected.rows[at], actual.rows[source], factor)
 }
@@ -176,13 +187,34 @@ fn best_adjustment(problem: Problem, actual: Vectors, at: Int, source: Int) -> A
   if not problem.allowed.length { return Adjustment { is_negated } }
 
   reach = if is_negated { -along } else { along }
+  Adjustment { is_negated, stretch: best_stretch(problem, actual, at, source, reach) }
+}
+
+// The same, with a phase in place of the sign.
+fn best_phased_adjustment(problem: Problem, actual: Vectors, at: Int, source: Int) -> Adjustment {
+  claim not result.is_negated
+  claim problem.allowed.length or result.stretch == 1.0
+
+  if problem.values.is_tied(at) { return Adjustment {} }
+
+  // If they're perpendicular, no phase brings them closer, and the cosine's is only rounding.
+  cosine = parts.inner(problem.expected.directions[at], actual.directions[source])
+  size = cosine.magnitude()
+  phase_shift = if size < rounding { scalar.one } else { cosine / size }
+  if not problem.allowed.length { return Adjustment { phase_shift } }
+
+  along = parts.inner(problem.expected.rows[at], actual.directions[source])
+  reach = (along * phase_shift.conj()).re
+  Adjustment { phase_shift, stretch: best_stretch(problem, actual, at, source, reach) }
+}
+
+// `reach` is how far the expected vector goes in its partner's direction.
+fn best_stretch(problem: Problem, actual: Vectors, at: Int, source: Int, reach: F64) -> F64 {
   length = problem.expected.lengths[at]
 
   // A faint vector counts as a zero, unless its partner points its way.
   is_zero = problem.is_faint[at] and not mixing.points_along(reach / length)
-  stretch =
-    positive_factor(problem, reach, if is_zero { 0.0 } else { length }, actual.lengths[source])
-  Adjustment { is_negated, stretch }
+  positive_factor(problem, reach, if is_zero { 0.0 } else { length }, actual.lengths[source])
 }
 
 fn best_basis_changes(problem: Problem, actual: Vectors) -> List<BasisChange> {

@@ -3,6 +3,7 @@
 
 import math
 import random
+import ../linear/parts
 import ../linear/vector
 import ../model/pairing { Pairing }
 import ./budget { Budget }
@@ -78,7 +79,8 @@ fn choosing_order(problem: Problem, wanted: [Spot]) -> List<Int> {
   })
 }
 
-// How far along the line a vector lies, in a measure that its free sign or length doesn't change.
+// How far along the line a vector lies, in a measure that its free sign, phase or length doesn't
+// change.
 type Spot { at: Int, place: F64 }
 
 fn lined_up(problem: Problem, vectors: Vectors) -> List<Spot> {
@@ -87,6 +89,10 @@ fn lined_up(problem: Problem, vectors: Vectors) -> List<Spot> {
   line = vector.direction(List.filled_by(vector.width(vectors.rows), _ => rng.normal()))
   points = if problem.allowed.length { vectors.directions } else { vectors.rows }
   spots = List.filled_by(points.size, at => {
+    if problem.allowed.phase {
+      return Spot { at, place: parts.inner(points[at], line).magnitude() }
+    }
+
     along = math.dot(points[at], line)
     Spot { at, place: if problem.allowed.sign { along.abs() } else { along } }
   })

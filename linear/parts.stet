@@ -1,6 +1,7 @@
 // Complex vectors as real ones. With its real parts and its imaginary parts laid side by side, a
 // vector has the same length, and the same distance from another.
 
+import math
 import ./scalar { Complex }
 import ./vector { Vector }
 
@@ -35,4 +36,24 @@ pub fn from_side_by_side(rows: [Vector]) -> List<List<Complex>> {
 // Side-by-side rows, each multiplied by i.
 pub fn times_i(rows: [Vector]) -> List<Vector> {
   rows.map(row => vector.scaled(row[row.size / 2..], -1.0) + row[..row.size / 2])
+}
+
+// The inner product of two side-by-side rows. It's exactly real if they're equal.
+pub fn inner(a: [F64], b: [F64]) -> Complex {
+  half = a.size / 2
+  Complex(math.dot(a, b), math.dot(a[half..], b[..half]) - math.dot(a[..half], b[half..]))
+}
+
+// The squared distance from `a` to `factor * b`, for two side-by-side rows.
+pub fn squared_gap(a: [F64], b: [F64], factor: Complex) -> F64 {
+  require a.size == b.size
+
+  half = a.size / 2
+  var total = 0.0
+  for i in 0..half {
+    gap = Complex(a[i], a[half + i]) - factor * Complex(b[i], b[half + i])
+    total += gap.re * gap.re + gap.im * gap.im
+  }
+
+  total
 }

@@ -8,10 +8,13 @@ pub type Freedom =
   | rotation    // All the vectors may be rotated together about the origin.
   | reflection  // All the vectors may be reflected in one mirror through the origin.
   | basis       // Tied vectors may be mixed orthogonally, or with `length` in any invertible way.
+  | phase       // Each vector may be multiplied by its own complex number of magnitude 1.
 
+// Whether it may be suggested as a remedy.
 pub table could_help(freedom: Freedom, is_complex: Bool) -> Bool {
-  :rotation or :reflection | true => false
-  _                        | _    => true
+  :rotation or :reflection | true  => false
+  :phase                   | false => false
+  _                        | _     => true
 }
 
 // A set of freedoms, in a form that's quick to test in an inner loop.
@@ -23,17 +26,20 @@ pub data Allowed {
   rotation: Bool,
   reflection: Bool,
   basis: Bool,
+  phase: Bool,
 }
 
-pub fn Allowed.of(freedoms: [Freedom]) -> Allowed {
+// Between real answers, a phase can only be a sign.
+pub fn Allowed.of(freedoms: [Freedom], is_complex: Bool = false) -> Allowed {
   Allowed {
-    sign: freedoms.has(:sign),
+    sign: freedoms.has(:sign) or (freedoms.has(:phase) and not is_complex),
     order: freedoms.has(:order),
     scale: freedoms.has(:scale),
     length: freedoms.has(:length),
     rotation: freedoms.has(:rotation),
     reflection: freedoms.has(:reflection),
     basis: freedoms.has(:basis),
+    phase: freedoms.has(:phase) and is_complex,
   }
 }
 

@@ -8,10 +8,21 @@ import ./freedom { Allowed }
 import ./pairing { Pairing, is_in_order }
 
 // What's done to one vector by itself.
-pub data Adjustment { is_negated: Bool = false, stretch: F64 = 1.0 }
+pub data Adjustment {
+  is_negated: Bool = false,
+  stretch: F64 = 1.0,
+  // It has magnitude 1, and is just 1 unless the answers are complex and their phases are free.
+  phase_shift: Complex = scalar.one,
+}
 
+// The sign and the stretch, which are all that's done between real answers.
 pub fn Adjustment.factor(self) -> F64 {
   if @is_negated { -@stretch } else { @stretch }
+}
+
+// The vector's whole phase, including its sign.
+pub fn Adjustment.phase(self) -> Complex {
+  if @is_negated { -@phase_shift } else { @phase_shift }
 }
 
 // Replaces some tied vectors with combinations of themselves. `members` are positions in the
@@ -40,7 +51,8 @@ pub data Transformation {
 
 // Whether it has no complex step, as is always so if two real answers were compared.
 pub fn Transformation.is_real(self) -> Bool {
-  @basis_changes.all(change => change.imaginary_weights.is_empty())
+  @adjustments.all(adjustment => adjustment.phase_shift == scalar.one)
+    and @basis_changes.all(change => change.imaginary_weights.is_empty())
 }
 
 // Returns the vectors aligned. They need the count and the dimension of those that were compared.
@@ -97,7 +109,8 @@ pub fn Transformation.apply_complex(self, vectors: [List<Complex>]) -> List<List
 }
 
 fn complex_adjusted_at(steps: Transformation, vectors: [List<Complex>], at: Int) -> List<Complex> {
-  vector.scaled(vectors[steps.pairing.sources[at]], steps.adjustments[at].factor())
+  factor = steps.adjustments[at].phase() * steps.adjustments[at].stretch
+  vectors[steps.pairing.sources[at]].map(z => z * factor)
 }
 
 spec fn is_mixed(steps: Transformation, at: Int) -> Bool {
@@ -112,6 +125,8 @@ pub spec fn permits(allowed: Allowed, chosen: Turn) -> Bool {
 // Every step that isn't allowed does nothing.
 pub spec fn uses_only(steps: Transformation, allowed: Allowed) -> Bool {
   (allowed.sign or every adjustment in steps.adjustments { not adjustment.is_negated })
+    and (allowed.phase
+      or every adjustment in steps.adjustments { adjustment.phase_shift == scalar.one })
     and (allowed.length or every adjustment in steps.adjustments { adjustment.stretch == 1.0 })
     and (allowed.order or is_in_order(steps.pairing.sources))
     and (allowed.scale or steps.scale == 1.0)

@@ -32,11 +32,13 @@ pub fn find_remedies(
   claim succeeds
 
   is_complex = answer.either_is_complex(expected, actual)
-  var allowance = Allowance(Problem(expected, actual, Allowed.of(allowed), limits), effort)
+  var allowance =
+    Allowance(Problem(expected, actual, Allowed.of(allowed, is_complex), limits), effort)
   others =
     Freedom.all.filter(other => not allowed.has(other) and freedom.could_help(other, is_complex))
   costs = Map.of(others, other => {
-    (other, search.steps_to_start(Problem(expected, actual, Allowed.of(allowed + [other]), limits)))
+    wider = Allowed.of(allowed + [other], is_complex)
+    (other, search.steps_to_start(Problem(expected, actual, wider, limits)))
   })
 
   // The cheap sets go first, so that a costly one can't use up what they need. A set still comes
@@ -46,8 +48,9 @@ pub fn find_remedies(
   for extra in sets.sorted_by(set => (math.sum_of(set, other => costs[other]), set.size)) {
     if remedies.found.any(smaller => smaller.all(needed => extra.has(needed))) { continue }
 
-    wider = Allowed.of(allowed + extra)
+    wider = Allowed.of(allowed + extra, is_complex)
     if extra.has(:scale) and wider.length { continue }
+    if extra.has(:sign) and (allowed + extra).has(:phase) { continue }
     if extra.has(:basis) and expected.values.is_empty() { continue }
 
     posed = Problem(expected, actual, wider, limits)
