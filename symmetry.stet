@@ -1,5 +1,5 @@
-// Compares numerical answers that may differ in sign, order, scale, rotation or choice of basis,
-// and returns the transformation that best aligns them.
+// Compares numerical answers that may differ in sign, phase, order, scale, rotation, conjugation or
+// choice of basis, and returns the transformation that best aligns them.
 
 pub module
 
@@ -15,8 +15,8 @@ import ./model/options as settings
 import ./model/pairing
 import ./model/rules
 import ./model/transformation as steps
+import ./search/conjugation
 import ./search/remedies { find_remedies }
-import ./search/groupings
 
 pub type Answer = answer.Answer
 pub type ImaginaryParts = answer.ImaginaryParts
@@ -50,8 +50,9 @@ pub fn compare(
     fails
   }
 
-  // Only the allowed freedoms are used, and so nothing is mirrored unless it may be.
+  // Only the allowed freedoms are used, and so nothing is mirrored or conjugated unless it may be.
   claim if succeeds and not allowed.has(:reflection) { not result.transformation.turn.reflects() }
+  claim if succeeds and not allowed.has(:conjugation) { not result.transformation.conjugates }
   claim if succeeds {
     used = result.transformation
     (allowed.has(:sign)
@@ -153,7 +154,7 @@ pub fn compare(
 
   limits = settings.limits_for(expected, options)
   problem = Problem(expected, actual, Allowed.of(allowed, is_complex), limits)
-  outcome = groupings.best_alignment(problem, options.search_effort)
+  outcome = conjugation.best_alignment(problem, options.search_effort)
   transformation = problem.in_original_units(outcome.best.transformation)
   is_conclusive = outcome.is_conclusive and problem.is_true_failure(outcome.best.error)
   var found = measure(expected, actual, transformation, limits, is_conclusive)

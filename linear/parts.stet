@@ -38,6 +38,11 @@ pub fn times_i(rows: [Vector]) -> List<Vector> {
   rows.map(row => vector.scaled(row[row.size / 2..], -1.0) + row[..row.size / 2])
 }
 
+// The conjugate of a side-by-side row.
+pub fn conjugated(row: [F64]) -> Vector {
+  row[..row.size / 2] + vector.scaled(row[row.size / 2..], -1.0)
+}
+
 // The inner product of two side-by-side rows. It's exactly real if they're equal.
 pub fn inner(a: [F64], b: [F64]) -> Complex {
   half = a.size / 2

@@ -1,19 +1,20 @@
 // The ways in which two correct answers may differ.
 
 pub type Freedom =
-  | sign        // Each vector may be negated.
-  | order       // The vectors may come in any order, each with its value.
-  | scale       // All the vectors may be multiplied by one positive factor.
-  | length      // Each vector may be multiplied by a positive factor of its own.
-  | rotation    // All the vectors may be rotated together about the origin.
-  | reflection  // All the vectors may be reflected in one mirror through the origin.
-  | basis       // Tied vectors may be mixed orthogonally, or with `length` in any invertible way.
-  | phase       // Each vector may be multiplied by its own complex number of magnitude 1.
+  | sign         // Each vector may be negated.
+  | order        // The vectors may come in any order, each with its value.
+  | scale        // All the vectors may be multiplied by one positive factor.
+  | length       // Each vector may be multiplied by a positive factor of its own.
+  | rotation     // All the vectors may be rotated together about the origin.
+  | reflection   // All the vectors may be reflected in one mirror through the origin.
+  | basis        // Tied vectors may be mixed orthogonally, or with `length` in any invertible way.
+  | phase        // Each vector may be multiplied by its own complex number of magnitude 1.
+  | conjugation  // All the vectors may be conjugated together, though not their values.
 
 // Whether it may be suggested as a remedy.
 pub table could_help(freedom: Freedom, is_complex: Bool) -> Bool {
   :rotation or :reflection | true  => false
-  :phase                   | false => false
+  :phase or :conjugation   | false => false
   _                        | _     => true
 }
 
@@ -27,9 +28,10 @@ pub data Allowed {
   reflection: Bool,
   basis: Bool,
   phase: Bool,
+  conjugation: Bool,
 }
 
-// Between real answers, a phase can only be a sign.
+// Between real answers, a phase can only be a sign, and conjugation does nothing.
 pub fn Allowed.of(freedoms: [Freedom], is_complex: Bool = false) -> Allowed {
   Allowed {
     sign: freedoms.has(:sign) or (freedoms.has(:phase) and not is_complex),
@@ -40,6 +42,7 @@ pub fn Allowed.of(freedoms: [Freedom], is_complex: Bool = false) -> Allowed {
     reflection: freedoms.has(:reflection),
     basis: freedoms.has(:basis),
     phase: freedoms.has(:phase) and is_complex,
+    conjugation: freedoms.has(:conjugation) and is_complex,
   }
 }
 

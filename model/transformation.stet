@@ -41,6 +41,8 @@ pub fn BasisChange.complex_weights(self) -> List<List<Complex>> {
 
 // The steps are taken in the order of the fields.
 pub data Transformation {
+  // Whether all the vectors are conjugated.
+  conjugates: Bool = false,
   pairing: Pairing,
   // One for each expected vector.
   adjustments: List<Adjustment>,
@@ -51,7 +53,8 @@ pub data Transformation {
 
 // Whether it has no complex step, as is always so if two real answers were compared.
 pub fn Transformation.is_real(self) -> Bool {
-  @adjustments.all(adjustment => adjustment.phase_shift == scalar.one)
+  not @conjugates
+    and @adjustments.all(adjustment => adjustment.phase_shift == scalar.one)
     and @basis_changes.all(change => change.imaginary_weights.is_empty())
 }
 
@@ -110,7 +113,9 @@ pub fn Transformation.apply_complex(self, vectors: [List<Complex>]) -> List<List
 
 fn complex_adjusted_at(steps: Transformation, vectors: [List<Complex>], at: Int) -> List<Complex> {
   factor = steps.adjustments[at].phase() * steps.adjustments[at].stretch
-  vectors[steps.pairing.sources[at]].map(z => z * factor)
+  vectors[steps.pairing.sources[at]].map(
+    z => (if steps.conjugates { z.conj() } else { z }) * factor
+  )
 }
 
 spec fn is_mixed(steps: Transformation, at: Int) -> Bool {
@@ -131,6 +136,7 @@ pub spec fn uses_only(steps: Transformation, allowed: Allowed) -> Bool {
     and (allowed.order or is_in_order(steps.pairing.sources))
     and (allowed.scale or steps.scale == 1.0)
     and (allowed.basis or steps.basis_changes.size == 0)
+    and (allowed.conjugation or not steps.conjugates)
     and permits(allowed, steps.turn)
 }
 

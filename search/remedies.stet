@@ -9,7 +9,7 @@ import ../model/answer { Answer }
 import ../model/freedom { Allowed, Freedom }
 import ../model/options { Limits }
 import ./allowance { Allowance }
-import ./groupings
+import ./conjugation
 import ./search
 
 // A greedy pairing that needs more than this share of the allowance is given up.
@@ -71,7 +71,7 @@ pub fn find_remedies(
     }
 
     allowance.is_cut_short = false
-    tried = groupings.agreeing_alignment(posed, effort, edit allowance)
+    tried = conjugation.agreeing_alignment(posed, effort, edit allowance)
     if tried is some(found) and passes(expected, actual, limits, posed, found) {
       remedies.found.push(extra)
     } else if allowance.is_cut_short {
@@ -87,8 +87,10 @@ pub fn find_remedies(
 fn quick_alignment(posed: Problem, allowance: Allowance) -> Fit? {
   if not posed.allowed.order or posed.allowed.may_turn() { return none }
   if F64(fit.steps_to_turn(posed)) > allowance.max_start_steps { return none }
-  var work = Budget { steps: greedy_share * allowance.total_steps }
-  fit.fit_greedily(posed, edit work)
+  conjugation.quick_alignment(posed, problem => {
+    var work = Budget { steps: greedy_share * allowance.total_steps }
+    fit.fit_greedily(problem, edit work)
+  })
 }
 
 fn passes(expected: Answer, actual: Answer, limits: Limits, posed: Problem, found: Fit) -> Bool {

@@ -50,7 +50,8 @@ test "a faint vector's partner may have any phase, but has to point its way" {
 }
 
 test "if a sign would do, a phase is suggested as well" {
-  expect compare(Answer.complex([[i]]), Answer.complex([[-i]])).remedies == [[:sign], [:phase]]
+  expect compare(Answer.complex([[i]]), Answer.complex([[-i]])).remedies
+    == [[:sign], [:phase], [:conjugation]]
 }
 
 test "between real answers, a phase is a sign, and isn't suggested" {
@@ -94,7 +95,8 @@ test "any basis of a complex subspace passes, but not its conjugate or a line in
   expect compare(expected, same, [:basis]).remedies == [[:length]]
 
   conjugate = Answer.complex_subspace([[c(0, -2), c(-2), one], [one, -i, c(1, -1)]])
-  expect compare(expected, conjugate, skewing).verdict == :differ
+  found = compare(expected, conjugate, skewing)
+  expect found.verdict == :differ and found.remedies == [[:conjugation]]
 
   line = compare(expected, Answer.complex_subspace([[one, i, zero], [i, -one, zero]]), skewing)
   expect line.verdict == :differ and line.remedies.is_empty() and not line.has_untried_remedies
