@@ -73,7 +73,7 @@ pub fn compare(
   // A change of basis mixes only vectors whose values are tied, and no vector is in two of them.
   claim if succeeds {
     groups = result.transformation.basis_changes.map(change => change.members)
-    rules.are_tied_groups(groups, expected.values, rules.tie_limit(expected, options))
+    rules.are_ties_of(groups, expected, rules.tie_limit(expected, options))
   }
 
   // Every vector of each answer has exactly one partner.
@@ -114,7 +114,12 @@ pub fn compare(
   // The error of the values is the largest difference between two that are paired.
   claim if succeeds {
     sources = result.transformation.pairing.sources
-    rules.is_largest_gap(result.value_error, expected.values, actual.values, sources)
+    rules.is_largest_gap(
+      result.value_error,
+      expected.complex_values(),
+      actual.complex_values(),
+      sources,
+    )
   }
 
   // The limits are the caller's, and the answers agree exactly when they keep to both.
@@ -132,7 +137,7 @@ pub fn compare(
   claim if succeeds and result.agrees() {
     sources = result.transformation.pairing.sources
     every at in 0..expected.values.size {
-      rules.gap_at(at, expected.values, actual.values, sources)
+      rules.gap_at(at, expected.complex_values(), actual.complex_values(), sources)
         <= rules.value_limit(expected, options)
     }
   }

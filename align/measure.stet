@@ -23,7 +23,11 @@ pub fn measure(
   }
 
   error = vector.length(distances)
-  value_error = values.largest_difference(expected.values, actual.values, steps.pairing.sources)
+  value_error = values.largest_difference(
+    expected.complex_values(),
+    actual.complex_values(),
+    steps.pairing.sources,
+  )
   if not (has_positive_factors(steps) and error.is_finite() and value_error.is_finite()) {
     fail CompareError.out_of_range
   }

@@ -53,10 +53,10 @@ pub fn Vectors.new(take rows: List<Vector>) -> Vectors {
 pub fn Problem.new(expected: Answer, actual: Answer, allowed: Allowed, limits: Limits) -> Problem {
   claim result.allowed == allowed
   claim if rules.are_finite(expected.values) {
-    rules.are_tied_groups(result.values.ties, expected.values, limits.tie)
+    rules.are_ties_of(result.values.ties, expected, limits.tie)
   }
 
-  paired = Values(expected.values, actual.values, allowed, limits)
+  paired = Values(expected, actual, allowed, limits)
   if not answer.either_is_complex(expected, actual) {
     return Problem.of_rows(expected.vectors, actual.vectors, paired, allowed, limits)
   }

@@ -2,14 +2,19 @@
 
 part proofs/values
 
+import ../linear/scalar { Complex }
+import ../model/answer { Answer }
 import ../model/freedom { Allowed }
 import ../model/options { Limits }
 import ../model/pairing { is_one_to_one }
 import ../model/rules
+import ./plane
 
 pub type Values {
   expected: List<F64>,
   actual: List<F64>,
+  // If either answer's values are complex, those above are only their real parts.
+  complex: ComplexValues?,
   partners: List<Int>,
   // Two vectors may be paired if their values are this close. It's the tolerance, or if no pairing
   // meets that, the least that some pairing does.
@@ -20,18 +25,45 @@ pub type Values {
   groups: List<Int?>,
 }
 
-pub fn Values.new(expected: [F64], actual: [F64], allowed: Allowed, limits: Limits) -> Values {
-  claim if rules.are_finite(expected) { rules.are_tied_groups(result.ties, expected, limits.tie) }
+type ComplexValues { expected: List<Complex>, actual: List<Complex> }
 
-  partners = if allowed.order { partners_by_rank(expected, actual) } else { positions(expected) }
-  reach = max(limits.value_error, largest_difference(expected, actual, partners))
-  ties: List<List<Int>> = if allowed.basis { tied_groups(expected, limits.tie) } else { [] }
-  var groups = List<Int?>.filled(expected.size, none)
+pub fn Values.new(expected: Answer, actual: Answer, allowed: Allowed, limits: Limits) -> Values {
+  claim if rules.are_finite(expected.values) {
+    rules.are_ties_of(result.ties, expected, limits.tie)
+  }
+
+  (wanted, given) = (expected.complex_values(), actual.complex_values())
+  is_complex = expected.has_complex_values() or actual.has_complex_values()
+  partners = if allowed.order {
+    partners_by_rank(expected.values, actual.values)
+  } else {
+    positions(expected.values)
+  }
+
+  reach = max(limits.value_error, largest_difference(wanted, given, partners))
+  ties: List<List<Int>> = if not allowed.basis {
+    []
+  } else if expected.has_complex_values() {
+    plane.tied_groups(wanted, limits.tie)
+  } else {
+    tied_groups(expected.values, limits.tie)
+  }
+
+  var groups = List<Int?>.filled(wanted.size, none)
   for number, members in ties {
     for at in members { groups[at] = number }
   }
 
-  Values { expected, actual, partners, reach, ties, groups }
+  complex = if is_complex { some(ComplexValues { expected: wanted, actual: given }) } else { none }
+  Values {
+    expected: expected.values,
+    actual: actual.values,
+    complex,
+    partners,
+    reach,
+    ties,
+    groups,
+  }
 }
 
 // The actual vector that expected vector `at` is paired with, if only the values are looked at.
@@ -48,7 +80,9 @@ pub fn Values.may_pair(self, at: Int, source: Int) -> Bool {
 }
 
 pub fn Values.are_close(self, at: Int, source: Int) -> Bool {
-  (@expected[at] - @actual[source]).abs() <= @reach
+  if (@expected[at] - @actual[source]).abs() > @reach { return false }
+  whole = @complex else return true
+  plane.are_within(whole.expected[at], whole.actual[source], @reach)
 }
 
 pub fn Values.set_partners(edit self, take partners: List<Int>) { @partners = partners }
@@ -128,11 +162,14 @@ fn chains(values: [F64], limit: F64) -> List<List<Int>> {
 }
 
 // The most that an expected value differs from its source's.
-pub fn largest_difference(expected: [F64], actual: [F64], sources: [Int]) -> F64 {
+pub fn largest_difference(expected: [Complex], actual: [Complex], sources: [Int]) -> F64 {
   claim result.is_nan() or rules.is_largest_gap(result, expected, actual, sources)
 
   var largest = 0.0
-  for at, value in expected { largest = max(largest, (value - actual[sources[at]]).abs()) }
+  for at, value in expected {
+    largest = max(largest, (value - actual[sources[at]]).magnitude())
+  }
+
   largest
 }
 

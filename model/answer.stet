@@ -13,8 +13,8 @@ pub data Answer {
   imaginary_parts: ImaginaryParts? = none,
 }
 
-// These have the shape of the real parts.
-pub data ImaginaryParts { vectors: List<Vector> }
+// These have the shape of the real parts, except that `values` is empty if the values are real.
+pub data ImaginaryParts { vectors: List<Vector>, values: List<F64> = [] }
 
 pub fn Answer.new(take vectors: List<Vector>, take values: List<F64> = []) -> Answer {
   Answer { vectors, values }
@@ -30,6 +30,15 @@ pub fn Answer.subspace(take vectors: List<Vector>) -> Answer {
 pub fn Answer.complex(vectors: [List<Complex>], take values: List<F64> = []) -> Answer {
   imaginary_parts = ImaginaryParts { vectors: parts.imaginary(vectors) }
   Answer { vectors: parts.real(vectors), values, imaginary_parts }
+}
+
+pub fn Answer.with_complex_values(vectors: [List<Complex>], values: [Complex]) -> Answer {
+  imaginary_parts = ImaginaryParts {
+    vectors: parts.imaginary(vectors),
+    values: values.map(z => z.im),
+  }
+
+  Answer { vectors: parts.real(vectors), values: values.map(z => z.re), imaginary_parts }
 }
 
 pub fn Answer.complex_subspace(vectors: [List<Complex>]) -> Answer {
@@ -48,6 +57,22 @@ pub fn either_is_complex(expected: Answer, actual: Answer) -> Bool {
 pub fn Answer.complex_vectors(self) -> List<List<Complex>> {
   imaginary = @imaginary_parts else return parts.widened(@vectors)
   parts.joined(@vectors, imaginary.vectors)
+}
+
+pub fn Answer.has_complex_values(self) -> Bool {
+  @imaginary_parts is some(imaginary) and not imaginary.values.is_empty()
+}
+
+pub fn Answer.complex_values(self) -> List<Complex> {
+  claim result.size == @values.size and every at, value in result {
+    identical(value, Complex { re: @values[at], im: rules.imaginary_value(self, at) })
+  }
+
+  if @imaginary_parts is some(imaginary) and not imaginary.values.is_empty() {
+    return List.filled_by(@values.size, at => Complex(@values[at], imaginary.values[at]))
+  }
+
+  @values.map(x => Complex(x, 0.0))
 }
 
 // The Frobenius norm of the vectors.
@@ -116,7 +141,12 @@ fn check_answer(answer: Answer, side: Side, needs_values: Bool) {
   check_vectors(answer.vectors, answer.dimension(), side)
   if answer.imaginary_parts is some(imaginary) {
     if imaginary.vectors.size != answer.vectors.size { fail CompareError.uneven_parts(side) }
+    if not imaginary.values.is_empty() and imaginary.values.size != answer.values.size {
+      fail CompareError.uneven_parts(side)
+    }
+
     check_vectors(imaginary.vectors, answer.dimension(), side)
+    check_values(imaginary.values, side)
   }
 
   if not size_of(answer).is_finite() { fail CompareError.out_of_range }
@@ -124,7 +154,14 @@ fn check_answer(answer: Answer, side: Side, needs_values: Bool) {
     fail CompareError.wrong_value_count(side)
   }
 
-  if answer.values.find_where(x => not x.is_finite()) is some(at) {
+  check_values(answer.values, side)
+  if not vector.largest_magnitude(answer.complex_values()).is_finite() {
+    fail CompareError.out_of_range
+  }
+}
+
+fn check_values(values: [F64], side: Side) {
+  if values.find_where(x => not x.is_finite()) is some(at) {
     fail CompareError.value_not_finite(side, at)
   }
 }

@@ -46,8 +46,9 @@ pub fn limits_for(expected: Answer, options: Options) -> Limits {
   }
 
   size = answer.size_of(expected)
-  largest_value = vector.largest_magnitude(expected.values)
-  proof rules.largest_magnitude_is_found(expected.values)
+  values = expected.complex_values()
+  largest_value = vector.largest_magnitude(values)
+  proof rules.largest_magnitude_is_found(values)
   Limits {
     error: options.tolerance.limit(size),
     value_error: for_values.limit(largest_value),

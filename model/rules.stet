@@ -1,6 +1,7 @@
 // The terms in which `compare` states its claims. They restate README.md from the caller's own
 // numbers, so don't merge them with the code that they check.
 
+import ../linear/scalar { Complex }
 import ../linear/vector
 import ./answer { Answer }
 import ./freedom { Freedom }
@@ -36,6 +37,8 @@ spec fn has_shape(answer: Answer, count: Int, dimension: Int, value_count: Int) 
     and are_finite(answer.values)
     and if answer.imaginary_parts is some(imaginary) {
       is_finite_matrix(imaginary.vectors, count, dimension)
+        and (imaginary.values.size == 0 or imaginary.values.size == value_count)
+        and are_finite(imaginary.values)
     }
 }
 
@@ -64,44 +67,72 @@ pub spec fn error_limit(expected: Answer, options: Options) -> F64 {
 }
 
 pub spec fn value_limit(expected: Answer, options: Options) -> F64 {
-  allowance(options.value_tolerance else options.tolerance, largest_magnitude(expected.values))
+  allowance(
+    options.value_tolerance else options.tolerance,
+    largest_magnitude(expected.complex_values()),
+  )
 }
 
 pub spec fn tie_limit(expected: Answer, options: Options) -> F64 {
   for_values = options.value_tolerance else options.tolerance
-  allowance(options.tie_tolerance else for_values, largest_magnitude(expected.values))
+  allowance(options.tie_tolerance else for_values, largest_magnitude(expected.complex_values()))
 }
 
 spec fn allowance(tolerance: Tolerance, size: F64) -> F64 {
   tolerance.absolute + tolerance.relative * size
 }
 
-pub spec fn largest_magnitude(values: [F64]) -> F64 {
-  last = values.last() else return 0.0
-  max(largest_magnitude(values[..values.size - 1]), last.abs())
+pub spec fn imaginary_value(answer: Answer, at: Int) -> F64 {
+  imaginary = answer.imaginary_parts else return 0.0
+  imaginary.values.get(at) else 0.0
 }
 
-pub proof fn largest_magnitude_is_found(values: [F64]) {
+spec fn magnitude(re: F64, im: F64) -> F64 {
+  if im == 0.0 { re.abs() } else { re.hypot(im) }
+}
+
+spec fn gap_between(a: Complex, b: Complex) -> F64 { magnitude(a.re - b.re, a.im - b.im) }
+
+pub spec fn largest_magnitude(values: [Complex]) -> F64 {
+  last = values.last() else return 0.0
+  max(largest_magnitude(values[..values.size - 1]), magnitude(last.re, last.im))
+}
+
+pub proof fn largest_magnitude_is_found(values: [Complex]) {
   claim identical(vector.largest_magnitude(values), largest_magnitude(values))
 }
 
 // No paired values differ by more than `gap`, and unless it's 0, some differ by just that.
-pub spec fn is_largest_gap(gap: F64, expected: [F64], actual: [F64], sources: [Int]) -> Bool {
+pub spec fn is_largest_gap(
+  gap: F64,
+  expected: [Complex],
+  actual: [Complex],
+  sources: [Int],
+) -> Bool {
   (every at in 0..expected.size { gap_at(at, expected, actual, sources) <= gap })
     and (gap == 0.0 or any at in 0..expected.size { gap_at(at, expected, actual, sources) == gap })
 }
 
 // How far expected value `at` is from its partner. It's a NaN if it has none.
-pub spec fn gap_at(at: Int, expected: [F64], actual: [F64], sources: [Int]) -> F64 {
+pub spec fn gap_at(at: Int, expected: [Complex], actual: [Complex], sources: [Int]) -> F64 {
   if not (0 <= at < min(expected.size, sources.size) and 0 <= sources[at] < actual.size) {
     return F64.nan()
   }
 
-  (expected[at] - actual[sources[at]]).abs()
+  gap_between(expected[at], actual[sources[at]])
 }
 
 pub spec fn are_finite(numbers: [F64]) -> Bool {
   every number in numbers { number.is_finite() }
+}
+
+// Ties are read from the expected values, on the line or in the plane.
+pub spec fn are_ties_of(groups: [List<Int>], expected: Answer, limit: F64) -> Bool {
+  if expected.imaginary_parts is some(imaginary) and imaginary.values.size > 0 {
+    are_tied_in_plane(groups, expected.complex_values(), limit)
+  } else {
+    are_tied_groups(groups, expected.values, limit)
+  }
 }
 
 pub spec fn are_tied_groups(groups: [List<Int>], values: [F64], limit: F64) -> Bool {
@@ -122,6 +153,26 @@ pub spec fn is_linked(value: F64, members: [Int], values: [F64], limit: F64) -> 
 
   (every at in members { values[at] <= value })
     or any at in members { value < values[at] and values[at] - value <= limit }
+}
+
+pub spec fn are_tied_in_plane(groups: [List<Int>], values: [Complex], limit: F64) -> Bool {
+  are_disjoint(groups)
+    and every members in groups { members.size >= 2 and is_connected(members, values, limit) }
+}
+
+pub spec fn is_connected(members: [Int], values: [Complex], limit: F64) -> Bool {
+  any order: List<Int> {
+    is_permutation(members, order) and grows_by_ties(order, values, limit)
+  }
+}
+
+// Different positions, of which each but the first has a value within `limit` of an earlier one's.
+pub spec fn grows_by_ties(order: [Int], values: [Complex], limit: F64) -> Bool {
+  (every at in order { 0 <= at < values.size })
+    and order.all_distinct(at => at)
+    and every i in 1..order.size {
+      any j in 0..i { gap_between(values[order[i]], values[order[j]]) <= limit }
+    }
 }
 
 // No position is in two of the groups.

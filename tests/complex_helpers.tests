@@ -75,3 +75,17 @@ pub fn extents(rows: Rows) -> List<F64> {
   doubled = helpers.extents(with_quarter_turns(rows))
   List.filled_by(rows.size, at => doubled[2 * at])
 }
+
+// Labels each value with the first position that a chain of ties leads to.
+pub fn tie_labels(values: [Complex], limit: F64) -> List<Int> {
+  var labels = List<Int>.filled_by(values.size, at => at)
+  for _ in values {
+    for p, a in values {
+      for q, b in values {
+        if gap(a, b) <= limit { labels[p] = min(labels[p], labels[q]) }
+      }
+    }
+  }
+
+  labels
+}

@@ -52,10 +52,14 @@ test "a number that isn't finite is refused in either part" {
   good = Answer([[1.0], [1.0]])
   expect compare(good, bad) fails :vector_not_finite(:actual, 1)
   expect compare(bad, good) fails :vector_not_finite(:expected, 1)
+
+  valued = Answer.with_complex_values([[one], [one]], [one, each(c(x, 1), c(1, x))])
+  expect compare(Answer(good.vectors, [1.0, 1.0]), valued) fails :value_not_finite(:actual, 1)
 }
 
 test "a magnitude that overflows is refused" {
-  huge = Answer.complex([[c(F64.max_value(), F64.max_value())]])
+  z = c(F64.max_value(), F64.max_value())
+  huge = each(Answer.complex([[z]]), Answer.with_complex_values([[one]], [z]))
   expect compare(huge, huge) fails :out_of_range
 }
 
@@ -69,6 +73,8 @@ test "complex answers of different shapes are refused" {
 
   lacking = Answer { ..single, imaginary_parts: ImaginaryParts { vectors: [] } }
   expect compare(single, lacking) fails :uneven_parts(:actual)
+  valued = Answer { ..single, imaginary_parts: ImaginaryParts { vectors: [[1.0]], values: [1.0] } }
+  expect compare(single, valued) fails :uneven_parts(:actual)
   longer = Answer { ..single, imaginary_parts: ImaginaryParts { vectors: [[1.0, 1.0]] } }
   expect compare(single, longer) fails :uneven_vector(:actual, 0)
 }
