@@ -1,7 +1,10 @@
 // Complex values. They have no order that keeps near ones together, so they're sorted along one
 // line, and a value's neighbors are looked for among those that lie near it there.
 
+part plane_pairing
+
 import ../linear/scalar { Complex }
+import ../linear/vector
 import ../model/rules
 
 // Spectra lie along the axes and in conjugate pairs, so the line is slanted. Its length is under a

@@ -1,5 +1,6 @@
 import random { Rng }
 import ../tests/complex_helpers { gap, tie_labels }
+import ../tests/helpers { permutations }
 
 type Count = Int where 0 <= it <= 6
 
@@ -28,4 +29,27 @@ test "the tied groups are exactly the chains, at any size and distance from zero
     found = groups.filter(members => members.has(at))
     expect if tied.size == 1 { found.is_empty() } else { found == [tied] }
   }
+}
+
+fn largest_gap(expected: [Complex], actual: [Complex], sources: [Int]) -> F64 {
+  List.filled_by(sources.size, at => gap(expected[at], actual[sources[at]])).max() else 0.0
+}
+
+test "values are paired within the limit, or else as closely as any permutation pairs them" (
+  seed: u32,
+  count: Count,
+) {
+  var rng = random.new(seed)
+  (expected, actual) = (drawn_values(edit rng, count), drawn_values(edit rng, count))
+  limit = [-0.0, 0.7, 1.0, 1.5][rng.below(4)]
+  orders = permutations(count)
+  least = orders.map(order => largest_gap(expected, actual, order)).min() else 0.0
+  found = closest_partners(expected, actual, limit)
+  expect orders.has(found) and largest_gap(expected, actual, found) <= max(least, limit)
+  expect can_pair(expected, actual, limit) == (least <= limit)
+}
+
+test "values whose difference overflows are still paired" {
+  huge = Complex(F64.max_value(), 0.0)
+  expect closest_partners([huge], [-huge], 0.0) == [0]
 }

@@ -34,10 +34,12 @@ pub fn Values.new(expected: Answer, actual: Answer, allowed: Allowed, limits: Li
 
   (wanted, given) = (expected.complex_values(), actual.complex_values())
   is_complex = expected.has_complex_values() or actual.has_complex_values()
-  partners = if allowed.order {
-    partners_by_rank(expected.values, actual.values)
-  } else {
+  partners = if not allowed.order {
     positions(expected.values)
+  } else if is_complex {
+    plane.closest_partners(wanted, given, limits.value_error)
+  } else {
+    partners_by_rank(expected.values, actual.values)
   }
 
   reach = max(limits.value_error, largest_difference(wanted, given, partners))

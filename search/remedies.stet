@@ -4,6 +4,7 @@ import math
 import ../align/budget { Budget }
 import ../align/fit { Fit }
 import ../align/measure { measure }
+import ../align/plane
 import ../align/problem { Problem }
 import ../model/answer { Answer }
 import ../model/freedom { Allowed, Freedom }
@@ -30,6 +31,16 @@ pub fn find_remedies(
   effort: Size,
 ) -> Remedies {
   claim succeeds
+
+  // No freedom helps values that can't be paired, and their closest pairing is slow to find.
+  if (expected.has_complex_values() or actual.has_complex_values())
+      and not plane.can_pair(
+        expected.complex_values(),
+        actual.complex_values(),
+        limits.value_error,
+      ) {
+    return Remedies {}
+  }
 
   is_complex = answer.either_is_complex(expected, actual)
   var allowance =

@@ -1,8 +1,9 @@
 // Values in the complex plane.
 
-import symmetry { Answer, Options, Tolerance, compare }
+import symmetry { Answer, Freedom, Options, Tolerance, compare }
 import ./cases { exactly }
-import ./complex_helpers { Rows, c, i, identity, one, zero }
+import ./complex_helpers { Rows, c, distance, i, identity, one, zero }
+import ./helpers { is_close }
 
 test "two values differ by the magnitude of their difference" {
   expected = Answer.with_complex_values([[one]], [c(6, 8)])
@@ -24,4 +25,26 @@ test "ties form chains in the plane, and equal real parts don't make one" {
   answer = Answer.with_complex_values(identity(5), [zero, c(0, 5), c(1, 1), c(0, -5), i])
   found = compare(answer, answer, [:basis], Options { tie_tolerance: exactly(1.0) })
   expect found.transformation.basis_changes.map(change => change.members) == [[0, 2, 4]]
+}
+
+test "a quarter turn's eigenpairs are paired by their values, whatever their real parts say" {
+  expected = Answer.with_complex_values([[one, -i], [one, i]], [i, -i])
+  vectors: Rows = [[c(0, 2), c(-2)], [i, one]]
+  allowed: List<Freedom> = [:order, :phase, :length]
+  found =
+    compare(expected, Answer.with_complex_values(vectors, [c(1e-12, -1), c(-1e-12, 1)]), allowed)
+  steps = found.transformation.adjustments
+  expect found.agrees() and found.transformation.pairing.sources == [1, 0]
+  expect distance([steps.map(step => step.phase())], [[-i, -i]]) < 1e-15
+  expect is_close(steps[0].stretch, 1.0) and is_close(steps[1].stretch, 0.5)
+
+  crossed = compare(expected, Answer.with_complex_values(vectors, [i, -i]), allowed)
+  expect crossed.verdict == :differ and crossed.remedies == [[:conjugation]]
+}
+
+test "values that can't agree are paired as closely as they can be, and have no remedy" {
+  expected = Answer.with_complex_values([[one], [i]], [c(0, 4), c(1, -4)])
+  found = compare(expected, Answer.with_complex_values([[i], [one]], [c(0, -4), c(1, 4)]), [:order])
+  expect found.verdict == :differ and found.error == 0.0 and found.value_error == 1.0
+  expect found.remedies.is_empty() and not found.has_untried_remedies
 }
