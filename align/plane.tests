@@ -53,3 +53,27 @@ test "values whose difference overflows are still paired" {
   huge = Complex(F64.max_value(), 0.0)
   expect closest_partners([huge], [-huge], 0.0) == [0]
 }
+
+// The group that each actual value is in.
+fn grouping_of(sources: [Int], groups: [Int?]) -> List<Int> {
+  List.filled_by(
+    sources.size,
+    source => groups[sources.find(source) else panic("unpaired")] else -1,
+  )
+}
+
+test "each way to fill the groups is found once" (seed: u32, count: Count) {
+  var rng = random.new(seed)
+  (expected, actual) = (drawn_values(edit rng, count), drawn_values(edit rng, count))
+  groups = List<Int?>.filled_by(count, _ => [none, some(0), some(1)][rng.below(3)])
+  limit = [0.0, 1.0, 1.5][rng.below(3)]
+  first = closest_partners(expected, actual, limit)
+  reach = max(limit, largest_gap(expected, actual, first))
+  possible = permutations(count).filter(order => largest_gap(expected, actual, order) <= reach)
+
+  others = other_groupings(expected, actual, groups, first, reach, 1000)
+  expect others.all(order => possible.has(order))
+  expect ([first] + others).map(order => grouping_of(order, groups)).sorted()
+    == Set.of(possible.map(order => grouping_of(order, groups))).keys().sorted()
+  expect other_groupings(expected, actual, groups, first, reach, 1) == others.first_items(2)
+}

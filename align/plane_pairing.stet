@@ -30,6 +30,46 @@ pub fn closest_partners(expected: [Complex], actual: [Complex], limit: F64) -> L
   matching.partners()
 }
 
+// The partners for each other way to fill the tied groups with values that are within `reach`.
+// `groups` says which group each expected value is in. It stops once it has more than `most`.
+pub fn other_groupings(
+  expected: [Complex],
+  actual: [Complex],
+  groups: [Int?],
+  partners: [Int],
+  reach: F64,
+  most: Size,
+) -> List<List<Int>> {
+  // Each comes with how many sources have to stay in their groups in those that are made from it,
+  // so that no grouping is made twice.
+  var found: List<(List<Int>, Int)> = [(partners, 0)], next = 0
+  var matching = Matching.by_rank(expected, actual, reach)
+  while next < found.size {
+    (start, settled) = copy found[next]
+    var homes = List.filled(start.size, 0)
+    for at, source in start { homes[source] = at }
+
+    for source in settled..start.size {
+      for group in matching.groups_near(source, groups, reach) {
+        if found.size - 1 > most { return found[1..].map(grouping => grouping.0) }
+        if group == groups[homes[source]] { continue }
+
+        matching.restart(start, homes[source])
+        is_filled = matching.add(source, reach, (at, mover) => {
+          mover > source
+            or groups[at] == (if mover == source { group } else { groups[homes[mover]] })
+        })
+
+        if is_filled { found.push((matching.partners(), source + 1)) }
+      }
+    }
+
+    next += 1
+  }
+
+  found[1..].map(grouping => grouping.0)
+}
+
 type Matching {
   expected: [Complex],
   actual: [Complex],
@@ -63,6 +103,20 @@ fn Matching.partners(self) -> List<Int> {
 
 fn Matching.largest_gap(self) -> F64 {
   vector.largest_magnitude(vector.difference(@expected, @partners().map(source => @actual[source])))
+}
+
+// The groups that an actual value could join. None stands for the untied values.
+fn Matching.groups_near(self, source: Int, groups: [Int?], reach: F64) -> List<Int?> {
+  (first, end) = stretch_near(@lineup, @expected, @actual[source], reach)
+  near = @lineup[first..end].filter(at => are_within(@expected[at], @actual[source], reach))
+  Set.of(near.map(at => groups[at])).keys()
+}
+
+// Starts from these partners, without that of expected value `freed`.
+fn Matching.restart(edit self, partners: [Int], freed: Int) {
+  @sources = partners.map(source => some(source))
+  @sources[freed] = none
+  @round += 1
 }
 
 // Pairs as many more values as it can, and returns whether that was all of them.

@@ -93,6 +93,10 @@ pub fn Values.set_partners(edit self, take partners: List<Int>) { @partners = pa
 // group the wrong vector. These are the partners for each other way to fill the groups, with the
 // fewest exchanges first. It stops once it has more than `most`.
 pub fn Values.other_groupings(self, most: Size) -> List<List<Int>> {
+  if @complex is some(whole) {
+    return plane.other_groupings(whole.expected, whole.actual, @groups, @partners, @reach, most)
+  }
+
   // Each lists the expected vectors in the order of their partners' values.
   var lineups: List<List<Int>> = [ranked(@expected)]
   var seen = Set.of(lineups), next = 0

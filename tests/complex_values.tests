@@ -1,8 +1,9 @@
 // Values in the complex plane.
 
+import random
 import symmetry { Answer, Freedom, Options, Tolerance, compare }
 import ./cases { exactly }
-import ./complex_helpers { Rows, c, distance, i, identity, one, zero }
+import ./complex_helpers { Rows, c, distance, i, identity, one, product, random_unitary, zero }
 import ./helpers { is_close }
 
 test "two values differ by the magnitude of their difference" {
@@ -47,4 +48,34 @@ test "values that can't agree are paired as closely as they can be, and have no 
   found = compare(expected, Answer.with_complex_values([[i], [one]], [c(0, -4), c(1, 4)]), [:order])
   expect found.verdict == :differ and found.error == 0.0 and found.value_error == 1.0
   expect found.remedies.is_empty() and not found.has_untried_remedies
+}
+
+test "a tied group gets its own vectors, even if three values have to change places for that" {
+  // The corners of a triangle, each of whose partners is halfway to the next.
+  corners = [zero, c(2), c(1, 1.7)]
+  halfway = List.filled_by(3, at => (corners[at] + corners[(at + 1) % 3]) / 2.0)
+  expected = Answer.with_complex_values(identity(4), corners.list() + [zero])
+  shift = each(0, 2)
+  values = List.filled_by(3, at => halfway[(at + shift) % 3]) + [zero]
+  actual = Answer.with_complex_values(identity(4), values)
+  expect compare(expected, actual, [:order, :basis], Options { value_tolerance: exactly(1.1) })
+    .agrees()
+}
+
+test "complex eigenvectors are grouped even if there are far too many groupings to try" {
+  var rng = random.new(1)
+  vectors = random_unitary(edit rng, 45)
+  var mixed = copy vectors
+  for at in 0..45 by 3 {
+    pair = product(random_unitary(edit rng, 2), vectors[at..at + 2])
+    (mixed[at], mixed[at + 1]) = (pair[0], pair[1])
+  }
+
+  // The first two of each triple are tied, and the values would let any two be.
+  wanted = List.filled_by(45, at => c(F64(at / 3), [0.0, 0.0, 0.015][at % 3]))
+  given = List.filled_by(45, at => c(F64(at / 3), [0.006, 0.008, 0.007][at % 3]))
+  expected = Answer.with_complex_values(vectors, wanted)
+  actual = Answer.with_complex_values(mixed.reversed(), given.reversed())
+  expect compare(expected, actual, [:order, :basis], Options { value_tolerance: exactly(0.01) })
+    .agrees()
 }
