@@ -43,10 +43,8 @@ test "vectors that are real but for their phases aren't conjugated, pass or fail
   deviation = each(0.0, 1e-10, 1.0)
   noisy = expected.map(row => row.map(z => z + deviation * rng.normal()))
   actual = Answer.complex(noisy.map(row => times(row, random_phase(edit rng))))
-  expect not compare(Answer.complex(expected), actual, [
-    :phase,
-    :conjugation,
-  ]).transformation.conjugates
+  found = compare(Answer.complex(expected), actual, [:phase, :conjugation])
+  expect not found.transformation.conjugates
 }
 
 test "a subspace that's its own conjugate isn't conjugated, however skewed its basis" (
