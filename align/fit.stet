@@ -5,6 +5,7 @@ import math
 import ../linear/mixing
 import ../linear/parts
 import ../linear/procrustes
+import ../linear/projection
 import ../linear/scalar { Scalar }
 import ../linear/turn { Turn }
 import ../linear/vector { Vector }
@@ -251,11 +252,7 @@ fn best_weights<T: Scalar>(
   sources: [List<T>],
 ) -> (List<List<T>>, F64) {
   var choices: List<List<List<T>>> = [mixing.best_orthogonal(targets, sources)]
-  if problem.allowed.length {
-    choices.append(
-      mixing.invertible_choices(targets, sources, problem.short_length(), problem.faint_limit)
-    )
-  }
+  if problem.allowed.length { choices.append(skewed_choices(problem, targets, sources)) }
 
   // Starting from the identity leaves equal answers with no error at all, even from rounding.
   var best = vector.axes<T>(targets.size), least = vector.total_distance(targets, sources)
@@ -265,6 +262,20 @@ fn best_weights<T: Scalar>(
   }
 
   (best, least)
+}
+
+fn skewed_choices<T: Scalar>(
+  problem: Problem,
+  targets: [List<T>],
+  sources: [List<T>],
+) -> List<List<List<T>>> {
+  // Real answers don't take the shortcut, which would change the rounding in their results.
+  short = problem.short_length()
+  if problem.is_complex and projection.clear_mixing(targets, sources, short) is some(weights) {
+    return [weights]
+  }
+
+  mixing.invertible_choices(targets, sources, short, problem.faint_limit)
 }
 
 fn best_scale(problem: Problem, aligned: [Vector]) -> F64 {
