@@ -19,6 +19,9 @@ const shared_rounds = 0.05
 // A step's overhead takes about as long as this many coordinates do.
 const coordinates_per_step = 50.0
 
+// A step on complex vectors takes about this many times as long as one on as many real numbers.
+const complex_slowness = 3.0
+
 pub type Allowance {
   max_round_steps: F64,
   // A set whose first round would take more than this isn't tried.
@@ -32,7 +35,8 @@ pub type Allowance {
 pub fn Allowance.new(asked: Problem, effort: Size) -> Allowance {
   units = F64(max(effort, 1))
   round = search.steps_per_round(asked)
-  slowness = 1.0 + F64(vector.width(asked.expected.rows)) / coordinates_per_step
+  var slowness = 1.0 + F64(vector.width(asked.expected.rows)) / coordinates_per_step
+  if asked.is_complex { slowness *= complex_slowness }
   total_steps = units * (shared_steps / slowness + shared_rounds * round)
   Allowance {
     max_round_steps: round + unasked_steps,

@@ -97,7 +97,12 @@ pub fn find_remedies(
 // tried even if the allowance has run out.
 fn quick_alignment(posed: Problem, allowance: Allowance) -> Fit? {
   if not posed.allowed.order or posed.allowed.may_turn() { return none }
-  if F64(fit.steps_to_turn(posed)) > allowance.max_start_steps { return none }
+  steps = fit.steps_to_turn(posed)
+  if F64(steps) > allowance.max_start_steps { return none }
+
+  // If the mixing costs more than any pairing would, this saves little. Complex answers have too
+  // many sets of freedoms to do that for each of them free of charge.
+  if posed.is_complex and steps > posed.count() * posed.count() { return none }
   conjugation.quick_alignment(posed, problem => {
     var work = Budget { steps: greedy_share * allowance.total_steps }
     fit.fit_greedily(problem, edit work)
