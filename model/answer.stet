@@ -55,6 +55,13 @@ pub fn either_is_complex(expected: Answer, actual: Answer) -> Bool {
 
 // A real answer's have zero imaginary parts.
 pub fn Answer.complex_vectors(self) -> List<List<Complex>> {
+  claim result.size == @vectors.size
+  claim every at, row in result {
+    row.size == @vectors[at].size and every i, z in row {
+      identical(z, Complex { re: @vectors[at][i], im: rules.imaginary_coordinate(self, at, i) })
+    }
+  }
+
   imaginary = @imaginary_parts else return parts.widened(@vectors)
   parts.joined(@vectors, imaginary.vectors)
 }
@@ -138,6 +145,14 @@ pub fn check_comparable(expected: Answer, actual: Answer) {
 }
 
 fn check_answer(answer: Answer, side: Side, needs_values: Bool) {
+  spec count = answer.vectors.size
+  claim if rules.has_shape(answer, count, answer.dimension(), answer.values.size)
+      and (answer.values.size == count or not needs_values) {
+    succeeds or fails CompareError.out_of_range
+  } else {
+    fails
+  }
+
   check_vectors(answer.vectors, answer.dimension(), side)
   if answer.imaginary_parts is some(imaginary) {
     if imaginary.vectors.size != answer.vectors.size { fail CompareError.uneven_parts(side) }

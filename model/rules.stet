@@ -31,7 +31,7 @@ pub spec fn have_one_shape(expected: Answer, actual: Answer) -> Bool {
     and has_shape(actual, count, dimension, value_count)
 }
 
-spec fn has_shape(answer: Answer, count: Int, dimension: Int, value_count: Int) -> Bool {
+pub spec fn has_shape(answer: Answer, count: Int, dimension: Int, value_count: Int) -> Bool {
   is_finite_matrix(answer.vectors, count, dimension)
     and answer.values.size == value_count
     and are_finite(answer.values)
@@ -82,6 +82,12 @@ spec fn allowance(tolerance: Tolerance, size: F64) -> F64 {
   tolerance.absolute + tolerance.relative * size
 }
 
+pub spec fn imaginary_coordinate(answer: Answer, at: Int, i: Int) -> F64 {
+  imaginary = answer.imaginary_parts else return 0.0
+  row = imaginary.vectors.get(at) else return 0.0
+  row.get(i) else 0.0
+}
+
 pub spec fn imaginary_value(answer: Answer, at: Int) -> F64 {
   imaginary = answer.imaginary_parts else return 0.0
   imaginary.values.get(at) else 0.0
@@ -91,7 +97,7 @@ spec fn magnitude(re: F64, im: F64) -> F64 {
   if im == 0.0 { re.abs() } else { re.hypot(im) }
 }
 
-spec fn gap_between(a: Complex, b: Complex) -> F64 { magnitude(a.re - b.re, a.im - b.im) }
+pub spec fn gap_between(a: Complex, b: Complex) -> F64 { magnitude(a.re - b.re, a.im - b.im) }
 
 pub spec fn largest_magnitude(values: [Complex]) -> F64 {
   last = values.last() else return 0.0

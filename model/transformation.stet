@@ -102,8 +102,23 @@ fn adjusted_at(steps: Transformation, vectors: [Vector], at: Int) -> Vector {
 pub fn Transformation.apply_complex(self, vectors: [List<Complex>]) -> List<List<Complex>> {
   require vectors.size == @pairing.sources.size, vectors.size == @adjustments.size
 
+  // A vector that's in no change of basis isn't mixed with any other.
+  claim result.size == vectors.size
+  claim every at in 0..vectors.size {
+    is_mixed(self, at)
+      or identical(
+        result[at],
+        @turn.apply_complex(vector.scaled(complex_adjusted_at(self, vectors, at), @scale)),
+      )
+  }
+
   var adjusted = List.filled_by(vectors.size, at => complex_adjusted_at(self, vectors, at))
+  spec unmixed = adjusted
   for change in @basis_changes {
+    invariant adjusted.size == vectors.size and every other in 0..vectors.size {
+      is_mixed(self, other) or identical(adjusted[other], unmixed[other])
+    }
+
     mixed = vector.product(change.complex_weights(), change.members.map(at => adjusted[at]))
     for i, at in change.members { adjusted[at] = mixed[i] }
   }
@@ -111,6 +126,7 @@ pub fn Transformation.apply_complex(self, vectors: [List<Complex>]) -> List<List
   adjusted.map(row => @turn.apply_complex(vector.scaled(row, @scale)))
 }
 
+// Position `at` after any conjugation, the pairing and its adjustment.
 fn complex_adjusted_at(steps: Transformation, vectors: [List<Complex>], at: Int) -> List<Complex> {
   factor = steps.adjustments[at].phase() * steps.adjustments[at].stretch
   vectors[steps.pairing.sources[at]].map(
