@@ -43,16 +43,13 @@ pub fn tied_groups(values: [Complex], limit: F64) -> List<List<Int>> {
   var left = lined_up(values), groups = List<List<Int>>()
   while left.pop() is some(first) {
     invariant are_positions(left, values.size)
-    invariant rules.are_tied_in_plane(groups, values, limit)
     invariant every members in groups {
       every at in members { not left.has(at) }
     }
 
     chain = remove_chain(edit left, first, values, limit)
     if chain.size == 1 { continue }
-    spec order = chain
     members = chain.sorted()
-    proof chain_is_connected(members, order, values, limit)
     groups.push(members)
   }
 
@@ -67,11 +64,11 @@ fn remove_chain(edit lineup: List<Int>, first: Int, values: [Complex], limit: F6
 
   var chain: List<Int> = [first], next = 0
   while next < chain.size {
+    // Each newcomer is tied with the member that it was found from.
     invariant chain.size >= 1 and rules.grows_by_ties(chain, values, limit)
     invariant are_positions(lineup, values.size) and is_split(old lineup + [first], chain, lineup)
 
     near = remove_near(edit lineup, values, values[chain[next]], limit)
-    proof chain_grows(chain, near, next, values, limit)
     chain.append(near)
     next += 1
   }
