@@ -131,8 +131,12 @@ pub fn estimate_error(problem: Problem, given: Turn, limit: F64, edit work: Budg
     if pair_cost(problem, turned, at, problem.values.partner(at)) <= negligible_cost { continue }
     (first, end) = problem.source_range(at)
     work.spend(end - first)
-    var least = F64.infinity()
-    for source in first..end { least = min(least, pair_cost(problem, turned, at, source)) }
+    var least = F64.infinity(), source = problem.values.next_close(at, first, end)
+    while source < end {
+      least = min(least, pair_cost(problem, turned, at, source))
+      source = problem.values.next_close(at, source + 1, end)
+    }
+
     squared += least
     if squared.sqrt() > limit { return none }
   }
@@ -165,15 +169,26 @@ fn best_pairing(problem: Problem, actual: Vectors, edit work: Budget) -> Pairing
 }
 
 // The squared distance that would be left between two vectors if they were paired.
-fn pair_cost(problem: Problem, actual: Vectors, at: Int, source: Int) -> F64 {
+inline fn pair_cost(problem: Problem, actual: Vectors, at: Int, source: Int) -> F64 {
   if not problem.values.may_pair(at, source) { return F64.infinity() }
-  if problem.allowed.phase {
-    Adjustment { phase_shift, stretch, .. } = best_phased_adjustment(problem, actual, at, source)
-    return parts.squared_gap(problem.expected.rows[at], actual.rows[source], phase_shift * stretch)
-  }
-
+  if problem.is_complex { return complex_pair_cost(problem, actual, at, source) }
   factor = best_adjustment(problem, actual, at, source).factor()
   vector.squared_gap(problem.expected.rows[at], actual.rows[source], factor)
+}
+
+fn complex_pair_cost(problem: Problem, actual: Vectors, at: Int, source: Int) -> F64 {
+  if not problem.values.are_close_in_plane(at, source) { return F64.infinity() }
+  (target, partner) = (problem.expected.rows[at], actual.rows[source])
+  if not problem.allowed.phase {
+    return vector.squared_gap(
+      target,
+      partner,
+      best_adjustment(problem, actual, at, source).factor(),
+    )
+  }
+
+  Adjustment { phase_shift, stretch, .. } = best_phased_adjustment(problem, actual, at, source)
+  parts.squared_gap(target, partner, phase_shift * stretch)
 }
 
 // The sign and the stretch that bring vector `source` of `actual` nearest to expected vector `at`.
@@ -210,7 +225,7 @@ fn best_phased_adjustment(problem: Problem, actual: Vectors, at: Int, source: In
 }
 
 // `reach` is how far the expected vector goes in its partner's direction.
-fn best_stretch(problem: Problem, actual: Vectors, at: Int, source: Int, reach: F64) -> F64 {
+inline fn best_stretch(problem: Problem, actual: Vectors, at: Int, source: Int, reach: F64) -> F64 {
   length = problem.expected.lengths[at]
 
   // A faint vector counts as a zero, unless its partner points its way.

@@ -75,16 +75,38 @@ pub fn Values.partner(self, at: Int) -> Int {
 
 pub fn Values.is_tied(self, at: Int) -> Bool { not @ties.is_empty() and @groups[at] is not none }
 
+// This is in the innermost loop, so it only looks at the real parts of complex values. Those have
+// to pass `are_close_in_plane` too.
 pub fn Values.may_pair(self, at: Int, source: Int) -> Bool {
   // A change of basis can reorder its members, so one pairing of them is as good as another.
   if @is_tied(at) { return source == @partners[at] }
-  @expected.is_empty() or @are_close(at, source)
+  @expected.is_empty() or @are_close_on_line(at, source)
 }
 
 pub fn Values.are_close(self, at: Int, source: Int) -> Bool {
-  if (@expected[at] - @actual[source]).abs() > @reach { return false }
+  @are_close_on_line(at, source) and @are_close_in_plane(at, source)
+}
+
+fn Values.are_close_on_line(self, at: Int, source: Int) -> Bool {
+  (@expected[at] - @actual[source]).abs() <= @reach
+}
+
+// It's true of any pair if the values are real.
+pub fn Values.are_close_in_plane(self, at: Int, source: Int) -> Bool {
   whole = @complex else return true
   plane.are_within(whole.expected[at], whole.actual[source], @reach)
+}
+
+// The first source from `first` on whose value is close on the line, or else `end`. It skips the
+// others many at a time.
+pub inline fn Values.next_close(self, at: Int, first: Int, end: Int) -> Int {
+  if first == end or @expected.is_empty() or @are_close_on_line(at, first) { return first }
+  first + count_far(@actual[first..end], @expected[at], @reach)
+}
+
+// How many values there are before the first that's within `reach` of `center`.
+simd fn count_far(values: [F64], center: F64, reach: F64) -> Int {
+  values.find_where(value => (center - value).abs() <= reach) else values.size
 }
 
 pub fn Values.set_partners(edit self, take partners: List<Int>) { @partners = partners }
