@@ -34,3 +34,4 @@ They all hold for complex answers as they do for real ones. Rules 5 and 6 hold a
 - Fitting stops at about 1e-13 of the answers' size, so a tighter tolerance may fail on rounding alone. Likewise, a direction that tied vectors span by less than that isn't used. Equal answers agree at any tolerance.
 - With heavy noise, nearly parallel tied vectors, or ties in a large answer, the quicker search for remedies may miss one, and so suggest a set that has a freedom to spare.
 - By default, some remedies are too costly to try even in a clear failure: `:order` for over about 10,000 vectors, if it takes a turn too or the noise is near the vectors' spacing; `:basis` for over about 1,400 vectors in a group or 15,000 in small groups; and a rotation or a reflection for over about 750 vectors in as many dimensions (550 with `:sign`, `:length` or `:basis`, and 450 with `:order`). A narrow failure can use up the budget at about 50 vectors in as many dimensions, or a few thousand points.
+- Complex answers use up the budget for remedies sooner. With 200 vectors in tied groups of 50 or more, even a clear failure may be told that not every remedy was tried.

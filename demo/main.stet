@@ -1,10 +1,12 @@
-// Checks an eigensolver's answer against a reference, and then a shape against its mirror image.
+// Checks an eigensolver's answer against a reference, a shape against its mirror image, and
+// complex eigenvectors against their conjugates.
 
-import symmetry { Answer, compare }
+import symmetry { Answer, Complex, compare }
 
 fn main() {
   compare_eigenvectors()
   compare_shapes()
+  compare_complex_modes()
 }
 
 fn compare_eigenvectors() {
@@ -34,6 +36,21 @@ fn compare_shapes() {
     "  scaled by {steps.scale.round_to(6)}, and turned by {rounded(steps.turn.matrix(2))}"
   )
   Console.print("  which gives {rounded(steps.apply(image.vectors))}")
+}
+
+fn compare_complex_modes() {
+  (one, i) = (Complex(1.0, 0.0), Complex(0.0, 1.0))
+  reference = Answer.complex([[one, i], [one, -i]], [1.0, -1.0])
+  computed = Answer.complex([[i, one], [-one, -i]], [1.0, -1.0])
+  Console.print("A Hermitian matrix's eigenvectors, and those of its transpose")
+  Console.print("  {compare(reference, computed, [:phase])}")
+
+  found = compare(reference, computed, [:phase, :conjugation])
+  phases = found.transformation.adjustments.map(step => [step.phase().re, step.phase().im].list())
+  Console.print("  {found}")
+  Console.print(
+    "  conjugated: {found.transformation.conjugates}, with the phases {rounded(phases)}"
+  )
 }
 
 // Adding zero turns -0 into 0.

@@ -79,3 +79,17 @@ test "complex eigenvectors are grouped even if there are far too many groupings 
   expect compare(expected, actual, [:order, :basis], Options { value_tolerance: exactly(0.01) })
     .agrees()
 }
+
+// This is README.md's complex example.
+test "the solver finds a quarter turn's eigenpairs" {
+  reference = Answer.with_complex_values([[one, -i], [one, i]], [i, -i])
+  computed = Answer.with_complex_values([[2.0 * i, -2.0 * one], [i, one]], [-i, i])
+
+  found = compare(reference, computed, [:order, :phase, :length])
+  expect found.agrees() and not found.transformation.conjugates
+  expect found.transformation.adjustments.map(step => step.phase()) == [-i, -i]
+
+  // The transposed matrix has the same values, and conjugated vectors.
+  transposed = Answer.with_complex_values([[one, i], [one, -i]], [i, -i])
+  expect compare(reference, transposed, [:order, :phase, :length]).remedies == [[:conjugation]]
+}
