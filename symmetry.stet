@@ -67,6 +67,13 @@ pub fn compare(
       and steps.has_positive_factors(used)
   }
 
+  // Unless phases are free, a vector's whole phase can only be an allowed sign.
+  claim if succeeds and not allowed.has(:phase) {
+    every step in result.transformation.adjustments {
+      step.phase() == scalar.one or (allowed.has(:sign) and step.phase() == -scalar.one)
+    }
+  }
+
   // Real answers are aligned by real steps, which `apply` can take.
   claim if succeeds and rules.are_real(expected, actual) { result.transformation.is_real() }
 
