@@ -1,7 +1,7 @@
 # Notes
 
 ## Open questions about the spec
-None.
+- Should a single point always pass with `:translation`? It has no size about its centroid, so its limit is the absolute tolerance, which is 0 by default. Rounding counts as error, and no F64 added to 0.7 gives exactly 0.1, so `[[0.7]]` doesn't pass for `[[0.1]]`. For now such a shape, or one whose points all coincide, needs an absolute tolerance.
 
 ## Rules that must always hold
 1. The transformation uses only the freedoms that I allowed. A mirror image never passes by reflection unless I allowed reflection.
@@ -11,15 +11,19 @@ None.
 5. Answers that differ only in ways that I allowed pass, however short some of their vectors are, and I get the best alignment.
 6. When answers fail, I'm told which further freedoms would make them agree, and each suggestion works. If the search for them was cut short for its cost, I'm told so.
 7. A conjugated answer never passes by conjugation unless I allowed it, whether openly or hidden in a change of basis, and then all of its vectors are conjugated.
+8. A shape is never moved unless I allowed it, and then all of its points get the same shift.
+9. With `:translation`, moving either shape changes neither the error nor its limit, beyond rounding.
 
-They all hold for complex answers as they do for real ones. Rules 5 and 6 hold as far as the search reaches. It's bounded by `search_effort`, and its third verdict, `:undecided`, doesn't pass.
+They all hold for complex answers as they do for real ones, except that a complex answer is never moved. Rounding in coordinates that are far from the origin counts as error, even under rule 5. Rules 5 and 6 hold as far as the search reaches. It's bounded by `search_effort`, and its third verdict, `:undecided`, doesn't pass.
 
 ## Other rules that a user would notice
 - A mirror image passes if the allowed freedoms reach it without a reflection: by negating every vector in three dimensions, reordering a symmetric shape, or choosing a basis of the other handedness for a tied subspace.
 - Likewise, a conjugated answer passes without `:conjugation` if the other freedoms reach it: if its vectors are real but for their phases, or if a tied subspace is its own conjugate, as a ring's pairs of modes are.
 - Conjugation has to lower the error by more than 1e-13 of the answers' size, even at a tighter tolerance. If a skewed basis magnifies the rounding, it has to beat that too, unless it turns a failure into a pass.
 - A vector keeps the phase 1 if the cosine of its angle with its partner is under 1e-13 in magnitude.
-- A shape is never moved. Rotations and mirrors go through the origin.
+- With `:translation`, the rules below measure each point from its shape's centroid. So a shape isn't shrunk to fit expected points that all coincide.
+- `:translation` is refused with `:phase` even between real answers, and for a complex answer even if its imaginary parts are all zero. It's never suggested where it would be refused.
+- A remedy with `:translation` has to meet the limit that it would bring, which may be much tighter than the failure's own. Such remedies are looked for last, so that they never crowd out another, and get at least a quarter as much work as the others may take.
 - A vector is wiped out if it's shrunk to under half of its partner's length, and by more than it takes to even out the sizes of the two answers, or of its tied group. It's also wiped out if it's shrunk by more than that for a faint partner, and doesn't end up within a hundredth of it. The same goes for each principal direction of a tied group. That never passes, even if it would give the least error.
 - With `:length`, the partner of an expected zero is scaled as the whole answer is, up as well as down, so that the verdict doesn't depend on the answer's units. So `[[0.001, 0], [1e-10, 0]]` differs from `[[1, 0], [0, 0]]`. A tied group that's faint all through is scaled in the same way.
 - Values are never transformed, even by `:scale`. Both answers have them, or neither does.
@@ -30,7 +34,7 @@ They all hold for complex answers as they do for real ones. Rules 5 and 6 hold a
 - Nothing is shrunk to fit an expected zero, or an expected subspace of fewer dimensions. What's left over counts as error, though shrinking it would give less.
 - With `:length` and a rotation or a reflection, right answers may be `:undecided` if vectors are parallel to within about 1e-6, if a tied group is that close to degenerate, or if the order is free and an expected vector is shorter than the error limit without being faint, or has a partner that's only noise. A wrong partner for a faint vector may also be `:undecided`.
 - A vector that points away from its partner, and may be stretched but not negated, gets a tiny positive stretch if its partner is over twice as long as the error limit, since it fails either way. Otherwise it's shrunk no further than to half of its partner's length.
-- A factor, a length, a value's magnitude or an error that doesn't fit in an F64 is refused as `:out_of_range`.
+- A factor, a shift, a length, a value's magnitude or an error that doesn't fit in an F64 is refused as `:out_of_range`. With `:translation`, the distance between two of a shape's points may be too.
 - Fitting stops at about 1e-13 of the answers' size, so a tighter tolerance may fail on rounding alone. Likewise, a direction that tied vectors span by less than that isn't used. Equal answers agree at any tolerance.
 - With heavy noise, nearly parallel tied vectors, or ties in a large answer, the quicker search for remedies may miss one, and so suggest a set that has a freedom to spare.
 - By default, some remedies are too costly to try even in a clear failure: `:order` for over about 10,000 vectors, if it takes a turn too or the noise is near the vectors' spacing; `:basis` for over about 1,400 vectors in a group or 15,000 in small groups; and a rotation or a reflection for over about 750 vectors in as many dimensions (550 with `:sign`, `:length` or `:basis`, and 450 with `:order`). A narrow failure can use up the budget at about 50 vectors in as many dimensions, or a few thousand points.
