@@ -33,6 +33,12 @@ pub fn norm<T: Scalar>(vector: [T]) -> F64 {
 
 fn squared_magnitude<T: Scalar>(x: T) -> F64 { (x * x.conj()).real() }
 
+pub fn sum<T: Scalar>(a: [T], b: [T]) -> List<T> {
+  require a.size == b.size
+
+  List.filled_by(a.size, i => a[i] + b[i])
+}
+
 pub fn difference<T: Scalar>(a: [T], b: [T]) -> List<T> {
   require a.size == b.size
 
