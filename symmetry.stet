@@ -167,7 +167,7 @@ pub fn compare(
   limits = settings.limits_for(expected, options)
   problem = Problem(expected, actual, Allowed.of(allowed, is_complex), limits)
   outcome = conjugation.best_alignment(problem, options.search_effort)
-  transformation = problem.in_original_units(outcome.best.transformation)
+  transformation = problem.for_originals(outcome.best.transformation, expected)
   is_conclusive = outcome.is_conclusive and problem.is_true_failure(outcome.best.error)
   var found = measure(expected, actual, transformation, limits, is_conclusive)
   if options.finds_remedies and not found.agrees() {

@@ -159,7 +159,11 @@ pub spec fn Problem.admits(self, steps: Transformation) -> Bool {
 }
 
 // Converts a transformation that was fitted in working units to one for the original vectors.
-pub fn Problem.in_original_units(self, take fitted: Transformation) -> Transformation {
+pub fn Problem.for_originals(
+  self,
+  take fitted: Transformation,
+  expected: Answer,
+) -> Transformation {
   claim if uses_only(old fitted, @allowed) { uses_only(result, @allowed) }
 
   if @allowed.length {
@@ -169,5 +173,6 @@ pub fn Problem.in_original_units(self, take fitted: Transformation) -> Transform
     fitted.scale *= @gain
   }
 
+  fitted.shift = List.filled(expected.dimension(), 0.0)
   fitted
 }

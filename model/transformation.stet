@@ -49,7 +49,11 @@ pub data Transformation {
   basis_changes: List<BasisChange>,
   scale: F64,
   turn: Turn,
+  // It's added to every vector. A comparison's always has the vectors' dimension.
+  shift: Vector = [],
 }
+
+pub fn Transformation.moves(self) -> Bool { @shift.any(x => x != 0.0) }
 
 // Whether it has no complex step, as is always so if two real answers were compared.
 pub fn Transformation.is_real(self) -> Bool {
@@ -66,12 +70,18 @@ pub fn Transformation.apply(self, vectors: [Vector]) -> List<Vector> {
   // A vector that's in no change of basis isn't mixed with any other.
   claim every at in 0..vectors.size {
     is_mixed(self, at)
-      or identical(result[at], @turn.apply(vector.scaled(adjusted_at(self, vectors, at), @scale)))
+      or is_shifted(
+        result[at],
+        @turn.apply(vector.scaled(adjusted_at(self, vectors, at), @scale)),
+        @shift,
+      )
   }
 
-  @turn.apply_to_all(apply_without_turn(self, vectors))
+  turned = @turn.apply_to_all(apply_without_turn(self, vectors))
+  if @moves() { turned.map(point => vector.sum(point, @shift)) } else { turned }
 }
 
+// The steps that come before the turn.
 pub fn apply_without_turn(steps: Transformation, vectors: [Vector]) -> List<Vector> {
   claim result.size == vectors.size
   claim every at in 0..vectors.size {
@@ -106,9 +116,10 @@ pub fn Transformation.apply_complex(self, vectors: [List<Complex>]) -> List<List
   claim result.size == vectors.size
   claim every at in 0..vectors.size {
     is_mixed(self, at)
-      or identical(
+      or is_shifted_in_plane(
         result[at],
         @turn.apply_complex(vector.scaled(complex_adjusted_at(self, vectors, at), @scale)),
+        @shift,
       )
   }
 
@@ -123,7 +134,10 @@ pub fn Transformation.apply_complex(self, vectors: [List<Complex>]) -> List<List
     for i, at in change.members { adjusted[at] = mixed[i] }
   }
 
-  adjusted.map(row => @turn.apply_complex(vector.scaled(row, @scale)))
+  turned = adjusted.map(row => @turn.apply_complex(vector.scaled(row, @scale)))
+  if not @moves() { return turned }
+  shift = @shift.map(x => Complex(x, 0.0))
+  turned.map(point => vector.sum(point, shift))
 }
 
 // Position `at` after any conjugation, the pairing and its adjustment.
@@ -136,6 +150,24 @@ fn complex_adjusted_at(steps: Transformation, vectors: [List<Complex>], at: Int)
 
 spec fn is_mixed(steps: Transformation, at: Int) -> Bool {
   any change in steps.basis_changes { change.members.has(at) }
+}
+
+pub spec fn is_zero(shift: [F64]) -> Bool {
+  every x in shift { x == 0.0 }
+}
+
+spec fn is_shifted(after: Vector, before: Vector, shift: [F64]) -> Bool {
+  if is_zero(shift) { return identical(after, before) }
+  before.size == shift.size
+    and after.size == shift.size
+    and every i, x in after { identical(x, before[i] + shift[i]) }
+}
+
+spec fn is_shifted_in_plane(after: List<Complex>, before: List<Complex>, shift: [F64]) -> Bool {
+  if is_zero(shift) { return identical(after, before) }
+  before.size == shift.size
+    and after.size == shift.size
+    and every i, z in after { identical(z, before[i] + Complex(shift[i], 0.0)) }
 }
 
 pub spec fn permits(allowed: Allowed, chosen: Turn) -> Bool {

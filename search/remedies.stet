@@ -113,7 +113,7 @@ fn passes(expected: Answer, actual: Answer, limits: Limits, posed: Problem, foun
   claim succeeds
 
   // A freedom is no remedy if the factor that it takes doesn't fit in a float.
-  steps = posed.in_original_units(found.transformation)
+  steps = posed.for_originals(found.transformation, expected)
   measure(expected, actual, steps, limits, true).agrees() catch :out_of_range { false }
 }
 
