@@ -1,5 +1,5 @@
-// Compares numerical answers that may differ in sign, phase, order, scale, rotation, conjugation or
-// choice of basis, and returns the transformation that best aligns them.
+// Compares numerical answers that may differ in sign, phase, order, scale, rotation, position,
+// conjugation or choice of basis, and returns the transformation that best aligns them.
 
 pub module
 
@@ -67,6 +67,12 @@ pub fn compare(
       and steps.has_positive_factors(used)
   }
 
+  // Nothing is moved unless it may be.
+  claim if succeeds and not allowed.has(:translation) {
+    result.transformation.shift.size == expected.dimension()
+      and every x in result.transformation.shift { x == 0.0 }
+  }
+
   // Unless phases are free, a vector's whole phase can only be an allowed sign.
   claim if succeeds and not allowed.has(:phase) {
     every step in result.transformation.adjustments {
@@ -131,7 +137,7 @@ pub fn compare(
 
   // The limits are the caller's, and the answers agree exactly when they keep to both.
   claim if succeeds {
-    identical(result.error_limit, rules.error_limit(expected, options))
+    identical(result.error_limit, rules.error_limit(expected, options, allowed.has(:translation)))
       and identical(result.value_error_limit, rules.value_limit(expected, options))
   }
 
@@ -164,10 +170,13 @@ pub fn compare(
     fail CompareError.turn_of_complex_answer
   }
 
-  limits = settings.limits_for(expected, options)
+  may_move = allowed.has(:translation)
+  if may_move { answer.check_movable(expected, actual, allowed) }
+
+  limits = settings.limits_for(expected, options, may_move)
   problem = Problem(expected, actual, Allowed.of(allowed, is_complex), limits)
   outcome = conjugation.best_alignment(problem, options.search_effort)
-  transformation = problem.for_originals(outcome.best.transformation, expected)
+  transformation = problem.for_originals(outcome.best.transformation, expected, actual)
   is_conclusive = outcome.is_conclusive and problem.is_true_failure(outcome.best.error)
   var found = measure(expected, actual, transformation, limits, is_conclusive)
   if options.finds_remedies and not found.agrees() {

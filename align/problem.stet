@@ -1,6 +1,7 @@
 // Two answers, made ready for fitting.
 
 import math
+import ../linear/centroid
 import ../linear/parts
 import ../linear/vector { Vector }
 import ../model/answer { Answer }
@@ -18,7 +19,9 @@ pub const rounding = 1e-13
 const shortest_fitted = 1e-280
 
 // The vectors are in working units, in which the larger answer has a size of about 1, so that
-// squaring them is safe however large or small the originals are.
+// squaring them is safe however large or small the originals are. If they may be moved, each
+// answer's centroid is at the origin, since the best shift joins the two whatever the other steps
+// are.
 pub data Problem {
   allowed: Allowed,
   // If so, each row has a vector's real parts and its imaginary parts side by side.
@@ -57,6 +60,11 @@ pub fn Problem.new(expected: Answer, actual: Answer, allowed: Allowed, limits: L
   }
 
   paired = Values(expected, actual, allowed, limits)
+  if allowed.translation {
+    (wanted, given) = (centroid.centered(expected.vectors), centroid.centered(actual.vectors))
+    return Problem.of_rows(wanted, given, paired, allowed, limits)
+  }
+
   if not answer.either_is_complex(expected, actual) {
     return Problem.of_rows(expected.vectors, actual.vectors, paired, allowed, limits)
   }
@@ -140,7 +148,8 @@ pub fn Problem.neutral_factor(self) -> F64 {
 }
 
 // Whether the best fit's error shows that the original vectors can't agree either. A fit that's
-// within the limit here can still fail on them, if a step of it underflows.
+// within the limit here can still fail on them, if a step of it underflows, or is rounded far from
+// the origin.
 pub fn Problem.is_true_failure(self, least_error: F64) -> Bool {
   least_error > @error_limit and not @has_lost_vector
 }
@@ -163,6 +172,7 @@ pub fn Problem.for_originals(
   self,
   take fitted: Transformation,
   expected: Answer,
+  actual: Answer,
 ) -> Transformation {
   claim if uses_only(old fitted, @allowed) { uses_only(result, @allowed) }
 
@@ -174,5 +184,14 @@ pub fn Problem.for_originals(
   }
 
   fitted.shift = List.filled(expected.dimension(), 0.0)
+  if @allowed.translation {
+    fitted.shift = best_shift(expected.vectors, fitted.apply(actual.vectors))
+  }
+
   fitted
+}
+
+// The mean of the gaps. Unlike the gap between two rounded centroids, it's exact if they're equal.
+fn best_shift(targets: [Vector], points: [Vector]) -> Vector {
+  centroid.of(List.filled_by(targets.size, at => vector.difference(targets[at], points[at])))
 }

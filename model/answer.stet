@@ -1,8 +1,10 @@
 // What a tester supplies, and the reasons that two answers can't be compared.
 
+import ../linear/centroid
 import ../linear/parts
 import ../linear/scalar { Complex }
 import ../linear/vector { Vector }
+import ./freedom { Freedom }
 import ./rules
 
 // The vectors that a routine returned. `values` is empty, or has one for each vector, such as its
@@ -103,6 +105,8 @@ pub type CompareError =
   | wrong_value_count(Side)
   | basis_without_values
   | turn_of_complex_answer
+  | translation_with(Freedom)
+  | translation_of_complex_answer
   | bad_tolerance
   | out_of_range
 
@@ -118,6 +122,8 @@ pub CompareError is Shown {
       :wrong_value_count(side) => "the {side.name} answer needs one value for each vector"
       :basis_without_values => "a free basis needs values to find ties by, or Answer.subspace"
       :turn_of_complex_answer => "a complex answer can't be rotated or reflected"
+      :translation_with(other) => "translation can't be allowed together with {other.name}"
+      :translation_of_complex_answer => "a complex answer can't be moved"
       :bad_tolerance => "a tolerance has to be finite, and can't be negative"
       :out_of_range => "a length, a scale factor or the error doesn't fit in an F64"
     }
@@ -141,6 +147,25 @@ pub fn check_comparable(expected: Answer, actual: Answer) {
 
   if expected.dimension() != actual.dimension() {
     fail CompareError.different_dimensions(expected.dimension(), actual.dimension())
+  }
+}
+
+// Fails unless two comparable answers may have `:translation` besides these freedoms.
+pub fn check_movable(expected: Answer, actual: Answer, allowed: [Freedom]) {
+  claim if rules.are_movable(expected, actual, allowed) {
+    succeeds or fails CompareError.out_of_range
+  } else {
+    fails
+  }
+
+  if allowed.first_where(other => freedom.is_for_directions(other)) is some(other) {
+    fail CompareError.translation_with(other)
+  }
+
+  if either_is_complex(expected, actual) { fail CompareError.translation_of_complex_answer }
+  if not (centroid.size_about(expected.vectors).is_finite()
+      and centroid.size_about(actual.vectors).is_finite()) {
+    fail CompareError.out_of_range
   }
 }
 

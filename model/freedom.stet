@@ -10,11 +10,16 @@ pub type Freedom =
   | basis        // Tied vectors may be mixed orthogonally, or with `length` in any invertible way.
   | phase        // Each vector may be multiplied by its own complex number of magnitude 1.
   | conjugation  // All the vectors may be conjugated together, though not their values.
+  | translation  // The same vector may be added to all the vectors.
+
+// These treat vectors as directions from the origin, and so don't go with `translation`.
+pub fn is_for_directions(freedom: Freedom) -> Bool { freedom is :sign | :phase | :length | :basis }
 
 // Whether it may be suggested as a remedy.
 pub table could_help(freedom: Freedom, is_complex: Bool) -> Bool {
   :rotation or :reflection | true  => false
   :phase or :conjugation   | false => false
+  :translation             | _     => false
   _                        | _     => true
 }
 
@@ -29,6 +34,7 @@ pub data Allowed {
   basis: Bool,
   phase: Bool,
   conjugation: Bool,
+  translation: Bool,
 }
 
 // Between real answers, a phase can only be a sign, and conjugation does nothing.
@@ -43,6 +49,7 @@ pub fn Allowed.of(freedoms: [Freedom], is_complex: Bool = false) -> Allowed {
     basis: freedoms.has(:basis),
     phase: freedoms.has(:phase) and is_complex,
     conjugation: freedoms.has(:conjugation) and is_complex,
+    translation: freedoms.has(:translation),
   }
 }
 

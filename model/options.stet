@@ -1,5 +1,6 @@
 // How close two answers have to be.
 
+import ../linear/centroid
 import ../linear/vector
 import ./answer { Answer }
 import ./rules
@@ -14,7 +15,8 @@ fn Tolerance.is_valid(self) -> Bool {
 fn Tolerance.limit(self, size: F64) -> F64 { @absolute + @relative * size }
 
 pub data Options {
-  // For the error of all the vectors together, relative to the expected ones' Frobenius norm.
+  // For the error of all the vectors together, relative to the expected ones' Frobenius norm. With
+  // `:translation`, that's taken about their centroid.
   tolerance: Tolerance = Tolerance {},
   // For each value, relative to the largest expected one. If it's none, `tolerance` is used.
   value_tolerance: Tolerance? = none,
@@ -31,10 +33,10 @@ pub data Options {
 // What the tolerances come to for one expected answer.
 pub data Limits { error: F64, value_error: F64, tie: F64 }
 
-pub fn limits_for(expected: Answer, options: Options) -> Limits {
+pub fn limits_for(expected: Answer, options: Options, may_move: Bool = false) -> Limits {
   claim succeeds == rules.has_valid_tolerances(options)
   claim if succeeds {
-    identical(result.error, rules.error_limit(expected, options))
+    identical(result.error, rules.error_limit(expected, options, may_move))
       and identical(result.value_error, rules.value_limit(expected, options))
       and identical(result.tie, rules.tie_limit(expected, options))
   }
@@ -45,7 +47,7 @@ pub fn limits_for(expected: Answer, options: Options) -> Limits {
     fail answer.CompareError.bad_tolerance
   }
 
-  size = answer.size_of(expected)
+  size = if may_move { centroid.size_about(expected.vectors) } else { answer.size_of(expected) }
   values = expected.complex_values()
   largest_value = vector.largest_magnitude(values)
   proof rules.largest_magnitude_is_found(values)

@@ -1,6 +1,7 @@
 // The terms in which `compare` states its claims. They restate README.md from the caller's own
 // numbers, so don't merge them with the code that they check.
 
+import ../linear/centroid
 import ../linear/scalar { Complex }
 import ../linear/vector
 import ./answer { Answer }
@@ -16,7 +17,16 @@ pub spec fn are_comparable(
   have_one_shape(expected, actual)
     and (expected.values.size == expected.vectors.size or not allowed.has(:basis))
     and (are_real(expected, actual) or not (allowed.has(:rotation) or allowed.has(:reflection)))
+    and (are_movable(expected, actual, allowed) or not allowed.has(:translation))
     and has_valid_tolerances(options)
+}
+
+pub spec fn are_movable(expected: Answer, actual: Answer, allowed: [Freedom]) -> Bool {
+  are_real(expected, actual)
+    and not (allowed.has(:sign)
+      or allowed.has(:phase)
+      or allowed.has(:length)
+      or allowed.has(:basis))
 }
 
 pub spec fn are_real(expected: Answer, actual: Answer) -> Bool {
@@ -56,8 +66,10 @@ spec fn is_valid(tolerance: Tolerance) -> Bool {
   0.0 <= tolerance.relative <= F64.max_value() and 0.0 <= tolerance.absolute <= F64.max_value()
 }
 
-pub spec fn error_limit(expected: Answer, options: Options) -> F64 {
-  size = if expected.imaginary_parts is none {
+pub spec fn error_limit(expected: Answer, options: Options, may_move: Bool) -> F64 {
+  size = if may_move {
+    vector.total_length(centroid.centered(expected.vectors))
+  } else if expected.imaginary_parts is none {
     vector.total_length(expected.vectors)
   } else {
     vector.total_length(expected.complex_vectors())

@@ -185,6 +185,7 @@ pub spec fn uses_only(steps: Transformation, allowed: Allowed) -> Bool {
     and (allowed.scale or steps.scale == 1.0)
     and (allowed.basis or steps.basis_changes.size == 0)
     and (allowed.conjugation or not steps.conjugates)
+    and (allowed.translation or is_zero(steps.shift))
     and permits(allowed, steps.turn)
 }
 

@@ -60,6 +60,7 @@ pub fn find_remedies(
     if remedies.found.any(smaller => smaller.all(needed => extra.has(needed))) { continue }
 
     wider = Allowed.of(allowed + extra, is_complex)
+    if wider.translation and extra.any(other => freedom.is_for_directions(other)) { continue }
     if extra.has(:scale) and wider.length { continue }
     if extra.has(:sign) and (allowed + extra).has(:phase) { continue }
     if extra.has(:basis) and expected.values.is_empty() { continue }
@@ -113,7 +114,7 @@ fn passes(expected: Answer, actual: Answer, limits: Limits, posed: Problem, foun
   claim succeeds
 
   // A freedom is no remedy if the factor that it takes doesn't fit in a float.
-  steps = posed.for_originals(found.transformation, expected)
+  steps = posed.for_originals(found.transformation, expected, actual)
   measure(expected, actual, steps, limits, true).agrees() catch :out_of_range { false }
 }
 
