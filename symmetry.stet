@@ -180,7 +180,7 @@ pub fn compare(
   is_conclusive = outcome.is_conclusive and problem.is_true_failure(outcome.best.error)
   var found = measure(expected, actual, transformation, limits, is_conclusive)
   if options.finds_remedies and not found.agrees() {
-    remedies = find_remedies(expected, actual, allowed, limits, options.search_effort)
+    remedies = find_remedies(expected, actual, allowed, limits, options)
     found.remedies = remedies.found
     found.has_untried_remedies = remedies.is_cut_short
   }

@@ -19,7 +19,6 @@ pub fn is_for_directions(freedom: Freedom) -> Bool { freedom is :sign | :phase |
 pub table could_help(freedom: Freedom, is_complex: Bool) -> Bool {
   :rotation or :reflection | true  => false
   :phase or :conjugation   | false => false
-  :translation             | _     => false
   _                        | _     => true
 }
 

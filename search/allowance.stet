@@ -16,6 +16,9 @@ const unasked_steps = 1e6
 const shared_steps = 6e6
 const shared_rounds = 0.05
 
+// Sets with `translation` are tried last, and get this share of the total if less is left.
+const least_translation_share = 0.25
+
 // A step's overhead takes about as long as this many coordinates do.
 const coordinates_per_step = 50.0
 
@@ -56,6 +59,10 @@ pub fn Allowance.lets_start(edit self, steps: F64) -> Bool {
 pub fn Allowance.budget_for(self, problem: Problem, effort: Size) -> Budget {
   steps = min(search.budget_for(problem, effort, @max_round_steps).steps, @steps_left)
   Budget { steps, overdraft: @steps_left - steps }
+}
+
+pub fn Allowance.top_up_for_translation(edit self) {
+  @steps_left = max(@steps_left, least_translation_share * @total_steps)
 }
 
 pub fn Allowance.charge(edit self, steps: F64) { @steps_left -= steps }

@@ -8,7 +8,7 @@ import ../align/plane
 import ../align/problem { Problem }
 import ../model/answer { Answer }
 import ../model/freedom { Allowed, Freedom }
-import ../model/options { Limits }
+import ../model/options { Limits, Options, limits_for }
 import ./allowance { Allowance }
 import ./conjugation
 import ./search
@@ -28,7 +28,7 @@ pub fn find_remedies(
   actual: Answer,
   allowed: [Freedom],
   limits: Limits,
-  effort: Size,
+  options: Options,
 ) -> Remedies {
   claim succeeds
 
@@ -42,37 +42,47 @@ pub fn find_remedies(
     return Remedies {}
   }
 
+  effort = options.search_effort
   is_complex = answer.either_is_complex(expected, actual)
   var allowance =
     Allowance(Problem(expected, actual, Allowed.of(allowed, is_complex), limits), effort)
-  others =
-    Freedom.all.filter(other => not allowed.has(other) and freedom.could_help(other, is_complex))
+  moved_limits = limits_if_moved(expected, actual, allowed, options)
+  others = Freedom.all.filter(other => {
+    not allowed.has(other)
+      and freedom.could_help(other, is_complex)
+      and not is_refused(allowed + [other], moved_limits)
+  })
+
   costs = Map.of(others, other => {
     wider = Allowed.of(allowed + [other], is_complex)
     (other, search.steps_to_start(Problem(expected, actual, wider, limits)))
   })
 
-  // The cheap sets go first, so that a costly one can't use up what they need. A set still comes
-  // after its subsets.
-  sets = nonempty_subsets(others)
+  // The cheap sets go first, so that a costly one can't use up what they need. For the same
+  // reason, those that move a shape go after all the others. A set still comes after its subsets.
+  sets = nonempty_subsets(others).filter(set => not is_refused(allowed + set, moved_limits))
+  queue = sets.sorted_by(
+    set => (set.has(:translation), math.sum_of(set, other => costs[other]), set.size)
+  )
   var remedies = Remedies {}
-  for extra in sets.sorted_by(set => (math.sum_of(set, other => costs[other]), set.size)) {
+  for extra in queue {
+    if extra == [:translation] { allowance.top_up_for_translation() }
     if remedies.found.any(smaller => smaller.all(needed => extra.has(needed))) { continue }
 
     wider = Allowed.of(allowed + extra, is_complex)
-    if wider.translation and extra.any(other => freedom.is_for_directions(other)) { continue }
     if extra.has(:scale) and wider.length { continue }
     if extra.has(:sign) and (allowed + extra).has(:phase) { continue }
     if extra.has(:basis) and expected.values.is_empty() { continue }
 
-    posed = Problem(expected, actual, wider, limits)
+    its_limits = if wider.translation and moved_limits is some(moved) { moved } else { limits }
+    posed = Problem(expected, actual, wider, its_limits)
     if not posed.can_values_agree { continue }
     if extra.has(:basis) and posed.values.ties.is_empty() { continue }
 
     // A pairing that leaves the order alone would only suggest a freedom to spare.
     if quick_alignment(posed, allowance) is some(found)
         and not (extra.has(:order) and found.transformation.pairing.sources.is_sorted())
-        and passes(expected, actual, limits, posed, found) {
+        and passes(expected, actual, its_limits, posed, found) {
       remedies.found.push(extra)
       continue
     }
@@ -84,7 +94,7 @@ pub fn find_remedies(
 
     allowance.is_cut_short = false
     tried = conjugation.agreeing_alignment(posed, effort, edit allowance)
-    if tried is some(found) and passes(expected, actual, limits, posed, found) {
+    if tried is some(found) and passes(expected, actual, its_limits, posed, found) {
       remedies.found.push(extra)
     } else if allowance.is_cut_short {
       remedies.is_cut_short = true
@@ -92,6 +102,22 @@ pub fn find_remedies(
   }
 
   Remedies { ..remedies, found: sets.filter(set => remedies.found.has(set)) }
+}
+
+// The limits that `:translation` would bring, or none if it would be refused.
+fn limits_if_moved(
+  expected: Answer,
+  actual: Answer,
+  allowed: [Freedom],
+  options: Options,
+) -> Limits? {
+  answer.check_movable(expected, actual, allowed) catch _ { return none }
+  limits_for(expected, options, may_move: true) catch _ { return none }
+}
+
+fn is_refused(freedoms: [Freedom], moved_limits: Limits?) -> Bool {
+  freedoms.has(:translation)
+    and (moved_limits is none or freedoms.any(other => freedom.is_for_directions(other)))
 }
 
 // Vectors that are only shuffled can be paired in far less time than the best pairing takes. That's

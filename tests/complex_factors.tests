@@ -59,7 +59,7 @@ test "between real answers, a phase is a sign, and isn't suggested" {
   found = compare(expected, actual, [:phase])
   expect found.agrees() and found.transformation.apply(actual.vectors) == expected.vectors
   expect "{compare(expected, actual)}"
-    == "differ: error 4.47 (limit 2.24e-8), worst at expected vector 0; would agree with sign, or with rotation, or with reflection"
+    == "differ: error 4.47 (limit 2.24e-8), worst at expected vector 0; would agree with sign, or with rotation, or with reflection, or with translation"
 }
 
 test "a sign is only 1 or -1, and a scale or a length is a positive real factor" {

@@ -30,7 +30,7 @@ test "a wrong vector or a wrong value has no remedy" {
 }
 
 test "a freedom is no remedy if its factor would overflow" {
-  expect compare(Answer([[1e200]]), Answer([[1e-200]])).remedies.is_empty()
+  expect compare(Answer([[1e200]]), Answer([[1e-200]])).remedies == [[:translation]]
 }
 
 test "more freedoms help exactly when they include a remedy, and no remedy has one to spare" (
@@ -129,7 +129,7 @@ test "a comparison prints as a line for a test's report" {
   one = Answer([[3.0, 4.0]], [1.0])
   expect "{compare(one, one)}" == "agree: error 0 (limit 5e-8)"
   expect "{compare(one, Answer([[1.0, 4.0 / 3.0]], [1.0]))}"
-    == "differ: error 3.33 (limit 5e-8), worst at expected vector 0; would agree with scale, or with length"
+    == "differ: error 3.33 (limit 5e-8), worst at expected vector 0; would agree with scale, or with length, or with translation"
   expect "{compare(one, Answer(one.vectors, [3.0]))}"
     == "differ: error 0 (limit 5e-8); values differ by 2 (limit 1e-8)"
 }

@@ -121,3 +121,40 @@ test "a shift or a distance between two points that overflows is refused" {
   (expected, actual) = each((Answer([[1e308]]), Answer([[-1e308]])), (wide, narrow), (narrow, wide))
   expect compare(expected, actual, [:order, :translation]) fails :out_of_range
 }
+
+test "translation is suggested by itself, or last in a set" {
+  expect compare(triangle, moved).remedies.has([:translation])
+
+  actual = Answer([[-5.0, 1.0], [1.0, 1.0], [1.0, 13.0]])
+  expect compare(triangle, actual).remedies == [[:order, :scale, :rotation, :translation]]
+  expect compare(triangle, actual, [:translation]).remedies == [[:order, :scale, :rotation]]
+}
+
+test "translation is suggested besides what else would do" {
+  water = Answer([[0.0, 0.0, 1.0], [6.0, 0.0, 1.0], [0.0, 3.0, 1.0]], [1.0, 1.0, 1.0])
+  raised = Answer(water.vectors.map(row => [row[0], row[1], 5.0]), water.values)
+  expect "{compare(water, raised)}".ends_with(
+    "would agree with translation, or with length and basis"
+  )
+  expect compare(water, raised, [:translation]).agrees()
+}
+
+test "nothing is suggested that would be refused" {
+  expect compare(triangle, moved, [each(Freedom.sign, :phase, :length)]).remedies.is_empty()
+  expect compare(triangle, as_complex(moved)).remedies.is_empty()
+  expect compare(Answer([[-1e308], [1e308]]), Answer([[0.0], [1.0]])).remedies.is_empty()
+
+  // One negated point would take :sign.
+  flipped = Answer([[-10.0, 5.0], [16.0, -5.0], [10.0, -2.0]])
+  expect compare(moved, flipped).remedies.has([:sign])
+  expect compare(moved, flipped, [:translation]).remedies.is_empty()
+}
+
+test "translation isn't suggested if it only meets the limit that it would replace" {
+  far = Answer(triangle.vectors.map(row => row.map(x => x + 1e6)))
+  var bent = copy moved
+  bent.vectors[1][0] += 1e-3
+  found = compare(far, bent)
+  expect compare(far, bent, [:translation]).error < found.error_limit
+  expect found.remedies.is_empty()
+}
