@@ -5,8 +5,9 @@ import ../align/budget { Budget }
 import ../align/fit { Fit }
 import ../align/measure { measure }
 import ../align/plane
-import ../align/problem { Problem }
+import ../align/problem { Problem, rounding }
 import ../model/answer { Answer }
+import ../model/comparison { Comparison }
 import ../model/freedom { Allowed, Freedom }
 import ../model/options { Limits, Options, limits_for }
 import ./allowance { Allowance }
@@ -82,7 +83,7 @@ pub fn find_remedies(
     // A pairing that leaves the order alone would only suggest a freedom to spare.
     if quick_alignment(posed, allowance) is some(found)
         and not (extra.has(:order) and found.transformation.pairing.sources.is_sorted())
-        and passes(expected, actual, its_limits, posed, found) {
+        and passes(expected, actual, its_limits, posed, found, effort) {
       remedies.found.push(extra)
       continue
     }
@@ -94,7 +95,7 @@ pub fn find_remedies(
 
     allowance.is_cut_short = false
     tried = conjugation.agreeing_alignment(posed, effort, edit allowance)
-    if tried is some(found) and passes(expected, actual, its_limits, posed, found) {
+    if tried is some(found) and passes(expected, actual, its_limits, posed, found, effort) {
       remedies.found.push(extra)
     } else if allowance.is_cut_short {
       remedies.is_cut_short = true
@@ -136,12 +137,40 @@ fn quick_alignment(posed: Problem, allowance: Allowance) -> Fit? {
   })
 }
 
-fn passes(expected: Answer, actual: Answer, limits: Limits, posed: Problem, found: Fit) -> Bool {
+fn passes(
+  expected: Answer,
+  actual: Answer,
+  limits: Limits,
+  posed: Problem,
+  found: Fit,
+  effort: Size,
+) -> Bool {
+  claim succeeds
+
+  pass = as_pass(expected, actual, limits, posed, found) else return false
+  if not (posed.allowed.translation and search.needs_search(posed)) { return true }
+
+  // The caller's own search may end at another turn, whose rounding is different. Far from the
+  // origin that can decide the verdict, so it has to pass too.
+  uncentered_size = answer.size_of(expected) + pass.transformation.scale * answer.size_of(actual)
+  if pass.error + rounding * uncentered_size <= pass.error_limit { return true }
+  as_pass(expected, actual, limits, posed, conjugation.best_alignment(posed, effort).best)
+    is not none
+}
+
+fn as_pass(
+  expected: Answer,
+  actual: Answer,
+  limits: Limits,
+  posed: Problem,
+  found: Fit,
+) -> Comparison? {
   claim succeeds
 
   // A freedom is no remedy if the factor that it takes doesn't fit in a float.
   steps = posed.for_originals(found.transformation, expected, actual)
-  measure(expected, actual, steps, limits, true).agrees() catch :out_of_range { false }
+  measured = measure(expected, actual, steps, limits, true) catch :out_of_range { return none }
+  if measured.agrees() { measured } else { none }
 }
 
 fn nonempty_subsets(freedoms: [Freedom]) -> List<List<Freedom>> {

@@ -147,7 +147,7 @@ fn agreeing_search(
   loose.best
 }
 
-fn needs_search(problem: Problem) -> Bool {
+pub fn needs_search(problem: Problem) -> Bool {
   allowed = problem.allowed
   allowed.may_turn()
     and (allowed.sign or allowed.order or allowed.length or not problem.values.ties.is_empty())

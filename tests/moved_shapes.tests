@@ -221,3 +221,15 @@ test "extreme shapes cause no panic, and those from 1e-50 to 1e50 are never out 
     return
   }
 }
+
+// A long run of generated cases found these.
+test "a remedy isn't suggested because one turn happened to round well far from the origin" {
+  var rng = random.new(each(155, 170, 192, 524, 1060))
+  expected =
+    random_answer(edit rng, Shape.all[rng.below(3)], rng.between(1, 7), rng.between(1, 3), [])
+  copied = disguised(edit rng, expected, disguises.freedoms_in(rng.below(64) & 54))
+  actual = moved(edit rng, copied, F64(10).pow([0.0, 7.0, 7.5, 8.0, 8.5, 12.0][rng.below(6)]))
+  allowed = disguises.freedoms_in(rng.below(64) & rng.below(64) & 54)
+  remedies = compare(expected, actual, allowed).remedies
+  expect remedies.all(remedy => compare(expected, actual, allowed + remedy, quiet).agrees())
+}
