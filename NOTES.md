@@ -14,7 +14,7 @@
 8. A shape is never moved unless I allowed it, and then all of its points get the same shift.
 9. With `:translation`, moving either shape changes neither the error nor its limit, beyond rounding.
 
-They all hold for complex answers as they do for real ones, except that a complex answer is never moved. Rounding in coordinates that are far from the origin counts as error, even under rule 5. Rules 5 and 6 hold as far as the search reaches. It's bounded by `search_effort`, and its third verdict, `:undecided`, doesn't pass.
+They all hold for complex answers as they do for real ones, except that a complex answer is never moved. Rounding in coordinates that are far from the origin counts as error, even under rule 5. Rules 5 and 6, and the error in rule 9, hold as far as the search reaches. It's bounded by `search_effort`, and its third verdict, `:undecided`, doesn't pass.
 
 ## Other rules that a user would notice
 - A mirror image passes if the allowed freedoms reach it without a reflection: by negating every vector in three dimensions, reordering a symmetric shape, or choosing a basis of the other handedness for a tied subspace.

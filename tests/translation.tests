@@ -158,3 +158,16 @@ test "translation isn't suggested if it only meets the limit that it would repla
   expect compare(far, bent, [:translation]).error < found.error_limit
   expect found.remedies.is_empty()
 }
+
+// This is README.md's example.
+test "two programs place the same molecule differently" {
+  // The values say which atom is which.
+  reference = Answer([[0.0, 0.0], [6.0, 0.0], [0.0, 3.0]], [8.0, 1.0, 1.0])
+  computed = Answer([[16.0, -5.0], [10.0, -2.0], [10.0, -5.0]], [1.0, 1.0, 8.0])
+
+  found = compare(reference, computed, [:order, :translation])
+  expect found.agrees() and found.transformation.shift == [-10.0, 5.0]
+  expect found.transformation.apply(computed.vectors) == reference.vectors
+
+  expect compare(reference, computed, [:order]).remedies.has([:translation])
+}
