@@ -1,9 +1,9 @@
 // Loosening the tolerance doesn't change how a copy is aligned.
 
-import random
+import random { Rng }
 import symmetry { Answer, Comparison, Freedom, Options, Tolerance, compare }
-import ./disguises { disguised }
-import ./helpers { random_rows, times }
+import ./disguises { Dimension, FreedomBits, disguised, freedoms_in, with_noise }
+import ./helpers { Rows, distance, mirrored, random_rows, size_of, times }
 
 fn compare_at(relative: F64, expected: Answer, actual: Answer, allowed: [Freedom]) -> Comparison {
   options = Options { tolerance: Tolerance { relative }, finds_remedies: false }
@@ -55,4 +55,63 @@ test "stretched points have no error even if some, or all, are shorter than the 
   for i in 0..300 { actual.vectors[i] = times(actual.vectors[i], F64(1 + i % 3)) }
   found = compare_at(each(0.01, 0.1), expected, actual, [:order, :rotation, :length])
   expect found.agrees() and found.error < 1e-9
+}
+
+type Cloud = scattered | mirror_symmetric | of_all_lengths | half_rounding
+
+// It has enough points that a wrong turn leaves each near some other, and is costly to refine.
+fn drawn_cloud(edit rng: Rng, kind: Cloud, dimension: Size) -> Rows {
+  (half, others) = (random_rows(edit rng, 40, dimension), random_rows(edit rng, 40, dimension))
+  half + match kind {
+    :scattered => others
+    :mirror_symmetric => mirrored(edit rng, half)
+    :of_all_lengths => others.map(row => times(row, F64(10).pow(-6.0 * rng.float())))
+    :half_rounding => others.map(row => times(row, 1e-7))
+  }
+}
+
+test "a copy that agrees is aligned as well at any looser tolerance, with any freedoms" (
+  seed: u32,
+  kind: Cloud,
+  dimension: Dimension,
+  bits: FreedomBits,
+) {
+  set_time_limit(120s)
+  var rng = random.new(seed)
+  allowed = freedoms_in(bits)
+  vectors = drawn_cloud(edit rng, kind, dimension)
+  has_values = allowed.has(:basis) or rng.chance(0.3)
+  expected = Answer(vectors, List.filled_by(if has_values { 80 } else { 0 }, at => F64(at / 2)))
+  noisy = with_noise(edit rng, expected, [0.0, 1e-10][rng.below(2)])
+  actual = disguised(edit rng, noisy, allowed)
+
+  // A low effort makes these few points as hard as thousands are by default.
+  options = Options { search_effort: 10, finds_remedies: false }
+  tight = compare(expected, actual, allowed, options)
+  if not tight.agrees() { return }
+
+  tolerance = Tolerance { relative: [1e-5, 1e-3, 0.01, 0.03, 0.1, 0.3, 3.0][rng.below(7)] }
+  loose = compare(expected, actual, allowed, Options { ..options, tolerance })
+  noise = distance(vectors, noisy.vectors)
+  expect loose.agrees() and loose.error <= max(tight.error, noise) + 1e-11 * size_of(vectors)
+}
+
+test "a loose tolerance leaves no more error than the noise, even if that fails by default" (
+  seed: u32,
+  kind: Cloud,
+  dimension: Dimension,
+) {
+  set_time_limit(120s)
+  var rng = random.new(seed)
+  allowed = freedoms_in(rng.below(64)) + [:rotation]
+  expected = Answer(drawn_cloud(edit rng, kind, dimension))
+  noisy = with_noise(edit rng, expected, 1e-7)
+  actual = disguised(edit rng, noisy, allowed)
+  options = Options { search_effort: 10, finds_remedies: false }
+  tolerance = Tolerance { relative: [1e-3, 0.01, 0.03, 0.1, 0.3, 3.0][rng.below(6)] }
+  found = compare(expected, actual, allowed, Options { ..options, tolerance })
+
+  // With free lengths, the partner of a faint vector isn't stretched back.
+  leeway = if allowed.has(:length) { 1e-2 } else { 1e-11 }
+  expect found.agrees() and found.error <= distance(expected.vectors, noisy.vectors) + leeway
 }
