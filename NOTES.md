@@ -13,6 +13,7 @@
 7. A conjugated answer never passes by conjugation unless I allowed it, whether openly or hidden in a change of basis, and then all of its vectors are conjugated.
 8. A shape is never moved unless I allowed it, and then all of its points get the same shift.
 9. With `:translation`, moving either shape changes neither the error nor its limit, beyond rounding.
+10. An exact copy that agrees at the default tolerance agrees at every looser one, and I still get the best alignment.
 
 They all hold for complex answers as they do for real ones, except that a complex answer is never moved. Rounding in coordinates that are far from the origin counts as error, even under rule 5. Rules 5 and 6, and the error in rule 9, hold as far as the search reaches. It's bounded by `search_effort`, and its third verdict, `:undecided`, doesn't pass.
 
@@ -32,7 +33,7 @@ They all hold for complex answers as they do for real ones, except that a comple
 - `:basis` doesn't free the sign or the phase of an untied vector, and is refused for answers that have no values.
 - A tied vector's sign, phase and stretch are part of its group's weights. With `:length`, `scale` is 1, and the stretches and the weights hold the whole factor.
 - Nothing is shrunk to fit an expected zero, or an expected subspace of fewer dimensions. What's left over counts as error, though shrinking it would give less.
-- With `:length` and a rotation or a reflection, right answers may be `:undecided` if vectors are parallel to within about 1e-6, if a tied group is that close to degenerate, or if the order is free and an expected vector is shorter than the error limit without being faint, or has a partner that's only noise. A wrong partner for a faint vector may also be `:undecided`.
+- With `:length` and a rotation or a reflection, right answers may be `:undecided` if vectors are parallel to within about 1e-6, if a tied group is that close to degenerate, or if the order is free, the answers are noisy, and an expected vector is shorter than the error limit or not much longer than its noise, or has a partner that's only noise. A wrong partner for a faint vector may also be `:undecided`.
 - A vector that points away from its partner, and may be stretched but not negated, gets a tiny positive stretch if its partner is over twice as long as the error limit, since it fails either way. Otherwise it's shrunk no further than to half of its partner's length.
 - A factor, a shift, a length, a value's magnitude or an error that doesn't fit in an F64 is refused as `:out_of_range`. With `:translation`, the distance between two of a shape's points may be too.
 - Fitting stops at about 1e-13 of the answers' size, so a tighter tolerance may fail on rounding alone. Likewise, a direction that tied vectors span by less than that isn't used. Equal answers agree at any tolerance.

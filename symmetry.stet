@@ -15,8 +15,8 @@ import ./model/options as settings
 import ./model/pairing
 import ./model/rules
 import ./model/transformation as steps
-import ./search/conjugation
 import ./search/remedies { find_remedies }
+import ./search/second_look
 
 pub type Answer = answer.Answer
 pub type ImaginaryParts = answer.ImaginaryParts
@@ -175,7 +175,10 @@ pub fn compare(
 
   limits = settings.limits_for(expected, options, may_move)
   problem = Problem(expected, actual, Allowed.of(allowed, is_complex), limits)
-  outcome = conjugation.best_alignment(problem, options.search_effort)
+  default_limits =
+    settings.limits_for(expected, Options { ..options, tolerance: Tolerance {} }, may_move)
+  outcome =
+    second_look.best_alignment(expected, actual, problem, default_limits, options.search_effort)
   transformation = problem.for_originals(outcome.best.transformation, expected, actual)
   is_conclusive = outcome.is_conclusive and problem.is_true_failure(outcome.best.error)
   var found = measure(expected, actual, transformation, limits, is_conclusive)

@@ -124,7 +124,7 @@ fn fit_given_pairing(problem: Problem, given: Turn, turned: Vectors, take pairin
 pub fn estimate_error(problem: Problem, given: Turn, limit: F64, edit work: Budget) -> F64? {
   work.spend(steps_to_turn(problem))
   turned = Vectors(given.apply_to_all(problem.actual.rows))
-  negligible_cost = problem.resolution().powi(2) / F64(problem.count())
+  negligible_cost = problem.fine_resolution().powi(2) / F64(problem.count())
   var squared = 0.0
   for at in 0..problem.count() {
     if problem.values.is_tied(at) { continue }

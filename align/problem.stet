@@ -14,6 +14,12 @@ import ./values { Values }
 // In working units, an error this small may be nothing but rounding.
 pub const rounding = 1e-13
 
+// In working units, the default tolerance comes to no more than this.
+const default_limit = 1e-8
+
+// A vector may only be faint if the longest is over this many times as long.
+const faint_ratio = 1000.0
+
 // In working units, a vector that's shorter than this may underflow, or take a factor that
 // overflows.
 const shortest_fitted = 1e-280
@@ -108,7 +114,7 @@ fn Problem.of_rows(
 
 // A faint vector is no longer than the error limit, and under a thousandth of the longest.
 fn longest_faint(lengths: [F64], limits: Limits) -> F64 {
-  min(limits.error, (vector.largest_magnitude(lengths) / 1000.0).nextafter(0.0))
+  min(limits.error, (vector.largest_magnitude(lengths) / faint_ratio).nextafter(0.0))
 }
 
 fn loses_vector(rows: [Vector], unit: F64) -> Bool {
@@ -137,6 +143,15 @@ pub fn Problem.source_range(self, at: Int) -> (Int, Int) {
 
 // The largest difference that might not matter.
 pub fn Problem.resolution(self) -> F64 { @error_limit + rounding }
+
+// The same, but no coarser than at the default tolerance. The search takes its shortcuts by this,
+// since a loose limit is met by wrong alignments too.
+pub fn Problem.fine_resolution(self) -> F64 { min(@error_limit, default_limit) + rounding }
+
+// How long an expected vector can be and still be faint, at a tolerance that's loose enough.
+pub fn Problem.faint_length(self) -> F64 {
+  vector.largest_magnitude(@expected.lengths) / faint_ratio
+}
 
 // If an expected vector is longer than this, a partner that's under half as long can't pass.
 pub fn Problem.short_length(self) -> F64 { 2.0 * @resolution() }

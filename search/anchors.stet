@@ -11,7 +11,7 @@ import ./landmarks { Landmarks }
 const weakest_link = 1e-4
 
 // A turn that's fitted to well spread anchors moves another point by up to this times their noise.
-const least_drift = 10.0
+pub const least_drift = 10.0
 const steps_to_sort_an_item = 8
 
 type Anchor {
@@ -31,7 +31,7 @@ type Choice { source: Int, sign: F64, mismatch: F64 }
 // A depth-first search for the anchors' partners, which tries the likeliest first.
 pub type Matcher {
   problem: read Problem,
-  actual: [Vector],
+  actual: List<Vector>,
   actual_size: F64,
   profile_lengths: List<F64>,
   anchors: List<Anchor>,
@@ -46,6 +46,8 @@ pub type Matcher {
 }
 
 pub fn Matcher.new(problem: Problem, marks: Landmarks) -> Matcher {
+  from problem
+
   (positions, leverage) = choose_anchors(marks)
   anchors = positions.map(at => {
     dots = profile(problem, marks.expected, at)

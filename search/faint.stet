@@ -24,7 +24,9 @@ pub fn best_alignment(problem: Problem, effort: Size) -> Outcome {
     var work = search.budget_for(problem, guess.effort)
     found = better(fit.refine(problem, outcome.best.transformation.turn, edit work), best)
     differs = guess.is_safe and outcome.is_conclusive and posed.is_true_failure(outcome.best.error)
-    if differs or found.error <= problem.error_limit {
+
+    // A wrong guess may be within a loose limit too.
+    if differs or found.error <= problem.faint_limit {
       return Outcome { best: found, is_conclusive: true }
     }
 

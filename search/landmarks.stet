@@ -18,11 +18,16 @@ pub data Landmarks {
   sensitivity: F64,
   // True if some actual vectors were left out by a guess, so that a mismatch proves nothing.
   is_guess: Bool = false,
+  // The longest expected vector or direction that was taken for a zero.
+  longest_dropped: F64 = 0.0,
 }
 
-pub fn Landmarks.new(problem: Problem) -> Landmarks {
+pub fn Landmarks.new(problem: Problem) -> Landmarks { Landmarks.at(problem, problem.resolution()) }
+
+// With free lengths, an expected vector that's no longer than `resolution` is taken for a zero.
+fn Landmarks.at(problem: Problem, resolution: F64) -> Landmarks {
   var landmarks = if problem.allowed.length {
-    Landmarks.of_directions(problem)
+    Landmarks.of_directions(problem, resolution)
   } else {
     // Evening out the sizes leaves at most twice the error of the best scale.
     sensitivity = if problem.allowed.scale { 2.0 } else { 1.0 }
@@ -31,7 +36,7 @@ pub fn Landmarks.new(problem: Problem) -> Landmarks {
   }
 
   if problem.allowed.length {
-    for members in problem.values.ties { landmarks.orthonormalize(problem, members) }
+    for members in problem.values.ties { landmarks.orthonormalize(problem, members, resolution) }
   }
 
   if not problem.values.ties.is_empty() {
@@ -43,6 +48,19 @@ pub fn Landmarks.new(problem: Problem) -> Landmarks {
   landmarks
 }
 
+// A loose limit may leave too few landmarks to find the turn by. These are the ones that tighter
+// limits would give, if they keep more: those that drop only rounding, and only what may be faint.
+pub fn Landmarks.finer(self, problem: Problem) -> List<Landmarks> {
+  var found = List<Landmarks>(), dropped = @longest_dropped
+  for resolution in [problem.faint_length(), rounding] {
+    if dropped <= max(resolution, problem.fine_resolution()) { continue }
+    found.insert(0, Landmarks.at(problem, resolution))
+    dropped = found[0].longest_dropped
+  }
+
+  found
+}
+
 // Roughly what it costs to find the landmarks and to test them for agreement.
 pub fn steps_to_find(problem: Problem) -> F64 {
   rank = min(problem.count(), vector.width(problem.expected.rows))
@@ -52,17 +70,13 @@ pub fn steps_to_find(problem: Problem) -> F64 {
 
 // An expected vector that's lost in the tolerance has no direction to trust, so its landmark is
 // zero, as is that of its likely partner.
-fn Landmarks.of_directions(problem: Problem) -> Landmarks {
+fn Landmarks.of_directions(problem: Problem, resolution: F64) -> Landmarks {
   var expected = copy problem.expected.directions, actual = copy problem.actual.directions
   var short = List<Int>(), sensitivity = 1.0
   (untied, untied_sources) = untied_positions(problem)
   for at in untied {
     length = problem.expected.lengths[at]
-    if length <= problem.resolution() {
-      short.push(at)
-    } else {
-      sensitivity = max(sensitivity, 2.0 / length)
-    }
+    if length <= resolution { short.push(at) } else { sensitivity = max(sensitivity, 2.0 / length) }
   }
 
   shortest = untied_sources.sorted_by(source => problem.actual.lengths[source])
@@ -77,32 +91,36 @@ fn Landmarks.of_directions(problem: Problem) -> Landmarks {
     weights: problem.expected.lengths,
     sensitivity,
     is_guess: problem.allowed.order and not short.is_empty(),
+    longest_dropped: vector.largest_magnitude(short.map(at => problem.expected.lengths[at])),
   }
 }
 
 // Gives a tied group an orthonormal basis on each side, and zeros for any members that are spare.
-fn Landmarks.orthonormalize(edit self, problem: Problem, members: [Int]) {
+fn Landmarks.orthonormalize(edit self, problem: Problem, members: [Int], resolution: F64) {
   sources = members.map(at => problem.values.partner(at))
   wanted = jacobi.singular_terms(members.map(at => problem.expected.rows[at]))
 
   // Where a vector may be nothing but noise, its direction mustn't count as much as the others'.
-  has_short = wanted.any(term => term.size <= problem.resolution())
+  has_short = wanted.any(term => term.size <= resolution)
   given = jacobi.singular_terms(sources.map(source => {
     if has_short { problem.actual.rows[source] } else { problem.actual.directions[source] }
   }))
 
   // Choosing a basis will mix the members, so each is as noisy as the shortest direction.
-  shortest = wanted.last_where(term => term.size > problem.resolution())?.size else 0.0
+  shortest = wanted.last_where(term => term.size > resolution)?.size else 0.0
   for i, at in members {
     @weights[at] = shortest
-    if i < wanted.size and wanted[i].size > problem.resolution() {
+    if i < wanted.size and wanted[i].size > resolution {
       @expected[at] = wanted[i].right
       @actual[sources[i]] = given[i].right
       @sensitivity = max(@sensitivity, 2.0 / wanted[i].size)
     } else {
       @expected[at].fill(0.0)
       @actual[sources[i]].fill(0.0)
-      if i < wanted.size { @is_guess = true }
+      if i < wanted.size {
+        @is_guess = true
+        @longest_dropped = max(@longest_dropped, wanted[i].size)
+      }
     }
   }
 }

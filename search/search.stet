@@ -8,7 +8,7 @@ import ../linear/turn { Turn }
 import ../linear/vector
 import ../model/transformation { permits }
 import ./allowance { Allowance }
-import ./anchors { Matcher }
+import ./anchors { Matcher, least_drift }
 import ./landmarks { Landmarks }
 
 // Each pass allows this many times the slack of the last, and gets this share of the budget.
@@ -205,20 +205,43 @@ fn Search.new(problem: Problem, work: Budget, drift: F64) -> Search {
   Search { problem, budget: work, drift, capacity }
 }
 
-// Gathers starts, in passes that let the anchors match ever more loosely, up to `max_slack`. Close
-// matches are thus found first, whatever the tolerance. Returns whether it has seen every match
-// that could make the answers agree.
+// Gathers starts, by matches that are no looser than `max_slack`. Returns whether it has seen every
+// match that could make the answers agree.
 fn Search.scan(edit self, marks: Landmarks, edit matcher: Matcher, max_slack: F64) -> Bool {
   var work = copy @budget
-  pass_steps = pass_share * work.steps
   @consider_plain_starts(marks, edit work)
+  needed_slack = marks.slack_for_agreement(@problem)
 
+  // These can only supply starts, since noise that's within the limit may turn them right around.
+  for finer in marks.finer(@problem) {
+    if @is_satisfied() { break }
+    var other = Matcher(@problem, finer), spare = copy @budget
+    _ = @run_passes(finer, edit other, needed_slack, needed_slack, edit spare)
+    @steps_spent += @budget.steps - spare.steps
+  }
+
+  has_covered = @run_passes(marks, edit matcher, needed_slack, max_slack, edit work)
+  @steps_spent += @budget.steps - work.steps
+  has_covered
+}
+
+// Each pass lets the anchors match more loosely, so that close matches are found first, whatever
+// the tolerance. Returns whether a pass was finished with at least `needed_slack`.
+fn Search.run_passes(
+  edit self,
+  marks: Landmarks,
+  edit matcher: Matcher,
+  needed_slack: F64,
+  max_slack: F64,
+  edit work: Budget,
+) -> Bool {
+  pass_steps = pass_share * @budget.steps
   targets = matcher.weighted_anchors()
   @has_close_match = targets.is_empty()
-  needed_slack = marks.slack_for_agreement(@problem)
   var slack = rounding, has_covered = false
   while not @is_satisfied() and not work.is_spent() {
     var pass = Budget { steps: pass_steps, overdraft: work.overdraft + work.steps - pass_steps }
+    @refine_first_if_close(slack, edit pass)
     matcher.restart(slack, edit pass)
     while not @is_satisfied() and matcher.next(edit pass) is some(sources) {
       start = fit.best_turn(@problem.allowed, targets, sources)
@@ -227,12 +250,12 @@ fn Search.scan(edit self, marks: Landmarks, edit matcher: Matcher, max_slack: F6
           vector.total_distance(targets, start.apply_to_all(sources)) <= needed_slack
       }
 
-      @consider(start, edit pass)
+      @consider(start, slack, edit pass)
     }
 
     work.steps -= pass_steps - pass.steps
     if pass.is_spent() or work.is_spent() { @has_run_out = true }
-    if slack < needed_slack {
+    if slack < needed_slack and not @has_agreed() {
       // Once passes are being cut short, the next has to be the one that decides the verdict.
       slack = if matcher.is_finished() {
         min(slack * slack_growth, needed_slack)
@@ -243,39 +266,38 @@ fn Search.scan(edit self, marks: Landmarks, edit matcher: Matcher, max_slack: F6
       continue
     }
 
-    if matcher.is_finished() { has_covered = true }
+    if slack >= needed_slack and matcher.is_finished() { has_covered = true }
     admits_all = slack >= vector.total_length(marks.expected) + vector.total_length(marks.actual)
     if admits_all or slack >= min(max_slack, marks.sensitivity * @error_to_beat()) { break }
     slack *= slack_growth
   }
 
-  @steps_spent += @budget.steps - work.steps
   has_covered
 }
 
 // The starts that need no matching. The first keeps equal answers free of even a rounding error.
 fn Search.consider_plain_starts(edit self, marks: Landmarks, edit work: Budget) {
-  @consider(Turn {}, edit work)
+  @consider(Turn {}, 0.0, edit work)
   if @is_satisfied() { return }
 
   (untied, partners) = landmarks.untied_positions(@problem)
   targets = untied.map(at => @problem.expected.rows[at])
   sources = partners.map(source => @problem.actual.rows[source])
-  @consider(fit.best_turn(@problem.allowed, targets, sources), edit work)
+  @consider(fit.best_turn(@problem.allowed, targets, sources), 0.0, edit work)
 
   if @problem.allowed.reflection and not @problem.allowed.rotation {
     for normal in marks.likely_mirrors(@problem) {
-      @consider(Turn { mirrors: [normal] }, edit work)
+      @consider(Turn { mirrors: [normal] }, 0.0, edit work)
     }
   }
 }
 
 // Refining a poor start is slow, so it waits in the shortlist for better ones to push it out.
-fn Search.consider(edit self, take start: Turn, edit work: Budget) {
+fn Search.consider(edit self, take start: Turn, slack: F64, edit work: Budget) {
   proved require permits(@problem.allowed, start)
 
   score = fit.estimate_error(@problem, start, @worst_score, edit work) else return
-  if score <= 2.0 * @problem.resolution() and score < @best_error() {
+  if @is_close(score, slack) {
     @refine(start, edit work)
     return
   }
@@ -285,6 +307,19 @@ fn Search.consider(edit self, take start: Turn, edit work: Budget) {
   @shortlist.insert(@shortlist.count(other => other.score < score), Start { turn: start, score })
   @shortlist.truncate(@capacity)
   if @shortlist.size == @capacity { @worst_score = @shortlist[@capacity - 1].score }
+}
+
+// Whether a start is worth refining at once, when matches have been tried up to `slack`. Among many
+// vectors any turn scores within a loose limit, so that alone isn't enough.
+fn Search.is_close(self, score: F64, slack: F64) -> Bool {
+  expected_score = max(2.0 * @problem.fine_resolution(), least_drift * slack)
+  score <= min(expected_score, 2.0 * @problem.resolution()) and score < @best_error()
+}
+
+fn Search.refine_first_if_close(edit self, slack: F64, edit work: Budget) {
+  if @shortlist.is_empty() or not @is_close(@shortlist[0].score, slack) { return }
+  first = @shortlist.remove(0)
+  @refine(first.turn, edit work)
 }
 
 // Returns whether every start that might lead to agreement has been refined.
@@ -325,6 +360,8 @@ fn Search.refine(edit self, start: Turn, edit work: Budget) {
 }
 
 fn Search.is_satisfied(self) -> Bool { @best is some(found) and found.error <= @good_enough }
+
+fn Search.has_agreed(self) -> Bool { @best_error() <= @problem.error_limit }
 
 fn Search.best_error(self) -> F64 { @best?.error else F64.infinity() }
 

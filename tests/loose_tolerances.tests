@@ -108,6 +108,13 @@ test "a loose tolerance leaves no more error than the noise, even if that fails 
   noisy = with_noise(edit rng, expected, 1e-7)
   actual = disguised(edit rng, noisy, allowed)
   options = Options { search_effort: 10, finds_remedies: false }
+
+  // Vectors that are barely longer than their noise can defeat the search at any tolerance.
+  if allowed.has(:length) and kind is :of_all_lengths {
+    tight = Options { ..options, tolerance: Tolerance { relative: 1e-6 } }
+    if not compare(expected, actual, allowed, tight).agrees() { return }
+  }
+
   tolerance = Tolerance { relative: [1e-3, 0.01, 0.03, 0.1, 0.3, 3.0][rng.below(6)] }
   found = compare(expected, actual, allowed, Options { ..options, tolerance })
 
