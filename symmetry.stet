@@ -73,6 +73,11 @@ pub fn compare(
       and every x in result.transformation.shift { x == 0.0 }
   }
 
+  // No shape is shrunk to pass for one point.
+  claim if succeeds and allowed.has(:translation) and rules.is_one_point(expected) {
+    result.transformation.scale == 1.0
+  }
+
   // Unless phases are free, a vector's whole phase can only be an allowed sign.
   claim if succeeds and not allowed.has(:phase) {
     every step in result.transformation.adjustments {

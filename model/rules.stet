@@ -78,6 +78,12 @@ pub spec fn error_limit(expected: Answer, options: Options, may_move: Bool) -> F
   allowance(options.tolerance, size)
 }
 
+// With `:translation`, such an expected shape has no size but rounding.
+pub spec fn is_one_point(expected: Answer) -> Bool {
+  vector.total_length(centroid.centered(expected.vectors))
+    <= 1e-15 * vector.total_length(expected.vectors)
+}
+
 pub spec fn value_limit(expected: Answer, options: Options) -> F64 {
   allowance(
     options.value_tolerance else options.tolerance,

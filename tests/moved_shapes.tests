@@ -57,6 +57,47 @@ test "a moved copy agrees at a limit just above its noise" (
   }
 }
 
+// Copies of one point, at any distance from the origin. Each coordinate may be off by one float.
+fn coinciding(edit rng: Rng, count: Size, dimension: Size) -> Answer {
+  reach = F64(10).pow(F64(rng.between(-200, 200)) * [0.01, 1.0][rng.below(2)])
+  point = List.filled_by(dimension, _ => reach * rng.normal())
+  is_blurred = rng.chance(0.7)
+  Answer(List.filled_by(count, _ => point.map(x => {
+    if is_blurred and rng.chance(0.5) { x.nextafter(0.0) } else { x }
+  })))
+}
+
+test "points that coincide agree wherever each set sits, at any tolerance" (
+  seed: u32,
+  count: Count,
+  dimension: Dimension,
+  bits: ShapeBits,
+) {
+  var rng = random.new(seed)
+  (expected, actual) =
+    (coinciding(edit rng, count, dimension), coinciding(edit rng, count, dimension))
+  options = Options { tolerance: each(Tolerance {}, exactly(0.0)) }
+  expect compare(expected, actual, freedoms_in(bits) + [:translation], options).agrees()
+
+  unmoved = compare(expected, actual, freedoms_in(bits), options)
+  expect unmoved.agrees() or unmoved.remedies.has([:translation])
+}
+
+test "a shape never passes for points that coincide, and all of its size is error" (
+  seed: u32,
+  count: Count,
+  dimension: Dimension,
+  bits: ShapeBits,
+) {
+  var rng = random.new(seed)
+  expected = coinciding(edit rng, count + 1, dimension)
+  spread = size_of(expected.vectors) * [1e-6, 1.0, 1e6][rng.below(3)]
+  shape = random_rows(edit rng, count + 1, dimension).map(row => times(row, spread))
+  found = compare(expected, Answer(shape), freedoms_in(bits) + [:translation])
+  expect found.verdict == :differ and found.remedies.is_empty()
+  expect (found.error / size_of(centered(shape)) - 1.0).abs() < 1e-5
+}
+
 test "every point gets the one shift, which leaves the reported error and no mean gap" (
   seed: u32,
   count: Count,
