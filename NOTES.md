@@ -1,7 +1,7 @@
 # Notes
 
 ## Open questions about the spec
-- Should a single point always pass with `:translation`? It has no size about its centroid, so its limit is the absolute tolerance, which is 0 by default. Rounding counts as error, and no F64 added to 0.7 gives exactly 0.1, so `[[0.7]]` doesn't pass for `[[0.1]]`. For now such a shape, or one whose points all coincide, needs an absolute tolerance.
+None.
 
 ## Rules that must always hold
 1. The transformation uses only the freedoms that I allowed. A mirror image never passes by reflection unless I allowed reflection.
@@ -14,6 +14,7 @@
 8. A shape is never moved unless I allowed it, and then all of its points get the same shift.
 9. With `:translation`, moving either shape changes neither the error nor its limit, beyond rounding.
 10. An exact copy that agrees at the default tolerance agrees at every looser one, and I still get the best alignment.
+11. With `:translation`, points that coincide agree wherever each set sits, and a wrong shape is never shrunk to pass for one point.
 
 They all hold for complex answers as they do for real ones, except that a complex answer is never moved. Rounding in coordinates that are far from the origin counts as error, even under rule 5. Rules 5 and 6, and the error in rule 9, hold as far as the search reaches. It's bounded by `search_effort`, and its third verdict, `:undecided`, doesn't pass.
 
@@ -22,7 +23,7 @@ They all hold for complex answers as they do for real ones, except that a comple
 - Likewise, a conjugated answer passes without `:conjugation` if the other freedoms reach it: if its vectors are real but for their phases, or if a tied subspace is its own conjugate, as a ring's pairs of modes are.
 - Conjugation has to lower the error by more than 1e-13 of the answers' size, even at a tighter tolerance. If a skewed basis magnifies the rounding, it has to beat that too, unless it turns a failure into a pass.
 - A vector keeps the phase 1 if the cosine of its angle with its partner is under 1e-13 in magnitude.
-- With `:translation`, the rules below measure each point from its shape's centroid. So a shape isn't shrunk to fit expected points that all coincide.
+- With `:translation`, the rules below measure each point from its shape's centroid. Against one point, a shape is neither scaled nor turned.
 - `:translation` is refused with `:phase` even between real answers, and for a complex answer even if its imaginary parts are all zero. It's never suggested where it would be refused.
 - A remedy with `:translation` has to meet the limit that it would bring, which may be much tighter than the failure's own. Such remedies are looked for last, so that they never crowd out another, and get at least a quarter as much work as the others may take.
 - A vector is wiped out if it's shrunk to under half of its partner's length, and by more than it takes to even out the sizes of the two answers, or of its tied group. It's also wiped out if it's shrunk by more than that for a faint partner, and doesn't end up within a hundredth of it. The same goes for each principal direction of a tied group. That never passes, even if it would give the least error.

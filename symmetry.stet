@@ -142,8 +142,10 @@ pub fn compare(
 
   // The limits are the caller's, and the answers agree exactly when they keep to both.
   claim if succeeds {
-    identical(result.error_limit, rules.error_limit(expected, options, allowed.has(:translation)))
-      and identical(result.value_error_limit, rules.value_limit(expected, options))
+    identical(
+      result.error_limit,
+      rules.error_limit(expected, actual, options, allowed.has(:translation)),
+    ) and identical(result.value_error_limit, rules.value_limit(expected, options))
   }
 
   claim if succeeds {
@@ -178,10 +180,10 @@ pub fn compare(
   may_move = allowed.has(:translation)
   if may_move { answer.check_movable(expected, actual, allowed) }
 
-  limits = settings.limits_for(expected, options, may_move)
+  limits = settings.limits_for(expected, actual, options, may_move)
   problem = Problem(expected, actual, Allowed.of(allowed, is_complex), limits)
   default_limits =
-    settings.limits_for(expected, Options { ..options, tolerance: Tolerance {} }, may_move)
+    settings.limits_for(expected, actual, Options { ..options, tolerance: Tolerance {} }, may_move)
   outcome =
     second_look.best_alignment(expected, actual, problem, default_limits, options.search_effort)
   transformation = problem.for_originals(outcome.best.transformation, expected, actual)

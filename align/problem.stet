@@ -60,7 +60,8 @@ pub fn Vectors.new(take rows: List<Vector>) -> Vectors {
 }
 
 pub fn Problem.new(expected: Answer, actual: Answer, allowed: Allowed, limits: Limits) -> Problem {
-  claim result.allowed == allowed
+  claim result.allowed
+    == if allowed.translation and limits.is_one_point { allowed.for_one_point() } else { allowed }
   claim if rules.are_finite(expected.values) {
     rules.are_ties_of(result.values.ties, expected, limits.tie)
   }
@@ -68,7 +69,8 @@ pub fn Problem.new(expected: Answer, actual: Answer, allowed: Allowed, limits: L
   paired = Values(expected, actual, allowed, limits)
   if allowed.translation {
     (wanted, given) = (centroid.centered(expected.vectors), centroid.centered(actual.vectors))
-    return Problem.of_rows(wanted, given, paired, allowed, limits)
+    usable = if limits.is_one_point { allowed.for_one_point() } else { allowed }
+    return Problem.of_rows(wanted, given, paired, usable, limits)
   }
 
   if not answer.either_is_complex(expected, actual) {

@@ -52,4 +52,9 @@ pub fn Allowed.of(freedoms: [Freedom], is_complex: Bool = false) -> Allowed {
   }
 }
 
+// Against one point, a scale or a turn would only be fitted to its rounding.
+pub fn Allowed.for_one_point(self) -> Allowed {
+  Allowed { ..self, scale: false, rotation: false, reflection: false }
+}
+
 pub fn Allowed.may_turn(self) -> Bool { @rotation or @reflection }

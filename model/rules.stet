@@ -66,7 +66,7 @@ spec fn is_valid(tolerance: Tolerance) -> Bool {
   0.0 <= tolerance.relative <= F64.max_value() and 0.0 <= tolerance.absolute <= F64.max_value()
 }
 
-pub spec fn error_limit(expected: Answer, options: Options, may_move: Bool) -> F64 {
+pub spec fn error_limit(expected: Answer, actual: Answer, options: Options, may_move: Bool) -> F64 {
   size = if may_move {
     vector.total_length(centroid.centered(expected.vectors))
   } else if expected.imaginary_parts is none {
@@ -75,7 +75,11 @@ pub spec fn error_limit(expected: Answer, options: Options, may_move: Bool) -> F
     vector.total_length(expected.complex_vectors())
   }
 
+  if not (may_move and is_one_point(expected)) { return allowance(options.tolerance, size) }
+
+  // The sum of the two sizes might overflow.
   allowance(options.tolerance, size)
+    + (1e-14 * vector.total_length(expected.vectors) + 1e-14 * vector.total_length(actual.vectors))
 }
 
 // With `:translation`, such an expected shape has no size but rounding.

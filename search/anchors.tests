@@ -6,7 +6,7 @@ import ../tests/helpers { cube }
 // How many ways the matcher finds to match a shape with itself.
 fn self_matches(points: List<Vector>, freedoms: [Freedom]) -> Int {
   shape = Answer(points)
-  posed = Problem(shape, shape, Allowed.of(freedoms), limits_for(shape, Options {}))
+  posed = Problem(shape, shape, Allowed.of(freedoms), limits_for(shape, shape, Options {}))
   marks = Landmarks(posed)
   var matcher = Matcher(posed, marks), work = Budget { steps: 1e6 }, count = 0
   matcher.restart(1e-9, edit work)

@@ -8,7 +8,7 @@ import ../tests/disguises {
 import ../tests/helpers { dot }
 
 fn problem_of(expected: Answer, actual: Answer, freedoms: [Freedom]) -> Problem {
-  Problem(expected, actual, Allowed.of(freedoms), limits_for(expected, Options {}))
+  Problem(expected, actual, Allowed.of(freedoms), limits_for(expected, actual, Options {}))
 }
 
 test "answers that agree are never ruled out" (

@@ -113,7 +113,7 @@ fn limits_if_moved(
   options: Options,
 ) -> Limits? {
   answer.check_movable(expected, actual, allowed) catch _ { return none }
-  limits_for(expected, options, may_move: true) catch _ { return none }
+  limits_for(expected, actual, options, may_move: true) catch _ { return none }
 }
 
 fn is_refused(freedoms: [Freedom], moved_limits: Limits?) -> Bool {

@@ -79,7 +79,8 @@ test "points that coincide agree wherever each set sits, at any tolerance" (
   options = Options { tolerance: each(Tolerance {}, exactly(0.0)) }
   expect compare(expected, actual, freedoms_in(bits) + [:translation], options).agrees()
 
-  unmoved = compare(expected, actual, freedoms_in(bits), options)
+  // A scale between sets that are this far apart might not fit in a float.
+  unmoved = compare(expected, actual, freedoms_in(bits).filter(kept => kept != :scale), options)
   expect unmoved.agrees() or unmoved.remedies.has([:translation])
 }
 
@@ -139,14 +140,13 @@ test "moving either shape changes neither the error nor its limit" (
   options = Options { ..quiet, tolerance: Tolerance { relative: 0.1 } }
   before = compare(expected, actual, allowed, options)
   reaches = each((1e3, 0.0), (0.0, 1e3))
-  after = compare(
-    moved(edit rng, expected, reaches.0),
-    moved(edit rng, actual, reaches.1),
-    allowed,
-    options,
-  )
+  (there, other) = (moved(edit rng, expected, reaches.0), moved(edit rng, actual, reaches.1))
+  after = compare(there, other, allowed, options)
   expect (after.error - before.error).abs() < 1e-8
-    and is_close(after.error_limit, before.error_limit)
+
+  // One point's limit is nothing but rounding.
+  rounding = 1e-14 * (size_of(there.vectors) + size_of(other.vectors))
+  expect is_close(after.error_limit, if count == 1 { rounding } else { before.error_limit })
 }
 
 test "shapes in the plane that brute force can align never differ" (seed: u32, bits: ShapeBits) {

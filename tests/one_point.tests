@@ -45,6 +45,19 @@ test "points that coincide agree with those that do but for rounding" {
   expect compare(blurred, three_of([0.7, -3.0]), [:scale, :translation]).agrees()
 }
 
+test "a shape is one point up to 1e-15 of its size about the origin, and no further" {
+  // Its size about its centroid is `steps` times 1.1e-16 of that.
+  steps = each(8, 10)
+  pair = Answer([[1.0], [1.0 + F64(steps) * F64.epsilon()]])
+  expect compare(pair, Answer([[0.0], [1.0]]), [:scale, :translation]).agrees() == (steps == 10)
+}
+
+test "the limit for one point doesn't overflow" {
+  far = Answer([[1e308, 0.0], [1e308, 0.0]])
+  found = compare(far, Answer([[1e308, 0.0], [1e308, 1e300]]), [:translation])
+  expect found.verdict == :differ and is_about(found.error_limit, 2.83e294)
+}
+
 test "a small shape isn't one point" {
   small = Answer([[0.3, 1.0], [0.300006, 1.0], [0.3, 1.000003]])
   found = compare(small, triangle, [:scale, :translation])

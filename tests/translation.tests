@@ -107,10 +107,10 @@ test "a shape isn't shrunk to fit points that coincide, nor do they pass for a s
   expect is_close(found.error, F64(30).sqrt())
 }
 
-test "a single point has no size, so only the absolute tolerance covers its rounding" {
+test "a single point has no size, but its limit covers its rounding" {
   (here, there) = (Answer([[0.1]]), Answer([[0.7]]))
   found = compare(here, there, [:translation])
-  expect found.verdict == :undecided and found.error_limit == 0.0 and found.error < 1e-16
+  expect found.agrees() and is_close(1e14 * found.error_limit, 0.8) and found.error < 1e-16
   expect compare(here, there, [:translation], Options { tolerance: exactly(1e-16) }).agrees()
   expect compare(Answer([[0.0]]), there, [:translation]).agrees()
 }
