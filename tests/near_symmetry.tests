@@ -1,6 +1,10 @@
 // A shape that's nearly symmetric has many alignments that nearly agree, and perhaps one that does.
 
-import symmetry { Answer, Freedom, Options, Tolerance, compare }
+import random
+import symmetry { Answer, Options, Tolerance, compare }
+import ./cases { exactly }
+import ./disguises { disguised, freedoms_in, with_noise }
+import ./helpers { Rows, cube, distance }
 
 fn uneven_lattice(noise: F64) -> Answer {
   Answer(List.filled_by(64, i => List.filled_by(3, j => {
@@ -25,4 +29,35 @@ test "a noisy lattice is told of order, and agrees with it" {
   options = Options { tolerance: Tolerance { relative: each(1e-8, 1e-6, 0.1) } }
   followed = compare(expected, actual, [:sign, :rotation, :order], options)
   expect followed.agrees() and 7.7e-8 < followed.error < 7.9e-8
+}
+
+fn grid(side: Size, dimension: Size) -> Rows {
+  List.filled_by(side.pow(dimension), at => {
+    List.filled_by(dimension, i => F64(at / side.pow(i) % side) - F64(side - 1) / 2.0)
+  })
+}
+
+// The effort at which a remedy first appears is the one at which it's likeliest not to work.
+test "every remedy works with the same options, however little effort they allow" (seed: u32) {
+  set_time_limit(120s)
+  var rng = random.new(seed)
+  even = [cube(3), cube(4), grid(4, 2), grid(3, 3)][rng.below(4)]
+  expected = with_noise(edit rng, Answer(even), 2e-8)
+  noisy = with_noise(edit rng, expected, 1e-8)
+  used = freedoms_in(rng.below(8)) + [:order, :rotation]
+  actual = disguised(edit rng, noisy, used)
+  tolerance = exactly(1.05 * distance(expected.vectors, noisy.vectors))
+  forgotten = used[rng.below(used.size)]
+  allowed = used.filter(freedom => freedom != forgotten)
+
+  for search_effort in 0..20 {
+    options = Options { tolerance, search_effort }
+    found = compare(expected, actual, allowed, options)
+    quiet = Options { ..options, finds_remedies: false }
+    for remedy in found.remedies {
+      expect compare(expected, actual, allowed + remedy, quiet).agrees()
+    }
+
+    if found.agrees() or found.remedies.has([forgotten]) { return }
+  }
 }
