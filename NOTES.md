@@ -9,14 +9,14 @@ None.
 3. If I apply the transformation, I get the error that was reported.
 4. Answers pass only if they're within my tolerance, and never by a transformation that wipes out a vector or a direction. They never pass because a wrong vector or direction was shrunk to fit a faint one.
 5. Answers that differ only in ways that I allowed pass, however short some of their vectors are, and I get the best alignment.
-6. When answers fail, I'm told which further freedoms would make them agree, and each suggestion works. If the search for them was cut short for its cost, I'm told so.
+6. When answers fail, I'm told which further freedoms would make them agree, and each suggestion works, with the options that I gave. If the search for them was cut short for its cost, I'm told so.
 7. A conjugated answer never passes by conjugation unless I allowed it, whether openly or hidden in a change of basis, and then all of its vectors are conjugated.
 8. A shape is never moved unless I allowed it, and then all of its points get the same shift.
 9. With `:translation`, moving either shape changes neither the error nor its limit, beyond rounding.
 10. An exact copy that agrees at the default tolerance agrees at every looser one, and I still get the best alignment.
 11. With `:translation`, points that coincide agree wherever each set sits, and a wrong shape is never shrunk to pass for one point.
 
-They all hold for complex answers as they do for real ones, except that a complex answer is never moved. Rounding in coordinates that are far from the origin counts as error, even under rule 5. Rules 5 and 6, and the error in rule 9, hold as far as the search reaches. It's bounded by `search_effort`, and its third verdict, `:undecided`, doesn't pass.
+They all hold for complex answers as they do for real ones, except that a complex answer is never moved. Rounding in coordinates that are far from the origin counts as error, even under rule 5. Rule 5, the finding of remedies in rule 6, and the error in rule 9 hold as far as the search reaches. It's bounded by `search_effort`, and its third verdict, `:undecided`, doesn't pass.
 
 ## Other rules that a user would notice
 - A mirror image passes if the allowed freedoms reach it without a reflection: by negating every vector in three dimensions, reordering a symmetric shape, or choosing a basis of the other handedness for a tied subspace.

@@ -47,6 +47,9 @@ pub data Problem {
   is_faint: List<Bool>,
   // The same goes for a principal direction of a tied group, if its extent is no more than this.
   faint_limit: F64,
+  // A search may end once it has a fit with no more error than this. Until then, it takes the same
+  // steps whatever this is.
+  good_enough: F64 = rounding,
 }
 
 pub data Vectors { rows: List<Vector>, directions: List<Vector>, lengths: List<F64> }

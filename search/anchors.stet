@@ -38,11 +38,13 @@ pub type Matcher {
   // How many times the anchors' noise another point may be moved, by a turn that's fitted to them.
   pub readonly drift: F64,
   slack: F64 = 0.0,
-  // The position and the signed point of each partner that has been chosen so far.
-  sources: List<Int> = [],
+  // Each partner that has been chosen so far, and its signed point.
+  chosen: List<Choice> = [],
   partners: List<Vector> = [],
   // For each depth, the choices that are still to be tried, with the best last.
   pending: List<List<Choice>> = [],
+  // Each match that has been returned, at any slack.
+  returned: Set<List<(Int, Bool)>> = Set(),
 }
 
 pub fn Matcher.new(problem: Problem, marks: Landmarks) -> Matcher {
@@ -79,10 +81,11 @@ fn Matcher.weighted(self, points: [Vector]) -> List<Vector> {
   List.filled_by(points.size, depth => vector.scaled(points[depth], @anchors[depth].weight))
 }
 
-// Starts over, to find every match that could leave the landmarks within `slack` of each other.
+// Starts over, to find every further match that could leave the landmarks within `slack` of each
+// other.
 pub fn Matcher.restart(edit self, slack: F64, edit work: Budget) {
   @slack = slack
-  @sources.clear()
+  @chosen.clear()
   @partners.clear()
   @pending.clear()
   if not @anchors.is_empty() { @pending.push(@next_choices(edit work)) }
@@ -98,12 +101,15 @@ pub fn Matcher.next(edit self, edit work: Budget) -> List<Vector>? {
     }
 
     if @profile_mismatch(depth, choice.source, edit work) > @slack { continue }
-    @sources.truncate(depth)
-    @sources.push(choice.source)
+    @chosen.truncate(depth)
+    @chosen.push(choice)
     @partners.truncate(depth)
     @partners.push(vector.scaled(@actual[choice.source], choice.sign))
-    if @partners.size == @anchors.size { return @weighted(@partners) }
-    @pending.push(@next_choices(edit work))
+    if @partners.size < @anchors.size {
+      @pending.push(@next_choices(edit work))
+    } else if @returned.add(@chosen.map(made => (made.source, made.sign < 0.0))) {
+      return @weighted(@partners)
+    }
   }
 
   none
@@ -123,7 +129,10 @@ fn Matcher.next_choices(self, edit work: Budget) -> List<Choice> {
   var choices = List<Choice>()
   for source in first..end {
     work.spend(1)
-    if not @problem.values.may_pair(at, source) or @sources.has(source) { continue }
+    if not @problem.values.may_pair(at, source) or @chosen.any(made => made.source == source) {
+      continue
+    }
+
     for sign in signs {
       mismatch = @mismatch(@actual[source], sign, edit work)
       if mismatch <= @slack { choices.push(Choice { source, sign, mismatch }) }

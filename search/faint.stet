@@ -3,7 +3,7 @@
 // vectors are lengthened until they count, and is then judged on the problem itself.
 
 import ../align/fit { Fit }
-import ../align/problem { Problem, Vectors }
+import ../align/problem { Problem, Vectors, rounding }
 import ../linear/jacobi { Term }
 import ../linear/mixing { faint_leeway }
 import ../linear/vector
@@ -187,5 +187,6 @@ fn stand_in(problem: Problem, guess: Guess) -> Problem {
     error_limit: problem.error_limit.hypot(straying),
     is_faint: List.filled(problem.count(), false),
     faint_limit: 0.0,
+    good_enough: rounding,
   }
 }

@@ -5,7 +5,7 @@ import math
 import ../align/assignment
 import ../align/budget { Budget }
 import ../align/fit { Fit }
-import ../align/problem { Problem, rounding }
+import ../align/problem { Problem }
 import ../linear/mixing
 import ../linear/parts
 import ../linear/vector { Vector }
@@ -18,7 +18,7 @@ pub fn best_alignment(problem: Problem, effort: Size) -> Outcome {
   claim problem.admits(result.best.transformation)
 
   var outcome = faint.best_alignment(problem, effort)
-  if outcome.best.error <= rounding { return outcome }
+  if outcome.best.error <= problem.good_enough { return outcome }
 
   others = Choices(problem, effort, search.budget_for(problem, effort))
   if not others.is_complete { outcome.is_conclusive = false }
@@ -26,7 +26,9 @@ pub fn best_alignment(problem: Problem, effort: Size) -> Outcome {
     next = faint.best_alignment(regrouped(problem, partners), others.effort_each)
     if not next.is_conclusive { outcome.is_conclusive = false }
     if next.best.error < outcome.best.error { outcome.best = next.best }
-    if outcome.best.error <= rounding { return Outcome { best: outcome.best, is_conclusive: true } }
+    if outcome.best.error <= problem.good_enough {
+      return Outcome { best: outcome.best, is_conclusive: true }
+    }
   }
 
   outcome

@@ -83,7 +83,7 @@ pub fn find_remedies(
     // A pairing that leaves the order alone would only suggest a freedom to spare.
     if quick_alignment(posed, allowance) is some(found)
         and not (extra.has(:order) and found.transformation.pairing.sources.is_sorted())
-        and passes(expected, actual, its_limits, posed, found, effort) {
+        and as_pass(expected, actual, its_limits, posed, found) is not none {
       remedies.found.push(extra)
       continue
     }
@@ -95,7 +95,9 @@ pub fn find_remedies(
 
     allowance.is_cut_short = false
     tried = conjugation.agreeing_alignment(posed, effort, edit allowance)
-    if tried is some(found) and passes(expected, actual, its_limits, posed, found, effort) {
+    if tried is some(found)
+        and as_pass(expected, actual, its_limits, posed, found) is some(pass)
+        and is_found_again(expected, actual, its_limits, posed, pass, effort, edit allowance) {
       remedies.found.push(extra)
     } else if allowance.is_cut_short {
       remedies.is_cut_short = true
@@ -137,25 +139,32 @@ fn quick_alignment(posed: Problem, allowance: Allowance) -> Fit? {
   })
 }
 
-fn passes(
+// Whether the caller would get a pass too, by allowing these freedoms. Their own search spends its
+// effort differently, and may end at another turn, so it's run until it's sure to pass.
+fn is_found_again(
   expected: Answer,
   actual: Answer,
   limits: Limits,
   posed: Problem,
-  found: Fit,
+  pass: Comparison,
   effort: Size,
+  edit allowance: Allowance,
 ) -> Bool {
   claim succeeds
 
-  pass = as_pass(expected, actual, limits, posed, found) else return false
-  if not (posed.allowed.translation and search.needs_search(posed)) { return true }
+  if not search.needs_search(posed) { return true }
 
-  // The caller's own search may end at another turn, whose rounding is different. Far from the
-  // origin that can decide the verdict, so it has to pass too.
+  // A better turn may be rounded differently, which far from the origin can decide the verdict.
   uncentered_size = answer.size_of(expected) + pass.transformation.scale * answer.size_of(actual)
-  if pass.error + rounding * uncentered_size <= pass.error_limit { return true }
-  as_pass(expected, actual, limits, posed, conjugation.best_alignment(posed, effort).best)
-    is not none
+  margin = if posed.allowed.translation { rounding * uncentered_size } else { 0.0 }
+  safe_share = if margin < limits.error { 1.0 - margin / limits.error } else { 0.0 }
+  hasty = Problem { ..posed, good_enough: max(safe_share * posed.error_limit - rounding, rounding) }
+  found = conjugation.best_alignment(hasty, effort).best
+  if as_pass(expected, actual, limits, posed, found) is not none { return true }
+
+  allowance.charge(search.budget_for(posed, effort).steps)
+  if found.error > posed.error_limit { allowance.is_cut_short = true }
+  false
 }
 
 fn as_pass(

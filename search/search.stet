@@ -185,7 +185,7 @@ type Search {
   // A start that scores worse than this is of no interest.
   worst_score: F64 = F64.infinity(),
   // The search ends once it has a fit with no more error than this.
-  good_enough: F64 = rounding,
+  good_enough: F64,
   // The best starts that are still to be refined, in order.
   shortlist: List<Start> = [],
   capacity: Size,
@@ -202,7 +202,7 @@ type Search {
 fn Search.new(problem: Problem, work: Budget, drift: F64) -> Search {
   round = steps_per_round(problem)
   capacity = (work.steps / (typical_rounds * round + 1.0)).to_int_clamped(4, 1 << 56)
-  Search { problem, budget: work, drift, capacity }
+  Search { problem, budget: work, drift, good_enough: problem.good_enough, capacity }
 }
 
 // Gathers starts, by matches that are no looser than `max_slack`. Returns whether it has seen every
@@ -296,13 +296,14 @@ fn Search.consider_plain_starts(edit self, marks: Landmarks, edit work: Budget) 
 fn Search.consider(edit self, take start: Turn, slack: F64, edit work: Budget) {
   proved require permits(@problem.allowed, start)
 
-  score = fit.estimate_error(@problem, start, @worst_score, edit work) else return
+  worst = min(@worst_score, @anchor_leeway() * @best_error())
+  score = fit.estimate_error(@problem, start, worst, edit work) else return
   if @is_close(score, slack) {
     @refine(start, edit work)
     return
   }
 
-  // Each pass finds the earlier passes' starts again, and a symmetric shape has equivalent ones.
+  // A symmetric shape has equivalent starts.
   if @shortlist.any(other => (other.score - score).abs() <= 1e-12 * score) { return }
   @shortlist.insert(@shortlist.count(other => other.score < score), Start { turn: start, score })
   @shortlist.truncate(@capacity)

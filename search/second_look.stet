@@ -34,12 +34,13 @@ pub fn best_alignment(
 fn might_do_better(strict: Problem, loose: Problem, outcome: Outcome) -> Bool {
   if strict.error_limit >= loose.error_limit { return false }
 
-  // Unless changes of basis have made up for it, a wrong turn leaves more than a faint error.
+  // With free lengths, the landmarks seldom rule out a copy that's only noisy. But a wrong turn
+  // would have left more than a faint error, unless changes of basis made up for it.
   error = outcome.best.error
   is_settled = if error > loose.error_limit {
     outcome.is_conclusive
   } else {
-    loose.values.ties.is_empty() and error <= loose.faint_length()
+    loose.allowed.length and loose.values.ties.is_empty() and error <= loose.faint_length()
   }
 
   not is_settled and not Landmarks(strict).rule_out_agreement(strict)
