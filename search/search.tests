@@ -1,0 +1,57 @@
+// What an alignment costs, in steps, so that the tests are the same on every machine.
+
+import random { Rng }
+import ../model/answer { Answer }
+import ../model/freedom { Allowed, Freedom }
+import ../model/options { Options, Tolerance, limits_for }
+import ../tests/disguises { Dimension, disguised, freedoms_in, with_noise }
+import ../tests/helpers { random_rows }
+
+const count = 500
+
+// How many times over it takes the work of comparing every pair of vectors.
+fn rounds_to_align(expected: Answer, actual: Answer, allowed: [Freedom], relative: F64) -> F64 {
+  options = Options { tolerance: Tolerance { relative } }
+  limits = limits_for(expected, actual, options, allowed.has(:translation))
+  posed = Problem(expected, actual, Allowed.of(allowed), limits)
+  var work = Budget { steps: 0.0 }
+  if needs_search(posed) {
+    work.steps -= best_alignment(posed, options.search_effort).steps_spent
+  } else {
+    _ = fit.refine(posed, Turn {}, edit work)
+  }
+
+  -work.steps / F64(count * count)
+}
+
+fn repeated(edit rng: Rng, dimension: Size) -> Answer {
+  kinds = random_rows(edit rng, [1, 2, 5, 20][rng.below(4)], dimension)
+  Answer(List.filled_by(count, _ => kinds[rng.below(kinds.size)]))
+}
+
+test "repeated vectors pass in a few rounds, with rounding noise in either answer or in both" (
+  seed: u32,
+  dimension: Dimension,
+) {
+  set_time_limit(120s)
+  var rng = random.new(seed)
+  allowed = freedoms_in(rng.below(64)) + [:order]
+  clean = repeated(edit rng, dimension)
+  (noise, relative) = [(1e-15, 1e-8), (1e-12, 1e-8), (1e-10, 0.1), (1e-7, 1e-5)][rng.below(4)]
+  expected = with_noise(edit rng, clean, [0.0, 1e-16, noise][rng.below(3)])
+  actual = disguised(edit rng, with_noise(edit rng, clean, [0.0, noise][rng.below(2)]), allowed)
+  is_searched = allowed.has(:rotation) or allowed.has(:reflection)
+  expect rounds_to_align(expected, actual, allowed, relative) < if is_searched { 40.0 } else { 4.0 }
+}
+
+test "exact repeats are paired in one round, even if their partners' noise is over the limit" (
+  seed: u32,
+  dimension: Dimension,
+) {
+  set_time_limit(120s)
+  var rng = random.new(seed)
+  clean = repeated(edit rng, dimension)
+  noisy = disguised(edit rng, with_noise(edit rng, clean, 1e-7), [:order])
+  (expected, actual) = if rng.chance(0.5) { (clean, noisy) } else { (noisy, clean) }
+  expect rounds_to_align(expected, actual, [:order], 1e-8) < 1.1
+}
