@@ -16,7 +16,7 @@ None.
 10. An exact copy that agrees at the default tolerance agrees at every looser one, and I still get the best alignment.
 11. With `:translation`, points that coincide agree wherever each set sits, and a wrong shape is never shrunk to pass for one point.
 
-They all hold for complex answers as they do for real ones, except that a complex answer is never moved. Rounding in coordinates that are far from the origin counts as error, even under rule 5. Rule 5, the finding of remedies in rule 6, and the error in rule 9 hold as far as the search reaches. It's bounded by `search_effort`, and its third verdict, `:undecided`, doesn't pass.
+They all hold for complex answers as they do for real ones, except that a complex answer is never moved. In a large answer, vectors that differ only by rounding noise needn't get the best pairing, so long as the verdict is the same. Rounding in coordinates that are far from the origin counts as error, even under rule 5. Rule 5, the finding of remedies in rule 6, and the error in rule 9 hold as far as the search reaches. It's bounded by `search_effort`, and its third verdict, `:undecided`, doesn't pass.
 
 ## Other rules that a user would notice
 - A mirror image passes if the allowed freedoms reach it without a reflection: by negating every vector in three dimensions, reordering a symmetric shape, or choosing a basis of the other handedness for a tied subspace.

@@ -12,7 +12,7 @@ import ../linear/vector { Vector }
 import ../model/freedom { Allowed }
 import ../model/pairing { Pairing, is_in_order }
 import ../model/transformation { Adjustment, BasisChange, Transformation, permits, uses_only }
-import ./assignment
+import ./assignment { Assignment }
 import ./budget { Budget }
 import ./nearest
 import ./problem { Problem, Vectors, rounding }
@@ -20,6 +20,9 @@ import ./problem { Problem, Vectors, rounding }
 // Refining ends after this many rounds, or at one that removes less than this share of the error.
 const max_rounds = 1000
 const least_progress = 1e-9
+
+// This many vectors are quick to pair, however they lie.
+const few_vectors = 100
 
 // Both are in the problem's working units.
 pub data Fit { transformation: Transformation, error: F64 }
@@ -77,7 +80,13 @@ fn fit_given_turn(problem: Problem, given: Turn, edit work: Budget) -> Fit {
 
   work.spend(steps_to_turn(problem))
   turned = Vectors(given.apply_to_all(problem.actual.rows))
-  fit_given_pairing(problem, given, turned, best_pairing(problem, turned, edit work))
+  Assignment { pairing, excess } = best_pairing(problem, turned, problem.noise_gap, edit work)
+  found = fit_given_pairing(problem, given, turned, pairing)
+
+  // How noisy repeats are paired among themselves only matters if it could decide the verdict.
+  could_pass = excess > 0.0 and found.error.powi(2) - excess <= problem.resolution().powi(2)
+  if found.error <= problem.error_limit or not could_pass { return found }
+  fit_given_pairing(problem, given, turned, best_pairing(problem, turned, 0.0, edit work).pairing)
 }
 
 // An alignment with a free order and no turn, found without comparing every pair of vectors.
@@ -156,16 +165,34 @@ pub fn steps_to_turn(problem: Problem) -> Int {
   problem.count() * (2 * rank + 20) + 50 * (rank * rank + ties)
 }
 
-// A common scale doesn't change which pairing is best, so it's left out.
-fn best_pairing(problem: Problem, actual: Vectors, edit work: Budget) -> Pairing {
-  claim problem.allowed.order or is_in_order(result.sources)
+// A common scale doesn't change which pairing is best, so it's left out. Vectors that are within
+// `noise_gap` of each other may be paired even if that isn't the best.
+fn best_pairing(
+  problem: Problem,
+  actual: Vectors,
+  noise_gap: F64,
+  edit work: Budget,
+) -> Assignment {
+  claim problem.allowed.order or is_in_order(result.pairing.sources)
 
-  if not problem.allowed.order { return Pairing.in_order(problem.count()) }
-  assignment.cheapest_pairing(
-    problem.count(),
-    edit work,
-    (at, source) => pair_cost(problem, actual, at, source),
-  )
+  count = problem.count()
+  if not problem.allowed.order { return Assignment { pairing: Pairing.in_order(count) } }
+
+  // Equal vectors would all compete for one partner, while as partners they're simply tied. So the
+  // answer that has fewer of them chooses.
+  negligible = noise_gap * noise_gap
+  if count <= few_vectors
+      or nearest.repeats(problem, problem.expected) <= nearest.repeats(problem, actual) {
+    return assignment.nearly_cheapest(count, negligible, edit work, (at, source) => {
+      pair_cost(problem, actual, at, source)
+    })
+  }
+
+  backward = assignment.nearly_cheapest(count, negligible, edit work, (source, at) => {
+    pair_cost(problem, actual, at, source)
+  })
+
+  Assignment { ..backward, pairing: backward.pairing.inverse() }
 }
 
 // The squared distance that would be left between two vectors if they were paired.

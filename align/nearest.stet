@@ -79,6 +79,13 @@ fn choosing_order(problem: Problem, wanted: [Spot]) -> List<Int> {
   })
 }
 
+// How many of the vectors are equal to an earlier one, but for a free sign, phase or length.
+pub fn repeats(problem: Problem, vectors: Vectors) -> Int {
+  var places = lined_up(problem, vectors).map(spot => spot.place)
+  places.dedup()
+  vectors.rows.size - places.size
+}
+
 // How far along the line a vector lies, in a measure that its free sign, phase or length doesn't
 // change.
 type Spot { at: Int, place: F64 }

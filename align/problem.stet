@@ -17,6 +17,12 @@ pub const rounding = 1e-13
 // In working units, the default tolerance comes to no more than this.
 const default_limit = 1e-8
 
+// Rounding noise, even from F32s, is no more than this share of an answer's size about the origin.
+const most_noise = 1e-6
+
+// Noise may move one vector this many times as far as it does on average.
+const noise_spread = 4.0
+
 // A vector may only be faint if the longest is over this many times as long.
 const faint_ratio = 1000.0
 
@@ -47,6 +53,8 @@ pub data Problem {
   is_faint: List<Bool>,
   // The same goes for a principal direction of a tied group, if its extent is no more than this.
   faint_limit: F64,
+  // Vectors that are closer than this may differ only by rounding noise that's within the limit.
+  noise_gap: F64,
   // A search may end once it has a fit with no more error than this. Until then, it takes the same
   // steps whatever this is.
   good_enough: F64 = rounding,
@@ -70,19 +78,20 @@ pub fn Problem.new(expected: Answer, actual: Answer, allowed: Allowed, limits: L
   }
 
   paired = Values(expected, actual, allowed, limits)
+  noise = min(limits.error, most_noise * answer.size_of(expected))
   if allowed.translation {
     (wanted, given) = (centroid.centered(expected.vectors), centroid.centered(actual.vectors))
     usable = if limits.is_one_point { allowed.for_one_point() } else { allowed }
-    return Problem.of_rows(wanted, given, paired, usable, limits)
+    return Problem.of_rows(wanted, given, paired, usable, limits, noise)
   }
 
   if not answer.either_is_complex(expected, actual) {
-    return Problem.of_rows(expected.vectors, actual.vectors, paired, allowed, limits)
+    return Problem.of_rows(expected.vectors, actual.vectors, paired, allowed, limits, noise)
   }
 
   wanted = parts.side_by_side(expected.complex_vectors())
   given = parts.side_by_side(actual.complex_vectors())
-  Problem { ..Problem.of_rows(wanted, given, paired, allowed, limits), is_complex: true }
+  Problem { ..Problem.of_rows(wanted, given, paired, allowed, limits, noise), is_complex: true }
 }
 
 fn Problem.of_rows(
@@ -91,6 +100,7 @@ fn Problem.of_rows(
   take paired: Values,
   allowed: Allowed,
   limits: Limits,
+  noise: F64,
 ) -> Problem {
   expected_size = vector.total_length(expected)
   actual_size = vector.total_length(actual)
@@ -114,6 +124,7 @@ fn Problem.of_rows(
       and (loses_vector(expected, expected_unit) or loses_vector(actual, actual_unit)),
     is_faint: lengths.map(length => 0.0 < length <= faint_limit),
     faint_limit: faint_limit / expected_unit,
+    noise_gap: noise_spread * noise / expected_unit / F64(max(expected.size, 1)).sqrt(),
   }
 }
 

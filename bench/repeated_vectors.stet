@@ -1,8 +1,8 @@
 // Repeated vectors take about as much time and memory with rounding noise as without it.
 
 import random
-import symmetry { Answer, Options }
-import ./timing { compare_within, shuffled }
+import symmetry { Answer, Freedom, Options, Tolerance }
+import ./timing { compare_within, shuffled, with_noise }
 
 const memory = 100_000_000
 
@@ -16,6 +16,17 @@ fn main() -> u8 {
       timed = compare_within(clean.about_as_long(), expected, actual, [:order], Options {}, memory)
       if not timed.found.agrees() { return 1 }
     }
+  }
+
+  // Both answers may have noise, and it may be an F32's.
+  options = Options { tolerance: Tolerance { relative: 1e-5 } }
+  sets: List<List<Freedom>> = [[:order], [:order, :rotation], [:order, :sign, :length]]
+  for allowed in sets {
+    clean = compare_within(20s, labels(4000), shuffled(edit rng, labels(4000)), allowed)
+    expected = with_noise(edit rng, labels(4000), 1e-7)
+    actual = shuffled(edit rng, with_noise(edit rng, labels(4000), 1e-7))
+    timed = compare_within(clean.about_as_long() * 3, expected, actual, allowed, options, memory)
+    if not timed.found.agrees() { return 1 }
   }
 
   0

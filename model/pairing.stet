@@ -34,6 +34,15 @@ pub fn Pairing.of(wanted: [Int]) -> Pairing {
   Pairing { sources }
 }
 
+// The same pairs, with the two answers exchanged.
+pub fn Pairing.inverse(self) -> Pairing {
+  claim result.sources.size == @sources.size
+
+  var places = List.filled(@sources.size, 0)
+  for at, source in @sources { places[source] = at }
+  Pairing.of(places)
+}
+
 // Pairs expected vector `at` with `source`, whose former partner gets the source that `at` had.
 pub fn Pairing.pair(edit self, at: Int, source: Int) {
   claim @sources.size == old @sources.size and @sources[at] == source

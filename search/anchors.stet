@@ -38,6 +38,8 @@ pub type Matcher {
   // How many times the anchors' noise another point may be moved, by a turn that's fitted to them.
   pub readonly drift: F64,
   slack: F64 = 0.0,
+  // Whether just one is tried of any partners that differ only by noise.
+  skips_repeats: Bool = false,
   // Each partner that has been chosen so far, and its signed point.
   chosen: List<Choice> = [],
   partners: List<Vector> = [],
@@ -83,8 +85,9 @@ fn Matcher.weighted(self, points: [Vector]) -> List<Vector> {
 
 // Starts over, to find every further match that could leave the landmarks within `slack` of each
 // other.
-pub fn Matcher.restart(edit self, slack: F64, edit work: Budget) {
+pub fn Matcher.restart(edit self, slack: F64, edit work: Budget, skips_repeats: Bool = false) {
   @slack = slack
+  @skips_repeats = skips_repeats
   @chosen.clear()
   @partners.clear()
   @pending.clear()
@@ -100,6 +103,9 @@ pub fn Matcher.next(edit self, edit work: Budget) -> List<Vector>? {
       continue
     }
 
+    // Most points can be turned down by their profile's length, without working the profile out.
+    if @least_profile_mismatch(depth, choice.source) > @slack { continue }
+    if @skips_repeats { @drop_repeats(depth, choice) }
     if @profile_mismatch(depth, choice.source, edit work) > @slack { continue }
     @chosen.truncate(depth)
     @chosen.push(choice)
@@ -116,6 +122,14 @@ pub fn Matcher.next(edit self, edit work: Budget) -> List<Vector>? {
 }
 
 pub fn Matcher.is_finished(self) -> Bool { @pending.is_empty() }
+
+fn Matcher.drop_repeats(edit self, depth: Int, tried: Choice) {
+  point = vector.scaled(@actual[tried.source], tried.sign)
+  gap = @problem.noise_gap / @anchors[depth].weight
+  @pending[depth].retain(other => {
+    vector.squared_gap(point, @actual[other.source], other.sign) > gap * gap
+  })
+}
 
 fn Matcher.next_choices(self, edit work: Budget) -> List<Choice> {
   at = @anchors[@partners.size].at
@@ -174,14 +188,18 @@ fn distance_from_line(point: [F64], line: [F64]) -> F64 {
   vector.squared_gap(point, unit, math.dot(point, unit)).sqrt()
 }
 
+fn Matcher.least_profile_mismatch(self, depth: Int, source: Int) -> F64 {
+  (@anchors[depth].profile_length - @profile_lengths[source]).abs() / @profile_unit(depth)
+}
+
+fn Matcher.profile_unit(self, depth: Int) -> F64 {
+  vector.length(@anchors[depth].point) + @actual_size
+}
+
 fn Matcher.profile_mismatch(edit self, depth: Int, source: Int, edit work: Budget) -> F64 {
+  unit = @profile_unit(depth)
   edit anchor = @anchors[depth]
   if anchor.profile_mismatches.get(source) is some(known) { return known }
-
-  // Most points can be turned down by their profile's length, without working the profile out.
-  unit = vector.length(anchor.point) + @actual_size
-  at_least = (anchor.profile_length - @profile_lengths[source]).abs() / unit
-  if at_least > @slack { return at_least }
 
   work.spend(steps_to_sort_an_item * @actual.size)
   mismatch = vector.distance(anchor.profile, profile(@problem, @actual, source)) / unit

@@ -242,7 +242,9 @@ fn Search.run_passes(
   while not @is_satisfied() and not work.is_spent() {
     var pass = Budget { steps: pass_steps, overdraft: work.overdraft + work.steps - pass_steps }
     @refine_first_if_close(slack, edit pass)
-    matcher.restart(slack, edit pass)
+
+    // Only a pass that may show that the answers differ has to try every one of some repeats.
+    matcher.restart(slack, edit pass, skips_repeats: slack < needed_slack or @has_agreed())
     while not @is_satisfied() and matcher.next(edit pass) is some(sources) {
       start = fit.best_turn(@problem.allowed, targets, sources)
       if not @has_close_match {

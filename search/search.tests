@@ -39,9 +39,15 @@ test "repeated vectors pass in a few rounds, with rounding noise in either answe
   clean = repeated(edit rng, dimension)
   (noise, relative) = [(1e-15, 1e-8), (1e-12, 1e-8), (1e-10, 0.1), (1e-7, 1e-5)][rng.below(4)]
   expected = with_noise(edit rng, clean, [0.0, 1e-16, noise][rng.below(3)])
-  actual = disguised(edit rng, with_noise(edit rng, clean, [0.0, noise][rng.below(2)]), allowed)
+  noisy = with_noise(edit rng, clean, [0.0, noise][rng.below(2)])
+  var twin = copy rng
+  without_noise = rounds_to_align(clean, disguised(edit twin, clean, allowed), allowed, relative)
+  rounds = rounds_to_align(expected, disguised(edit rng, noisy, allowed), allowed, relative)
+
+  // A search can't stop early unless the copy is exact, and may go on fitting the turn to the
+  // noise.
   is_searched = allowed.has(:rotation) or allowed.has(:reflection)
-  expect rounds_to_align(expected, actual, allowed, relative) < if is_searched { 40.0 } else { 4.0 }
+  expect rounds < without_noise + if is_searched { 40.0 } else { 1.0 }
 }
 
 test "exact repeats are paired in one round, even if their partners' noise is over the limit" (

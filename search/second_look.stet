@@ -34,13 +34,13 @@ pub fn best_alignment(
 fn might_do_better(strict: Problem, loose: Problem, outcome: Outcome) -> Bool {
   if strict.error_limit >= loose.error_limit { return false }
 
-  // With free lengths, the landmarks seldom rule out a copy that's only noisy. But a wrong turn
-  // would have left more than a faint error, unless changes of basis made up for it.
+  // A pass with a faint error is left alone, unless changes of basis may have made up for a wrong
+  // turn. It's only noisy, and so could be slow to fail at the default tolerance.
   error = outcome.best.error
   is_settled = if error > loose.error_limit {
     outcome.is_conclusive
   } else {
-    loose.allowed.length and loose.values.ties.is_empty() and error <= loose.faint_length()
+    loose.values.ties.is_empty() and error <= loose.faint_length()
   }
 
   not is_settled and not Landmarks(strict).rule_out_agreement(strict)
