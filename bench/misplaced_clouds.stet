@@ -1,0 +1,41 @@
+// A cloud that's moved or rescaled, when that isn't allowed, fails about as quickly as an unrelated
+// one does, and is told of its remedy.
+
+import random
+import symmetry { Answer, Freedom }
+import ./timing { cloud, compare_within, shuffled, turned }
+
+const shift: List<F64> = [100.0, -200.0, 300.0]
+
+fn main() -> u8 {
+  var rng = random.new(1)
+  expected = cloud(edit rng, 2000, 3)
+  sets: List<List<Freedom>> = [[:order], [:order, :rotation]]
+  for allowed in sets {
+    unrelated = compare_within(60s, expected, cloud(edit rng, 2000, 3), allowed)
+    var jumbled = shuffled(edit rng, expected)
+    if allowed.has(:rotation) { jumbled = turned(jumbled) }
+
+    cases = [
+      (moved(jumbled), Freedom.translation),
+      (scaled(jumbled, 10.0), Freedom.scale),
+      (scaled(jumbled, 0.1), Freedom.scale),
+    ]
+
+    for (actual, remedy) in cases {
+      found = compare_within(unrelated.time * 2, expected, actual, allowed).found
+      if found.verdict != :differ or not found.remedies.has([remedy]) { return 1 }
+      if remedy is :translation and not (16_600.0 < found.error < 16_800.0) { return 1 }
+    }
+  }
+
+  0
+}
+
+fn moved(shape: Answer) -> Answer {
+  Answer(shape.vectors.map(row => List.filled_by(3, i => row[i] + shift[i])))
+}
+
+fn scaled(shape: Answer, factor: F64) -> Answer {
+  Answer(shape.vectors.map(row => row.map(x => factor * x)))
+}
