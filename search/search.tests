@@ -61,3 +61,33 @@ test "exact repeats are paired in one round, even if their partners' noise is ov
   (expected, actual) = if rng.chance(0.5) { (clean, noisy) } else { (noisy, clean) }
   expect rounds_to_align(expected, actual, [:order], 1e-8) < 1.1
 }
+
+test "a copy is paired in one round, however it's been moved and rescaled" (
+  seed: u32,
+  dimension: Dimension,
+) {
+  set_time_limit(120s)
+  var rng = random.new(seed)
+  allowed = [Freedom.order, [Freedom.order, :sign, :scale, :translation][rng.below(4)]]
+  expected = Answer(random_rows(edit rng, count, dimension))
+  factor = [1.0, 1e-3, 0.7, 10.0][rng.below(4)]
+
+  // A shift doesn't go with free signs.
+  reach = if allowed.has(:sign) { 0.0 } else { [0.0, 0.5, 100.0][rng.below(3)] }
+  shift = List.filled_by(dimension, _ => reach * rng.normal())
+  rows = disguised(edit rng, expected, allowed).vectors
+  actual = Answer(rows.map(row => List.filled_by(dimension, i => factor * row[i] + shift[i])))
+  expect rounds_to_align(expected, actual, allowed, 1e-8) < 1.1
+}
+
+test "one point that's far off doesn't make the others slow to pair" (
+  seed: u32,
+  dimension: Dimension,
+) {
+  set_time_limit(120s)
+  var rng = random.new(seed)
+  expected = Answer(random_rows(edit rng, count, dimension + 1))
+  var actual = disguised(edit rng, expected, [:order])
+  actual.vectors[count - 1][0] += [10.0, 1e3, 1e6][rng.below(3)]
+  expect rounds_to_align(expected, actual, [:order], 1e-8) < 10.0
+}

@@ -70,3 +70,23 @@ test "close vectors keep their own partners among noisy repeats, at any toleranc
   sources = compare(noisy, actual, [:order], options).transformation.pairing.sources
   for at in 400..500 { expect sources[at] == 499 - at }
 }
+
+test "a large answer that's been moved and rescaled still gets the least error" (seed: u32) {
+  set_time_limit(120s)
+  var rng = random.new(seed)
+  (factor, shift) = (rng.normal().exp(), 10.0 * rng.normal())
+  expected = random_rows(edit rng, 120, 1)
+  actual: Rows = random_rows(edit rng, 120, 1).map(row => [factor * row[0] + shift])
+  quiet = Options { finds_remedies: false }
+  least = distance(expected.sorted_by(row => row[0]), actual.sorted_by(row => row[0]))
+  expect is_close(compare(Answer(expected), Answer(actual), [:order], quiet).error, least)
+
+  // With free signs, the best pairing is the sorted one of the magnitudes.
+  (wanted, given) = (sorted_magnitudes(expected), sorted_magnitudes(actual))
+  found = compare(Answer(expected), Answer(actual), [:order, :sign], quiet)
+  expect is_close(found.error, distance(wanted, given))
+}
+
+fn sorted_magnitudes(rows: Rows) -> Rows {
+  rows.map(row => row.map(x => x.abs())).sorted_by(row => row[0])
+}
