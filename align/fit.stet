@@ -15,6 +15,7 @@ import ../model/transformation { Adjustment, BasisChange, Transformation, permit
 import ./assignment { Assignment }
 import ./budget { Budget }
 import ./nearest
+import ./overlay
 import ./problem { Problem, Vectors, rounding }
 
 // Refining ends after this many rounds, or at one that removes less than this share of the error.
@@ -22,7 +23,7 @@ const max_rounds = 1000
 const least_progress = 1e-9
 
 // This many vectors are quick to pair, however they lie.
-const few_vectors = 100
+pub const few_vectors = 100
 
 // Both are in the problem's working units.
 pub data Fit { transformation: Transformation, error: F64 }
@@ -177,22 +178,38 @@ fn best_pairing(
 
   count = problem.count()
   if not problem.allowed.order { return Assignment { pairing: Pairing.in_order(count) } }
+  if count <= few_vectors { return by_expected(problem, actual, noise_gap, edit work) }
+  (partners, factor) = overlay.for_pairing(problem, actual) else (copy actual, 1.0)
+  found = by_fewer_repeats(problem, partners, noise_gap, edit work)
+  Assignment { ..found, excess: found.excess / factor }
+}
 
-  // Equal vectors would all compete for one partner, while as partners they're simply tied. So the
-  // answer that has fewer of them chooses.
-  negligible = noise_gap * noise_gap
-  if count <= few_vectors
-      or nearest.repeats(problem, problem.expected) <= nearest.repeats(problem, actual) {
-    return assignment.nearly_cheapest(count, negligible, edit work, (at, source) => {
-      pair_cost(problem, actual, at, source)
-    })
+// Equal vectors would all compete for one partner, while as partners they're simply tied. So the
+// answer that has fewer of them chooses.
+fn by_fewer_repeats(
+  problem: Problem,
+  actual: Vectors,
+  noise_gap: F64,
+  edit work: Budget,
+) -> Assignment {
+  if nearest.repeats(problem, problem.expected) <= nearest.repeats(problem, actual) {
+    return by_expected(problem, actual, noise_gap, edit work)
   }
 
-  backward = assignment.nearly_cheapest(count, negligible, edit work, (source, at) => {
-    pair_cost(problem, actual, at, source)
-  })
+  backward = assignment.nearly_cheapest(
+    problem.count(),
+    noise_gap.powi(2),
+    edit work,
+    (source, at) => { pair_cost(problem, actual, at, source) },
+  )
 
   Assignment { ..backward, pairing: backward.pairing.inverse() }
+}
+
+fn by_expected(problem: Problem, actual: Vectors, noise_gap: F64, edit work: Budget) -> Assignment {
+  assignment.nearly_cheapest(problem.count(), noise_gap.powi(2), edit work, (at, source) => {
+    pair_cost(problem, actual, at, source)
+  })
 }
 
 // The squared distance that would be left between two vectors if they were paired.

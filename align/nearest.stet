@@ -86,6 +86,13 @@ pub fn repeats(problem: Problem, vectors: Vectors) -> Int {
   vectors.rows.size - places.size
 }
 
+// How far most of the `actual` vectors are from the expected ones of the same rank along the line.
+pub fn typical_gap(problem: Problem, actual: Vectors) -> F64 {
+  (wanted, given) = (lined_up(problem, problem.expected), lined_up(problem, actual))
+  gaps = List.filled_by(wanted.size, rank => (wanted[rank].place - given[rank].place).abs())
+  gaps.sorted_by(gap => gap)[gaps.size / 2]
+}
+
 // How far along the line a vector lies, in a measure that its free sign, phase or length doesn't
 // change.
 type Spot { at: Int, place: F64 }

@@ -1,4 +1,4 @@
-// A cloud that's moved or rescaled, when that isn't allowed, fails about as quickly as an unrelated
+// A cloud that's moved or rescaled, when that isn't allowed, fails no more slowly than an unrelated
 // one does, and is told of its remedy.
 
 import random
@@ -23,7 +23,7 @@ fn main() -> u8 {
     ]
 
     for (actual, remedy) in cases {
-      found = compare_within(unrelated.time * 2, expected, actual, allowed).found
+      found = compare_within(unrelated.time, expected, actual, allowed).found
       if found.verdict != :differ or not found.remedies.has([remedy]) { return 1 }
       if remedy is :translation and not (16_600.0 < found.error < 16_800.0) { return 1 }
     }

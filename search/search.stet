@@ -3,6 +3,7 @@
 
 import ../align/budget { Budget }
 import ../align/fit { Fit }
+import ../align/overlay
 import ../align/problem { Problem, rounding }
 import ../linear/turn { Turn }
 import ../linear/vector
@@ -41,6 +42,32 @@ fn best_within(problem: Problem, budget: Budget) -> Outcome {
   }
 
   marks = Landmarks(problem)
+  if misplaced_copy(problem, marks, budget) is some(outcome) { return outcome }
+  best_search(problem, marks, budget)
+}
+
+// A copy that's been moved or rescaled matches no anchors, so a search would spend all of its
+// budget on wrong turns. A large one is refined from the turn that it needs once it's been put
+// right.
+fn misplaced_copy(problem: Problem, marks: Landmarks, budget: Budget) -> Outcome? {
+  claim if result is some(outcome) { problem.admits(outcome.best.transformation) }
+
+  if not problem.allowed.order or problem.count() <= fit.few_vectors { return none }
+  if not marks.rule_out_agreement(problem) { return none }
+  posed = try overlay.for_turning(problem)
+  its_marks = Landmarks(posed)
+  if its_marks.rule_out_agreement(posed) { return none }
+
+  half = Budget { ..budget, steps: budget.steps / 2.0 }
+  found = best_search(posed, its_marks, half)
+  var work = copy half
+  best = fit.refine(problem, found.best.transformation.turn, edit work)
+  Outcome { best, is_conclusive: true, steps_spent: found.steps_spent + half.steps - work.steps }
+}
+
+fn best_search(problem: Problem, marks: Landmarks, budget: Budget) -> Outcome {
+  claim problem.admits(result.best.transformation)
+
   var matcher = Matcher(problem, marks)
   var search = Search(problem, budget, matcher.drift)
   has_covered = search.scan(marks, edit matcher, F64.infinity())

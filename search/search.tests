@@ -80,6 +80,19 @@ test "a copy is paired in one round, however it's been moved and rescaled" (
   expect rounds_to_align(expected, actual, allowed, 1e-8) < 1.1
 }
 
+test "with a turn, a moved copy takes under half of the most that a search may, and a rescaled one a few rounds" (
+  seed: u32,
+) {
+  set_time_limit(120s)
+  var rng = random.new(seed)
+  allowed = [Freedom.order, [Freedom.rotation, :reflection][rng.below(2)]]
+  expected = Answer(random_rows(edit rng, count, 3))
+  (factor, shift) = [(0.1, 0.0), (1.01, 0.0), (10.0, 0.0), (1.0, 0.5), (3.0, 100.0)][rng.below(5)]
+  rows = disguised(edit rng, expected, allowed).vectors
+  actual = Answer(rows.map(row => row.map(x => factor * x + shift)))
+  expect rounds_to_align(expected, actual, allowed, 1e-8) < if shift == 0.0 { 15.0 } else { 100.0 }
+}
+
 test "one point that's far off doesn't make the others slow to pair" (
   seed: u32,
   dimension: Dimension,
