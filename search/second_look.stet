@@ -1,12 +1,12 @@
 // A loose tolerance ties more values and trusts fewer directions, which can hide a copy from the
-// search. So if there's room for doubt, the turn is also looked for at the default tolerance.
+// search. So if there's room for doubt, a copy is also looked for at the default tolerance.
 
 import ../align/fit
 import ../align/problem { Problem, rounding }
 import ../model/answer { Answer }
 import ../model/options { Limits }
+import ./allowance { Allowance }
 import ./conjugation
-import ./landmarks { Landmarks }
 import ./search { Outcome }
 
 pub fn best_alignment(
@@ -19,10 +19,12 @@ pub fn best_alignment(
   claim problem.admits(result.best.transformation)
 
   var outcome = conjugation.best_alignment(problem, effort)
-  if not search.needs_search(problem) or outcome.best.error <= rounding { return outcome }
+  if not search.needs_search(problem) or is_settled(problem, outcome) { return outcome }
 
   strict = Problem(expected, actual, problem.allowed, default_limits)
-  if not might_do_better(strict, problem, outcome) { return outcome }
+  if strict.error_limit >= problem.error_limit or not has_agreement(strict, effort) {
+    return outcome
+  }
 
   turn = conjugation.best_alignment(strict, effort).best.transformation.turn
   var work = search.budget_for(problem, effort)
@@ -31,17 +33,16 @@ pub fn best_alignment(
   outcome
 }
 
-fn might_do_better(strict: Problem, loose: Problem, outcome: Outcome) -> Bool {
-  if strict.error_limit >= loose.error_limit { return false }
-
-  // A pass with a faint error is left alone, unless changes of basis may have made up for a wrong
-  // turn. It's only noisy, and so could be slow to fail at the default tolerance.
+// A pass with a faint error is only noisy, unless changes of basis have made up for a wrong turn.
+fn is_settled(problem: Problem, outcome: Outcome) -> Bool {
   error = outcome.best.error
-  is_settled = if error > loose.error_limit {
-    outcome.is_conclusive
-  } else {
-    loose.values.ties.is_empty() and error <= loose.faint_length()
-  }
+  if error > problem.error_limit { return outcome.is_conclusive }
+  error <= rounding or (error <= problem.faint_length() and problem.values.ties.is_empty())
+}
 
-  not is_settled and not Landmarks(strict).rule_out_agreement(strict)
+// Where there's none, this is far quicker than finding the best alignment.
+fn has_agreement(problem: Problem, effort: Size) -> Bool {
+  var allowance = Allowance(problem, effort)
+  conjugation.agreeing_alignment(problem, effort, edit allowance) is some(found)
+    and found.error <= problem.error_limit
 }
