@@ -200,7 +200,7 @@ fn by_fewer_repeats(
     problem.count(),
     noise_gap.powi(2),
     edit work,
-    (source, at) => { pair_cost(problem, actual, at, source) },
+    (source, at) => pair_cost(problem, actual, at, source),
   )
 
   Assignment { ..backward, pairing: backward.pairing.inverse() }

@@ -1,5 +1,6 @@
 // A quick pairing for answers that nearly agree. Both are sorted along one line, so that a vector's
-// partner is among the few that lie near it there. The pairing needn't be the best.
+// partner is among the few that lie near it there. The pairing needn't be the best. The same line
+// also shows how hard the best one will be to find.
 
 import math
 import random
