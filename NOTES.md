@@ -1,22 +1,19 @@
 # Notes
 
-## Open questions about the spec
-None.
-
 ## Rules that must always hold
-1. The transformation uses only the freedoms that I allowed. A mirror image never passes by reflection unless I allowed reflection.
-2. Each of my vectors is paired with exactly one of the other answer's.
-3. If I apply the transformation, I get the error that was reported.
-4. Answers pass only if they're within my tolerance, and never by a transformation that wipes out a vector or a direction. They never pass because a wrong vector or direction was shrunk to fit a faint one.
-5. Answers that differ only in ways that I allowed pass, however short some of their vectors are, and I get the best alignment.
-6. When answers fail, I'm told which further freedoms would make them agree, and each suggestion works, with the options that I gave. If the search for them was cut short for its cost, I'm told so.
-7. A conjugated answer never passes by conjugation unless I allowed it, whether openly or hidden in a change of basis, and then all of its vectors are conjugated.
-8. A shape is never moved unless I allowed it, and then all of its points get the same shift.
-9. With `:translation`, moving either shape changes neither the error nor its limit, beyond rounding.
-10. An exact copy that agrees at the default tolerance agrees at every looser one, and I still get the best alignment.
-11. With `:translation`, points that coincide agree wherever each set sits, and a wrong shape is never shrunk to pass for one point.
+1. The transformation uses only the freedoms that the caller allowed. Nothing is reflected, conjugated or moved unless that's allowed, and a conjugation is never hidden in a change of basis. A conjugation applies to all of the vectors, and all of them get the same shift.
+2. Each vector is paired with exactly one of the other answer's.
+3. Applying the transformation gives the error that was reported.
+4. Answers pass only if they're within the tolerance, and never by a transformation that wipes out a vector or a direction. They never pass because a wrong vector or direction was shrunk to fit a faint one, or a wrong shape to fit one point.
+5. Answers that differ only in allowed ways pass, and get the best alignment. That holds however short some of their vectors are, and with `:translation` it holds for points that coincide, wherever each set sits. An exact copy that agrees at the default tolerance does so at every looser one.
+6. When answers fail, the caller is told which further freedoms would make them agree, and each suggestion works with the options that were given. If the search for them was cut short for its cost, the caller is told so.
+7. With `:translation`, moving either shape changes neither the error nor its limit, beyond rounding.
 
-They all hold for complex answers as they do for real ones, except that a complex answer is never moved. In a large answer, vectors that differ only by rounding noise needn't get the best pairing, so long as the verdict is the same. Rounding in coordinates that are far from the origin counts as error, even under rule 5. Rule 5, the finding of remedies in rule 6, and the error in rule 9 hold as far as the search reaches. It's bounded by `search_effort`, and its third verdict, `:undecided`, doesn't pass.
+They all hold for complex answers as they do for real ones, except that a complex answer is never moved. They have these limits:
+- Rule 5 and the finding of remedies in rule 6 hold as far as the search reaches. It's bounded by `search_effort`, and its third verdict, `:undecided`, doesn't pass.
+- In a large answer, vectors that differ only by rounding noise needn't get the best pairing, so long as the verdict is the same.
+- Rounding in coordinates that are far from the origin counts as error, even under rule 5.
+- With `:order` and a turn, the search may miss the best alignment of two unlike shapes, at any effort and with as few as 4 points. Moving one of them may then change the error, despite rule 7.
 
 ## Other rules that a user would notice
 - A mirror image passes if the allowed freedoms reach it without a reflection: by negating every vector in three dimensions, reordering a symmetric shape, or choosing a basis of the other handedness for a tied subspace.
