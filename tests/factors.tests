@@ -1,8 +1,8 @@
 // Signs, scales and lengths.
 
 import random
-import symmetry { Answer, Freedom, compare }
-import ./helpers { distance, is_close, random_rows, times }
+import symmetry { Answer, Freedom, Verdict, compare }
+import ./helpers { distance, is_about, is_close, random_rows, times }
 
 const corner = Answer([[1.0, 0.0], [0.0, 2.0]])
 
@@ -34,6 +34,13 @@ test "a vector doesn't pass for a zero, nor a zero for a vector" {
   freedom = each(Freedom.scale, :length)
   expect compare(Answer([[0.0, 0.0]]), Answer([[3.0, 4.0]]), [freedom]).error == 5.0
   expect compare(Answer([[3.0, 4.0]]), Answer([[0.0, 0.0]]), [freedom]).error == 5.0
+}
+
+test "the partner of a zero is stretched as the whole answer is" {
+  (stray, verdict) = each((1e-10, Verdict.differ), (1e-12, Verdict.agree))
+  found = compare(Answer([[1.0, 0.0], [0.0, 0.0]]), Answer([[0.001, 0.0], [stray, 0.0]]), [:length])
+  expect found.verdict == verdict and is_about(found.error, 1000.0 * stray)
+  expect found.transformation.adjustments.all(step => is_about(step.stretch, 1000.0))
 }
 
 test "no nearby scale does better" (seed: u32) {

@@ -23,6 +23,9 @@ pub fn size_of(rows: Rows) -> F64 { distance(rows, rows.map(row => times(row, 0.
 
 pub fn is_close(a: F64, b: F64) -> Bool { (a - b).abs() <= 1e-11 }
 
+// Whether they agree to about three digits.
+pub fn is_about(found: F64, wanted: F64) -> Bool { (found / wanted - 1.0).abs() < 0.005 }
+
 pub fn permutations(count: Size) -> List<List<Int>> {
   var all: List<List<Int>> = [[]]
   for next in 0..count {

@@ -1,8 +1,9 @@
 // Tolerances, and the input that's refused.
 
 import random { Rng }
-import symmetry { Answer, Options, Tolerance, compare }
+import symmetry { Answer, Freedom, Options, Tolerance, compare }
 import ./cases { exactly }
+import ./complex_helpers { c }
 import ./disguises { Dimension, FreedomBits, freedoms_in }
 
 test "the error is the root of the summed squares, and passes up to the limit" {
@@ -94,7 +95,50 @@ test "numbers from 1e-50 to 1e50 are never out of range" (
   expect compare(expected, actual, freedoms_in(bits), options) succeeds
 }
 
+fn refusal(
+  expected: Answer,
+  actual: Answer,
+  allowed: [Freedom] = [],
+  options: Options = Options {},
+) -> Text {
+  ("{compare(expected, actual, allowed, options)}") catch e { "{e}" }
+}
+
 test "a refusal says which vector is at fault" {
-  message = ("{compare(Answer([[1.0], [2.0]]), Answer([[1.0], [F64.nan()]]))}") catch e { "{e}" }
-  expect message == "actual vector 1 holds a NaN or an infinity"
+  expect refusal(Answer([[1.0], [2.0]]), Answer([[1.0], [F64.nan()]]))
+    == "actual vector 1 holds a NaN or an infinity"
+}
+
+test "each refusal gives its reason" {
+  one = Answer([[1.0, 2.0]])
+  expect refusal(one, Answer([])) == "expected 1 vectors, but got 0"
+  expect refusal(one, Answer([[1.0]])) == "expected vectors of dimension 2, but got 1"
+  expect refusal(Answer(one.vectors, [1.0]), one)
+    == "the actual answer needs one value for each vector"
+  expect refusal(one, one, [:basis])
+    == "a free basis needs values to find ties by, or Answer.subspace"
+  expect refusal(one, one, [], Options { tolerance: Tolerance { relative: -1.0 } })
+    == "a tolerance has to be finite, and can't be negative"
+  expect refusal(one, Answer.complex([[c(1), c(2)]]), [:rotation])
+    == "a complex answer can't be rotated or reflected"
+  expect refusal(one, one, [:length, :sign, :translation])
+    == "translation can't be allowed together with length"
+}
+
+test "the line reports the vectors and the values if both differ" {
+  expected = Answer([[3.0, 4.0], [0.0, 0.0]], [1.0, 10.0])
+  actual = Answer([[3.0, 4.0], [0.0, 2.0]], [1.0, 7.0])
+  expect "{compare(expected, actual)}"
+    == "differ: error 2 (limit 5e-8), worst at expected vector 1; values differ by 3 (limit 1e-7)"
+}
+
+test "a loose tolerance loosens the values' too, unless they have their own" {
+  expected = Answer([[0.0, 0.0], [6.0, 0.0], [0.0, 3.0]], [26.0, 6.0, 8.0])
+  actual = Answer(expected.vectors, [26.0, 7.0, 7.0])
+  loose = Options { tolerance: Tolerance { relative: 0.05 } }
+  expect compare(expected, actual, [:order], loose).agrees()
+
+  strict_values = Options { ..loose, value_tolerance: Tolerance { relative: 1e-8 } }
+  expect "{compare(expected, actual, [:order], strict_values)}"
+    == "differ: error 0 (limit 0.335); values differ by 1 (limit 2.6e-7)"
 }

@@ -2,6 +2,7 @@
 
 import random { Rng }
 import symmetry { Answer, Comparison, Freedom, Options, Tolerance, compare }
+import ./complex_helpers { one, phase_at }
 import ./disguises { Dimension, FreedomBits, disguised, freedoms_in, with_noise }
 import ./helpers { Rows, distance, mirrored, random_rows, size_of, times }
 
@@ -55,6 +56,16 @@ test "stretched points have no error even if some, or all, are shorter than the 
   for i in 0..300 { actual.vectors[i] = times(actual.vectors[i], F64(1 + i % 3)) }
   found = compare_at(each(0.01, 0.1), expected, actual, [:order, :rotation, :length])
   expect found.agrees() and found.error < 1e-9
+}
+
+test "each of 300 conjugated vectors is paired with its own copy at a loose tolerance" {
+  set_time_limit(120s)
+  rows: complex_helpers.Rows = List.filled_by(300, k => [one, phase_at(F64(k * k)) * F64(k).sqrt()])
+  copies = List.filled_by(300, k => rows[(7 * k + 3) % 300].map(z => z.conj() * phase_at(F64(k))))
+  (expected, actual) = (Answer.complex(rows), Answer.complex(copies))
+  found = compare_at(each(1e-8, 0.1, 0.5), expected, actual, [:order, :phase, :conjugation])
+  expect found.agrees() and found.error < 1e-9 and found.transformation.conjugates
+  for at, source in found.transformation.pairing.sources { expect (7 * source + 3) % 300 == at }
 }
 
 type Cloud = scattered | mirror_symmetric | of_all_lengths | half_rounding

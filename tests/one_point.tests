@@ -2,12 +2,11 @@
 
 import symmetry { Answer, Freedom, Options, compare }
 import ./cases { exactly }
+import ./helpers { distance, is_about }
 
 const atom = Answer([[0.1, 0.2]])
 const blurred = Answer([[0.3, 1.0], [0.30000000000000004, 1.0], [0.3, 1.0]])
 const triangle = Answer([[0.0, 0.0], [6.0, 0.0], [0.0, 3.0]])
-
-fn is_about(found: F64, wanted: F64) -> Bool { (found / wanted - 1.0).abs() < 0.005 }
 
 fn three_of(point: List<F64>) -> Answer { Answer(List.filled(3, point)) }
 
@@ -41,6 +40,15 @@ test "a triangle isn't shrunk to fit rounding" {
   expect found.transformation.scale == 1.0
 }
 
+test "a triangle is only moved onto one point, and is neither scaled nor turned" {
+  found = compare(blurred, triangle, [:scale, :rotation, :reflection, :translation])
+  expect found.verdict == :differ and is_about(found.error, 5.48)
+
+  steps = found.transformation
+  expect steps.scale == 1.0 and steps.turn.matrix(2) == [[1.0, 0.0], [0.0, 1.0]]
+  expect distance([steps.shift], [[-1.7, 0.0]]) < 1e-14
+}
+
 test "points that coincide agree with those that do but for rounding" {
   expect compare(blurred, three_of([0.7, -3.0]), [:scale, :translation]).agrees()
 }
@@ -62,4 +70,10 @@ test "a small shape isn't one point" {
   small = Answer([[0.3, 1.0], [0.300006, 1.0], [0.3, 1.000003]])
   found = compare(small, triangle, [:scale, :translation])
   expect found.agrees() and is_about(found.transformation.scale, 1e-6)
+}
+
+test "rounding around the origin is a small shape too" {
+  tiny = Answer([[0.0, 0.0], [1e-17, 0.0], [0.0, 1e-17]])
+  found = compare(tiny, Answer([[0.0, 0.0], [6.0, 0.0], [0.0, 6.0]]), [:scale, :translation])
+  expect found.agrees() and is_about(found.transformation.scale, 1.67e-18)
 }

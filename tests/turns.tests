@@ -27,6 +27,31 @@ test "a mirror image passes by reflection, with or without rotation" {
   expect found.agrees() and found.transformation.turn.reflects()
 }
 
+test "in three dimensions, free signs and a rotation reach a mirror image without reflecting" {
+  expected = Answer(hand.vectors + [[1.0, 1.0, 1.0]])
+  image = Answer(other_hand.vectors + [[1.0, 1.0, -1.0]])
+  caught = compare(expected, image, [:rotation])
+  expect caught.verdict == :differ
+  expect caught.remedies.has([:sign]) and caught.remedies.has([:reflection])
+
+  found = compare(expected, image, [:sign, :rotation])
+  steps = found.transformation
+  expect found.agrees() and steps.adjustments.all(step => step.is_negated)
+  expect not steps.turn.reflects()
+  expect distance(steps.turn.matrix(3), [[-1.0, 0.0, 0.0], [0.0, -1.0, 0.0], [0.0, 0.0, 1.0]])
+    < 1e-14
+}
+
+test "a turn can be undone, or followed by another" {
+  actual = Answer([[1.0, 0.0], [0.0, 2.0]])
+  quarter = compare(Answer([[0.0, 1.0], [-2.0, 0.0]]), actual, [:rotation]).transformation.turn
+  flip = compare(Answer([[1.0, 0.0], [0.0, -2.0]]), actual, [:reflection]).transformation.turn
+  expect distance([quarter.inverse().apply([0.0, 1.0])], [[1.0, 0.0]]) < 1e-14
+  expect quarter.then(flip).reflects()
+  expect distance([quarter.then(flip).apply([1.0, 0.0])], [[0.0, -1.0]]) < 1e-14
+  expect distance([flip.then(quarter).apply([1.0, 0.0])], [[0.0, 1.0]]) < 1e-14
+}
+
 test "a flat shape can be turned over without reflection" {
   flat = Answer([[1.0, 0.0, 0.0], [0.0, 2.0, 0.0], [1.0, 1.0, 0.0]])
   found = compare(flat, Answer([[1.0, 0.0, 0.0], [0.0, -2.0, 0.0], [1.0, -1.0, 0.0]]), [:rotation])
