@@ -16,7 +16,7 @@ import ./model/pairing
 import ./model/rules
 import ./model/transformation as steps
 import ./search/remedies { find_remedies }
-import ./search/second_look
+import ./search/search
 
 pub type Answer = answer.Answer
 pub type ImaginaryParts = answer.ImaginaryParts
@@ -184,8 +184,7 @@ pub fn compare(
   problem = Problem(expected, actual, Allowed.of(allowed, is_complex), limits)
   default_limits =
     settings.limits_for(expected, actual, Options { ..options, tolerance: Tolerance {} }, may_move)
-  outcome =
-    second_look.best_alignment(expected, actual, problem, default_limits, options.search_effort)
+  outcome = search.best_alignment(expected, actual, problem, default_limits, options.search_effort)
   transformation = problem.for_originals(outcome.best.transformation, expected, actual)
   is_conclusive = outcome.is_conclusive and problem.is_true_failure(outcome.best.error)
   var found = measure(expected, actual, transformation, limits, is_conclusive)

@@ -7,32 +7,36 @@ import ../linear/parts
 import ../linear/vector
 import ./allowance { Allowance }
 import ./groupings
-import ./search { Outcome }
+import ./turning { Outcome }
 
 // A mixing's error may be off by this share of the terms that it adds up.
 const mixing_precision = 16.0 * F64.epsilon()
 
-pub fn best_alignment(problem: Problem, effort: Size) -> Outcome {
+pub fn best_over_conjugation(problem: Problem, effort: Size) -> Outcome {
   claim problem.admits(result.best.transformation)
 
-  plain = groupings.best_alignment(problem, effort)
+  plain = groupings.best_over_groupings(problem, effort)
   if not problem.allowed.conjugation or plain.best.error <= rounding { return plain }
 
-  other = groupings.best_alignment(conjugated(problem), effort)
+  other = groupings.best_over_groupings(conjugated(problem), effort)
   Outcome {
     best: chosen(problem, plain.best, conjugating(other.best)),
     is_conclusive: plain.is_conclusive and other.is_conclusive,
   }
 }
 
-// Like `search.agreeing_alignment`, it returns its best try, which may still be over the limit.
-pub fn agreeing_alignment(problem: Problem, effort: Size, edit allowance: Allowance) -> Fit? {
-  plain = groupings.agreeing_alignment(problem, effort, edit allowance)
+// Like `turning.agreeing_over_turns`, it returns its best try, which may still be over the limit.
+pub fn agreeing_over_conjugation(
+  problem: Problem,
+  effort: Size,
+  edit allowance: Allowance,
+) -> Fit? {
+  plain = groupings.agreeing_over_groupings(problem, effort, edit allowance)
   if not problem.allowed.conjugation { return plain }
   if plain is some(found) and found.error <= problem.error_limit { return plain }
 
   other =
-    groupings.agreeing_alignment(conjugated(problem), effort, edit allowance) else return plain
+    groupings.agreeing_over_groupings(conjugated(problem), effort, edit allowance) else return plain
   if plain is some(found) { chosen(problem, found, conjugating(other)) } else { conjugating(other) }
 }
 

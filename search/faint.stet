@@ -9,9 +9,9 @@ import ../linear/mixing { faint_leeway }
 import ../linear/vector
 import ./allowance { Allowance }
 import ./landmarks
-import ./search { Outcome }
+import ./turning { Outcome }
 
-pub fn best_alignment(problem: Problem, effort: Size) -> Outcome {
+pub fn best_over_guesses(problem: Problem, effort: Size) -> Outcome {
   claim problem.admits(result.best.transformation)
 
   var best: Fit? = none
@@ -20,8 +20,8 @@ pub fn best_alignment(problem: Problem, effort: Size) -> Outcome {
     invariant if best is some(earlier) { problem.admits(earlier.transformation) }
 
     posed = stand_in(problem, guess)
-    outcome = search.best_alignment(posed, guess.effort)
-    var work = search.budget_for(problem, guess.effort)
+    outcome = turning.best_over_turns(posed, guess.effort)
+    var work = turning.budget_for(problem, guess.effort)
     found = better(fit.refine(problem, outcome.best.transformation.turn, edit work), best)
     differs = guess.is_safe and outcome.is_conclusive and posed.is_true_failure(outcome.best.error)
 
@@ -35,7 +35,7 @@ pub fn best_alignment(problem: Problem, effort: Size) -> Outcome {
 
   // This comes last, since it can't see the turn that a faint vector needs. But unlike a stand-in,
   // it's never satisfied by shrinking a wrong partner.
-  plain = search.best_alignment(problem, effort)
+  plain = turning.best_over_turns(problem, effort)
   Outcome {
     best: better(plain.best, best),
     is_conclusive: plain.is_conclusive and guesses.is_empty(),
@@ -46,15 +46,15 @@ fn better(take found: Fit, take other: Fit?) -> Fit {
   if other is some(earlier) and earlier.error <= found.error { earlier } else { found }
 }
 
-// Like `search.agreeing_alignment`, it returns its best try, which may still be over the limit.
-pub fn agreeing_alignment(problem: Problem, effort: Size, edit allowance: Allowance) -> Fit? {
+// Like `turning.agreeing_over_turns`, it returns its best try, which may still be over the limit.
+pub fn agreeing_over_guesses(problem: Problem, effort: Size, edit allowance: Allowance) -> Fit? {
   for guess in guesses_for(problem, effort) {
     if guess.is_one_of_too_many { allowance.is_cut_short = true }
 
     // Within the stand-in's own limit, one partner could use up the leeway of them all.
     (posed, good_enough) = (stand_in(problem, guess), min(problem.error_limit, faint_leeway))
     tried =
-      search.agreeing_alignment(posed, good_enough, guess.effort, edit allowance) else continue
+      turning.agreeing_over_turns(posed, good_enough, guess.effort, edit allowance) else continue
     budget = allowance.budget_for(problem, guess.effort)
     var work = copy budget
     found = fit.refine(problem, tried.transformation.turn, edit work)
@@ -63,7 +63,7 @@ pub fn agreeing_alignment(problem: Problem, effort: Size, edit allowance: Allowa
     if work.is_overdrawn() { allowance.is_cut_short = true }
   }
 
-  search.agreeing_alignment(problem, problem.error_limit, effort, edit allowance)
+  turning.agreeing_over_turns(problem, problem.error_limit, effort, edit allowance)
 }
 
 // A faint principal direction of some expected vectors: a tied group, or one vector by itself.

@@ -12,18 +12,18 @@ import ../linear/vector { Vector }
 import ./allowance { Allowance }
 import ./faint
 import ./landmarks { Landmarks }
-import ./search { Outcome }
+import ./turning { Outcome }
 
-pub fn best_alignment(problem: Problem, effort: Size) -> Outcome {
+pub fn best_over_groupings(problem: Problem, effort: Size) -> Outcome {
   claim problem.admits(result.best.transformation)
 
-  var outcome = faint.best_alignment(problem, effort)
+  var outcome = faint.best_over_guesses(problem, effort)
   if outcome.best.error <= problem.good_enough { return outcome }
 
-  others = Choices(problem, effort, search.budget_for(problem, effort))
+  others = Choices(problem, effort, turning.budget_for(problem, effort))
   if not others.is_complete { outcome.is_conclusive = false }
   for partners in others.groupings {
-    next = faint.best_alignment(regrouped(problem, partners), others.effort_each)
+    next = faint.best_over_guesses(regrouped(problem, partners), others.effort_each)
     if not next.is_conclusive { outcome.is_conclusive = false }
     if next.best.error < outcome.best.error { outcome.best = next.best }
     if outcome.best.error <= problem.good_enough {
@@ -34,9 +34,9 @@ pub fn best_alignment(problem: Problem, effort: Size) -> Outcome {
   outcome
 }
 
-// Like `search.agreeing_alignment`, it returns its best try, which may still be over the limit.
-pub fn agreeing_alignment(problem: Problem, effort: Size, edit allowance: Allowance) -> Fit? {
-  first = faint.agreeing_alignment(problem, effort, edit allowance)
+// Like `turning.agreeing_over_turns`, it returns its best try, which may still be over the limit.
+pub fn agreeing_over_groupings(problem: Problem, effort: Size, edit allowance: Allowance) -> Fit? {
+  first = faint.agreeing_over_guesses(problem, effort, edit allowance)
   if first is some(found) and found.error <= problem.resolution() { return first }
 
   others = Choices(problem, effort, allowance.budget_for(problem, effort))
@@ -44,7 +44,7 @@ pub fn agreeing_alignment(problem: Problem, effort: Size, edit allowance: Allowa
   if not others.is_complete { allowance.is_cut_short = true }
   for partners in others.groupings {
     posed = regrouped(problem, partners)
-    found = faint.agreeing_alignment(posed, others.effort_each, edit allowance) else continue
+    found = faint.agreeing_over_guesses(posed, others.effort_each, edit allowance) else continue
     if found.error <= problem.resolution() { return found }
   }
 
@@ -65,7 +65,7 @@ fn Choices.new(problem: Problem, effort: Size, budget: Budget) -> Choices {
     return Choices { groupings: [], is_complete: true, effort_each: effort }
   }
 
-  most = (budget.steps / search.steps_per_round(problem)).to_int_clamped(0, 1 << 48)
+  most = (budget.steps / turning.steps_per_round(problem)).to_int_clamped(0, 1 << 48)
   var groupings = problem.values.other_groupings(most)
   is_complete = groupings.size <= most
   groupings.truncate(most)
@@ -75,7 +75,7 @@ fn Choices.new(problem: Problem, effort: Size, budget: Budget) -> Choices {
     groupings.retain(partners => might_agree(regrouped(problem, partners)))
   } else if not is_complete {
     groupings.insert(0, partners_by_span(problem))
-    steps_spent = search.steps_per_round(problem)
+    steps_spent = turning.steps_per_round(problem)
   }
 
   Choices {

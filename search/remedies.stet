@@ -12,7 +12,7 @@ import ../model/freedom { Allowed, Freedom }
 import ../model/options { Limits, Options, limits_for }
 import ./allowance { Allowance }
 import ./conjugation
-import ./search
+import ./turning
 
 // A greedy pairing that needs more than this share of the allowance is given up.
 const greedy_share = 0.1
@@ -56,7 +56,7 @@ pub fn find_remedies(
 
   costs = Map.of(others, other => {
     wider = Allowed.of(allowed + [other], is_complex)
-    (other, search.steps_to_start(Problem(expected, actual, wider, limits)))
+    (other, turning.steps_to_start(Problem(expected, actual, wider, limits)))
   })
 
   // The cheap sets go first, so that a costly one can't use up what they need. For the same
@@ -88,13 +88,13 @@ pub fn find_remedies(
       continue
     }
 
-    if search.steps_to_start(posed) > allowance.max_start_steps {
+    if turning.steps_to_start(posed) > allowance.max_start_steps {
       remedies.is_cut_short = true
       continue
     }
 
     allowance.is_cut_short = false
-    tried = conjugation.agreeing_alignment(posed, effort, edit allowance)
+    tried = conjugation.agreeing_over_conjugation(posed, effort, edit allowance)
     if tried is some(found)
         and as_pass(expected, actual, its_limits, posed, found) is some(pass)
         and is_found_again(expected, actual, its_limits, posed, pass, effort, edit allowance) {
@@ -152,17 +152,17 @@ fn is_found_again(
 ) -> Bool {
   claim succeeds
 
-  if not search.needs_search(posed) { return true }
+  if not turning.needs_search(posed) { return true }
 
   // A better turn may be rounded differently, which far from the origin can decide the verdict.
   uncentered_size = answer.size_of(expected) + pass.transformation.scale * answer.size_of(actual)
   margin = if posed.allowed.translation { rounding * uncentered_size } else { 0.0 }
   safe_share = if margin < limits.error { 1.0 - margin / limits.error } else { 0.0 }
   hasty = Problem { ..posed, good_enough: max(safe_share * posed.error_limit - rounding, rounding) }
-  found = conjugation.best_alignment(hasty, effort).best
+  found = conjugation.best_over_conjugation(hasty, effort).best
   if as_pass(expected, actual, limits, posed, found) is not none { return true }
 
-  allowance.charge(search.budget_for(posed, effort).steps)
+  allowance.charge(turning.budget_for(posed, effort).steps)
   if found.error > posed.error_limit { allowance.is_cut_short = true }
   false
 }
