@@ -9,10 +9,10 @@ import ./problem { Problem, Vectors, rounding }
 
 // Both answers about their centers, with the actual one multiplied by `factor` to make it as large.
 // `center` is where the expected one's was.
-type Overlay { expected: List<Vector>, actual: List<Vector>, factor: F64, center: Vector }
+pub data Overlay { expected: List<Vector>, actual: List<Vector>, factor: F64, center: Vector }
 
 // Returns none if lengths are free, or either answer has no size.
-fn overlaid(problem: Problem, actual: Vectors) -> Overlay? {
+pub fn overlaid(problem: Problem, actual: Vectors) -> Overlay? {
   if problem.allowed.length { return none }
 
   // What these freedoms can do depends on where the origin is, so it's the center.
@@ -39,12 +39,4 @@ pub fn for_pairing(problem: Problem, actual: Vectors) -> (Vectors, F64)? {
   moved = Vectors(overlay.actual.map(row => vector.sum(row, overlay.center)))
   if 2.0 * nearest.typical_gap(problem, moved) > gap { return none }
   (moved, overlay.factor)
-}
-
-// The problem with both answers about the origin, so that a turn keeps them on top of each other.
-pub fn for_turning(problem: Problem) -> Problem? {
-  claim if result is some(posed) { posed.allowed == problem.allowed }
-
-  overlay = try overlaid(problem, problem.actual)
-  Problem { ..problem, expected: Vectors(overlay.expected), actual: Vectors(overlay.actual) }
 }

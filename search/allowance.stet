@@ -4,7 +4,7 @@
 import ../align/budget { Budget }
 import ../align/problem { Problem }
 import ../linear/vector
-import ./turning
+import ./cost
 
 // Pairing, mixing and turning take quadratic time or worse, which a caller with a large answer may
 // never have asked for. So a unit of effort pays for only this much of one set beyond their own
@@ -37,7 +37,7 @@ pub type Allowance {
 
 pub fn Allowance.new(asked: Problem, effort: Size) -> Allowance {
   units = F64(max(effort, 1))
-  round = turning.steps_per_round(asked)
+  round = cost.steps_per_round(asked)
   var slowness = 1.0 + F64(vector.width(asked.expected.rows)) / coordinates_per_step
   if asked.is_complex { slowness *= complex_slowness }
   total_steps = units * (shared_steps / slowness + shared_rounds * round)
@@ -57,7 +57,7 @@ pub fn Allowance.lets_start(edit self, steps: F64) -> Bool {
 
 // For one stage of the work, which has to be charged afterward.
 pub fn Allowance.budget_for(self, problem: Problem, effort: Size) -> Budget {
-  steps = min(turning.budget_for(problem, effort, @max_round_steps).steps, @steps_left)
+  steps = min(cost.budget_for(problem, effort, @max_round_steps).steps, @steps_left)
   Budget { steps, overdraft: @steps_left - steps }
 }
 

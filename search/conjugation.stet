@@ -7,7 +7,7 @@ import ../linear/parts
 import ../linear/vector
 import ./allowance { Allowance }
 import ./groupings
-import ./turning { Outcome }
+import ./outcome { Outcome }
 
 // A mixing's error may be off by this share of the terms that it adds up.
 const mixing_precision = 16.0 * F64.epsilon()
@@ -25,7 +25,7 @@ pub fn best_over_conjugation(problem: Problem, effort: Size) -> Outcome {
   }
 }
 
-// Like `turning.agreeing_over_turns`, it returns its best try, which may still be over the limit.
+// Like `agreement.agreeing_over_turns`, it returns its best try, which may still be over the limit.
 pub fn agreeing_over_conjugation(
   problem: Problem,
   effort: Size,

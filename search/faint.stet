@@ -7,9 +7,12 @@ import ../align/problem { Problem, Vectors, rounding }
 import ../linear/jacobi { Term }
 import ../linear/mixing { faint_leeway }
 import ../linear/vector
+import ./agreement
 import ./allowance { Allowance }
+import ./cost
 import ./landmarks
-import ./turning { Outcome }
+import ./outcome { Outcome }
+import ./turning
 
 pub fn best_over_guesses(problem: Problem, effort: Size) -> Outcome {
   claim problem.admits(result.best.transformation)
@@ -21,7 +24,7 @@ pub fn best_over_guesses(problem: Problem, effort: Size) -> Outcome {
 
     posed = stand_in(problem, guess)
     outcome = turning.best_over_turns(posed, guess.effort)
-    var work = turning.budget_for(problem, guess.effort)
+    var work = cost.budget_for(problem, guess.effort)
     found = better(fit.refine(problem, outcome.best.transformation.turn, edit work), best)
     differs = guess.is_safe and outcome.is_conclusive and posed.is_true_failure(outcome.best.error)
 
@@ -46,7 +49,7 @@ fn better(take found: Fit, take other: Fit?) -> Fit {
   if other is some(earlier) and earlier.error <= found.error { earlier } else { found }
 }
 
-// Like `turning.agreeing_over_turns`, it returns its best try, which may still be over the limit.
+// Like `agreement.agreeing_over_turns`, it returns its best try, which may still be over the limit.
 pub fn agreeing_over_guesses(problem: Problem, effort: Size, edit allowance: Allowance) -> Fit? {
   for guess in guesses_for(problem, effort) {
     if guess.is_one_of_too_many { allowance.is_cut_short = true }
@@ -54,7 +57,7 @@ pub fn agreeing_over_guesses(problem: Problem, effort: Size, edit allowance: All
     // Within the stand-in's own limit, one partner could use up the leeway of them all.
     (posed, good_enough) = (stand_in(problem, guess), min(problem.error_limit, faint_leeway))
     tried =
-      turning.agreeing_over_turns(posed, good_enough, guess.effort, edit allowance) else continue
+      agreement.agreeing_over_turns(posed, good_enough, guess.effort, edit allowance) else continue
     budget = allowance.budget_for(problem, guess.effort)
     var work = copy budget
     found = fit.refine(problem, tried.transformation.turn, edit work)
@@ -63,7 +66,7 @@ pub fn agreeing_over_guesses(problem: Problem, effort: Size, edit allowance: All
     if work.is_overdrawn() { allowance.is_cut_short = true }
   }
 
-  turning.agreeing_over_turns(problem, problem.error_limit, effort, edit allowance)
+  agreement.agreeing_over_turns(problem, problem.error_limit, effort, edit allowance)
 }
 
 // A faint principal direction of some expected vectors: a tied group, or one vector by itself.

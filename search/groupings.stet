@@ -10,9 +10,10 @@ import ../linear/mixing
 import ../linear/parts
 import ../linear/vector { Vector }
 import ./allowance { Allowance }
+import ./cost
 import ./faint
 import ./landmarks { Landmarks }
-import ./turning { Outcome }
+import ./outcome { Outcome }
 
 pub fn best_over_groupings(problem: Problem, effort: Size) -> Outcome {
   claim problem.admits(result.best.transformation)
@@ -20,7 +21,7 @@ pub fn best_over_groupings(problem: Problem, effort: Size) -> Outcome {
   var outcome = faint.best_over_guesses(problem, effort)
   if outcome.best.error <= problem.good_enough { return outcome }
 
-  others = Choices(problem, effort, turning.budget_for(problem, effort))
+  others = Choices(problem, effort, cost.budget_for(problem, effort))
   if not others.is_complete { outcome.is_conclusive = false }
   for partners in others.groupings {
     next = faint.best_over_guesses(regrouped(problem, partners), others.effort_each)
@@ -34,7 +35,7 @@ pub fn best_over_groupings(problem: Problem, effort: Size) -> Outcome {
   outcome
 }
 
-// Like `turning.agreeing_over_turns`, it returns its best try, which may still be over the limit.
+// Like `agreement.agreeing_over_turns`, it returns its best try, which may still be over the limit.
 pub fn agreeing_over_groupings(problem: Problem, effort: Size, edit allowance: Allowance) -> Fit? {
   first = faint.agreeing_over_guesses(problem, effort, edit allowance)
   if first is some(found) and found.error <= problem.resolution() { return first }
@@ -65,7 +66,7 @@ fn Choices.new(problem: Problem, effort: Size, budget: Budget) -> Choices {
     return Choices { groupings: [], is_complete: true, effort_each: effort }
   }
 
-  most = (budget.steps / turning.steps_per_round(problem)).to_int_clamped(0, 1 << 48)
+  most = (budget.steps / cost.steps_per_round(problem)).to_int_clamped(0, 1 << 48)
   var groupings = problem.values.other_groupings(most)
   is_complete = groupings.size <= most
   groupings.truncate(most)
@@ -75,7 +76,7 @@ fn Choices.new(problem: Problem, effort: Size, budget: Budget) -> Choices {
     groupings.retain(partners => might_agree(regrouped(problem, partners)))
   } else if not is_complete {
     groupings.insert(0, partners_by_span(problem))
-    steps_spent = turning.steps_per_round(problem)
+    steps_spent = cost.steps_per_round(problem)
   }
 
   Choices {

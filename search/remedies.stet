@@ -12,6 +12,7 @@ import ../model/freedom { Allowed, Freedom }
 import ../model/options { Limits, Options, limits_for }
 import ./allowance { Allowance }
 import ./conjugation
+import ./cost
 import ./turning
 
 // A greedy pairing that needs more than this share of the allowance is given up.
@@ -56,7 +57,7 @@ pub fn find_remedies(
 
   costs = Map.of(others, other => {
     wider = Allowed.of(allowed + [other], is_complex)
-    (other, turning.steps_to_start(Problem(expected, actual, wider, limits)))
+    (other, cost.steps_to_start(Problem(expected, actual, wider, limits)))
   })
 
   // The cheap sets go first, so that a costly one can't use up what they need. For the same
@@ -88,7 +89,7 @@ pub fn find_remedies(
       continue
     }
 
-    if turning.steps_to_start(posed) > allowance.max_start_steps {
+    if cost.steps_to_start(posed) > allowance.max_start_steps {
       remedies.is_cut_short = true
       continue
     }
@@ -162,7 +163,7 @@ fn is_found_again(
   found = conjugation.best_over_conjugation(hasty, effort).best
   if as_pass(expected, actual, limits, posed, found) is not none { return true }
 
-  allowance.charge(turning.budget_for(posed, effort).steps)
+  allowance.charge(cost.budget_for(posed, effort).steps)
   if found.error > posed.error_limit { allowance.is_cut_short = true }
   false
 }

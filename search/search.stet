@@ -8,7 +8,7 @@
 //
 // A layer has two functions. `best_over_…` finds the best alignment, whether or not it agrees.
 // `agreeing_over_…` looks only for one that's within the limit, so it gives up much sooner. The
-// second look below and the remedies use that one.
+// second look below and the remedies use that one. The last layer's is in agreement.stet.
 
 import ../align/fit
 import ../align/problem { Problem, rounding }
@@ -16,7 +16,9 @@ import ../model/answer { Answer }
 import ../model/options { Limits }
 import ./allowance { Allowance }
 import ./conjugation
-import ./turning { Outcome }
+import ./cost
+import ./outcome { Outcome }
+import ./turning
 
 // A loose tolerance ties more values and trusts fewer directions, which can hide a copy from the
 // search. So if there's room for doubt, this takes a second look for a copy at `default_limits`.
@@ -38,7 +40,7 @@ pub fn best_alignment(
   }
 
   turn = conjugation.best_over_conjugation(strict, effort).best.transformation.turn
-  var work = turning.budget_for(problem, effort)
+  var work = cost.budget_for(problem, effort)
   found = fit.refine(problem, turn, edit work)
   if found.error < outcome.best.error { outcome.best = found }
   outcome

@@ -1,0 +1,84 @@
+// The quicker form of turning.stet. It looks only for an alignment that's within the limit, so it
+// can rule most problems out by their landmarks, and give up on the others much sooner.
+
+import ../align/fit { Fit }
+import ../align/problem { Problem, rounding }
+import ../linear/turn { Turn }
+import ./allowance { Allowance }
+import ./cost
+import ./landmarks { Landmarks }
+import ./scan
+import ./turning { needs_search, search_within }
+
+// Returns its best try, which may still be over the limit. It stops early at an error of
+// `good_enough`.
+pub fn agreeing_over_turns(
+  problem: Problem,
+  good_enough: F64,
+  effort: Size,
+  edit allowance: Allowance,
+) -> Fit? {
+  // Without a turn, the landmarks are only a way to save the cost of a fit. They're real, so they
+  // would rule out complex steps.
+  landmark_steps = landmarks.steps_to_find(problem)
+  if problem.is_complex
+      or (not problem.allowed.may_turn() and landmark_steps > cost.steps_per_round(problem)) {
+    return agreeing_fit(problem, effort, edit allowance)
+  }
+
+  if not allowance.lets_start(landmark_steps) { return none }
+  allowance.charge(landmark_steps)
+  marks = Landmarks(problem)
+  if marks.rule_out_agreement(problem) { return none }
+
+  if needs_search(problem) {
+    agreeing_search(problem, marks, good_enough, effort, edit allowance)
+  } else {
+    agreeing_fit(problem, effort, edit allowance)
+  }
+}
+
+fn agreeing_fit(problem: Problem, effort: Size, edit allowance: Allowance) -> Fit? {
+  if not allowance.lets_start(cost.steps_per_round(problem)) { return none }
+  budget = allowance.budget_for(problem, effort)
+  var work = copy budget
+  is_hopeless = not problem.allowed.may_turn()
+    and fit.estimate_error(problem, Turn {}, 2.0 * problem.resolution(), edit work) is none
+  direct = if is_hopeless { none } else { some(fit.refine(problem, Turn {}, edit work)) }
+  allowance.charge(budget.steps - work.steps)
+
+  // One round is exact, unless a turn was fitted to vectors that a poor scale had shrunk.
+  needs_rounds = problem.allowed.may_turn() and problem.allowed.scale
+  has_paired_in_part = problem.allowed.order and not is_hopeless and work.is_overdrawn()
+  if has_paired_in_part or (needs_rounds and work.is_spent()) { allowance.is_cut_short = true }
+
+  direct
+}
+
+fn agreeing_search(
+  problem: Problem,
+  marks: Landmarks,
+  good_enough: F64,
+  effort: Size,
+  edit allowance: Allowance,
+) -> Fit? {
+  // It fits a few turns even if its budget is spent.
+  least_steps = cost.steps_per_round(problem) + 2.0 * F64(fit.steps_to_turn(problem))
+  if not allowance.lets_start(least_steps) { return none }
+
+  close = scan.for_agreement(problem, marks, good_enough, effort, edit allowance)
+  is_satisfied = close is some(found) and found.error <= max(good_enough, rounding)
+  if is_satisfied or problem.values.ties.is_empty() { return close }
+
+  // A tied group's axes may be arbitrary, or moved far by noise, so that only a loose match leads
+  // to agreement. A small problem can afford to look for one.
+  if cost.steps_per_round(problem) > cost.least_steps_per_effort {
+    allowance.is_cut_short = true
+    return close
+  }
+
+  loose = search_within(problem, allowance.budget_for(problem, effort))
+  allowance.charge(loose.steps_spent)
+  if loose.is_cut_short { allowance.is_cut_short = true }
+  loose.outcome.best
+}
