@@ -55,9 +55,6 @@ pub data Problem {
   faint_limit: F64,
   // Vectors that are closer than this may differ only by rounding noise that's within the limit.
   noise_gap: F64,
-  // A search may end once it has a fit with no more error than this. Until then, it takes the same
-  // steps whatever this is.
-  good_enough: F64 = rounding,
 }
 
 pub data Vectors { rows: List<Vector>, directions: List<Vector>, lengths: List<F64> }

@@ -2,19 +2,19 @@
 // can rule most problems out by their landmarks, and give up on the others much sooner.
 
 import ../align/fit { Fit }
-import ../align/problem { Problem, rounding }
+import ../align/problem { Problem }
 import ../linear/turn { Turn }
 import ./allowance { Allowance }
 import ./cost
 import ./landmarks { Landmarks }
+import ./outcome { Goal }
 import ./scan
 import ./turning { needs_search, search_within }
 
-// Returns its best try, which may still be over the limit. It stops early at an error of
-// `good_enough`.
+// Returns its best try, which may still be over the limit.
 pub fn agreeing_over_turns(
   problem: Problem,
-  good_enough: F64,
+  goal: Goal,
   effort: Size,
   edit allowance: Allowance,
 ) -> Fit? {
@@ -32,7 +32,7 @@ pub fn agreeing_over_turns(
   if marks.rule_out_agreement(problem) { return none }
 
   if needs_search(problem) {
-    agreeing_search(problem, marks, good_enough, effort, edit allowance)
+    agreeing_search(problem, marks, goal, effort, edit allowance)
   } else {
     agreeing_fit(problem, effort, edit allowance)
   }
@@ -58,7 +58,7 @@ fn agreeing_fit(problem: Problem, effort: Size, edit allowance: Allowance) -> Fi
 fn agreeing_search(
   problem: Problem,
   marks: Landmarks,
-  good_enough: F64,
+  goal: Goal,
   effort: Size,
   edit allowance: Allowance,
 ) -> Fit? {
@@ -66,8 +66,8 @@ fn agreeing_search(
   least_steps = cost.steps_per_round(problem) + 2.0 * F64(fit.steps_to_turn(problem))
   if not allowance.lets_start(least_steps) { return none }
 
-  close = scan.for_agreement(problem, marks, good_enough, effort, edit allowance)
-  is_satisfied = close is some(found) and found.error <= max(good_enough, rounding)
+  close = scan.for_agreement(problem, marks, goal, effort, edit allowance)
+  is_satisfied = close is some(found) and goal.is_met_by(found)
   if is_satisfied or problem.values.ties.is_empty() { return close }
 
   // A tied group's axes may be arbitrary, or moved far by noise, so that only a loose match leads
@@ -77,7 +77,7 @@ fn agreeing_search(
     return close
   }
 
-  loose = search_within(problem, allowance.budget_for(problem, effort))
+  loose = search_within(problem, Goal.exact(), allowance.budget_for(problem, effort))
   allowance.charge(loose.steps_spent)
   if loose.is_cut_short { allowance.is_cut_short = true }
   loose.outcome.best

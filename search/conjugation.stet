@@ -7,18 +7,18 @@ import ../linear/parts
 import ../linear/vector
 import ./allowance { Allowance }
 import ./groupings
-import ./outcome { Outcome }
+import ./outcome { Goal, Outcome }
 
 // A mixing's error may be off by this share of the terms that it adds up.
 const mixing_precision = 16.0 * F64.epsilon()
 
-pub fn best_over_conjugation(problem: Problem, effort: Size) -> Outcome {
+pub fn best_over_conjugation(problem: Problem, goal: Goal, effort: Size) -> Outcome {
   claim problem.admits(result.best.transformation)
 
-  plain = groupings.best_over_groupings(problem, effort)
+  plain = groupings.best_over_groupings(problem, goal, effort)
   if not problem.allowed.conjugation or plain.best.error <= rounding { return plain }
 
-  other = groupings.best_over_groupings(conjugated(problem), effort)
+  other = groupings.best_over_groupings(conjugated(problem), goal, effort)
   Outcome {
     best: chosen(problem, plain.best, conjugating(other.best)),
     is_conclusive: plain.is_conclusive and other.is_conclusive,

@@ -3,7 +3,7 @@
 // vectors are lengthened until they count, and is then judged on the problem itself.
 
 import ../align/fit { Fit }
-import ../align/problem { Problem, Vectors, rounding }
+import ../align/problem { Problem, Vectors }
 import ../linear/jacobi { Term }
 import ../linear/mixing { faint_leeway }
 import ../linear/vector
@@ -11,10 +11,10 @@ import ./agreement
 import ./allowance { Allowance }
 import ./cost
 import ./landmarks
-import ./outcome { Outcome }
+import ./outcome { Goal, Outcome }
 import ./turning
 
-pub fn best_over_guesses(problem: Problem, effort: Size) -> Outcome {
+pub fn best_over_guesses(problem: Problem, goal: Goal, effort: Size) -> Outcome {
   claim problem.admits(result.best.transformation)
 
   var best: Fit? = none
@@ -23,7 +23,7 @@ pub fn best_over_guesses(problem: Problem, effort: Size) -> Outcome {
     invariant if best is some(earlier) { problem.admits(earlier.transformation) }
 
     posed = stand_in(problem, guess)
-    outcome = turning.best_over_turns(posed, guess.effort)
+    outcome = turning.best_over_turns(posed, Goal.exact(), guess.effort)
     var work = cost.budget_for(problem, guess.effort)
     found = better(fit.refine(problem, outcome.best.transformation.turn, edit work), best)
     differs = guess.is_safe and outcome.is_conclusive and posed.is_true_failure(outcome.best.error)
@@ -38,7 +38,7 @@ pub fn best_over_guesses(problem: Problem, effort: Size) -> Outcome {
 
   // This comes last, since it can't see the turn that a faint vector needs. But unlike a stand-in,
   // it's never satisfied by shrinking a wrong partner.
-  plain = turning.best_over_turns(problem, effort)
+  plain = turning.best_over_turns(problem, goal, effort)
   Outcome {
     best: better(plain.best, best),
     is_conclusive: plain.is_conclusive and guesses.is_empty(),
@@ -55,9 +55,8 @@ pub fn agreeing_over_guesses(problem: Problem, effort: Size, edit allowance: All
     if guess.is_one_of_too_many { allowance.is_cut_short = true }
 
     // Within the stand-in's own limit, one partner could use up the leeway of them all.
-    (posed, good_enough) = (stand_in(problem, guess), min(problem.error_limit, faint_leeway))
-    tried =
-      agreement.agreeing_over_turns(posed, good_enough, guess.effort, edit allowance) else continue
+    (posed, goal) = (stand_in(problem, guess), Goal.within(min(problem.error_limit, faint_leeway)))
+    tried = agreement.agreeing_over_turns(posed, goal, guess.effort, edit allowance) else continue
     budget = allowance.budget_for(problem, guess.effort)
     var work = copy budget
     found = fit.refine(problem, tried.transformation.turn, edit work)
@@ -66,7 +65,7 @@ pub fn agreeing_over_guesses(problem: Problem, effort: Size, edit allowance: All
     if work.is_overdrawn() { allowance.is_cut_short = true }
   }
 
-  agreement.agreeing_over_turns(problem, problem.error_limit, effort, edit allowance)
+  agreement.agreeing_over_turns(problem, Goal.within(problem.error_limit), effort, edit allowance)
 }
 
 // A faint principal direction of some expected vectors: a tied group, or one vector by itself.
@@ -190,6 +189,5 @@ fn stand_in(problem: Problem, guess: Guess) -> Problem {
     error_limit: problem.error_limit.hypot(straying),
     is_faint: List.filled(problem.count(), false),
     faint_limit: 0.0,
-    good_enough: rounding,
   }
 }

@@ -13,23 +13,21 @@ import ./allowance { Allowance }
 import ./cost
 import ./faint
 import ./landmarks { Landmarks }
-import ./outcome { Outcome }
+import ./outcome { Goal, Outcome }
 
-pub fn best_over_groupings(problem: Problem, effort: Size) -> Outcome {
+pub fn best_over_groupings(problem: Problem, goal: Goal, effort: Size) -> Outcome {
   claim problem.admits(result.best.transformation)
 
-  var outcome = faint.best_over_guesses(problem, effort)
-  if outcome.best.error <= problem.good_enough { return outcome }
+  var outcome = faint.best_over_guesses(problem, goal, effort)
+  if goal.is_met_by(outcome.best) { return outcome }
 
   others = Choices(problem, effort, cost.budget_for(problem, effort))
   if not others.is_complete { outcome.is_conclusive = false }
   for partners in others.groupings {
-    next = faint.best_over_guesses(regrouped(problem, partners), others.effort_each)
+    next = faint.best_over_guesses(regrouped(problem, partners), goal, others.effort_each)
     if not next.is_conclusive { outcome.is_conclusive = false }
     if next.best.error < outcome.best.error { outcome.best = next.best }
-    if outcome.best.error <= problem.good_enough {
-      return Outcome { best: outcome.best, is_conclusive: true }
-    }
+    if goal.is_met_by(outcome.best) { return Outcome { best: outcome.best, is_conclusive: true } }
   }
 
   outcome

@@ -7,11 +7,11 @@ import ../align/fit
 import ../align/overlay { overlaid }
 import ../align/problem { Problem, Vectors }
 import ./landmarks { Landmarks }
-import ./outcome { Outcome }
+import ./outcome { Goal, Outcome }
 import ./scan { Report }
 
 // Returns none unless the answers differ as they are, and might not if they were put right.
-pub fn misplaced_copy(problem: Problem, marks: Landmarks, budget: Budget) -> Report? {
+pub fn misplaced_copy(problem: Problem, marks: Landmarks, goal: Goal, budget: Budget) -> Report? {
   claim if result is some(report) { problem.admits(report.outcome.best.transformation) }
 
   if not problem.allowed.order or problem.count() <= fit.few_vectors { return none }
@@ -21,7 +21,7 @@ pub fn misplaced_copy(problem: Problem, marks: Landmarks, budget: Budget) -> Rep
   if its_marks.rule_out_agreement(posed) { return none }
 
   half = Budget { ..budget, steps: budget.steps / 2.0 }
-  found = scan.for_best(posed, its_marks, half)
+  found = scan.for_best(posed, its_marks, goal, half)
   var work = copy half
   best = fit.refine(problem, found.outcome.best.transformation.turn, edit work)
   Report {

@@ -1,6 +1,18 @@
-// What the layers of the search return.
+// When the layers of the search may stop, and what they return.
 
 import ../align/fit { Fit }
+import ../align/problem { rounding }
+
+// A search may end once it has a fit with no more error than `good_enough`. Until then, it takes
+// the same steps whatever that is.
+pub type Goal { good_enough: F64 }
+
+// No goal is tighter than rounding.
+pub fn Goal.within(error: F64) -> Goal { Goal { good_enough: max(error, rounding) } }
+
+pub fn Goal.exact() -> Goal { Goal.within(0.0) }
+
+pub fn Goal.is_met_by(self, found: Fit) -> Bool { found.error <= @good_enough }
 
 pub data Outcome {
   best: Fit,

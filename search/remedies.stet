@@ -13,6 +13,7 @@ import ../model/options { Limits, Options, limits_for }
 import ./allowance { Allowance }
 import ./conjugation
 import ./cost
+import ./outcome { Goal }
 import ./turning
 
 // A greedy pairing that needs more than this share of the allowance is given up.
@@ -159,8 +160,8 @@ fn is_found_again(
   uncentered_size = answer.size_of(expected) + pass.transformation.scale * answer.size_of(actual)
   margin = if posed.allowed.translation { rounding * uncentered_size } else { 0.0 }
   safe_share = if margin < limits.error { 1.0 - margin / limits.error } else { 0.0 }
-  hasty = Problem { ..posed, good_enough: max(safe_share * posed.error_limit - rounding, rounding) }
-  found = conjugation.best_over_conjugation(hasty, effort).best
+  sure_pass = Goal.within(safe_share * posed.error_limit - rounding)
+  found = conjugation.best_over_conjugation(posed, sure_pass, effort).best
   if as_pass(expected, actual, limits, posed, found) is not none { return true }
 
   allowance.charge(cost.budget_for(posed, effort).steps)

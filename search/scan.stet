@@ -10,7 +10,7 @@ import ./allowance { Allowance }
 import ./anchors { Matcher, least_drift }
 import ./cost
 import ./landmarks { Landmarks }
-import ./outcome { Outcome }
+import ./outcome { Goal, Outcome }
 
 // Each pass allows this many times the slack of the last, and gets this share of the budget.
 const slack_growth = 8.0
@@ -25,11 +25,11 @@ pub data Report {
 }
 
 // Matches the anchors as loosely as it takes to find the best fit.
-pub fn for_best(problem: Problem, marks: Landmarks, budget: Budget) -> Report {
+pub fn for_best(problem: Problem, marks: Landmarks, goal: Goal, budget: Budget) -> Report {
   claim problem.admits(result.outcome.best.transformation)
 
   var matcher = Matcher(problem, marks)
-  var scan = Scan(problem, budget, matcher.drift)
+  var scan = Scan(problem, goal, budget, matcher.drift)
   has_covered = scan.gather(marks, edit matcher, F64.infinity())
   has_refined_all = scan.refine_shortlist()
   best = scan.best else panic("the first start is always refined or shortlisted")
@@ -53,14 +53,13 @@ pub fn for_best(problem: Problem, marks: Landmarks, budget: Budget) -> Report {
 pub fn for_agreement(
   problem: Problem,
   marks: Landmarks,
-  good_enough: F64,
+  goal: Goal,
   effort: Size,
   edit allowance: Allowance,
 ) -> Fit? {
   var matcher = Matcher(problem, marks)
-  var scan = Scan(problem, allowance.budget_for(problem, effort), matcher.drift)
+  var scan = Scan(problem, goal, allowance.budget_for(problem, effort), matcher.drift)
   scan.worst_score = scan.hopeless_score()
-  scan.good_enough = max(good_enough, rounding)
   has_covered = scan.gather(marks, edit matcher, marks.slack_for_agreement(problem))
   has_refined_all = scan.refine_shortlist()
   allowance.charge(scan.steps_spent)
@@ -79,14 +78,13 @@ type Start { turn: Turn, score: F64 }
 
 type Scan {
   problem: read Problem,
+  goal: Goal,
   // Gathering starts and refining them each get a budget of this much.
   budget: Budget,
   // The matcher's drift.
   drift: F64,
   // A start that scores worse than this is of no interest.
   worst_score: F64 = F64.infinity(),
-  // The scan ends once it has a fit with no more error than this.
-  good_enough: F64,
   // The best starts that are still to be refined, in order.
   shortlist: List<Start> = [],
   capacity: Size,
@@ -100,10 +98,10 @@ type Scan {
   claim if @best is some(found) { @problem.admits(found.transformation) }
 
 // The shortlist holds about as many starts as the budget could refine.
-fn Scan.new(problem: Problem, work: Budget, drift: F64) -> Scan {
+fn Scan.new(problem: Problem, goal: Goal, work: Budget, drift: F64) -> Scan {
   round = cost.steps_per_round(problem)
   capacity = (work.steps / (typical_rounds * round + 1.0)).to_int_clamped(4, 1 << 56)
-  Scan { problem, budget: work, drift, good_enough: problem.good_enough, capacity }
+  Scan { problem, goal, budget: work, drift, capacity }
 }
 
 // Gathers starts, by matches that are no looser than `max_slack`. Returns whether it has seen every
@@ -263,7 +261,7 @@ fn Scan.refine(edit self, start: Turn, edit work: Budget) {
   if @best is none or refined.error < @best_error() { @best = refined }
 }
 
-fn Scan.is_satisfied(self) -> Bool { @best is some(found) and found.error <= @good_enough }
+fn Scan.is_satisfied(self) -> Bool { @best is some(found) and @goal.is_met_by(found) }
 
 fn Scan.has_agreed(self) -> Bool { @best_error() <= @problem.error_limit }
 

@@ -17,7 +17,7 @@ import ../model/options { Limits }
 import ./allowance { Allowance }
 import ./conjugation
 import ./cost
-import ./outcome { Outcome }
+import ./outcome { Goal, Outcome }
 import ./turning
 
 // A loose tolerance ties more values and trusts fewer directions, which can hide a copy from the
@@ -31,7 +31,7 @@ pub fn best_alignment(
 ) -> Outcome {
   claim problem.admits(result.best.transformation)
 
-  var outcome = conjugation.best_over_conjugation(problem, effort)
+  var outcome = conjugation.best_over_conjugation(problem, Goal.exact(), effort)
   if not turning.needs_search(problem) or is_settled(problem, outcome) { return outcome }
 
   strict = Problem(expected, actual, problem.allowed, default_limits)
@@ -39,7 +39,7 @@ pub fn best_alignment(
     return outcome
   }
 
-  turn = conjugation.best_over_conjugation(strict, effort).best.transformation.turn
+  turn = conjugation.best_over_conjugation(strict, Goal.exact(), effort).best.transformation.turn
   var work = cost.budget_for(problem, effort)
   found = fit.refine(problem, turn, edit work)
   if found.error < outcome.best.error { outcome.best = found }

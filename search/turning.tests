@@ -16,7 +16,11 @@ fn rounds_to_align(expected: Answer, actual: Answer, allowed: [Freedom], relativ
   posed = Problem(expected, actual, Allowed.of(allowed), limits)
   var work = Budget { steps: 0.0 }
   if needs_search(posed) {
-    work.steps -= search_within(posed, cost.budget_for(posed, options.search_effort)).steps_spent
+    work.steps -= search_within(
+      posed,
+      Goal.exact(),
+      cost.budget_for(posed, options.search_effort),
+    ).steps_spent
   } else {
     _ = fit.refine(posed, Turn {}, edit work)
   }
