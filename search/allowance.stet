@@ -1,5 +1,6 @@
-// Limits the search for remedies. There may be nearly a hundred sets of freedoms to try, and in a
-// narrow failure few are ruled out, so they all draw on one budget.
+// Limits the work that the caller didn't ask for: the searches for an agreement that the remedies
+// and the second look make. One allowance pays for many searches, since there may be nearly a
+// hundred sets of freedoms to try as remedies, and in a narrow failure few are ruled out.
 
 import ../align/budget { Budget }
 import ../align/problem { Problem }
@@ -7,12 +8,12 @@ import ../linear/vector
 import ./cost
 
 // Pairing, mixing and turning take quadratic time or worse, which a caller with a large answer may
-// never have asked for. So a unit of effort pays for only this much of one set beyond their own
+// never have asked for. So a unit of effort pays for only this much of one search beyond their own
 // freedoms.
 const unasked_steps = 1e6
 
-// It pays for this much of all the sets together, and for this share of a round with the caller's
-// own freedoms. That's a few seconds at the default effort.
+// It pays for this much of all the searches together, and for this share of a round with the
+// caller's own freedoms. That's a few seconds at the default effort.
 const shared_steps = 6e6
 const shared_rounds = 0.05
 
@@ -27,12 +28,10 @@ const complex_slowness = 3.0
 
 pub type Allowance {
   max_round_steps: F64,
-  // A set whose first round would take more than this isn't tried.
+  // A problem whose first round would take more than this isn't tried.
   pub readonly max_start_steps: F64,
   pub readonly total_steps: F64,
   steps_left: F64,
-  // Whether the set that's being tried has needed more than it got.
-  pub is_cut_short: Bool = false,
 }
 
 pub fn Allowance.new(asked: Problem, effort: Size) -> Allowance {
@@ -49,11 +48,8 @@ pub fn Allowance.new(asked: Problem, effort: Size) -> Allowance {
   }
 }
 
-// Whether work that can't be stopped partway may begin. If not, the set has been cut short.
-pub fn Allowance.lets_start(edit self, steps: F64) -> Bool {
-  if steps > @steps_left { @is_cut_short = true }
-  steps <= @steps_left
-}
+// Work that can't be stopped partway only begins if this is so.
+pub fn Allowance.covers(self, steps: F64) -> Bool { steps <= @steps_left }
 
 // For one stage of the work, which has to be charged afterward.
 pub fn Allowance.budget_for(self, problem: Problem, effort: Size) -> Budget {

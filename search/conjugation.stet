@@ -7,7 +7,7 @@ import ../linear/parts
 import ../linear/vector
 import ./allowance { Allowance }
 import ./groupings
-import ./outcome { Goal, Outcome }
+import ./outcome { Attempt, Goal, Outcome }
 
 // A mixing's error may be off by this share of the terms that it adds up.
 const mixing_precision = 16.0 * F64.epsilon()
@@ -25,22 +25,23 @@ pub fn best_over_conjugation(problem: Problem, goal: Goal, effort: Size) -> Outc
   }
 }
 
-// Like `agreement.agreeing_over_turns`, it returns its best try, which may still be over the limit.
 pub fn agreeing_over_conjugation(
   problem: Problem,
   effort: Size,
   edit allowance: Allowance,
-) -> Fit? {
+) -> Attempt {
   plain = groupings.agreeing_over_groupings(problem, effort, edit allowance)
-  if not problem.allowed.conjugation { return plain }
-  if plain is some(found) and found.error <= problem.error_limit { return plain }
+  if not problem.allowed.conjugation or plain.is_within(problem.error_limit) { return plain }
 
-  other =
-    groupings.agreeing_over_groupings(conjugated(problem), effort, edit allowance) else return plain
-  if plain is some(found) { chosen(problem, found, conjugating(other)) } else { conjugating(other) }
+  other = groupings.agreeing_over_groupings(conjugated(problem), effort, edit allowance)
+  is_cut_short = plain.is_cut_short or other.is_cut_short
+  found = other.best else return Attempt { ..plain, is_cut_short }
+  first = plain.best else return Attempt { best: conjugating(found), is_cut_short }
+  Attempt { best: chosen(problem, first, conjugating(found)), is_cut_short }
 }
 
-// The same, from a `quick` way to align that may miss an agreement.
+// The same choice, for a `quick` way to align that takes the place of the other layers, and may
+// miss an agreement.
 pub fn quick_alignment(problem: Problem, quick: fn(Problem) -> Fit?) -> Fit? {
   plain = quick(problem)
   if not problem.allowed.conjugation { return plain }

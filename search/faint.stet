@@ -11,7 +11,7 @@ import ./agreement
 import ./allowance { Allowance }
 import ./cost
 import ./landmarks
-import ./outcome { Goal, Outcome }
+import ./outcome { Attempt, Goal, Outcome }
 import ./turning
 
 pub fn best_over_guesses(problem: Problem, goal: Goal, effort: Size) -> Outcome {
@@ -49,23 +49,26 @@ fn better(take found: Fit, take other: Fit?) -> Fit {
   if other is some(earlier) and earlier.error <= found.error { earlier } else { found }
 }
 
-// Like `agreement.agreeing_over_turns`, it returns its best try, which may still be over the limit.
-pub fn agreeing_over_guesses(problem: Problem, effort: Size, edit allowance: Allowance) -> Fit? {
+pub fn agreeing_over_guesses(problem: Problem, effort: Size, edit allowance: Allowance) -> Attempt {
+  var is_cut_short = false
   for guess in guesses_for(problem, effort) {
-    if guess.is_one_of_too_many { allowance.is_cut_short = true }
-
     // Within the stand-in's own limit, one partner could use up the leeway of them all.
     (posed, goal) = (stand_in(problem, guess), Goal.within(min(problem.error_limit, faint_leeway)))
-    tried = agreement.agreeing_over_turns(posed, goal, guess.effort, edit allowance) else continue
+    attempt = agreement.agreeing_over_turns(posed, goal, guess.effort, edit allowance)
+    if attempt.is_cut_short or guess.is_one_of_too_many { is_cut_short = true }
+    tried = attempt.best else continue
+
     budget = allowance.budget_for(problem, guess.effort)
     var work = copy budget
     found = fit.refine(problem, tried.transformation.turn, edit work)
     allowance.charge(budget.steps - work.steps)
-    if found.error <= problem.error_limit { return found }
-    if work.is_overdrawn() { allowance.is_cut_short = true }
+    if found.error <= problem.error_limit { return Attempt { best: found, is_cut_short } }
+    if work.is_overdrawn() { is_cut_short = true }
   }
 
-  agreement.agreeing_over_turns(problem, Goal.within(problem.error_limit), effort, edit allowance)
+  plain =
+    agreement.agreeing_over_turns(problem, Goal.within(problem.error_limit), effort, edit allowance)
+  Attempt { ..plain, is_cut_short: is_cut_short or plain.is_cut_short }
 }
 
 // A faint principal direction of some expected vectors: a tied group, or one vector by itself.

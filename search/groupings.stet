@@ -4,7 +4,6 @@
 import math
 import ../align/assignment
 import ../align/budget { Budget }
-import ../align/fit { Fit }
 import ../align/problem { Problem }
 import ../linear/mixing
 import ../linear/parts
@@ -13,7 +12,7 @@ import ./allowance { Allowance }
 import ./cost
 import ./faint
 import ./landmarks { Landmarks }
-import ./outcome { Goal, Outcome }
+import ./outcome { Attempt, Goal, Outcome }
 
 pub fn best_over_groupings(problem: Problem, goal: Goal, effort: Size) -> Outcome {
   claim problem.admits(result.best.transformation)
@@ -33,21 +32,25 @@ pub fn best_over_groupings(problem: Problem, goal: Goal, effort: Size) -> Outcom
   outcome
 }
 
-// Like `agreement.agreeing_over_turns`, it returns its best try, which may still be over the limit.
-pub fn agreeing_over_groupings(problem: Problem, effort: Size, edit allowance: Allowance) -> Fit? {
-  first = faint.agreeing_over_guesses(problem, effort, edit allowance)
-  if first is some(found) and found.error <= problem.resolution() { return first }
+pub fn agreeing_over_groupings(
+  problem: Problem,
+  effort: Size,
+  edit allowance: Allowance,
+) -> Attempt {
+  var attempt = faint.agreeing_over_guesses(problem, effort, edit allowance)
+  if attempt.is_within(problem.resolution()) { return attempt }
 
   others = Choices(problem, effort, allowance.budget_for(problem, effort))
   allowance.charge(others.steps_spent)
-  if not others.is_complete { allowance.is_cut_short = true }
+  if not others.is_complete { attempt.is_cut_short = true }
   for partners in others.groupings {
     posed = regrouped(problem, partners)
-    found = faint.agreeing_over_guesses(posed, others.effort_each, edit allowance) else continue
-    if found.error <= problem.resolution() { return found }
+    next = faint.agreeing_over_guesses(posed, others.effort_each, edit allowance)
+    if next.is_cut_short { attempt.is_cut_short = true }
+    if next.is_within(problem.resolution()) { return Attempt { ..attempt, best: next.best } }
   }
 
-  first
+  attempt
 }
 
 // The groupings to try after the one by rank, each as a partner for every expected vector.

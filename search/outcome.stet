@@ -14,8 +14,19 @@ pub fn Goal.exact() -> Goal { Goal.within(0.0) }
 
 pub fn Goal.is_met_by(self, found: Fit) -> Bool { found.error <= @good_enough }
 
+// What a search for the best alignment found.
 pub data Outcome {
   best: Fit,
   // Whether a best fit that's over the limit shows that the answers differ.
   is_conclusive: Bool,
 }
+
+// What a search for an agreement found.
+pub data Attempt {
+  // Its best try, which may still be over the limit.
+  best: Fit? = none,
+  // Whether some of the work was skipped or given up on because of its cost.
+  is_cut_short: Bool = false,
+}
+
+pub fn Attempt.is_within(self, limit: F64) -> Bool { @best is some(found) and found.error <= limit }

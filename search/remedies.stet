@@ -26,6 +26,8 @@ pub data Remedies {
   is_cut_short: Bool = false,
 }
 
+type Finding = works | fails_too | cut_short
+
 pub fn find_remedies(
   expected: Answer,
   actual: Answer,
@@ -95,13 +97,16 @@ pub fn find_remedies(
       continue
     }
 
-    allowance.is_cut_short = false
-    tried = conjugation.agreeing_over_conjugation(posed, effort, edit allowance)
-    if tried is some(found)
-        and as_pass(expected, actual, its_limits, posed, found) is some(pass)
-        and is_found_again(expected, actual, its_limits, posed, pass, effort, edit allowance) {
+    attempt = conjugation.agreeing_over_conjugation(posed, effort, edit allowance)
+    var finding = Finding.fails_too
+    if attempt.best is some(found)
+        and as_pass(expected, actual, its_limits, posed, found) is some(pass) {
+      finding = find_again(expected, actual, its_limits, posed, pass, effort, edit allowance)
+    }
+
+    if finding is :works {
       remedies.found.push(extra)
-    } else if allowance.is_cut_short {
+    } else if attempt.is_cut_short or finding is :cut_short {
       remedies.is_cut_short = true
     }
   }
@@ -143,7 +148,7 @@ fn quick_alignment(posed: Problem, allowance: Allowance) -> Fit? {
 
 // Whether the caller would get a pass too, by allowing these freedoms. Their own search spends its
 // effort differently, and may end at another turn, so it's run until it's sure to pass.
-fn is_found_again(
+fn find_again(
   expected: Answer,
   actual: Answer,
   limits: Limits,
@@ -151,10 +156,10 @@ fn is_found_again(
   pass: Comparison,
   effort: Size,
   edit allowance: Allowance,
-) -> Bool {
+) -> Finding {
   claim succeeds
 
-  if not turning.needs_search(posed) { return true }
+  if not turning.needs_search(posed) { return :works }
 
   // A better turn may be rounded differently, which far from the origin can decide the verdict.
   uncentered_size = answer.size_of(expected) + pass.transformation.scale * answer.size_of(actual)
@@ -162,11 +167,10 @@ fn is_found_again(
   safe_share = if margin < limits.error { 1.0 - margin / limits.error } else { 0.0 }
   sure_pass = Goal.within(safe_share * posed.error_limit - rounding)
   found = conjugation.best_over_conjugation(posed, sure_pass, effort).best
-  if as_pass(expected, actual, limits, posed, found) is not none { return true }
+  if as_pass(expected, actual, limits, posed, found) is not none { return :works }
 
   allowance.charge(cost.budget_for(posed, effort).steps)
-  if found.error > posed.error_limit { allowance.is_cut_short = true }
-  false
+  if found.error > posed.error_limit { :cut_short } else { :fails_too }
 }
 
 fn as_pass(

@@ -10,7 +10,7 @@ import ./allowance { Allowance }
 import ./anchors { Matcher, least_drift }
 import ./cost
 import ./landmarks { Landmarks }
-import ./outcome { Goal, Outcome }
+import ./outcome { Attempt, Goal, Outcome }
 
 // Each pass allows this many times the slack of the last, and gets this share of the budget.
 const slack_growth = 8.0
@@ -49,14 +49,13 @@ pub fn for_best(problem: Problem, marks: Landmarks, goal: Goal, budget: Budget) 
 }
 
 // Matches them only as closely as they would if the answers agreed, and charges the allowance.
-// Returns its best try, which may still be over the limit.
 pub fn for_agreement(
   problem: Problem,
   marks: Landmarks,
   goal: Goal,
   effort: Size,
   edit allowance: Allowance,
-) -> Fit? {
+) -> Attempt {
   var matcher = Matcher(problem, marks)
   var scan = Scan(problem, goal, allowance.budget_for(problem, effort), matcher.drift)
   scan.worst_score = scan.hopeless_score()
@@ -69,8 +68,7 @@ pub fn for_agreement(
     has_covered and has_refined_all
   }
 
-  if not is_finished { allowance.is_cut_short = true }
-  scan.best
+  Attempt { best: scan.best, is_cut_short: not is_finished }
 }
 
 // A turn to refine. Its score is an estimate of the error that it leaves.

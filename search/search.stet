@@ -56,6 +56,6 @@ fn is_settled(problem: Problem, outcome: Outcome) -> Bool {
 // Where there's none, this is far quicker than finding the best alignment.
 fn has_agreement(problem: Problem, effort: Size) -> Bool {
   var allowance = Allowance(problem, effort)
-  conjugation.agreeing_over_conjugation(problem, effort, edit allowance) is some(found)
-    and found.error <= problem.error_limit
+  conjugation.agreeing_over_conjugation(problem, effort, edit allowance)
+    .is_within(problem.error_limit)
 }
