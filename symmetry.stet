@@ -15,7 +15,7 @@ import ./model/options as settings
 import ./model/pairing
 import ./model/rules
 import ./model/transformation as steps
-import ./search/remedies { find_remedies }
+import ./remedies/remedies { find_remedies }
 import ./search/search
 
 pub type Answer = answer.Answer

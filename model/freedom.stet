@@ -15,13 +15,6 @@ pub type Freedom =
 // These treat vectors as directions from the origin, and so don't go with `translation`.
 pub fn is_for_directions(freedom: Freedom) -> Bool { freedom is :sign | :phase | :length | :basis }
 
-// Whether it may be suggested as a remedy.
-pub table could_help(freedom: Freedom, is_complex: Bool) -> Bool {
-  :rotation or :reflection | true  => false
-  :phase or :conjugation   | false => false
-  _                        | _     => true
-}
-
 // A set of freedoms, in a form that's quick to test in an inner loop.
 pub data Allowed {
   sign: Bool,

@@ -17,9 +17,6 @@ const unasked_steps = 1e6
 const shared_steps = 6e6
 const shared_rounds = 0.05
 
-// Sets with `translation` are tried last, and get this share of the total if less is left.
-const least_translation_share = 0.25
-
 // A step's overhead takes about as long as this many coordinates do.
 const coordinates_per_step = 50.0
 
@@ -57,8 +54,9 @@ pub fn Allowance.budget_for(self, problem: Problem, effort: Size) -> Budget {
   Budget { steps, overdraft: @steps_left - steps }
 }
 
-pub fn Allowance.top_up_for_translation(edit self) {
-  @steps_left = max(@steps_left, least_translation_share * @total_steps)
+// Leaves at least this share of the total to spend.
+pub fn Allowance.top_up(edit self, share: F64) {
+  @steps_left = max(@steps_left, share * @total_steps)
 }
 
 pub fn Allowance.charge(edit self, steps: F64) { @steps_left -= steps }
