@@ -1,5 +1,6 @@
 // Least-squares fits. Given the turn, all the other steps have an exact solution, and so does the
-// turn, given the others.
+// turn, given the others. Those are the pairing (pairs.stet), the factors (factors.stet) and the
+// changes of basis (bases.stet).
 
 import ../linear/procrustes
 import ../linear/turn { Turn }
@@ -11,16 +12,13 @@ import ./assignment { Assignment }
 import ./bases { best_basis_changes, best_mixing }
 import ./budget { Budget }
 import ./factors { best_adjustment, best_phased_adjustment, best_scale, pair_cost }
-import ./nearest
-import ./overlay
+import ./greedy { greedy_pairing }
+import ./pairs { best_pairing }
 import ./problem { Problem, Vectors, rounding }
 
 // Refining ends after this many rounds, or at one that removes less than this share of the error.
 const max_rounds = 1000
 const least_progress = 1e-9
-
-// This many vectors are quick to pair, however they lie.
-pub const few_vectors = 100
 
 // Both are in the problem's working units.
 pub data Fit { transformation: Transformation, error: F64 }
@@ -92,12 +90,7 @@ fn fit_given_turn(problem: Problem, given: Turn, edit work: Budget) -> Fit {
 pub fn fit_greedily(problem: Problem, edit work: Budget) -> Fit? {
   require problem.allowed.order
 
-  pairing = try nearest.greedy_pairing(
-    problem,
-    edit work,
-    (at, source) => pair_cost(problem, problem.actual, at, source),
-  )
-
+  pairing = try greedy_pairing(problem, edit work)
   fit_given_pairing(problem, Turn {}, problem.actual, pairing)
 }
 
@@ -161,50 +154,4 @@ pub fn steps_to_turn(problem: Problem) -> Int {
   rank = problem.turned_rank()
   ties = problem.values.ties.sum(members => members.size * members.size)
   problem.count() * (2 * rank + 20) + 50 * (rank * rank + ties)
-}
-
-// A common scale doesn't change which pairing is best, so it's left out. Vectors that are within
-// `noise_gap` of each other may be paired even if that isn't the best.
-fn best_pairing(
-  problem: Problem,
-  actual: Vectors,
-  noise_gap: F64,
-  edit work: Budget,
-) -> Assignment {
-  claim problem.allowed.order or is_in_order(result.pairing.sources)
-
-  count = problem.count()
-  if not problem.allowed.order { return Assignment { pairing: Pairing.in_order(count) } }
-  if count <= few_vectors { return by_expected(problem, actual, noise_gap, edit work) }
-  (partners, factor) = overlay.for_pairing(problem, actual) else (copy actual, 1.0)
-  found = by_fewer_repeats(problem, partners, noise_gap, edit work)
-  Assignment { ..found, excess: found.excess / factor }
-}
-
-// Equal vectors would all compete for one partner, while as partners they're simply tied. So the
-// answer that has fewer of them chooses.
-fn by_fewer_repeats(
-  problem: Problem,
-  actual: Vectors,
-  noise_gap: F64,
-  edit work: Budget,
-) -> Assignment {
-  if nearest.repeats(problem, problem.expected) <= nearest.repeats(problem, actual) {
-    return by_expected(problem, actual, noise_gap, edit work)
-  }
-
-  backward = assignment.nearly_cheapest(
-    problem.count(),
-    noise_gap.powi(2),
-    edit work,
-    (source, at) => pair_cost(problem, actual, at, source),
-  )
-
-  Assignment { ..backward, pairing: backward.pairing.inverse() }
-}
-
-fn by_expected(problem: Problem, actual: Vectors, noise_gap: F64, edit work: Budget) -> Assignment {
-  assignment.nearly_cheapest(problem.count(), noise_gap.powi(2), edit work, (at, source) => {
-    pair_cost(problem, actual, at, source)
-  })
 }

@@ -5,6 +5,7 @@
 import ../align/budget { Budget }
 import ../align/fit
 import ../align/overlay { overlaid }
+import ../align/pairs { few_vectors }
 import ../align/problem { Problem, Vectors }
 import ./landmarks { Landmarks }
 import ./outcome { Goal, Outcome }
@@ -14,7 +15,7 @@ import ./scan { Report }
 pub fn misplaced_copy(problem: Problem, marks: Landmarks, goal: Goal, budget: Budget) -> Report? {
   claim if result is some(report) { problem.admits(report.outcome.best.transformation) }
 
-  if not problem.allowed.order or problem.count() <= fit.few_vectors { return none }
+  if not problem.allowed.order or problem.count() <= few_vectors { return none }
   if not marks.rule_out_agreement(problem) { return none }
   posed = try put_right(problem)
   its_marks = Landmarks(posed)

@@ -1,14 +1,11 @@
-// A quick pairing for answers that nearly agree. Both are sorted along one line, so that a vector's
-// partner is among the few that lie near it there. The pairing needn't be the best. The same line
-// also shows how hard the best one will be to find.
+// A quick pairing for answers that nearly agree. Both are lined up, so that a vector's partner is
+// among the few that lie near it on the line. The pairing needn't be the best.
 
-import math
-import random
-import ../linear/parts
-import ../linear/vector
 import ../model/pairing { Pairing }
 import ./budget { Budget }
-import ./problem { Problem, Vectors }
+import ./factors { pair_cost }
+import ./lineup { Spot, lined_up }
+import ./problem { Problem }
 
 // Noise may cost one vector this many times its share of the limit. A partner of the same rank that
 // costs no more is taken at once, or each of many repeated vectors would look at all the others.
@@ -17,7 +14,7 @@ const noise_spread = 16.0
 // Gives each expected vector in turn the cheapest partner that's left, or the first that costs no
 // more than its share of the limit. A cost is a squared distance. Returns none as soon as the
 // pairing can't be within the limit, or the budget is spent.
-pub fn greedy_pairing(problem: Problem, edit work: Budget, cost: fn(Int, Int) -> F64) -> Pairing? {
+pub fn greedy_pairing(problem: Problem, edit work: Budget) -> Pairing? {
   claim if result is some(found) { found.sources.size == problem.count() }
 
   count = problem.count()
@@ -48,7 +45,7 @@ pub fn greedy_pairing(problem: Problem, edit work: Budget, cost: fn(Int, Int) ->
         work.spend(1)
         source = given[next].at
         if not is_taken[source] {
-          price = cost(target.at, source)
+          price = pair_cost(problem, problem.actual, target.at, source)
           if price <= least { (best, least) = (source, price) }
         }
 
@@ -78,39 +75,4 @@ fn choosing_order(problem: Problem, wanted: [Spot]) -> List<Int> {
     length = problem.expected.lengths[at]
     (length > 0.0 and not problem.is_faint[at], -length)
   })
-}
-
-// How many of the vectors are equal to an earlier one, but for a free sign, phase or length.
-pub fn repeats(problem: Problem, vectors: Vectors) -> Int {
-  var places = lined_up(problem, vectors).map(spot => spot.place)
-  places.dedup()
-  vectors.rows.size - places.size
-}
-
-// How far most of the `actual` vectors are from the expected ones of the same rank along the line.
-pub fn typical_gap(problem: Problem, actual: Vectors) -> F64 {
-  (wanted, given) = (lined_up(problem, problem.expected), lined_up(problem, actual))
-  gaps = List.filled_by(wanted.size, rank => (wanted[rank].place - given[rank].place).abs())
-  gaps.sorted_by(gap => gap)[gaps.size / 2]
-}
-
-// How far along the line a vector lies, in a measure that its free sign, phase or length doesn't
-// change.
-type Spot { at: Int, place: F64 }
-
-fn lined_up(problem: Problem, vectors: Vectors) -> List<Spot> {
-  // Any line would do but one that a lattice's points share places on, so it's drawn, always alike.
-  var rng = random.new(0)
-  line = vector.direction(List.filled_by(vector.width(vectors.rows), _ => rng.normal()))
-  points = if problem.allowed.length { vectors.directions } else { vectors.rows }
-  spots = List.filled_by(points.size, at => {
-    if problem.allowed.phase {
-      return Spot { at, place: parts.inner(points[at], line).magnitude() }
-    }
-
-    along = math.dot(points[at], line)
-    Spot { at, place: if problem.allowed.sign { along.abs() } else { along } }
-  })
-
-  spots.sorted_by(spot => spot.place)
 }
