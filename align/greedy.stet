@@ -5,11 +5,7 @@ import ../model/pairing { Pairing }
 import ./budget { Budget }
 import ./factors { pair_cost }
 import ./lineup { Spot, lined_up }
-import ./problem { Problem }
-
-// Noise may cost one vector this many times its share of the limit. A partner of the same rank that
-// costs no more is taken at once, or each of many repeated vectors would look at all the others.
-const noise_spread = 16.0
+import ./problem { Problem, noise_spread }
 
 // Gives each expected vector in turn the cheapest partner that's left, or the first that costs no
 // more than its share of the limit. A cost is a squared distance. Returns none as soon as the
@@ -21,6 +17,10 @@ pub fn greedy_pairing(problem: Problem, edit work: Budget) -> Pairing? {
   wanted = lined_up(problem, problem.expected)
   given = lined_up(problem, problem.actual)
   share = problem.resolution().powi(2) / F64(count)
+
+  // A partner of the same rank that's only as far off as noise could make it is taken at once, or
+  // each of many repeated vectors would look at all the others.
+  noisy_share = noise_spread * noise_spread * share
 
   // Fitting a common scale may halve the error.
   var room = (2.0 * problem.resolution()).powi(2)
@@ -49,7 +49,7 @@ pub fn greedy_pairing(problem: Problem, edit work: Budget) -> Pairing? {
           if price <= least { (best, least) = (source, price) }
         }
 
-        enough = if next == rank { noise_spread * share } else { share }
+        enough = if next == rank { noisy_share } else { share }
         is_settled = best is not none and least <= enough
         next += step
       }

@@ -6,7 +6,7 @@ import ../linear/parts
 import ../linear/vector { Vector }
 import ../model/answer { Answer }
 import ../model/freedom { Allowed }
-import ../model/options { Limits }
+import ../model/options { Limits, Tolerance }
 import ../model/rules
 import ../model/transformation { Adjustment, Transformation, apply_without_turn, uses_only }
 import ./values { Values }
@@ -15,13 +15,13 @@ import ./values { Values }
 pub const rounding = 1e-13
 
 // In working units, the default tolerance comes to no more than this.
-const default_limit = 1e-8
+const default_limit = Tolerance {}.relative
 
 // Rounding noise, even from F32s, is no more than this share of an answer's size about the origin.
 const most_noise = 1e-6
 
 // Noise may move one vector this many times as far as it does on average.
-const noise_spread = 4.0
+pub const noise_spread = 4.0
 
 // A vector may only be faint if the longest is over this many times as long.
 const faint_ratio = 1000.0

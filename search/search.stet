@@ -46,7 +46,8 @@ pub fn best_alignment(
   outcome
 }
 
-// A pass with a faint error is only noisy, unless changes of basis have made up for a wrong turn.
+// A pass whose error is no longer than a faint vector can be is only noisy, unless changes of basis
+// have made up for a wrong turn.
 fn is_settled(problem: Problem, outcome: Outcome) -> Bool {
   error = outcome.best.error
   if error > problem.error_limit { return outcome.is_conclusive }
