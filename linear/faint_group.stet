@@ -24,12 +24,12 @@ type FaintGroup<T: Scalar> {
 fn FaintGroup.new(targets: [List<T>], limit: F64) -> FaintGroup<T> {
   directions = principal_directions(targets)
   has_faint = directions.any(term => term.size <= limit)
-    or targets.any(row => 0.0 < vector.norm(row) <= limit)
+    or targets.any(row => 0.0 < vector.length(row) <= limit)
   if not has_faint {
     return FaintGroup { targets, limit, directions: [], clear: targets }
   }
 
-  long = targets.map(row => vector.scaled(row, if vector.norm(row) > limit { 1.0 } else { 0.0 }))
+  long = targets.map(row => vector.scaled(row, if vector.length(row) > limit { 1.0 } else { 0.0 }))
   clear = projected(long, principal_directions(long).filter(term => term.size > limit))
   FaintGroup { targets, limit, directions, clear }
 }
@@ -40,7 +40,7 @@ pub fn principal_directions<T: Scalar>(rows: [List<T>]) -> List<Term<T>> {
   units = vector.directions(rows)
   span = spanning_terms(units)
   size = max(vector.total_length(rows), F64.smallest_normal())
-  lengths = closed_up(rows.map(row => vector.norm(row) / size))
+  lengths = closed_up(rows.map(row => vector.length(row) / size))
   relative =
     List.filled_by(rows.size, at => vector.scaled(coordinates(units[at], span), lengths[at]))
   axes = span.map(term => term.right)
@@ -84,7 +84,8 @@ fn FaintGroup.reaching(self, sources: [List<T>]) -> List<Reach<T>> {
   if @directions.is_empty() { return [] }
 
   // With each source at length 1, a faint target is given as much that's spare as a zero is.
-  own_sizes = @targets.map(row => if vector.norm(row) > @limit { vector.norm(row) } else { 1.0 })
+  own_sizes =
+    @targets.map(row => if vector.length(row) > @limit { vector.length(row) } else { 1.0 })
   by_direction = @mixing(sources, sources.map(row => length_or_one(row)), own_sizes)
 
   // The sources are evened out with the group, unless all of that is faint.
@@ -108,7 +109,7 @@ fn FaintGroup.mixing(self, sources: [List<T>], units: [F64], spare_sizes: [F64])
     span.truncate(reached.size)
     count = reached.size
     reached.retain(
-      term => term.size > @limit or points_along(vector.norm(coordinates(term.right, span)))
+      term => term.size > @limit or points_along(vector.length(coordinates(term.right, span)))
     )
     if reached.size == count { break }
   }

@@ -61,7 +61,7 @@ pub fn compress<T: Scalar>(take rows: List<List<T>>) -> Compressed<T> {
   kept = min(rows.size, vector.width(rows))
   var found = Isometry<T> {}
   for at in 0..kept {
-    longest = rows.find_max_by(row => vector.norm(row[at..])) else panic("there are no rows")
+    longest = rows.find_max_by(row => vector.length(row[at..])) else panic("there are no rows")
     mirror = mirror_onto_axis(rows[longest], at) else continue
     for edit row in rows { reflect(edit row, mirror.normal, mirror.depth) }
     found.mirrors.push(mirror)
@@ -76,7 +76,7 @@ fn mirror_onto_axis<T: Scalar>(point: [T], at: Int) -> Mirror<T>? {
   var tail = vector.direction(point[at..])
   along = tail[0].real()
   tail[0] -= along
-  rest = vector.norm(tail[1..]).hypot(tail[0].magnitude())
+  rest = vector.length(tail[1..]).hypot(tail[0].magnitude())
   if rest < F64.smallest_normal() and along >= 0.0 { return none }
 
   // Both are along - 1, but the first doesn't cancel.

@@ -27,7 +27,7 @@ fn terms_of_wide<T: Scalar>(matrix: [List<T>]) -> List<Term<T>> {
   }
 
   terms = List.filled_by(rows.size, at => Term {
-    size: vector.norm(rows[at]) * unit,
+    size: vector.length(rows[at]) * unit,
     left: vector.conjugated(weights[at]),
     right: vector.direction(rows[at]),
   })
@@ -38,7 +38,7 @@ fn terms_of_wide<T: Scalar>(matrix: [List<T>]) -> List<Term<T>> {
 // Makes each pair of rows perpendicular in turn. Returns false if they all were already.
 fn orthogonalize_pairs<T: Scalar>(edit rows: [List<T>], edit weights: [List<T>]) -> Bool {
   precision = F64.epsilon() * F64(vector.width(rows)).sqrt()
-  var lengths = rows.map(row => vector.norm(row)), changed = false
+  var lengths = rows.map(row => vector.length(row)), changed = false
   for p in 0..rows.size {
     for q in p + 1..rows.size {
       // A row that the others span shrinks forever, and never becomes perpendicular to them.
@@ -49,7 +49,7 @@ fn orthogonalize_pairs<T: Scalar>(edit rows: [List<T>], edit weights: [List<T>])
       angle = Angle.that_decouples(lengths[p] * lengths[p], lengths[q] * lengths[q], coupling)
       angle.rotate_rows(edit rows, p, q)
       angle.rotate_rows(edit weights, p, q)
-      (lengths[p], lengths[q]) = (vector.norm(rows[p]), vector.norm(rows[q]))
+      (lengths[p], lengths[q]) = (vector.length(rows[p]), vector.length(rows[q]))
       changed = true
     }
   }
@@ -61,7 +61,7 @@ pub data Eigenpair { value: F64, direction: Vector }
 
 // The eigenpairs of a symmetric matrix, from the lowest value to the highest.
 pub fn eigenpairs(take matrix: List<Vector>) -> List<Eigenpair> {
-  var directions = vector.identity(matrix.size)
+  var directions = vector.axes<F64>(matrix.size)
   for _ in 0..max_sweeps {
     if not diagonalize_pairs(edit matrix, edit directions) { break }
   }

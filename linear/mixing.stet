@@ -151,6 +151,6 @@ fn invertible_for_units<T: Scalar>(
 
 // What `direction` divided the row by.
 fn length_or_one<T: Scalar>(row: [T]) -> F64 {
-  length = vector.norm(row)
+  length = vector.length(row)
   if length == 0.0 { 1.0 } else { length }
 }

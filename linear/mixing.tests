@@ -10,7 +10,7 @@ test "a mixing is orthogonal or invertible, whatever the ranks" (
   ranks: (Extent, Extent),
 ) {
   var rng = random.new(seed)
-  axes = vector.identity(4)
+  axes = vector.axes<F64>(4)
   targets = product(random_rows(edit rng, count, ranks.0), axes[..ranks.0])
   sources = product(random_rows(edit rng, count, ranks.1), axes[4 - ranks.1..])
   expect is_orthonormal(best_orthogonal(targets, sources))

@@ -25,7 +25,7 @@ pub fn clear_mixing<T: Scalar>(
     return none
   }
 
-  lengths = sources.map(row => vector.norm(row))
+  lengths = sources.map(row => vector.length(row))
   projections.map(row => {
     weights = solved(triangle, row)
     List.filled_by(weights.size, at => weights[at] / lengths[at])

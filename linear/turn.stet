@@ -37,5 +37,5 @@ pub fn Turn.then(self, next: Turn) -> Turn { Turn { mirrors: @mirrors + next.mir
 
 // The rows of the matrix M for which `apply(x)` is M times the column x.
 pub fn Turn.matrix(self, dimension: Size) -> List<Vector> {
-  vector.transposed(@apply_to_all(vector.identity(dimension)))
+  vector.transposed(@apply_to_all(vector.axes<F64>(dimension)))
 }

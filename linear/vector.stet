@@ -19,10 +19,8 @@ pub fn inner<T: Scalar>(a: [T], b: [T]) -> T {
   math.sum_of_pairs(a, b, (x, y) => x * y.conj())
 }
 
-pub fn length(vector: [F64]) -> F64 { norm(vector) }
-
 // The Euclidean length, even if the squares of the coordinates would overflow or underflow.
-pub fn norm<T: Scalar>(vector: [T]) -> F64 {
+pub fn length<T: Scalar>(vector: [T]) -> F64 {
   squared = math.sum_of(vector, x => squared_magnitude(x))
   if squared.is_nan() or 1e-280 < squared < 1e280 { return squared.sqrt() }
 
@@ -45,10 +43,10 @@ pub fn difference<T: Scalar>(a: [T], b: [T]) -> List<T> {
   List.filled_by(a.size, i => a[i] - b[i])
 }
 
-pub fn distance<T: Scalar>(a: [T], b: [T]) -> F64 { norm(difference(a, b)) }
+pub fn distance<T: Scalar>(a: [T], b: [T]) -> F64 { length(difference(a, b)) }
 
 // The length of all the rows laid end to end, which is the Frobenius norm.
-pub fn total_length<T: Scalar>(rows: [List<T>]) -> F64 { length(rows.map(row => norm(row))) }
+pub fn total_length<T: Scalar>(rows: [List<T>]) -> F64 { length(rows.map(row => length(row))) }
 
 // How far each row of `a` is from the same row of `b`.
 pub fn distances<T: Scalar>(a: [List<T>], b: [List<T>]) -> List<F64> {
@@ -65,7 +63,7 @@ pub fn conjugated<T: Scalar>(vector: [T]) -> List<T> { vector.map(x => x.conj())
 
 // The unit vector that points the same way. A zero vector stays zero.
 pub fn direction<T: Scalar>(vector: [T]) -> List<T> {
-  size = norm(vector)
+  size = length(vector)
   vector.map(x => if size == 0.0 { T(0) } else { x / size })
 }
 
@@ -109,11 +107,10 @@ pub fn axis<T: Scalar>(dimension: Size, at: Int) -> List<T> {
   List.filled_by(dimension, i => if i == at { T(1) } else { T(0) })
 }
 
+// The rows of the identity matrix.
 pub fn axes<T: Scalar>(dimension: Size) -> List<List<T>> {
   List.filled_by(dimension, at => axis<T>(dimension, at))
 }
-
-pub fn identity(dimension: Size) -> List<Vector> { axes(dimension) }
 
 pub fn width<T: Scalar>(rows: [List<T>]) -> Size {
   if rows.is_empty() { 0 } else { rows[0].size }

@@ -21,6 +21,6 @@ test "a cube has 48 symmetries, of which 9 are single mirrors and 1 does nothing
 }
 
 test "one slanted vector fixes the signs of many perpendicular ones" {
-  expect self_matches(vector.identity(5), [:sign, :rotation]) == 32
-  expect self_matches(vector.identity(20) + [List.filled(20, 0.1)], [:sign, :rotation]) == 2
+  expect self_matches(vector.axes<F64>(5), [:sign, :rotation]) == 32
+  expect self_matches(vector.axes<F64>(20) + [List.filled(20, 0.1)], [:sign, :rotation]) == 2
 }
