@@ -104,13 +104,6 @@ pub fn compare(
 
   // The error is what the transformation leaves, and so is each of the distances that make it up.
   claim if succeeds and rules.are_real(expected, actual) {
-    identical(
-      result.error,
-      vector.total_distance(expected.vectors, result.transformation.apply(actual.vectors)),
-    )
-  }
-
-  claim if succeeds and rules.are_real(expected, actual) {
     aligned = result.transformation.apply(actual.vectors)
     result.distances.size == expected.vectors.size
       and identical(result.error, vector.length(result.distances))
