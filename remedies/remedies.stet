@@ -50,6 +50,8 @@ fn has_hopeless_values(expected: Answer, actual: Answer, limits: Limits) -> Bool
 
 // A set has to come after its subsets.
 fn Remedies.try_each(edit self, failed: Failure, sets: [List<Freedom>], edit allowance: Allowance) {
+  claim succeeds
+
   for extra in sets {
     if @has_freedom_to_spare(extra) { continue }
     trial = failed.trial_with(extra) else continue

@@ -33,6 +33,8 @@ pub type Finding =
   | cut_short  // It was skipped or given up on because of its cost.
 
 pub fn Trial.run(self, edit allowance: Allowance) -> Finding {
+  claim succeeds
+
   if @passes_greedily(allowance) { return :works }
   if cost.steps_to_start(@posed) > allowance.max_start_steps { return :cut_short }
 
