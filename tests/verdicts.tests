@@ -3,12 +3,12 @@
 
 import random { Rng }
 import symmetry { Answer, Comparison, Freedom, Options, compare }
+import ./brute_force
 import ./cases { exactly, noisy_case }
 import ./disguises {
   Count, Dimension, FreedomBits, Shape, disguised, freedoms_in, random_answer, with_noise,
 }
 import ./helpers { random_rows, size_of }
-import ./plane
 
 // Two answers in the plane, and the error of the best alignment that brute force found for them.
 data FlatCase { expected: Answer, actual: Answer, allowed: List<Freedom>, least_error: F64 }
@@ -30,7 +30,7 @@ fn flat_case(edit rng: Rng, allowed: [Freedom]) -> FlatCase {
   }
 
   FlatCase {
-    least_error: plane.least_error(expected, actual, labels, allowed),
+    least_error: brute_force.least_error(expected, actual, labels, allowed),
     expected: Answer(expected, labels),
     actual: Answer(actual, labels),
     allowed,

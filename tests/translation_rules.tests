@@ -2,10 +2,10 @@
 
 import random { Rng }
 import symmetry { Answer, Freedom, Options, Tolerance, compare }
+import ./brute_force
 import ./cases { exactly, noisy_case }
 import ./disguises { Count, Dimension, Shape, disguised, random_answer }
 import ./helpers { Rows, distance, dot, is_close, random_rows, size_of, times }
-import ./plane
 
 const quiet = Options { finds_remedies: false }
 
@@ -155,7 +155,7 @@ test "shapes in the plane that brute force can align never differ" (seed: u32, b
   count = rng.between(2, 4)
   (wanted, given) = (random_rows(edit rng, count, 2), random_rows(edit rng, count, 2))
   labels = List.filled(count, 0.0)
-  least = plane.least_error(centered(wanted), centered(given), labels, freedoms_in(bits))
+  least = brute_force.least_error(centered(wanted), centered(given), labels, freedoms_in(bits))
   options = Options { ..quiet, tolerance: exactly(1.0001 * least + 1e-9) }
   actual = moved(edit rng, Answer(given), 10.0)
   found = compare(Answer(wanted), actual, freedoms_in(bits) + [:translation], options)

@@ -1,4 +1,4 @@
-// Shapes that have been moved.
+// Worked examples of `:translation`. Its drawn cases are in translation_rules.tests.
 
 import symmetry { Answer, Freedom, Options, Tolerance, Transformation, compare }
 import ./cases { exactly }
