@@ -2,9 +2,8 @@ import random
 import ../model/answer { Answer }
 import ../model/freedom { Allowed, Freedom }
 import ../model/options { Options, limits_for }
-import ../tests/disguises {
-  Count, Dimension, FreedomBits, Shape, disguised, freedoms_in, random_answer,
-}
+import ../tests/disguises { Count, Dimension, Shape, disguised, random_answer }
+import ../tests/freedom_sets { FreedomBits, all_subsets, real_freedoms, subset }
 import ../tests/helpers { dot }
 
 fn problem_of(expected: Answer, actual: Answer, freedoms: [Freedom]) -> Problem {
@@ -19,7 +18,7 @@ test "answers that agree are never ruled out" (
   bits: FreedomBits,
 ) {
   var rng = random.new(seed)
-  freedoms = freedoms_in(bits)
+  freedoms = subset(real_freedoms, bits)
   expected = random_answer(edit rng, shape, count, dimension, freedoms)
   problem = problem_of(expected, disguised(edit rng, expected, freedoms), freedoms)
   expect not Landmarks(problem).rule_out_agreement(problem)
@@ -55,7 +54,7 @@ test "noise in place of a tied zero doesn't move the group's landmark" {
 test "near landmarks can be confused only if the order, and for opposites the sign, is free" {
   side = each(1.0, -1.0)
   points = Answer([[1.0, 0.0], [side, 1e-3], [1.0, 0.0], [0.0, 0.0]])
-  freedoms = freedoms_in(each(0..4))
+  freedoms = each(all_subsets([:sign, :order]))
   problem = problem_of(points, points, freedoms)
   can_confuse = freedoms.has(:order) and (side == 1.0 or freedoms.has(:sign))
   expect Landmarks(problem).are_distinct(problem, 1e-3) == not can_confuse

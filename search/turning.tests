@@ -4,7 +4,8 @@ import random { Rng }
 import ../model/answer { Answer }
 import ../model/freedom { Allowed, Freedom }
 import ../model/options { Options, Tolerance, limits_for }
-import ../tests/disguises { Dimension, disguised, freedoms_in, with_noise }
+import ../tests/disguises { Dimension, disguised, with_noise }
+import ../tests/freedom_sets { random_subset, real_without_basis }
 import ../tests/helpers { random_rows }
 
 const count = 500
@@ -39,7 +40,7 @@ test "repeated vectors pass in a few rounds, with rounding noise in either answe
 ) {
   set_time_limit(120s)
   var rng = random.new(seed)
-  allowed = freedoms_in(rng.below(64)) + [:order]
+  allowed = random_subset(edit rng, real_without_basis) + [:order]
   clean = repeated(edit rng, dimension)
   (noise, relative) = [(1e-15, 1e-8), (1e-12, 1e-8), (1e-10, 0.1), (1e-7, 1e-5)][rng.below(4)]
   expected = with_noise(edit rng, clean, [0.0, 1e-16, noise][rng.below(3)])

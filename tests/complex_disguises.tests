@@ -7,13 +7,7 @@ import ./complex_helpers {
   Rows, c, conjugated, distance, product, random_phase, random_rows, random_unitary, tie_labels,
   times,
 }
-import ./disguises { FreedomBits, Shape }
-
-const all: List<Freedom> = [:sign, :order, :scale, :length, :basis, :phase, :conjugation]
-
-pub fn freedoms_in(bits: FreedomBits) -> List<Freedom> {
-  List<Int>.filled_by(all.size, at => at).filter(at => ((bits >> at) & 1) == 1).map(at => all[at])
-}
+import ./disguises { Shape }
 
 pub fn random_vectors(edit rng: Rng, shape: Shape, count: Size, dimension: Size) -> Rows {
   match shape {

@@ -3,11 +3,12 @@
 import random { Rng }
 import symmetry { Answer, Comparison, Freedom, Options, compare }
 import ./cases { Partner, exactly }
-import ./complex_disguises { disguised, freedoms_in, random_vectors, reordered, valued, with_noise }
+import ./complex_disguises { disguised, random_vectors, reordered, valued, with_noise }
 import ./complex_helpers {
   Rows, c, distance, extents, product, random_phase, random_rows, random_unitary, size_of, times,
 }
-import ./disguises { Count, Dimension, FreedomBits, Shape }
+import ./disguises { Count, Dimension, Shape }
+import ./freedom_sets { FreedomBits, complex_freedoms, subset }
 
 const quiet = Options { finds_remedies: false }
 
@@ -21,7 +22,7 @@ test "an answer passes exactly if each faint part's partner is nearly right, or 
   bits: FreedomBits,
 ) {
   var rng = random.new(seed)
-  allowed = freedoms_in(bits) + [:length]
+  allowed = subset(complex_freedoms, bits) + [:length]
   drawn = copy [partners.0, partners.1][..rng.between(1, 2)]
   axes = random_unitary(edit rng, 7)
   var wanted = copy axes[..clear], given = copy axes[..clear]
@@ -60,7 +61,7 @@ test "a complex subspace never passes for one of fewer dimensions in it, nor the
   bits: FreedomBits,
 ) {
   var rng = random.new(seed)
-  allowed = freedoms_in(bits) + [:basis, :length]
+  allowed = subset(complex_freedoms, bits) + [:basis, :length]
   basis = random_rows(edit rng, dimension + 1, 5)
   count = dimension + spare
   larger = Answer.complex_subspace(product(random_rows(edit rng, count, dimension + 1), basis))
@@ -101,7 +102,8 @@ test "in a pass, no complex vector or direction is wiped out, nor shrunk to fit 
   wanted = with_short_vectors(edit rng, random_vectors(edit rng, shape, count, dimension))
   given = random_vectors(edit rng, shape, count, dimension)
   values = List.filled_by(wanted.size, _ => c(F64(rng.below(count))))
-  found = narrow_pass(valued(wanted, values), valued(given, values), freedoms_in(bits) + [:length])
+  allowed = subset(complex_freedoms, bits) + [:length]
+  found = narrow_pass(valued(wanted, values), valued(given, values), allowed)
   steps = found.transformation
   aligned = steps.apply_complex(given)
   paired = steps.pairing.sources.map(source => given[source])

@@ -3,9 +3,12 @@
 import random
 import symmetry { Answer, Freedom, Options, compare }
 import ./cases { exactly }
-import ./complex_disguises { disguised, freedoms_in, noisy_case, random_vectors, reordered, valued }
+import ./complex_disguises { disguised, noisy_case, random_vectors, reordered, valued }
 import ./complex_helpers { c, conjugated, random_rows }
-import ./disguises { Count, Dimension, FreedomBits, Shape }
+import ./disguises { Count, Dimension, Shape }
+import ./freedom_sets {
+  FreedomBits, complex_freedoms, in_both, random_subset, real_freedoms, small_subset, subset,
+}
 
 test "each remedy works, and none is missed or has one to spare" (
   seed: u32,
@@ -16,17 +19,17 @@ test "each remedy works, and none is missed or has one to spare" (
 ) {
   set_time_limit(120s)
   var rng = random.new(seed)
-  used = freedoms_in(bits)
+  used = subset(complex_freedoms, bits)
   vectors = random_vectors(edit rng, shape, count, dimension)
   case = noisy_case(edit rng, vectors, used, [0.0, 1e-9, 1e-5][rng.below(3)])
-  allowed = freedoms_in(rng.below(128) & rng.below(128))
+  allowed = small_subset(edit rng, complex_freedoms)
   limit = [0.5, 1.01, 10.0][rng.below(3)] * case.noise + 1e-11
   options = Options { ..case.options, tolerance: exactly(limit) }
   found = compare(case.expected, case.actual, allowed, Options { ..options, finds_remedies: true })
   if found.agrees() { return }
 
   expect not found.has_untried_remedies
-  for more in [used, freedoms_in(rng.below(128))] {
+  for more in [used, random_subset(edit rng, complex_freedoms)] {
     if compare(case.expected, case.actual, allowed + more, options).agrees() {
       expect found.remedies.any(remedy => remedy.all(needed => more.has(needed)))
     }
@@ -70,8 +73,8 @@ test "between real answers, a phase gives a sign's result, and conjugation chang
   set_time_limit(120s)
   var rng = random.new(seed)
   expected = disguises.random_answer(edit rng, :scattered, count, dimension, [:basis])
-  actual = disguises.disguised(edit rng, expected, disguises.freedoms_in(rng.below(128)))
-  allowed = disguises.freedoms_in(bits & rng.below(128))
+  actual = disguises.disguised(edit rng, expected, random_subset(edit rng, real_freedoms))
+  allowed = in_both(subset(real_freedoms, bits), random_subset(edit rng, real_freedoms))
   renamed = allowed.map(freedom => if freedom is :sign { Freedom.phase } else { freedom })
   found = compare(expected, actual, allowed)
   expect compare(expected, actual, renamed + [:conjugation]) == found

@@ -3,11 +3,12 @@
 import random { Rng }
 import symmetry { Answer, Freedom, Options, Tolerance, Transformation, compare }
 import ./cases { exactly }
-import ./complex_disguises { disguised, freedoms_in, noisy_case, random_vectors, valued }
+import ./complex_disguises { disguised, noisy_case, random_vectors, valued }
 import ./complex_helpers {
   Rows, c, conjugated, distance, gap, is_orthonormal, one, product, random_rows, size_of, times,
 }
-import ./disguises { Count, Dimension, FreedomBits, Shape }
+import ./disguises { Count, Dimension, Shape }
+import ./freedom_sets { FreedomBits, all_subsets, complex_freedoms, random_subset, subset }
 import ./helpers { is_close }
 
 // Applies a transformation as README.md describes it.
@@ -53,10 +54,10 @@ test "the transformation is allowed, and reproduces the error" (
 ) {
   var rng = random.new(seed)
   vectors = random_vectors(edit rng, shape, count, dimension)
-  used = freedoms_in(rng.below(128))
+  used = random_subset(edit rng, complex_freedoms)
   case = noisy_case(edit rng, vectors, used, [0.0, 1.0][rng.below(2)])
-  found = compare(case.expected, case.actual, freedoms_in(bits), case.options)
-  expect_only_allowed_steps(found.transformation, case.labels, freedoms_in(bits))
+  found = compare(case.expected, case.actual, subset(complex_freedoms, bits), case.options)
+  expect_only_allowed_steps(found.transformation, case.labels, subset(complex_freedoms, bits))
 
   aligned = applied_by_hand(found.transformation, case.actual.complex_vectors())
   expect (distance(vectors, aligned) - found.error).abs() < 1e-9
@@ -74,7 +75,8 @@ test "answers that differ only in allowed ways agree, with no more error than th
   vectors = random_vectors(edit rng, shape, count, dimension)
 
   // Close values matter most if both of these are free, so each set is also tried with them.
-  for allowed in [freedoms_in(bits), freedoms_in(bits) + [:order, :basis]] {
+  drawn = subset(complex_freedoms, bits)
+  for allowed in [drawn, drawn + [:order, :basis]] {
     case = noisy_case(edit rng, vectors, allowed, [0.0, 1e-9][rng.below(2)])
     found = compare(case.expected, case.actual, allowed, Options {
       ..case.options,
@@ -97,7 +99,7 @@ test "no allowed change to either answer's form lowers the error, even between u
   bits: FreedomBits,
 ) {
   var rng = random.new(seed)
-  allowed = freedoms_in(bits)
+  allowed = subset(complex_freedoms, bits)
   labels = List<Int>.filled_by(count, _ => rng.below(count))
   values = labels.map(label => c(0, F64(label)))
   expected = random_rows(edit rng, count, dimension)
@@ -121,7 +123,7 @@ test "a conjugate never passes by the other freedoms, nor does a partial one by 
   bits: FreedomBits,
 ) {
   var rng = random.new(seed)
-  allowed = freedoms_in(bits).filter(freedom => freedom != :conjugation)
+  allowed = subset(complex_freedoms, bits).filter(freedom => freedom != :conjugation)
 
   // A tied group that doesn't span the whole space, and one more vector.
   labels = List<Int>.filled(dimension, 0) + [1]
@@ -147,7 +149,7 @@ test "a complex answer agrees with itself, even with no tolerance" (
   var rng = random.new(seed)
   answer = noisy_case(edit rng, random_vectors(edit rng, shape, count, dimension), [], 0.0).expected
   exact = Options { tolerance: Tolerance { relative: 0.0 } }
-  found = compare(answer, answer, freedoms_in(bits), exact)
+  found = compare(answer, answer, subset(complex_freedoms, bits), exact)
   expect found.agrees() and not found.transformation.conjugates
 }
 
@@ -156,7 +158,7 @@ test "complex answers with no vectors, no coordinates or only zeros agree" {
   rows: Rows = List.filled(count, List.filled(dimension, c(0)))
   answer =
     each(Answer.complex_subspace(rows), Answer.with_complex_values(rows, List.filled(count, c(0))))
-  expect compare(answer, answer, freedoms_in(each(0..128))).agrees()
+  expect compare(answer, answer, each(all_subsets(complex_freedoms))).agrees()
 }
 
 // Each part has one of two sizes. Each value is tied with its neighbor.
@@ -192,7 +194,7 @@ test "extreme numbers give a sound result, and are never out of range from 1e-50
     valued(other.complex_vectors(), expected.complex_values())
   }
 
-  found = compare(expected, actual, freedoms_in(bits), Options {
+  found = compare(expected, actual, subset(complex_freedoms, bits), Options {
     search_effort: 1,
   }) catch :out_of_range {
     expect is_extreme
@@ -202,6 +204,6 @@ test "extreme numbers give a sound result, and are never out of range from 1e-50
   expect_only_allowed_steps(
     found.transformation,
     List.filled_by(count, at => at / 2),
-    freedoms_in(bits),
+    subset(complex_freedoms, bits),
   )
 }

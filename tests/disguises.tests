@@ -10,13 +10,6 @@ pub type Dimension = Int where 1 <= it <= 4
 // A lattice has repeated points, zeros, right angles and symmetries, which scattered points lack.
 pub type Shape = scattered | lattice | orthonormal
 
-// Each bit stands for one freedom.
-pub type FreedomBits = Int where 0 <= it < 128
-
-pub fn freedoms_in(bits: FreedomBits) -> List<Freedom> {
-  Freedom.all.filter(freedom => ((bits >> Int(freedom)) & 1) == 1)
-}
-
 // It has values, some of them tied, always if the basis is free and otherwise now and then.
 pub fn random_answer(
   edit rng: Rng,

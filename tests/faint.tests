@@ -4,7 +4,8 @@
 import random { Rng }
 import symmetry { Answer, Freedom, Options, Tolerance, compare }
 import ./cases { Partner, exactly }
-import ./disguises { Count, Dimension, FreedomBits, Shape, disguised, freedoms_in, random_answer }
+import ./disguises { Count, Dimension, Shape, disguised, random_answer }
+import ./freedom_sets { FreedomBits, real_freedoms, subset }
 import ./helpers { distance, is_close, random_rows, size_of, times }
 
 const quiet = Options { finds_remedies: false }
@@ -94,7 +95,7 @@ fn nudged(edit rng: Rng, row: [F64], length: F64) -> List<F64> {
 }
 
 fn untied_freedoms(bits: FreedomBits) -> List<Freedom> {
-  freedoms_in(bits).filter(freedom => freedom != :basis) + [:length]
+  subset(real_freedoms, bits).filter(freedom => freedom != :basis) + [:length]
 }
 
 test "in a pass, a faint vector's partner is within a hundredth of it, or wasn't shrunk" (
@@ -154,10 +155,9 @@ fn expect_right_remedies(
   shape: Shape,
   count: Dimension,
   dimension: Dimension,
-  bits: FreedomBits,
+  used: [Freedom],
 ) {
   var rng = random.new(seed)
-  used = untied_freedoms(bits)
   plain = random_answer(edit rng, shape, count, dimension, [])
   FaintCase { expected, actual } = faint_case(edit rng, plain, [:right, :rounding], used)
   allowed = used.filter(_ => rng.chance(0.5))
@@ -176,10 +176,12 @@ test "with faint vectors, each remedy works, and the freedoms that made the copy
   bits: FreedomBits,
 ) {
   set_time_limit(120s)
-  expect_right_remedies(seed, shape, count, dimension, bits)
+  expect_right_remedies(seed, shape, count, dimension, untied_freedoms(bits))
 }
 
 test "a remedy isn't missed for a wrong guess at which partner is rounding, or a near miss" {
-  expect_right_remedies(4, :scattered, 4, 4, 82)
-  expect_right_remedies(0, :orthonormal, 2, 4, 29)
+  expect_right_remedies(4, :scattered, 4, 4, [:order, :rotation, :length])
+
+  // A number is drawn for each of these, so the repeat is part of the case.
+  expect_right_remedies(0, :orthonormal, 2, 4, [:sign, :scale, :length, :rotation, :length])
 }

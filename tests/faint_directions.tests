@@ -3,7 +3,8 @@
 import random { Rng }
 import symmetry { Answer, Freedom, Options, Tolerance, compare }
 import ./cases { Partner }
-import ./disguises { FreedomBits, disguised, freedoms_in, random_answer }
+import ./disguises { disguised, random_answer }
+import ./freedom_sets { FreedomBits, real_freedoms, subset }
 import ./helpers { Rows, extents, is_close, product, random_rows, times }
 
 const skewing: List<Freedom> = [:length, :basis]
@@ -116,7 +117,8 @@ test "a group passes exactly if each faint direction's partner is nearly right, 
   var rng = random.new(seed)
   drawn = copy [partners.0, partners.1][..rng.between(1, 2)]
   case = group_case(edit rng, clear, drawn, spare)
-  allowed = freedoms_in(bits).filter(freedom => freedom is not (:rotation | :reflection)) + skewing
+  allowed = subset(real_freedoms, bits).filter(freedom => freedom is not (:rotation | :reflection))
+    + skewing
   found = compare(case.expected, disguised(edit rng, case.actual, allowed), allowed, quiet)
   expect found.agrees() == drawn.all(partner => partner is not (:askew | :garbage))
 }
@@ -130,7 +132,7 @@ test "the right subspace agrees with any freedoms, however faint some of its dir
 ) {
   var rng = random.new(seed)
   case = group_case(edit rng, clear, List.filled(faint, :right), spare)
-  allowed = freedoms_in(bits) + skewing
+  allowed = subset(real_freedoms, bits) + skewing
   expect compare(case.expected, disguised(edit rng, case.actual, allowed), allowed, quiet).agrees()
 }
 

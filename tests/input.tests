@@ -4,7 +4,8 @@ import random { Rng }
 import symmetry { Answer, Freedom, Options, Tolerance, compare }
 import ./cases { exactly }
 import ./complex_helpers { c }
-import ./disguises { Dimension, FreedomBits, freedoms_in }
+import ./disguises { Dimension }
+import ./freedom_sets { FreedomBits, real_freedoms, subset }
 
 test "the error is the root of the summed squares, and passes up to the limit" {
   expected = Answer([[0.0, 0.0], [6.0, 8.0]])
@@ -92,7 +93,7 @@ test "numbers from 1e-50 to 1e50 are never out of range" (
   actual = wide_ranging_answer(edit rng, count, dimension)
   tolerance = [Tolerance {}, exactly(0.0), exactly(1.0), Tolerance { relative: 1.0 }][rng.below(4)]
   options = Options { tolerance, search_effort: 1, finds_remedies: rng.chance(0.1) }
-  expect compare(expected, actual, freedoms_in(bits), options) succeeds
+  expect compare(expected, actual, subset(real_freedoms, bits), options) succeeds
 }
 
 fn refusal(

@@ -3,9 +3,8 @@
 import random { Rng }
 import symmetry { Answer, Freedom, Options, Tolerance, compare }
 import ./cases { exactly }
-import ./disguises {
-  Count, Dimension, FreedomBits, disguised, freedoms_in, random_answer, with_noise,
-}
+import ./disguises { Count, Dimension, disguised, random_answer, with_noise }
+import ./freedom_sets { FreedomBits, real_freedoms, subset }
 import ./helpers { Rows, extents, product, random_rows, size_of, times }
 
 // Each row's length is 1 divided by one of the given powers of ten.
@@ -35,7 +34,7 @@ test "answers with slight noise agree, however their vectors' lengths vary" (
   options = Options { tolerance: exactly(1e-8), finds_remedies: false }
 
   // Uneven lengths matter most if these three are free, so each set is also tried with them.
-  drawn = freedoms_in(bits).filter(freedom => freedom != :basis)
+  drawn = subset(real_freedoms, bits).filter(freedom => freedom != :basis)
   for allowed in [drawn, drawn + [Freedom.sign, :length, :rotation]] {
     actual = disguised(edit rng, noisy, allowed)
     expect compare(expected, actual, allowed, options).verdict == :agree
@@ -81,7 +80,7 @@ test "answers that differ only in allowed ways are never said to differ, at any 
   bits: FreedomBits,
 ) {
   var rng = random.new(seed)
-  allowed = freedoms_in(bits) + [:length]
+  allowed = subset(real_freedoms, bits) + [:length]
   same = random_answer(edit rng, :scattered, count, dimension, allowed)
   expected = with_extreme_lengths(edit rng, same)
   actual = with_extreme_lengths(edit rng, disguised(edit rng, same, allowed))

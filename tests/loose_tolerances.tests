@@ -3,7 +3,8 @@
 import random { Rng }
 import symmetry { Answer, Comparison, Freedom, Options, Tolerance, compare }
 import ./complex_helpers { one, phase_at }
-import ./disguises { Dimension, FreedomBits, disguised, freedoms_in, with_noise }
+import ./disguises { Dimension, disguised, with_noise }
+import ./freedom_sets { FreedomBits, random_subset, real_freedoms, real_without_basis, subset }
 import ./helpers { Rows, distance, mirrored, random_rows, size_of, times }
 
 fn compare_at(relative: F64, expected: Answer, actual: Answer, allowed: [Freedom]) -> Comparison {
@@ -89,7 +90,7 @@ test "a copy that agrees is aligned as well at any looser tolerance, with any fr
 ) {
   set_time_limit(120s)
   var rng = random.new(seed)
-  allowed = freedoms_in(bits)
+  allowed = subset(real_freedoms, bits)
   vectors = drawn_cloud(edit rng, kind, dimension)
   has_values = allowed.has(:basis) or rng.chance(0.3)
   expected = Answer(vectors, List.filled_by(if has_values { 80 } else { 0 }, at => F64(at / 2)))
@@ -114,7 +115,7 @@ test "a loose tolerance leaves no more error than the noise, even if that fails 
 ) {
   set_time_limit(120s)
   var rng = random.new(seed)
-  allowed = freedoms_in(rng.below(64)) + [:rotation]
+  allowed = random_subset(edit rng, real_without_basis) + [:rotation]
   expected = Answer(drawn_cloud(edit rng, kind, dimension))
   noisy = with_noise(edit rng, expected, 1e-7)
   actual = disguised(edit rng, noisy, allowed)

@@ -3,7 +3,8 @@
 import random
 import symmetry { Answer, Options, Tolerance, compare }
 import ./cases { exactly }
-import ./disguises { disguised, freedoms_in, with_noise }
+import ./disguises { disguised, with_noise }
+import ./freedom_sets { random_subset }
 import ./helpers { Rows, cube, distance }
 
 fn uneven_lattice(noise: F64) -> Answer {
@@ -44,7 +45,7 @@ test "every remedy works with the same options, however little effort they allow
   even = [cube(3), cube(4), grid(4, 2), grid(3, 3)][rng.below(4)]
   expected = with_noise(edit rng, Answer(even), 2e-8)
   noisy = with_noise(edit rng, expected, 1e-8)
-  used = freedoms_in(rng.below(8)) + [:order, :rotation]
+  used = random_subset(edit rng, [:sign, :order, :scale]) + [:order, :rotation]
   actual = disguised(edit rng, noisy, used)
   tolerance = exactly(1.05 * distance(expected.vectors, noisy.vectors))
   forgotten = used[rng.below(used.size)]

@@ -3,7 +3,8 @@
 import random { Rng }
 import symmetry { Answer, Freedom, Options, compare }
 import ./cases { exactly, noisy_case }
-import ./disguises { FreedomBits, Shape, disguised, freedoms_in, random_answer, with_noise }
+import ./disguises { Shape, disguised, random_answer, with_noise }
+import ./freedom_sets { FreedomBits, random_subset, real_freedoms, small_subset, subset }
 import ./helpers { distance, random_rows }
 
 const modes = Answer([[1.0, 0.0, 0.0], [0.0, 2.0, 0.0], [0.0, 0.0, 3.0], [1.0, 2.0, 4.0]])
@@ -42,12 +43,13 @@ test "more freedoms help exactly when they include a remedy, and no remedy has o
   set_time_limit(120s)
   var rng = random.new(seed)
   expected = random_answer(edit rng, :scattered, 4, 3, [:basis])
-  actual = disguised(edit rng, expected, freedoms_in(used))
-  allowed = freedoms_in(given)
+  actual = disguised(edit rng, expected, subset(real_freedoms, used))
+  allowed = subset(real_freedoms, given)
   found = compare(expected, actual, allowed)
-  agrees_with_more = compare(expected, actual, allowed + freedoms_in(more), quiet).agrees()
+  agrees_with_more =
+    compare(expected, actual, allowed + subset(real_freedoms, more), quiet).agrees()
   includes_remedy =
-    found.remedies.any(remedy => remedy.all(needed => freedoms_in(more).has(needed)))
+    found.remedies.any(remedy => remedy.all(needed => subset(real_freedoms, more).has(needed)))
   expect agrees_with_more == (found.agrees() or includes_remedy)
 
   for remedy in found.remedies {
@@ -62,10 +64,10 @@ test "more freedoms help exactly when they include a remedy, and no remedy has o
 // Draws a case of any shape and size, with close values, and a limit that's `margin` times its
 // noise.
 fn expect_right_remedies(edit rng: Rng, deviation: F64, margin: F64) {
-  used = freedoms_in(rng.below(128))
+  used = random_subset(edit rng, real_freedoms)
   shape = Shape.all[rng.below(3)]
   case = noisy_case(edit rng, shape, rng.between(1, 6), rng.between(1, 4), used, deviation)
-  allowed = freedoms_in(rng.below(128) & rng.below(128))
+  allowed = small_subset(edit rng, real_freedoms)
   options = Options { ..case.options, tolerance: exactly(margin * case.noise + 1e-12) }
   found = compare(case.expected, case.actual, allowed, Options { ..options, finds_remedies: true })
   if found.agrees() {
@@ -73,7 +75,7 @@ fn expect_right_remedies(edit rng: Rng, deviation: F64, margin: F64) {
     return
   }
 
-  for more in [used, freedoms_in(rng.below(128))] {
+  for more in [used, random_subset(edit rng, real_freedoms)] {
     if compare(case.expected, case.actual, allowed + more, options).agrees() {
       expect found.remedies.any(remedy => remedy.all(needed => more.has(needed)))
     }

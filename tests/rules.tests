@@ -2,7 +2,8 @@
 
 import random { Rng }
 import symmetry { Answer, Comparison, Freedom, Options, Tolerance, Transformation, compare }
-import ./disguises { Count, Dimension, FreedomBits, Shape, disguised, freedoms_in, random_answer }
+import ./disguises { Count, Dimension, Shape, disguised, random_answer }
+import ./freedom_sets { FreedomBits, all_subsets, real_freedoms, subset }
 import ./helpers {
   Rows, determinant, distance, dot, is_close, is_orthonormal, product, random_rows, size_of, times,
 }
@@ -51,7 +52,7 @@ test "the transformation is allowed, and reproduces the error" (
   bits: FreedomBits,
 ) {
   var rng = random.new(seed)
-  allowed = freedoms_in(bits)
+  allowed = subset(real_freedoms, bits)
   expected = random_answer(edit rng, shape, count, dimension, allowed)
   actual = Answer(random_answer(edit rng, shape, count, dimension, []).vectors, expected.values)
   found = compare(expected, actual, allowed, quick)
@@ -75,8 +76,8 @@ test "the distances, the limits and the verdict are as measured from the caller'
   tolerance = Tolerance { relative: rng.float(), absolute: rng.float() }
   for_values = if rng.chance(0.5) { tolerance } else { Tolerance { relative: 2.0 * rng.float() } }
   value_tolerance = if for_values == tolerance { none } else { some(for_values) }
-  found =
-    compare(expected, actual, freedoms_in(bits), Options { ..quick, tolerance, value_tolerance })
+  options = Options { ..quick, tolerance, value_tolerance }
+  found = compare(expected, actual, subset(real_freedoms, bits), options)
 
   aligned = applied_by_hand(found.transformation, actual.vectors)
   expect found.distances.size == count
@@ -116,15 +117,15 @@ test "an answer agrees with itself, even with no tolerance" (
   bits: FreedomBits,
 ) {
   var rng = random.new(seed)
-  answer = random_answer(edit rng, shape, count, dimension, freedoms_in(bits))
+  answer = random_answer(edit rng, shape, count, dimension, subset(real_freedoms, bits))
   exact = Options { tolerance: Tolerance { relative: 0.0 } }
-  expect compare(answer, answer, freedoms_in(bits), exact).agrees()
+  expect compare(answer, answer, subset(real_freedoms, bits), exact).agrees()
 }
 
 test "answers with no vectors, no coordinates or only zeros agree" {
   (count, dimension) = each((0, 0), (2, 0), (2, 2))
   answer = Answer.subspace(List.filled(count, List.filled(dimension, 0.0)))
-  expect compare(answer, answer, freedoms_in(each(0..128))).agrees()
+  expect compare(answer, answer, each(all_subsets(real_freedoms))).agrees()
 }
 
 fn extreme_answer(edit rng: Rng, count: Size, dimension: Size) -> Answer {
@@ -147,6 +148,7 @@ test "extreme numbers give a sound result or are refused as out of range" (
   expected = extreme_answer(edit rng, count, dimension)
   actual = extreme_answer(edit rng, count, dimension)
   options = Options { search_effort: 1 }
-  found = compare(expected, actual, freedoms_in(bits), options) catch :out_of_range { return }
-  expect_only_allowed_steps(found.transformation, expected, freedoms_in(bits))
+  allowed = subset(real_freedoms, bits)
+  found = compare(expected, actual, allowed, options) catch :out_of_range { return }
+  expect_only_allowed_steps(found.transformation, expected, allowed)
 }

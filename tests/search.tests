@@ -2,9 +2,8 @@
 
 import random
 import symmetry { Answer, Freedom, Options, Tolerance, compare }
-import ./disguises {
-  Count, Dimension, FreedomBits, Shape, disguised, freedoms_in, random_answer, with_noise,
-}
+import ./disguises { Count, Dimension, Shape, disguised, random_answer, with_noise }
+import ./freedom_sets { FreedomBits, real_freedoms, subset, subset_count, subset_for_seed }
 import ./helpers { cube, distance, random_rows, signed_permutations }
 
 test "answers that differ only in allowed ways agree" (
@@ -15,15 +14,15 @@ test "answers that differ only in allowed ways agree" (
   bits: FreedomBits,
 ) {
   var rng = random.new(seed)
-  freedoms = freedoms_in(bits)
+  freedoms = subset(real_freedoms, bits)
   expected = random_answer(edit rng, shape, count, dimension, freedoms)
   expect compare(expected, disguised(edit rng, expected, freedoms), freedoms).agrees()
 }
 
 test "with any set of freedoms, the error is no more than the noise, pass or fail" {
-  bits = each(0..128)
-  var rng = random.new(bits)
-  freedoms = freedoms_in(bits)
+  seed = each(0..subset_count(real_freedoms))
+  var rng = random.new(seed)
+  freedoms = subset_for_seed(real_freedoms, seed)
   expected = random_answer(edit rng, :scattered, 8, 3, freedoms)
   noisy = with_noise(edit rng, expected, 1e-5)
   relative = each(1e-8, 1e-4)
@@ -95,7 +94,7 @@ test "subspaces that have no axes of their own are matched" {
 test "tied groups are matched even if their axes are tied by chance" {
   seed = each(102, 996, 1643, 5343, 7769, 25466, 31834, 49378, 63321, 74872, 166367, 197747)
   var rng = random.new(seed)
-  freedoms = freedoms_in(seed % 128)
+  freedoms = subset_for_seed(real_freedoms, seed)
   shape = Shape.all[rng.below(3)]
   count = rng.between(1, 12)
   dimension = rng.between(1, 6)

@@ -5,17 +5,12 @@ import symmetry { Answer, Freedom, Options, Tolerance, compare }
 import ./brute_force
 import ./cases { exactly, noisy_case }
 import ./disguises { Count, Dimension, Shape, disguised, random_answer }
+import ./freedom_sets {
+  ShapeBits, in_both, random_subset, real_without_basis, shape_freedoms, small_subset, subset,
+}
 import ./helpers { Rows, distance, dot, is_close, random_rows, size_of, times }
 
 const quiet = Options { finds_remedies: false }
-
-// Each bit stands for one of the freedoms that go with translation.
-type ShapeBits = Int where 0 <= it < 16
-
-fn freedoms_in(bits: Int) -> List<Freedom> {
-  all: List<Freedom> = [:order, :scale, :rotation, :reflection, :translation]
-  List<Int>.filled_by(5, at => at).filter(at => ((bits >> at) & 1) == 1).map(at => all[at])
-}
 
 fn shifted(rows: Rows, shift: [F64]) -> Rows {
   rows.map(row => List.filled_by(row.size, i => row[i] + shift[i]))
@@ -43,7 +38,7 @@ test "a moved copy agrees at a limit just above its noise" (
   bits: ShapeBits,
 ) {
   var rng = random.new(seed)
-  used = freedoms_in(bits)
+  used = subset(shape_freedoms, bits)
   case = noisy_case(edit rng, shape, count, dimension, used, [0.0, 1e-7, 1e-3][rng.below(3)])
   options = Options { ..case.options, tolerance: exactly(1.0001 * case.noise + 1e-10) }
   (expected, actual) = (moved(edit rng, case.expected, 100.0), moved(edit rng, case.actual, 100.0))
@@ -77,10 +72,11 @@ test "points that coincide agree wherever each set sits, at any tolerance" (
   (expected, actual) =
     (coinciding(edit rng, count, dimension), coinciding(edit rng, count, dimension))
   options = Options { tolerance: each(Tolerance {}, exactly(0.0)) }
-  expect compare(expected, actual, freedoms_in(bits) + [:translation], options).agrees()
+  expect compare(expected, actual, subset(shape_freedoms, bits) + [:translation], options).agrees()
 
   // A scale between sets that are this far apart might not fit in a float.
-  unmoved = compare(expected, actual, freedoms_in(bits).filter(kept => kept != :scale), options)
+  unmoved =
+    compare(expected, actual, subset(shape_freedoms, bits).filter(kept => kept != :scale), options)
   expect unmoved.agrees() or unmoved.remedies.has([:translation])
 }
 
@@ -94,7 +90,7 @@ test "a shape never passes for points that coincide, and all of its size is erro
   expected = coinciding(edit rng, count + 1, dimension)
   spread = size_of(expected.vectors) * [1e-6, 1.0, 1e6][rng.below(3)]
   shape = random_rows(edit rng, count + 1, dimension).map(row => times(row, spread))
-  found = compare(expected, Answer(shape), freedoms_in(bits) + [:translation])
+  found = compare(expected, Answer(shape), subset(shape_freedoms, bits) + [:translation])
   expect found.verdict == :differ and found.remedies.is_empty()
   expect (found.error / size_of(centered(shape)) - 1.0).abs() < 1e-5
 }
@@ -110,7 +106,7 @@ test "every point gets the one shift, which leaves the reported error and no mea
   actual = moved(edit rng, Answer(random_rows(edit rng, count, dimension)), 10.0)
   tolerance = Tolerance { relative: rng.float(), absolute: rng.float() }
   options = Options { ..quiet, tolerance }
-  found = compare(expected, actual, freedoms_in(bits) + [:translation], options)
+  found = compare(expected, actual, subset(shape_freedoms, bits) + [:translation], options)
 
   steps = found.transformation
   matrix = steps.turn.matrix(dimension)
@@ -134,7 +130,7 @@ test "moving either shape changes neither the error nor its limit" (
   bits: ShapeBits,
 ) {
   var rng = random.new(seed)
-  allowed = freedoms_in(bits) + [:translation]
+  allowed = subset(shape_freedoms, bits) + [:translation]
   expected = Answer(random_rows(edit rng, count, dimension))
   actual = Answer(random_rows(edit rng, count, dimension))
   options = Options { ..quiet, tolerance: Tolerance { relative: 0.1 } }
@@ -155,10 +151,11 @@ test "shapes in the plane that brute force can align never differ" (seed: u32, b
   count = rng.between(2, 4)
   (wanted, given) = (random_rows(edit rng, count, 2), random_rows(edit rng, count, 2))
   labels = List.filled(count, 0.0)
-  least = brute_force.least_error(centered(wanted), centered(given), labels, freedoms_in(bits))
+  least =
+    brute_force.least_error(centered(wanted), centered(given), labels, subset(shape_freedoms, bits))
   options = Options { ..quiet, tolerance: exactly(1.0001 * least + 1e-9) }
   actual = moved(edit rng, Answer(given), 10.0)
-  found = compare(Answer(wanted), actual, freedoms_in(bits) + [:translation], options)
+  found = compare(Answer(wanted), actual, subset(shape_freedoms, bits) + [:translation], options)
   expect found.verdict != :differ
 }
 
@@ -168,7 +165,7 @@ test "a moved mirror image never passes by rotating, scaling or reordering" (
 ) {
   var rng = random.new(seed)
   expected = Answer(random_rows(edit rng, 7, dimension))
-  image = moved(edit rng, disguised(edit rng, expected, freedoms_in(15)), 10.0)
+  image = moved(edit rng, disguised(edit rng, expected, shape_freedoms), 10.0)
   expect not compare(expected, image, [:order, :scale, :rotation, :translation], quiet).agrees()
 }
 
@@ -182,7 +179,7 @@ test "a shape agrees with itself at no tolerance, however far away it is" (
   var rng = random.new(seed)
   far = moved(edit rng, random_answer(edit rng, shape, count, dimension, []), each(1.0, 1e15))
   options = Options { tolerance: exactly(0.0) }
-  found = compare(far, far, freedoms_in(bits) + [:translation], options)
+  found = compare(far, far, subset(shape_freedoms, bits) + [:translation], options)
   expect found.agrees() and not found.transformation.moves()
 }
 
@@ -192,9 +189,9 @@ test "a copy passes a million times its spread from the origin, and rounding fai
 ) {
   var rng = random.new(seed)
   expected = Answer(random_rows(edit rng, 7, 3))
-  actual = disguised(edit rng, expected, freedoms_in(bits))
+  actual = disguised(edit rng, expected, subset(shape_freedoms, bits))
   spread = size_of(centered(actual.vectors)) / F64(7).sqrt()
-  allowed = freedoms_in(bits) + [:translation]
+  allowed = subset(shape_freedoms, bits) + [:translation]
   reach = each(1e6, 1e11)
   far = Answer(shifted(actual.vectors, times([0.48, -0.6, 0.64], reach * spread)))
   expect compare(expected, far, allowed, quiet).agrees() == (reach == 1e6)
@@ -209,15 +206,16 @@ test "each remedy for a moved shape works, and none is missed or has a freedom t
 ) {
   set_time_limit(120s)
   var rng = random.new(seed)
-  case = noisy_case(edit rng, shape, count, dimension, freedoms_in(bits), [0.0, 1e-6][rng.below(2)])
+  used = subset(shape_freedoms, bits)
+  case = noisy_case(edit rng, shape, count, dimension, used, [0.0, 1e-6][rng.below(2)])
   (expected, actual) = (moved(edit rng, case.expected, 100.0), moved(edit rng, case.actual, 100.0))
   tolerance = Tolerance { relative: [1e-8, 1e-4][rng.below(2)], absolute: 1e-10 }
   options = Options { ..case.options, tolerance }
-  allowed = freedoms_in(rng.below(32) & rng.below(32))
+  allowed = small_subset(edit rng, shape_freedoms + [:translation])
   found = compare(expected, actual, allowed, Options { ..options, finds_remedies: true })
   if found.agrees() { return }
 
-  for more in [freedoms_in(bits + 16), freedoms_in(rng.below(32))] {
+  for more in [used + [:translation], random_subset(edit rng, shape_freedoms + [:translation])] {
     if compare(expected, actual, allowed + more, options).agrees() {
       expect found.remedies.any(remedy => remedy.all(needed => more.has(needed)))
     }
@@ -256,7 +254,7 @@ test "extreme shapes cause no panic, and those from 1e-50 to 1e50 are never out 
     )
   })
 
-  allowed = freedoms_in(bits) + [:translation]
+  allowed = subset(shape_freedoms, bits) + [:translation]
   _ = compare(shapes[0], shapes[1], allowed, Options { search_effort: 1 }) catch :out_of_range {
     expect is_extreme
     return
@@ -268,9 +266,10 @@ test "a remedy isn't suggested because one turn happened to round well far from 
   var rng = random.new(each(155, 170, 192, 524, 1060))
   expected =
     random_answer(edit rng, Shape.all[rng.below(3)], rng.between(1, 7), rng.between(1, 3), [])
-  copied = disguised(edit rng, expected, disguises.freedoms_in(rng.below(64) & 54))
+  used = in_both(random_subset(edit rng, real_without_basis), shape_freedoms)
+  copied = disguised(edit rng, expected, used)
   actual = moved(edit rng, copied, F64(10).pow([0.0, 7.0, 7.5, 8.0, 8.5, 12.0][rng.below(6)]))
-  allowed = disguises.freedoms_in(rng.below(64) & rng.below(64) & 54)
+  allowed = in_both(small_subset(edit rng, real_without_basis), shape_freedoms)
   remedies = compare(expected, actual, allowed).remedies
   expect remedies.all(remedy => compare(expected, actual, allowed + remedy, quiet).agrees())
 }

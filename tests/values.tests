@@ -3,7 +3,8 @@
 import random
 import symmetry { Answer, Freedom, Options, compare }
 import ./cases { exactly, noisy_case }
-import ./disguises { Count, Dimension, FreedomBits, Shape, disguised, freedoms_in, random_answer }
+import ./disguises { Count, Dimension, Shape, disguised, random_answer }
+import ./freedom_sets { FreedomBits, real_freedoms, subset, subset_for_seed }
 import ./helpers { Rows }
 
 const axes: Rows = [[1.0, 0.0, 0.0], [0.0, 1.0, 0.0], [0.0, 0.0, 1.0]]
@@ -17,12 +18,12 @@ fn expect_noisy_case_to_agree(
   shape: Shape,
   count: Count,
   dimension: Dimension,
-  bits: FreedomBits,
+  drawn: List<Freedom>,
 ) {
   var rng = random.new(seed)
 
   // Close values matter most if both of these are free, so each set is also tried with them.
-  for freedoms in [freedoms_in(bits), freedoms_in(bits) + [:order, :basis]] {
+  for freedoms in [drawn, drawn + [:order, :basis]] {
     case = noisy_case(edit rng, shape, count, dimension, freedoms, 1e-9)
     options = Options { ..case.options, tolerance: exactly(1e-5) }
     expect compare(case.expected, case.actual, freedoms, options).agrees()
@@ -36,11 +37,11 @@ test "answers that differ only in allowed ways agree, despite noise and close va
   dimension: Dimension,
   bits: FreedomBits,
 ) {
-  expect_noisy_case_to_agree(seed, shape, count, dimension, bits)
+  expect_noisy_case_to_agree(seed, shape, count, dimension, subset(real_freedoms, bits))
 }
 
 test "untied vectors that may change places don't disturb a tied group's axes" {
-  expect_noisy_case_to_agree(0, :lattice, 7, 3, 127)
+  expect_noisy_case_to_agree(0, :lattice, 7, 3, real_freedoms)
 }
 
 test "the changes of basis are for exactly the chains of tied values" (seed: u32, count: Count) {
@@ -98,7 +99,7 @@ test "eigenvectors are grouped even if there are far too many groupings to try" 
 test "close values don't throw the search for a turn off" {
   seed = each(99, 123, 215, 1639, 4203, 6746, 9442, 17254)
   var rng = random.new(seed)
-  freedoms = freedoms_in(seed % 128)
+  freedoms = subset_for_seed(real_freedoms, seed)
   shape = Shape.all[rng.below(3)]
   case = noisy_case(edit rng, shape, rng.between(1, 7), rng.between(1, 4), freedoms, 0.0)
   expect compare(case.expected, case.actual, freedoms, case.options).agrees()

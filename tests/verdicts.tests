@@ -5,8 +5,10 @@ import random { Rng }
 import symmetry { Answer, Comparison, Freedom, Options, compare }
 import ./brute_force
 import ./cases { exactly, noisy_case }
-import ./disguises {
-  Count, Dimension, FreedomBits, Shape, disguised, freedoms_in, random_answer, with_noise,
+import ./disguises { Count, Dimension, Shape, disguised, random_answer, with_noise }
+import ./freedom_sets {
+  FreedomBits, random_subset, real_freedoms, real_without_basis, subset, subset_count,
+  subset_for_seed,
 }
 import ./helpers { random_rows, size_of }
 
@@ -25,7 +27,7 @@ fn flat_case(edit rng: Rng, allowed: [Freedom]) -> FlatCase {
     disguised(
       edit rng,
       with_noise(edit rng, Answer(expected), 0.2),
-      freedoms_in(rng.below(64)),
+      random_subset(edit rng, real_without_basis),
     ).vectors
   }
 
@@ -56,7 +58,7 @@ test "answers that brute force can align never differ, at any effort" (
 ) {
   set_time_limit(120s)
   var rng = random.new(seed)
-  case = flat_case(edit rng, freedoms_in(bits))
+  case = flat_case(edit rng, subset(real_freedoms, bits))
   for effort in [0, 1, 3, 100] {
     expect case.compare_within(1.0001 * case.least_error + 1e-9, effort).verdict != :differ
   }
@@ -64,7 +66,7 @@ test "answers that brute force can align never differ, at any effort" (
 
 test "where there's no search, the verdict is brute force's" (seed: u32, bits: FreedomBits) {
   var rng = random.new(seed)
-  allowed = freedoms_in(bits).filter(freedom => not may_turn([freedom]))
+  allowed = subset(real_freedoms, bits).filter(freedom => not may_turn([freedom]))
   case = flat_case(edit rng, allowed)
   expect case.compare_within(case.least_error + 1e-9, 0).verdict == :agree
 
@@ -78,7 +80,7 @@ test "where there's no search, the verdict is brute force's" (seed: u32, bits: F
 test "a search that may have stuck just over the limit doesn't say that the answers differ" {
   seed = each(1213, 6184, 8220, 8870, 10429, 11307, 12321, 12453, 13329, 29347)
   var rng = random.new(seed)
-  case = flat_case(edit rng, freedoms_in(seed % 128))
+  case = flat_case(edit rng, subset_for_seed(real_freedoms, seed))
   expect case.compare_within(1.0001 * case.least_error + 1e-9, 100).verdict != :differ
 }
 
@@ -87,12 +89,12 @@ fn expect_noisy_case_not_to_differ(
   shape: Shape,
   count: Count,
   dimension: Dimension,
-  bits: FreedomBits,
+  drawn: [Freedom],
 ) {
   var rng = random.new(seed)
 
   // With free lengths, undoing the disguise might wipe a noisy vector out, which isn't allowed.
-  allowed = freedoms_in(bits).filter(freedom => freedom != :length)
+  allowed = drawn.filter(freedom => freedom != :length)
   case = noisy_case(edit rng, shape, count, dimension, allowed, [1e-7, 0.03, 0.3][rng.below(3)])
   limit = 1.0001 * case.noise + 1e-12
   if allowed.has(:scale) and size_of(case.expected.vectors) <= 2.0 * limit { return }
@@ -110,17 +112,17 @@ test "in any dimension, answers never differ at a limit just above their noise" 
   dimension: Dimension,
   bits: FreedomBits,
 ) {
-  expect_noisy_case_not_to_differ(seed, shape, count, dimension, bits)
+  expect_noisy_case_not_to_differ(seed, shape, count, dimension, subset(real_freedoms, bits))
 }
 
 test "a search that may have missed a tied group's axes doesn't say that the answers differ" {
-  expect_noisy_case_not_to_differ(3819217473, :scattered, 4, 2, 112)
+  expect_noisy_case_not_to_differ(3819217473, :scattered, 4, 2, [:rotation, :reflection, :basis])
 }
 
 test "with slight noise and no ties, even a narrow failure is decided" {
-  bits = each(0..64)
-  var rng = random.new(bits)
-  allowed = freedoms_in(bits)
+  seed = each(0..subset_count(real_without_basis))
+  var rng = random.new(seed)
+  allowed = subset_for_seed(real_without_basis, seed)
   expected = Answer(random_rows(edit rng, 8, 3))
   actual = disguised(edit rng, with_noise(edit rng, expected, 1e-6), allowed)
   error = compare(expected, actual, allowed, Options { finds_remedies: false }).error

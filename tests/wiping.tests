@@ -3,9 +3,8 @@
 import random { Rng }
 import symmetry { Answer, Comparison, Freedom, Options, Tolerance, compare }
 import ./cases { exactly }
-import ./disguises {
-  Count, Dimension, FreedomBits, Shape, disguised, freedoms_in, random_answer, with_noise,
-}
+import ./disguises { Count, Dimension, Shape, disguised, random_answer, with_noise }
+import ./freedom_sets { FreedomBits, real_freedoms, subset }
 import ./helpers { Rows, extents, is_close, product, random_rows, size_of, times }
 
 // Gives some of the vectors a length that a loose tolerance could hide.
@@ -42,7 +41,7 @@ test "in a pass, no vector is shrunk to under half of its partner, nor to fit a 
   bits: FreedomBits,
 ) {
   var rng = random.new(seed)
-  allowed = freedoms_in(bits).filter(freedom => freedom != :basis) + [:length]
+  allowed = subset(real_freedoms, bits).filter(freedom => freedom != :basis) + [:length]
   expected = with_short_vectors(edit rng, random_answer(edit rng, shape, count, dimension, []))
   actual = Answer(random_answer(edit rng, shape, count, dimension, []).vectors, expected.values)
   steps = narrow_pass(expected, actual, allowed).transformation
@@ -63,7 +62,7 @@ test "in a pass, a scale doesn't shrink the answer to under half of the expected
   bits: FreedomBits,
 ) {
   var rng = random.new(seed)
-  allowed = freedoms_in(bits).filter(freedom => freedom != :length) + [:scale]
+  allowed = subset(real_freedoms, bits).filter(freedom => freedom != :length) + [:scale]
   expected = random_answer(edit rng, shape, count, dimension, allowed)
   actual = Answer(random_answer(edit rng, shape, count, dimension, []).vectors, expected.values)
   aligned = narrow_pass(expected, actual, allowed).transformation.apply(actual.vectors)
@@ -78,7 +77,7 @@ test "in a pass, a change of basis is invertible, and keeps half of each expecte
   bits: FreedomBits,
 ) {
   var rng = random.new(seed)
-  allowed = freedoms_in(bits) + [:basis, :length]
+  allowed = subset(real_freedoms, bits) + [:basis, :length]
   expected = with_short_vectors(edit rng, random_answer(edit rng, shape, count, dimension, allowed))
   actual = Answer(random_answer(edit rng, shape, count, dimension, []).vectors, expected.values)
   found = narrow_pass(expected, actual, allowed)
@@ -113,7 +112,7 @@ test "a subspace never passes for one of fewer dimensions that lies in it, nor t
   bits: FreedomBits,
 ) {
   var rng = random.new(seed)
-  allowed = freedoms_in(bits) + [:basis, :length]
+  allowed = subset(real_freedoms, bits) + [:basis, :length]
   basis = random_rows(edit rng, dimension + 1, 5)
   count = dimension + spare
   larger = Answer.subspace(product(random_rows(edit rng, count, dimension + 1), basis))
