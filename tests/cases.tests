@@ -7,6 +7,7 @@ import ./disguises { Shape, disguised, random_answer, with_noise }
 import ./helpers { distance }
 
 pub const value_limit = 1e-6
+pub const quiet = Options { finds_remedies: false }
 
 // What a routine returns where the reference has a faint vector or direction.
 pub type Partner = right | nearly_right | rounding | askew | garbage

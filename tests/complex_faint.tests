@@ -2,15 +2,13 @@
 
 import random { Rng }
 import symmetry { Answer, Comparison, Freedom, Options, compare }
-import ./cases { Partner, exactly }
+import ./cases { Partner, exactly, quiet }
 import ./complex_disguises { disguised, random_vectors, reordered, valued, with_noise }
 import ./complex_helpers {
   Rows, c, distance, extents, product, random_phase, random_rows, random_unitary, size_of, times,
 }
 import ./disguises { Count, Dimension, Shape }
 import ./freedom_sets { FreedomBits, complex_freedoms, subset }
-
-const quiet = Options { finds_remedies: false }
 
 type Few = Int where 0 <= it <= 2
 

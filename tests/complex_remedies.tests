@@ -9,6 +9,7 @@ import ./disguises { Count, Dimension, Shape }
 import ./freedom_sets {
   FreedomBits, complex_freedoms, in_both, random_subset, real_freedoms, small_subset, subset,
 }
+import ./remedy_checks { Retry }
 
 test "each remedy works, and none is missed or has one to spare" (
   seed: u32,
@@ -29,19 +30,9 @@ test "each remedy works, and none is missed or has one to spare" (
   if found.agrees() { return }
 
   expect not found.has_untried_remedies
-  for more in [used, random_subset(edit rng, complex_freedoms)] {
-    if compare(case.expected, case.actual, allowed + more, options).agrees() {
-      expect found.remedies.any(remedy => remedy.all(needed => more.has(needed)))
-    }
-  }
-
-  for remedy in found.remedies {
-    expect compare(case.expected, case.actual, allowed + remedy, options).agrees()
-    for dropped in remedy {
-      fewer = remedy.filter(kept => kept != dropped)
-      expect not compare(case.expected, case.actual, allowed + fewer, options).agrees()
-    }
-  }
+  retry = Retry { expected: case.expected, actual: case.actual, allowed, options }
+  retry.expect_none_missed(found, [used, random_subset(edit rng, complex_freedoms)])
+  retry.expect_just_enough(found.remedies)
 }
 
 // At an effort of 1, comparing each of these vectors with all the others costs too much.

@@ -7,14 +7,11 @@ import ./disguises { Count, Dimension, Shape, disguised, random_answer, with_noi
 import ./freedom_sets {
   FreedomBits, real_freedoms, small_subset, subset, subset_count, subset_for_seed,
 }
+import ./remedy_checks { suggests_some_of }
 
 fn says_cut_short(found: Comparison) -> Bool {
   expect found.has_untried_remedies == "{found}".ends_with("; not every remedy was tried")
   found.has_untried_remedies
-}
-
-fn suggests_some_of(found: Comparison, freedoms: [Freedom]) -> Bool {
-  found.remedies.any(remedy => remedy.all(needed => freedoms.has(needed)))
 }
 
 test "at any effort, the freedoms that made a copy are suggested, or the search says it was cut short" (

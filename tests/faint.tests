@@ -3,12 +3,11 @@
 
 import random { Rng }
 import symmetry { Answer, Freedom, Options, Tolerance, compare }
-import ./cases { Partner, exactly }
+import ./cases { Partner, exactly, quiet }
 import ./disguises { Count, Dimension, Shape, disguised, random_answer }
 import ./freedom_sets { FreedomBits, real_freedoms, subset }
 import ./helpers { distance, is_close, random_rows, size_of, times }
-
-const quiet = Options { finds_remedies: false }
+import ./remedy_checks { suggests_some_of }
 
 test "a wrong vector doesn't pass for a faint one, any more than for a zero" {
   expected = Answer([[1.0, 0.0], [each(1e-17, 0.0), 0.0]])
@@ -162,7 +161,7 @@ fn expect_right_remedies(
   FaintCase { expected, actual } = faint_case(edit rng, plain, [:right, :rounding], used)
   allowed = used.filter(_ => rng.chance(0.5))
   found = compare(expected, actual, allowed)
-  expect found.agrees() or found.remedies.any(remedy => remedy.all(needed => used.has(needed)))
+  expect found.agrees() or suggests_some_of(found, used)
   for remedy in found.remedies {
     expect compare(expected, actual, allowed + remedy, quiet).agrees()
   }

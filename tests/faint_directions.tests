@@ -2,13 +2,12 @@
 
 import random { Rng }
 import symmetry { Answer, Freedom, Options, Tolerance, compare }
-import ./cases { Partner }
+import ./cases { Partner, quiet }
 import ./disguises { disguised, random_answer }
 import ./freedom_sets { FreedomBits, real_freedoms, subset }
 import ./helpers { Rows, extents, is_close, product, random_rows, times }
 
 const skewing: List<Freedom> = [:length, :basis]
-const quiet = Options { finds_remedies: false }
 const x: List<F64> = [1.0, 0.0, 0.0]
 const y: List<F64> = [0.0, 1.0, 0.0]
 const z: List<F64> = [0.0, 0.0, 1.0]

@@ -6,6 +6,7 @@ import ./cases { exactly }
 import ./disguises { disguised, with_noise }
 import ./freedom_sets { random_subset }
 import ./helpers { Rows, cube, distance }
+import ./remedy_checks { Retry }
 
 fn uneven_lattice(noise: F64) -> Answer {
   Answer(List.filled_by(64, i => List.filled_by(3, j => {
@@ -54,11 +55,8 @@ test "every remedy works with the same options, however little effort they allow
   for search_effort in 0..20 {
     options = Options { tolerance, search_effort }
     found = compare(expected, actual, allowed, options)
-    quiet = Options { ..options, finds_remedies: false }
-    for remedy in found.remedies {
-      expect compare(expected, actual, allowed + remedy, quiet).agrees()
-    }
-
+    retry = Retry { expected, actual, allowed, options }
+    expect found.remedies.all(remedy => retry.agrees_with(remedy))
     if found.agrees() or found.remedies.has([forgotten]) { return }
   }
 }

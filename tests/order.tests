@@ -2,7 +2,7 @@
 
 import random
 import symmetry { Answer, Options, compare }
-import ./cases { exactly }
+import ./cases { exactly, quiet }
 import ./disguises { with_noise }
 import ./helpers { Rows, distance, is_close, random_rows, signed_permutations }
 
@@ -77,7 +77,6 @@ test "a large answer that's been moved and rescaled still gets the least error" 
   (factor, shift) = (rng.normal().exp(), 10.0 * rng.normal())
   expected = random_rows(edit rng, 120, 1)
   actual: Rows = random_rows(edit rng, 120, 1).map(row => [factor * row[0] + shift])
-  quiet = Options { finds_remedies: false }
   least = distance(expected.sorted_by(row => row[0]), actual.sorted_by(row => row[0]))
   expect is_close(compare(Answer(expected), Answer(actual), [:order], quiet).error, least)
 

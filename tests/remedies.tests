@@ -2,13 +2,13 @@
 
 import random { Rng }
 import symmetry { Answer, Freedom, Options, compare }
-import ./cases { exactly, noisy_case }
+import ./cases { exactly, noisy_case, quiet }
 import ./disguises { Shape, disguised, random_answer, with_noise }
 import ./freedom_sets { FreedomBits, random_subset, real_freedoms, small_subset, subset }
 import ./helpers { distance, random_rows }
+import ./remedy_checks { Retry, suggests_some_of }
 
 const modes = Answer([[1.0, 0.0, 0.0], [0.0, 2.0, 0.0], [0.0, 0.0, 3.0], [1.0, 2.0, 4.0]])
-const quiet = Options { finds_remedies: false }
 
 test "a mirror image is told that it needs reflection" {
   image = Answer(modes.vectors.map(row => [row[0], row[1], -row[2]]))
@@ -46,19 +46,10 @@ test "more freedoms help exactly when they include a remedy, and no remedy has o
   actual = disguised(edit rng, expected, subset(real_freedoms, used))
   allowed = subset(real_freedoms, given)
   found = compare(expected, actual, allowed)
-  agrees_with_more =
-    compare(expected, actual, allowed + subset(real_freedoms, more), quiet).agrees()
-  includes_remedy =
-    found.remedies.any(remedy => remedy.all(needed => subset(real_freedoms, more).has(needed)))
-  expect agrees_with_more == (found.agrees() or includes_remedy)
-
-  for remedy in found.remedies {
-    expect compare(expected, actual, allowed + remedy, quiet).agrees()
-    for dropped in remedy {
-      fewer = remedy.filter(kept => kept != dropped)
-      expect not compare(expected, actual, allowed + fewer, quiet).agrees()
-    }
-  }
+  retry = Retry { expected, actual, allowed, options: Options {} }
+  further = subset(real_freedoms, more)
+  expect retry.agrees_with(further) == (found.agrees() or suggests_some_of(found, further))
+  retry.expect_just_enough(found.remedies)
 }
 
 // Draws a case of any shape and size, with close values, and a limit that's `margin` times its
@@ -75,20 +66,9 @@ fn expect_right_remedies(edit rng: Rng, deviation: F64, margin: F64) {
     return
   }
 
-  for more in [used, random_subset(edit rng, real_freedoms)] {
-    if compare(case.expected, case.actual, allowed + more, options).agrees() {
-      expect found.remedies.any(remedy => remedy.all(needed => more.has(needed)))
-    }
-  }
-
-  for remedy in found.remedies {
-    expect not remedy.any(needed => allowed.has(needed))
-    expect compare(case.expected, case.actual, allowed + remedy, options).agrees()
-    for dropped in remedy {
-      fewer = remedy.filter(kept => kept != dropped)
-      expect not compare(case.expected, case.actual, allowed + fewer, options).agrees()
-    }
-  }
+  retry = Retry { expected: case.expected, actual: case.actual, allowed, options }
+  retry.expect_none_missed(found, [used, random_subset(edit rng, real_freedoms)])
+  retry.expect_just_enough(found.remedies)
 }
 
 test "with noise and any tolerance, each remedy works, and none is missed or has one to spare" (

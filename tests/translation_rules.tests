@@ -3,14 +3,13 @@
 import random { Rng }
 import symmetry { Answer, Freedom, Options, Tolerance, compare }
 import ./brute_force
-import ./cases { exactly, noisy_case }
+import ./cases { exactly, noisy_case, quiet }
 import ./disguises { Count, Dimension, Shape, disguised, random_answer }
 import ./freedom_sets {
   ShapeBits, in_both, random_subset, real_without_basis, shape_freedoms, small_subset, subset,
 }
 import ./helpers { Rows, distance, dot, is_close, random_rows, size_of, times }
-
-const quiet = Options { finds_remedies: false }
+import ./remedy_checks { Retry }
 
 fn shifted(rows: Rows, shift: [F64]) -> Rows {
   rows.map(row => List.filled_by(row.size, i => row[i] + shift[i]))
@@ -215,19 +214,10 @@ test "each remedy for a moved shape works, and none is missed or has a freedom t
   found = compare(expected, actual, allowed, Options { ..options, finds_remedies: true })
   if found.agrees() { return }
 
-  for more in [used + [:translation], random_subset(edit rng, shape_freedoms + [:translation])] {
-    if compare(expected, actual, allowed + more, options).agrees() {
-      expect found.remedies.any(remedy => remedy.all(needed => more.has(needed)))
-    }
-  }
-
-  for remedy in found.remedies.filter(remedy => (allowed + remedy).has(:translation)) {
-    expect compare(expected, actual, allowed + remedy, options).agrees()
-    for dropped in remedy {
-      fewer = remedy.filter(kept => kept != dropped)
-      expect not compare(expected, actual, allowed + fewer, options).agrees()
-    }
-  }
+  retry = Retry { expected, actual, allowed, options }
+  other = random_subset(edit rng, shape_freedoms + [:translation])
+  retry.expect_none_missed(found, [used + [:translation], other])
+  retry.expect_just_enough(found.remedies.filter(remedy => (allowed + remedy).has(:translation)))
 }
 
 test "extreme shapes cause no panic, and those from 1e-50 to 1e50 are never out of range" (

@@ -4,7 +4,7 @@
 import random { Rng }
 import symmetry { Answer, Comparison, Freedom, Options, compare }
 import ./brute_force
-import ./cases { exactly, noisy_case }
+import ./cases { exactly, noisy_case, quiet }
 import ./disguises { Count, Dimension, Shape, disguised, random_answer, with_noise }
 import ./freedom_sets {
   FreedomBits, random_subset, real_freedoms, real_without_basis, subset, subset_count,
@@ -125,7 +125,7 @@ test "with slight noise and no ties, even a narrow failure is decided" {
   allowed = subset_for_seed(real_without_basis, seed)
   expected = Answer(random_rows(edit rng, 8, 3))
   actual = disguised(edit rng, with_noise(edit rng, expected, 1e-6), allowed)
-  error = compare(expected, actual, allowed, Options { finds_remedies: false }).error
+  error = compare(expected, actual, allowed, quiet).error
   options = Options { tolerance: exactly(0.99 * error), finds_remedies: false }
   expect compare(expected, actual, allowed, options).verdict == :differ
 }
