@@ -8,6 +8,7 @@ import ./complex_helpers {
   Rows, c, conjugated, distance, gap, is_orthonormal, one, product, random_rows, size_of, times,
 }
 import ./disguises { Count, Dimension, Shape }
+import ./extremes { extreme_sizes, rows_of_sizes, wide_sizes }
 import ./freedom_sets { FreedomBits, all_subsets, complex_freedoms, random_subset, subset }
 import ./helpers { is_close }
 
@@ -164,11 +165,9 @@ test "complex answers with no vectors, no coordinates or only zeros agree" {
 // Each part has one of two sizes. Each value is tied with its neighbor.
 fn wide_ranging_answer(edit rng: Rng, count: Size, dimension: Size, range: [F64]) -> Answer {
   sizes = rng.sample(range, 2)
-  vectors = List.filled_by(count, _ => {
-    (re, im) = (sizes[rng.below(2)], sizes[rng.below(2)])
-    List.filled_by(dimension, _ => c(F64(rng.between(-2, 2)) * re, F64(rng.between(-2, 2)) * im))
-  })
-
+  re = rows_of_sizes(edit rng, count, dimension, sizes)
+  im = rows_of_sizes(edit rng, count, dimension, sizes)
+  vectors = List.filled_by(count, at => List.filled_by(dimension, i => c(re[at][i], im[at][i])))
   valued(vectors, List.filled_by(count, at => c(0, F64(at / 2)) * max(sizes[0], 1e-300)))
 }
 
@@ -180,12 +179,7 @@ test "extreme numbers give a sound result, and are never out of range from 1e-50
 ) {
   var rng = random.new(seed)
   is_extreme = rng.chance(0.5)
-  range: List<F64> = if is_extreme {
-    [0.0, 5e-324, 1e-310, 1e-300, 1e-160, 1e-17, 1.0, 1.0, 1e160, 1e300, 4e307]
-  } else {
-    [0.0, 1e-50, 1e-17, 1e-8, 1.0, 1.0, 1e17, 1e50]
-  }
-
+  range = if is_extreme { extreme_sizes } else { wide_sizes }
   expected = wide_ranging_answer(edit rng, count, dimension, range)
   other = wide_ranging_answer(edit rng, count, dimension, range)
   actual = if rng.chance(0.3) {

@@ -5,6 +5,7 @@ import symmetry { Answer, Freedom, Options, Tolerance, compare }
 import ./cases { exactly }
 import ./complex_helpers { c }
 import ./disguises { Dimension }
+import ./extremes { rows_of_sizes, wide_sizes }
 import ./freedom_sets { FreedomBits, real_freedoms, subset }
 
 test "the error is the root of the summed squares, and passes up to the limit" {
@@ -72,12 +73,8 @@ test "a size or an error that overflows is refused" {
 
 // Each vector has one of two sizes, which may be zero or far apart.
 fn wide_ranging_answer(edit rng: Rng, count: Size, dimension: Size) -> Answer {
-  sizes = rng.sample([0.0, 1e-50, 1e-17, 1e-8, 1.0, 1.0, 1e17, 1e50], 2)
-  vectors = List.filled_by(count, _ => {
-    size = sizes[rng.below(2)]
-    List.filled_by(dimension, _ => F64(rng.between(-2, 2)) * size)
-  })
-
+  sizes = rng.sample(wide_sizes, 2)
+  vectors = rows_of_sizes(edit rng, count, dimension, sizes)
   Answer(vectors, List.filled_by(count, _ => F64(rng.between(-1, 1)) * sizes[rng.below(2)]))
 }
 

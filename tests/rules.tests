@@ -3,6 +3,7 @@
 import random { Rng }
 import symmetry { Answer, Comparison, Freedom, Options, Tolerance, Transformation, compare }
 import ./disguises { Count, Dimension, Shape, disguised, random_answer }
+import ./extremes { extreme_sizes, rows_of_sizes }
 import ./freedom_sets { FreedomBits, all_subsets, real_freedoms, subset }
 import ./helpers {
   Rows, determinant, distance, dot, is_close, is_orthonormal, product, random_rows, size_of, times,
@@ -129,12 +130,7 @@ test "answers with no vectors, no coordinates or only zeros agree" {
 }
 
 fn extreme_answer(edit rng: Rng, count: Size, dimension: Size) -> Answer {
-  sizes = rng.sample([0.0, 5e-324, 1e-310, 1e-300, 1e-160, 1e-17, 1.0, 1.0, 1e160, 1e300, 4e307], 2)
-  vectors = List.filled_by(count, _ => {
-    size = sizes[rng.below(2)]
-    List.filled_by(dimension, _ => F64(rng.between(-2, 2)) * size)
-  })
-
+  vectors = rows_of_sizes(edit rng, count, dimension, rng.sample(extreme_sizes, 2))
   Answer(vectors, List.filled_by(count, at => F64(at / 2)))
 }
 

@@ -5,6 +5,7 @@ import symmetry { Answer, Freedom, Options, Tolerance, compare }
 import ./brute_force
 import ./cases { exactly, noisy_case, quiet }
 import ./disguises { Count, Dimension, Shape, disguised, random_answer }
+import ./extremes { rows_of_sizes }
 import ./freedom_sets {
   ShapeBits, in_both, random_subset, real_without_basis, shape_freedoms, small_subset, subset,
 }
@@ -228,6 +229,8 @@ test "extreme shapes cause no panic, and those from 1e-50 to 1e50 are never out 
 ) {
   var rng = random.new(seed)
   is_extreme = each(false, true)
+
+  // With 8e307, the distance between two points can overflow.
   sizes: List<F64> = if is_extreme {
     [0.0, 5e-324, 1e-300, 1.0, 1e160, 1e300, 8e307]
   } else {
@@ -235,13 +238,7 @@ test "extreme shapes cause no panic, and those from 1e-50 to 1e50 are never out 
   }
 
   shapes = List.filled_by(2, _ => {
-    chosen = rng.sample(sizes, 2)
-    Answer(
-      List.filled_by(
-        count,
-        _ => List.filled_by(dimension, _ => F64(rng.between(-2, 2)) * chosen[rng.below(2)]),
-      )
-    )
+    Answer(rows_of_sizes(edit rng, count, dimension, rng.sample(sizes, 2), :by_coordinate))
   })
 
   allowed = subset(shape_freedoms, bits) + [:translation]
