@@ -1,5 +1,5 @@
-// Times comparisons of large answers: one that's right, one with noise, and one with a wrong
-// vector.
+// The benchmark. It times comparisons of large answers: one that's right, one with noise, and one
+// with a wrong vector. It sets no limits, unlike the tests in test/timed/.
 
 import math
 import random { Rng }

@@ -1,4 +1,5 @@
-// Times one comparison against another, so that a limit holds on a slow machine too.
+// The programs in this folder are tests of time and memory. Each is built with optimization and run
+// by the script of its name in test/.
 
 import random { Rng }
 import symmetry { Answer, Comparison, Freedom, Options, compare }
@@ -23,7 +24,8 @@ pub fn compare_within(
   Timed { found, time: taken }
 }
 
-// The most that may be taken by something that should take about as long.
+// The most that may be taken by something that should take about as long. Unlike a fixed limit, it
+// holds on a slow machine too.
 pub fn Timed.about_as_long(self) -> Duration { @time * 3 + 500ms }
 
 pub fn cloud(edit rng: Rng, count: Size, dimension: Size) -> Answer {
