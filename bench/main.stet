@@ -1,9 +1,9 @@
 // The benchmark. It times comparisons of large answers: one that's right, one with noise, and one
 // with a wrong vector. It sets no limits, unlike the tests in test/timed/.
 
-import math
 import random { Rng }
-import symmetry { Answer, Freedom, Options, Tolerance, Turn, compare }
+import symmetry { Answer, Freedom, compare }
+import ../test/timed/shapes { cloud, random_rotation }
 
 fn main() {
   var rng = random.new(1)
@@ -45,17 +45,4 @@ fn disguised(edit rng: Rng, take answer: Answer, allowed: [Freedom]) -> Answer {
   var order = List<Int>.filled_by(answer.vectors.size, at => at)
   if allowed.has(:order) { rng.shuffle(edit order) }
   Answer(order.map(at => answer.vectors[at]), order.filter_map(at => answer.values.get(at)))
-}
-
-fn cloud(edit rng: Rng, count: Size, dimension: Size) -> Answer {
-  Answer(List.filled_by(count, _ => List.filled_by(dimension, _ => rng.normal())))
-}
-
-fn random_rotation(edit rng: Rng, planes: Size, dimension: Size) -> Turn {
-  mirrors = cloud(edit rng, 2 * planes, dimension).vectors.map(row => {
-    length = math.dot(row, row).sqrt()
-    row.map(x => x / length)
-  })
-
-  Turn { mirrors }
 }

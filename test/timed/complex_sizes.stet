@@ -3,8 +3,8 @@
 
 import math { tau }
 import random { Rng }
-import symmetry { Answer, Comparison, Complex, Freedom, compare }
-import tasks
+import symmetry { Answer, Complex, Freedom }
+import ./timing { compare_within }
 
 type Rows = List<List<Complex>>
 
@@ -23,14 +23,14 @@ fn ring_is_quick(edit rng: Rng) -> Bool {
   allowed: List<Freedom> = [:phase, :order, :basis]
   waves = List.filled_by(count, k => List.filled_by(count, j => wave(k, j) / F64(count).sqrt()))
   expected = Answer.complex(waves, List.filled_by(count, k => ring_value(k)))
-  if not compare_within(1s, expected, real_modes(edit rng), allowed).agrees() { return false }
+  if not compare_within(1s, expected, real_modes(edit rng), allowed).found.agrees() { return false }
 
   noisy = Answer.complex(with_noise(edit rng, waves, 1e-9), expected.values)
-  found = compare_within(10s, expected, noisy, allowed)
+  found = compare_within(10s, expected, noisy, allowed).found
   found.verdict == :differ
     and 2.75e-7 < found.error < 2.85e-7
     and 1.41e-7 < found.error_limit < 1.42e-7
-    and compare_within(10s, expected, noisy, []).verdict == :differ
+    and compare_within(10s, expected, noisy, []).found.verdict == :differ
 }
 
 fn wave(k: Int, j: Int) -> Complex {
@@ -64,10 +64,10 @@ fn ties_are_quick(edit rng: Rng) -> Bool {
     conjugates = rows.map(row => row.map(z => z.conj() * Complex(3.0, 4.0)))
     right = Answer.with_complex_values(conjugates.reversed(), values.reversed())
     allowed: List<Freedom> = [:phase, :order, :basis, :length, :conjugation]
-    if not compare_within(2s, expected, right, allowed).agrees() { return false }
+    if not compare_within(2s, expected, right, allowed).found.agrees() { return false }
 
     noisy = Answer.with_complex_values(with_noise(edit rng, rows, 1.9e-8), values)
-    if compare_within(15s, expected, noisy, [:basis]).verdict != :differ { return false }
+    if compare_within(15s, expected, noisy, [:basis]).found.verdict != :differ { return false }
   }
 
   true
@@ -81,22 +81,8 @@ fn clouds_are_quick(edit rng: Rng) -> Bool {
   turned = rows.map(row => row.map(z => z * Complex(0.6, 0.8)))
   shuffled = Answer.with_complex_values(turned.reversed(), values.reversed())
   mislabeled = Answer.with_complex_values(rows, scattered(edit rng, 1, rows.size)[0])
-  compare_within(40s, expected, shuffled, []).remedies.has([:order, :phase])
-    and compare_within(40s, expected, mislabeled, []).verdict == :differ
-}
-
-fn compare_within(
-  time: Duration,
-  expected: Answer,
-  actual: Answer,
-  allowed: [Freedom],
-) -> Comparison {
-  Console.print("{expected.vectors.size} by {expected.dimension()}, with {allowed}")
-  start = Clock.monotonic()
-  limits = tasks.Limits { cpu: :total(time), memory: 1 << 30 }
-  found = tasks.isolated(limits: limits, () => compare(expected, actual, allowed))
-  Console.print("  {(Clock.monotonic() - start).float_seconds().to_fixed(2)} s  {found}")
-  found
+  compare_within(40s, expected, shuffled, []).found.remedies.has([:order, :phase])
+    and compare_within(40s, expected, mislabeled, []).found.verdict == :differ
 }
 
 fn scattered(edit rng: Rng, height: Size, width: Size) -> Rows {

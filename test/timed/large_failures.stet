@@ -3,9 +3,8 @@
 
 import random { Rng }
 import symmetry { Answer, Freedom, Turn, compare }
-import tasks
-
-const limits = tasks.Limits { cpu: :total(40s), memory: 1 << 30 }
+import ./shapes { cloud, with_noise }
+import ./timing { compare_within }
 
 type Fault = one_negated | shuffled | noisy
 
@@ -15,7 +14,7 @@ fn main() -> u8 {
     for dimension in [1, 3] {
       // How many different values there are, from none to one for each pair of points.
       for kinds in [0, 1, 3, 50_000] {
-        points = cloud(edit rng, 100_000, dimension, kinds)
+        points = labeled(cloud(edit rng, 100_000, dimension), kinds)
         allowed: List<Freedom> = if rng.chance(0.5) { [] } else { [:rotation] }
         if not fails_promptly(edit rng, points, fault, allowed) { return 1 }
       }
@@ -23,7 +22,7 @@ fn main() -> u8 {
   }
 
   for count in [30_000, 100_000] {
-    if not is_told_of_order(edit rng, cloud(edit rng, count, 3, 0)) { return 1 }
+    if not is_told_of_order(edit rng, cloud(edit rng, count, 3)) { return 1 }
   }
 
   modes = eigenvectors(edit rng, 1000)
@@ -32,17 +31,8 @@ fn main() -> u8 {
 
 fn fails_promptly(edit rng: Rng, expected: Answer, fault: Fault, allowed: [Freedom]) -> Bool {
   actual = with_fault(edit rng, expected, fault)
-  title = "{expected.vectors.size} by {expected.dimension()}, {fault.name}, with {allowed}"
-  agrees = tasks.isolated(
-    limits: limits,
-    () => compare(expected, actual, allowed).agrees(),
-  ) catch e {
-    Console.print("{title}: {e}")
-    return false
-  }
-
-  if agrees { Console.print("{title}: agreed") }
-  not agrees
+  Console.print("With the fault {fault.name}")
+  not compare_within(40s, expected, actual, allowed).found.agrees()
 }
 
 fn is_told_of_order(edit rng: Rng, expected: Answer) -> Bool {
@@ -59,19 +49,18 @@ fn with_fault(edit rng: Rng, take answer: Answer, fault: Fault) -> Answer {
   match fault {
     :one_negated => answer.vectors[1] = answer.vectors[1].map(x => -x)
     :shuffled => rng.shuffle(edit answer.vectors)
-    :noisy => answer.vectors = answer.vectors.map(row => row.map(x => x + 1e-7 * rng.normal()))
+    :noisy => answer = with_noise(edit rng, answer, 1e-7)
   }
 
   answer
 }
 
-fn cloud(edit rng: Rng, count: Size, dimension: Size, kinds: Size) -> Answer {
-  points = List.filled_by(count, _ => List.filled_by(dimension, _ => rng.normal()))
-  if kinds == 0 {
-    Answer(points)
-  } else {
-    Answer(points, List.filled_by(count, at => F64(at % kinds)))
+fn labeled(take points: Answer, kinds: Size) -> Answer {
+  if kinds > 0 {
+    points.values = List.filled_by(points.vectors.size, at => F64(at % kinds))
   }
+
+  points
 }
 
 // An orthonormal frame, whose values are tied in pairs.

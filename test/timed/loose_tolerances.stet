@@ -2,7 +2,8 @@
 
 import random
 import symmetry { Freedom, Options, Tolerance }
-import ./timing { cloud, compare_within, shuffled, turned, with_noise }
+import ./shapes { cloud, shuffled, turned, with_noise }
+import ./timing { compare_within }
 
 fn main() -> u8 {
   var rng = random.new(1)
@@ -15,7 +16,7 @@ fn main() -> u8 {
 
   for (count, dimension, allowed) in cases {
     for noise in [0.0, 1e-7] {
-      Console.print("{count} by {dimension}, with noise of {noise}")
+      Console.print("With noise of {noise}")
       expected = cloud(edit rng, count, dimension)
       var actual = turned(with_noise(edit rng, expected, noise))
       if allowed.has(:order) { actual = shuffled(edit rng, actual) }

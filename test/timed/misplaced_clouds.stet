@@ -3,9 +3,8 @@
 
 import random
 import symmetry { Answer, Freedom }
-import ./timing { cloud, compare_within, shuffled, turned }
-
-const shift: List<F64> = [100.0, -200.0, 300.0]
+import ./shapes { cloud, moved, shuffled, turned }
+import ./timing { compare_within }
 
 fn main() -> u8 {
   var rng = random.new(1)
@@ -30,10 +29,6 @@ fn main() -> u8 {
   }
 
   0
-}
-
-fn moved(shape: Answer) -> Answer {
-  Answer(shape.vectors.map(row => List.filled_by(3, i => row[i] + shift[i])))
 }
 
 fn scaled(shape: Answer, factor: F64) -> Answer {

@@ -2,19 +2,21 @@
 // freedom nearly helps. It has to come back within about ten seconds.
 
 import math { tau }
-import random { Rng }
-import symmetry { Answer, Comparison, Freedom, compare }
-import tasks
+import random
+import symmetry { Answer, Freedom }
+import ./shapes { cloud, with_noise }
+import ./timing { compare_within }
 
 fn main() -> u8 {
   var rng = random.new(1)
   modes = ring_modes(600)
-  noisy = compare_within(10s, modes, with_noise(edit rng, modes, 6e-10), [:sign, :order, :basis])
+  noisy =
+    compare_within(10s, modes, with_noise(edit rng, modes, 6e-10), [:sign, :order, :basis]).found
   if not (3.5e-7 < noisy.error < 3.7e-7 and 2.44e-7 < noisy.error_limit < 2.46e-7) { return 1 }
   if noisy.verdict != :differ or not noisy.has_untried_remedies { return 1 }
 
-  mixed =
-    compare_within(20s, modes, with_pairs_turned(modes, F64(30).to_radians()), [:sign, :order])
+  turned = with_pairs_turned(modes, F64(30).to_radians())
+  mixed = compare_within(20s, modes, turned, [:sign, :order]).found
   if not mixed.remedies.has([:basis]) { return 1 }
 
   // The time has to hold at every size, and above all where a costly remedy is just within reach.
@@ -30,25 +32,11 @@ fn main() -> u8 {
     // This makes an error of about one and a half times the default limit.
     squares = math.sum_of(expected.vectors, row => math.dot(row, row))
     deviation = 1.5e-8 * (squares / F64(expected.vectors.size * expected.dimension())).sqrt()
-    found = compare_within(20s, expected, with_noise(edit rng, expected, deviation), allowed)
+    found = compare_within(20s, expected, with_noise(edit rng, expected, deviation), allowed).found
     if found.verdict != :differ { return 1 }
   }
 
   0
-}
-
-fn compare_within(
-  time: Duration,
-  expected: Answer,
-  actual: Answer,
-  allowed: [Freedom],
-) -> Comparison {
-  Console.print("{expected.vectors.size} by {expected.dimension()}, with {allowed}")
-  start = Clock.monotonic()
-  limits = tasks.Limits { cpu: :total(time), memory: 1 << 30 }
-  found = tasks.isolated(limits: limits, () => compare(expected, actual, allowed))
-  Console.print("  {(Clock.monotonic() - start).float_seconds().to_fixed(2)} s  {found}")
-  found
 }
 
 // The constant mode comes first, then each tied pair of a cosine and a sine, and last the fastest.
@@ -69,10 +57,6 @@ fn ring_modes(count: Size) -> Answer {
   modes
 }
 
-fn cloud(edit rng: Rng, count: Size, dimension: Size) -> Answer {
-  Answer(List.filled_by(count, _ => List.filled_by(dimension, _ => rng.normal())))
-}
-
 fn with_pairs_turned(take modes: Answer, angle: F64) -> Answer {
   (cos, sin) = (angle.cos(), angle.sin())
   for at in 1..modes.vectors.size - 1 by 2 {
@@ -83,8 +67,4 @@ fn with_pairs_turned(take modes: Answer, angle: F64) -> Answer {
   }
 
   modes
-}
-
-fn with_noise(edit rng: Rng, answer: Answer, deviation: F64) -> Answer {
-  Answer(answer.vectors.map(row => row.map(x => x + deviation * rng.normal())), answer.values)
 }

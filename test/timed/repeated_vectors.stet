@@ -2,14 +2,14 @@
 
 import random
 import symmetry { Answer, Freedom, Options, Tolerance }
-import ./timing { compare_within, shuffled, with_noise }
+import ./shapes { shuffled, with_noise }
+import ./timing { compare_within }
 
 const memory = 100_000_000
 
 fn main() -> u8 {
   var rng = random.new(1)
   for expected in [labels(6000), mesh(50)] {
-    Console.print("{expected.vectors.size} by {expected.dimension()}")
     clean = compare_within(20s, expected, shuffled(edit rng, expected), [:order])
     noisy = with_rounding(expected)
     for actual in [noisy, shuffled(edit rng, noisy)] {
