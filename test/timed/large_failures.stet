@@ -8,7 +8,11 @@ import ./timing { compare_within }
 
 type Fault = one_negated | shuffled | noisy
 
+// All the cases together take over a minute, so a run compares only those with the fault that it's
+// given. It still draws the others, so that each case is the same in any run.
 fn main() -> u8 {
+  [name] = Env.args() else panic("name one fault")
+  chosen = Fault.from_name(name) else panic("there's no such fault")
   var rng = random.new(1)
   for fault in Fault.all {
     for dimension in [1, 3] {
@@ -16,33 +20,31 @@ fn main() -> u8 {
       for kinds in [0, 1, 3, 50_000] {
         points = labeled(cloud(edit rng, 100_000, dimension), kinds)
         allowed: List<Freedom> = if rng.chance(0.5) { [] } else { [:rotation] }
-        if not fails_promptly(edit rng, points, fault, allowed) { return 1 }
+        actual = with_fault(edit rng, points, fault)
+        if fault == chosen and not fails_promptly(points, actual, allowed) { return 1 }
       }
     }
   }
 
   for count in [30_000, 100_000] {
-    if not is_told_of_order(edit rng, cloud(edit rng, count, 3)) { return 1 }
+    points = cloud(edit rng, count, 3)
+    actual = with_fault(edit rng, points, :shuffled)
+    if chosen is :shuffled and not is_told_of_order(points, actual) { return 1 }
   }
 
   modes = eigenvectors(edit rng, 1000)
-  if fails_promptly(edit rng, modes, :noisy, [:sign, :order, :basis]) { 0 } else { 1 }
+  noisy = with_fault(edit rng, modes, :noisy)
+  if chosen is :noisy and not fails_promptly(modes, noisy, [:sign, :order, :basis]) { 1 } else { 0 }
 }
 
-fn fails_promptly(edit rng: Rng, expected: Answer, fault: Fault, allowed: [Freedom]) -> Bool {
-  actual = with_fault(edit rng, expected, fault)
-  Console.print("With the fault {fault.name}")
+fn fails_promptly(expected: Answer, actual: Answer, allowed: [Freedom]) -> Bool {
   not compare_within(40s, expected, actual, allowed).found.agrees()
 }
 
-fn is_told_of_order(edit rng: Rng, expected: Answer) -> Bool {
-  found = compare(expected, with_fault(edit rng, expected, :shuffled))
-  is_told = found.verdict == :differ and found.remedies.has([:order])
-  if not is_told {
-    Console.print("{expected.vectors.size} shuffled points: {found}")
-  }
-
-  is_told
+fn is_told_of_order(expected: Answer, actual: Answer) -> Bool {
+  found = compare(expected, actual)
+  Console.print("{expected.vectors.size} shuffled points: {found}")
+  found.verdict == :differ and found.remedies.has([:order])
 }
 
 fn with_fault(edit rng: Rng, take answer: Answer, fault: Fault) -> Answer {

@@ -1,5 +1,5 @@
 // The programs in this folder are tests of time and memory. Each is built with optimization and run
-// by the script of its name in test/.
+// by a script in test/ that is named after it.
 
 import symmetry { Answer, Comparison, Freedom, Options, compare }
 import tasks

@@ -1,5 +1,0 @@
-#!/bin/sh
-# Runs the largest failures in an optimized build, since their time is what's being tested.
-set -e
-stet build test/timed/large_failures.stet -o tmp/large_failures --quiet
-tmp/large_failures
