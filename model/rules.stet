@@ -1,5 +1,5 @@
-// The terms in which `compare` states its claims. They restate README.md from the caller's own
-// numbers, so don't merge them with the code that they check.
+// The terms in which `compare` states its claims. They restate README.md and NOTES.md from the
+// caller's own numbers, so don't merge them with the code that they check.
 
 import ../linear/centroid
 import ../linear/scalar { Complex }

@@ -80,7 +80,6 @@ test "complex eigenvectors are grouped even if there are far too many groupings 
     .agrees()
 }
 
-// This is README.md's complex example.
 test "the solver finds a quarter turn's eigenpairs" {
   reference = Answer.with_complex_values([[one, -i], [one, i]], [i, -i])
   computed = Answer.with_complex_values([[2.0 * i, -2.0 * one], [i, one]], [-i, i])

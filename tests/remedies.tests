@@ -140,17 +140,22 @@ test "a shuffled copy of 12,000 points is told that it needs order" {
   expect found.verdict == :differ and found.remedies == [[:order]]
 }
 
-test "the line says so if a remedy was too costly to try, and not otherwise" {
+test "the line says so if a remedy was too costly to try" {
   var rng = random.new(1)
   expected = Answer(random_rows(edit rng, 1500, 3))
   actual = disguised(edit rng, expected, [:order, :rotation])
   expect "{compare(expected, actual, [], Options { search_effort: 1 })}".ends_with(
     "; not every remedy was tried"
   )
+}
 
-  // This is README.md's first example.
-  reference = Answer([[1.0, 0.0, 0.0], [0.0, 1.0, 0.0], [0.0, 0.0, 1.0]], [2.0, 2.0, 5.0])
-  computed = Answer([[0.0, 0.0, -1.0], [0.6, 0.8, 0.0], [-0.8, 0.6, 0.0]], [5.0, 2.0, 2.0])
-  expect "{compare(reference, computed, [:sign, :order])}"
+test "README.md's example prints what it shows" {
+  expected = Answer([[1.0, 0.0, 0.0], [0.0, 1.0, 0.0], [0.0, 0.0, 1.0]], [2.0, 2.0, 5.0])
+  actual = Answer([[0.0, 0.0, -1.0], [0.6, 0.8, 0.0], [-0.8, 0.6, 0.0]], [5.0, 2.0, 2.0])
+  expect "{compare(expected, actual, [:sign, :order])}"
     == "differ: error 0.894 (limit 1.73e-8), worst at expected vector 0; would agree with rotation, or with reflection, or with basis"
+
+  found = compare(expected, actual, [:sign, :order, :basis])
+  expect "{found.verdict}, paired with {found.transformation.pairing.sources}"
+    == "agree, paired with [1, 2, 0]"
 }

@@ -159,7 +159,6 @@ test "translation isn't suggested if it only meets the limit that it would repla
   expect found.remedies.is_empty()
 }
 
-// This is README.md's example.
 test "two programs place the same molecule differently" {
   // The values say which atom is which.
   reference = Answer([[0.0, 0.0], [6.0, 0.0], [0.0, 3.0]], [8.0, 1.0, 1.0])
