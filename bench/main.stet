@@ -1,9 +1,9 @@
 // The benchmark. It times comparisons of large answers: one that's right, one with noise, and one
-// with a wrong vector. It sets no limits, unlike the tests in test/timed/.
+// with a wrong vector. It sets no limits, unlike the tests in timed/.
 
 import random { Rng }
 import symmetry { Answer, Freedom, compare }
-import ../test/timed/shapes { cloud, random_rotation }
+import ../timed/shapes { cloud, random_rotation }
 
 fn main() {
   var rng = random.new(1)

@@ -1,5 +1,5 @@
 #!/bin/sh
 # Runs large complex answers in an optimized build, since their time is what's being tested.
 set -e
-stet build test/timed/complex_sizes.stet -o tmp/complex_sizes --quiet
+stet build timed/complex_sizes.stet -o tmp/complex_sizes --quiet
 tmp/complex_sizes

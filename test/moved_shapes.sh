@@ -1,5 +1,5 @@
 #!/bin/sh
 # Runs large moved shapes in an optimized build, since their time is what's being tested.
 set -e
-stet build test/timed/moved_shapes.stet -o tmp/moved_shapes --quiet
+stet build timed/moved_shapes.stet -o tmp/moved_shapes --quiet
 tmp/moved_shapes

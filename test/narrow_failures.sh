@@ -1,5 +1,5 @@
 #!/bin/sh
 # Runs narrow failures in an optimized build, since their time is what's being tested.
 set -e
-stet build test/timed/narrow_failures.stet -o tmp/narrow_failures --quiet
+stet build timed/narrow_failures.stet -o tmp/narrow_failures --quiet
 tmp/narrow_failures
